@@ -1,0 +1,45 @@
+// A puzzle, and the two rules that its answer has to keep.
+import ./deck { Deck }
+
+// A clue is the number on a towel. Many towels have none.
+pub data Puzzle { deck: Deck, wave_count: Size, clues: List<Int?> } where clues.size == deck.size()
+
+pub fn Puzzle.size(self) -> Int { @deck.size() }
+
+// The rules, as the brief gives them. `waves` has each lounger's wave, and the first wave is 1.
+pub spec fn is_answer(puzzle: Puzzle, waves: [Int]) -> Bool {
+  waves.size == puzzle.size()
+    and every lounger in 0..puzzle.size() { keeps_rules_at(puzzle, waves, lounger) }
+}
+
+pub spec fn keeps_rules_at(puzzle: Puzzle, waves: [Int], lounger: Int) -> Bool {
+  require waves.size == puzzle.size(), 0 <= lounger < puzzle.size()
+
+  neighbors = puzzle.deck.neighbors[lounger]
+  1 <= waves[lounger] <= puzzle.wave_count
+    and (every other in neighbors { waves[other] != waves[lounger] })
+    and match puzzle.clues[lounger] {
+      some(clue) => clue == neighbors.count(other => waves[other] < waves[lounger])
+      none => true
+    }
+}
+
+// How many towels a lounger's guest found on the loungers next to it.
+pub fn towels_found(deck: Deck, waves: [Int], lounger: Int) -> Int {
+  deck.neighbors[lounger].count(other => waves[other] < waves[lounger])
+}
+
+pub fn Puzzle.is_solved_by(self, waves: [Int]) -> Bool {
+  claim result == is_answer(self, waves)
+
+  if waves.size != @size() { return false }
+  for lounger, wave in waves {
+    if wave < 1 or wave > @wave_count { return false }
+    if @deck.neighbors[lounger].any(other => waves[other] == wave) { return false }
+    if @clues[lounger] is some(clue) and clue != towels_found(@deck, waves, lounger) {
+      return false
+    }
+  }
+
+  true
+}
