@@ -1,0 +1,71 @@
+// What the player has written down: arrows between neighbors, and waves that are crossed out.
+
+pub data Arrow { earlier: Int, later: Int }
+pub data Cross { lounger: Int, wave: Int }
+pub data Notes { arrows: List<Arrow> = [], crosses: List<Cross> = [] }
+
+pub fn Arrow.reversed(self) -> Arrow { Arrow { earlier: @later, later: @earlier } }
+
+pub fn Arrow.fits(self, waves: [Int]) -> Bool {
+  0 <= @earlier < waves.size and 0 <= @later < waves.size and waves[@earlier] < waves[@later]
+}
+
+pub fn Cross.fits(self, waves: [Int]) -> Bool {
+  0 <= @lounger < waves.size and waves[@lounger] != @wave
+}
+
+// Whether everything that's written down is true of these waves.
+pub spec fn Notes.fit(self, waves: [Int]) -> Bool {
+  (every arrow in @arrows { arrow.fits(waves) }) and (every cross in @crosses { cross.fits(waves) })
+}
+
+pub fn Notes.is_empty(self) -> Bool { @arrows.is_empty() and @crosses.is_empty() }
+
+pub fn Notes.has_cross(self, lounger: Int, wave: Int) -> Bool {
+  @crosses.has(Cross { lounger, wave })
+}
+
+// Replaces any arrow between the same two loungers.
+pub fn Notes.draw(edit self, arrow: Arrow) {
+  @erase(arrow)
+  @arrows.push(arrow)
+}
+
+// Removes the arrow between two loungers, whichever way it points.
+pub fn Notes.erase(edit self, arrow: Arrow) {
+  @arrows.retain(other => other != arrow and other != arrow.reversed())
+}
+
+// Steps from no arrow to this one, then to its reverse, and then back to none.
+pub fn Notes.cycle(edit self, arrow: Arrow) {
+  if @arrows.has(arrow) {
+    @draw(arrow.reversed())
+  } else if @arrows.has(arrow.reversed()) {
+    @erase(arrow)
+  } else {
+    @draw(arrow)
+  }
+}
+
+pub fn Notes.toggle(edit self, cross: Cross) {
+  if @crosses.has(cross) { @crosses.retain(other => other != cross) } else { @crosses.push(cross) }
+}
+
+// Whether this is the one wave that isn't crossed out on the lounger.
+pub fn Notes.has_picked(self, lounger: Int, wave: Int, wave_count: Size) -> Bool {
+  for other in 1..=wave_count {
+    if @has_cross(lounger, other) == (other == wave) { return false }
+  }
+
+  true
+}
+
+// Crosses out a lounger's other waves. Picking the same wave again brings them all back.
+pub fn Notes.pick(edit self, lounger: Int, wave: Int, wave_count: Size) {
+  was_picked = @has_picked(lounger, wave, wave_count)
+  @crosses.retain(cross => cross.lounger != lounger)
+  if was_picked { return }
+  for other in 1..=wave_count {
+    if other != wave { @crosses.push(Cross { lounger, wave: other }) }
+  }
+}
