@@ -1,0 +1,76 @@
+// A chain is a list of loungers with an arrow from each to the next, so each needs a later wave.
+import ./notes { Arrow }
+
+pub spec fn is_chain(chain: [Int], arrows: [Arrow]) -> Bool {
+  every i in 1..chain.size { arrows.has(Arrow { earlier: chain[i - 1], later: chain[i] }) }
+}
+
+// Whether these waves all exist, and put every arrow's loungers in its order.
+spec fn is_schedule(waves: [Int], arrows: [Arrow], wave_count: Int) -> Bool {
+  (every wave in waves { 1 <= wave <= wave_count })
+    and (every arrow in arrows { arrow.fits(waves) })
+}
+
+// Finds a chain that has more loungers than there are waves. Arrows that form a loop make an
+// endless chain, so the one that's found may visit a lounger twice.
+pub fn too_long_chain(arrows: [Arrow], lounger_count: Size, wave_count: Size) -> List<Int>? {
+  require wave_count >= 1
+
+  claim if result is some(chain) { is_chain(chain, arrows) and chain.size > wave_count }
+
+  // It finds one exactly when the arrows demand more waves than exist.
+  claim (result is none) == any waves: List<Int> { is_schedule(waves, arrows, wave_count) }
+
+  // This has the longest chain that's known to end at each lounger.
+  var longest = List.filled_by(lounger_count, lounger => List.filled(1, Int(lounger)))
+  loop {
+    invariant longest.size == lounger_count
+    invariant every lounger, chain in longest {
+      is_chain(chain, arrows) and 1 <= chain.size <= wave_count and chain[chain.size - 1] == lounger
+    }
+
+    arrow = arrows.first_where(it => longest[it.later].size <= longest[it.earlier].size) else {
+      prove is_schedule(longest.map(chain => Int(chain.size)), arrows, wave_count)
+      return none
+    }
+
+    chain = copy longest[arrow.earlier] + [arrow.later]
+    if chain.size > wave_count {
+      prove every waves: List<Int> { not is_schedule(waves, arrows, wave_count) } by {
+        chain_climbs(chain, arrows, waves, wave_count, chain.size - 1)
+      }
+
+      return chain
+    }
+
+    longest[arrow.later] = chain
+  }
+}
+
+// The second lounger of a chain is in wave 2 or later, the third in wave 3 or later, and so on.
+proof fn chain_climbs(chain: [Int], arrows: [Arrow], waves: [Int], wave_count: Int, at: Int) {
+  require is_chain(chain, arrows), 1 <= at < chain.size
+  claim if is_schedule(waves, arrows, wave_count) {
+    0 <= chain[at] < waves.size and waves[chain[at]] > at
+  }
+
+  if at > 1 { chain_climbs(chain, arrows, waves, wave_count, at - 1) }
+}
+
+// The first loop in a chain, which starts and ends at the same lounger.
+pub fn loop_in(chain: [Int]) -> List<Int>? {
+  for end, lounger in chain {
+    if chain[..end].find(lounger) is some(start) { return chain[start..end + 1] }
+  }
+
+  none
+}
+
+pub fn arrows_along(chain: [Int]) -> List<Arrow> {
+  var arrows = List<Arrow>()
+  for i in 1..chain.size {
+    arrows.push(Arrow { earlier: chain[i - 1], later: chain[i] })
+  }
+
+  arrows
+}
