@@ -6,7 +6,7 @@ pub spec fn is_chain(chain: [Int], arrows: [Arrow]) -> Bool {
 }
 
 // Whether these waves all exist, and put every arrow's loungers in its order.
-spec fn is_schedule(waves: [Int], arrows: [Arrow], wave_count: Int) -> Bool {
+pub spec fn is_schedule(waves: [Int], arrows: [Arrow], wave_count: Int) -> Bool {
   (every wave in waves { 1 <= wave <= wave_count })
     and (every arrow in arrows { arrow.fits(waves) })
 }

@@ -46,7 +46,7 @@ pub fn Deck.new(plan: Str) -> Deck {
   }
 }
 
-pub fn Deck.size(self) -> Int { @loungers.size }
+pub fn Deck.size(self) -> Size { @loungers.size }
 
 fn spots_marked(plan: Str, mark: u8) -> List<Spot> {
   var spots = List<Spot>()

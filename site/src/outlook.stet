@@ -1,5 +1,6 @@
 // What follows from the notes alone, without looking at any clue.
 import ./notes { Arrow, Notes }
+import ./puzzle { Puzzle, is_answer }
 
 // `possible` has the waves that each lounger has left, in order.
 pub data Outlook { arrows: List<Arrow>, possible: List<List<Int>> }
@@ -10,7 +11,7 @@ pub spec fn Outlook.allows(self, waves: [Int]) -> Bool {
     and (every arrow in @arrows { arrow.fits(waves) })
 }
 
-pub spec fn is_candidate(waves: [Int], notes: Notes, lounger_count: Int, wave_count: Int) -> Bool {
+spec fn is_candidate(waves: [Int], notes: Notes, lounger_count: Int, wave_count: Int) -> Bool {
   waves.size == lounger_count
     and notes.fit(waves)
     and every wave in waves { 1 <= wave <= wave_count }
@@ -31,6 +32,20 @@ pub fn Outlook.new(notes: Notes, lounger_count: Size, wave_count: Size) -> Outlo
   }
 
   Outlook { arrows: notes.arrows, possible }
+}
+
+pub fn Outlook.on(puzzle: Puzzle, notes: Notes) -> Outlook {
+  claim every waves: List<Int> {
+    if is_answer(puzzle, waves) and notes.fit(waves) { result.allows(waves) }
+  }
+
+  prove every waves: List<Int> {
+    if is_answer(puzzle, waves) and notes.fit(waves) {
+      is_candidate(waves, notes, puzzle.size(), puzzle.wave_count)
+    }
+  }
+
+  Outlook(notes, puzzle.size(), puzzle.wave_count)
 }
 
 // One round for each wave reaches the end of any chain that isn't too long.
@@ -135,6 +150,20 @@ pub fn Outlook.settled(self, lounger: Int) -> Int? {
 }
 
 pub fn Outlook.settled_count(self) -> Int { @possible.count(waves => waves.size == 1) }
+
+// The loungers that have no wave left.
+pub fn Outlook.stranded(self) -> List<Int> {
+  claim every waves: List<Int> {
+    if @allows(waves) { result.is_empty() }
+  }
+
+  var stranded = List<Int>()
+  for lounger, waves in @possible {
+    if waves.is_empty() { stranded.push(lounger) }
+  }
+
+  stranded
+}
 
 // Every lounger's wave, once they're all settled.
 pub fn Outlook.waves(self) -> List<Int>? {

@@ -4,7 +4,7 @@ import ./deck { Deck }
 // A clue is the number on a towel. Many towels have none.
 pub data Puzzle { deck: Deck, wave_count: Size, clues: List<Int?> } where clues.size == deck.size()
 
-pub fn Puzzle.size(self) -> Int { @deck.size() }
+pub fn Puzzle.size(self) -> Size { @deck.size() }
 
 // The rules, as the brief gives them. `waves` has each lounger's wave, and the first wave is 1.
 pub spec fn is_answer(puzzle: Puzzle, waves: [Int]) -> Bool {
