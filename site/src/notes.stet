@@ -25,6 +25,10 @@ pub fn Notes.has_cross(self, lounger: Int, wave: Int) -> Bool {
   @crosses.has(Cross { lounger, wave })
 }
 
+pub fn Notes.plus(self, more: Notes) -> Notes {
+  Notes { arrows: @arrows + more.arrows, crosses: @crosses + more.crosses }
+}
+
 // Replaces any arrow between the same two loungers.
 pub fn Notes.draw(edit self, arrow: Arrow) {
   @erase(arrow)
