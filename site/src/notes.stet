@@ -25,8 +25,9 @@ pub fn Notes.has_cross(self, lounger: Int, wave: Int) -> Bool {
   @crosses.has(Cross { lounger, wave })
 }
 
-pub fn Notes.plus(self, more: Notes) -> Notes {
-  Notes { arrows: @arrows + more.arrows, crosses: @crosses + more.crosses }
+pub fn Notes.add(edit self, more: Notes) {
+  @arrows.extend(more.arrows)
+  @crosses.extend(more.crosses)
 }
 
 // Replaces any arrow between the same two loungers.

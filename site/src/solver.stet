@@ -59,6 +59,6 @@ pub fn solve(puzzle: Puzzle) -> List<Int>? {
     }
 
     step = try next_step(puzzle, outlook)
-    notes = notes.plus(step.conclusion)
+    notes.add(step.conclusion)
   }
 }
