@@ -3,9 +3,9 @@ import ./deck { Deck }
 
 // At least `clue_percent` of a hotel's towels show a clue.
 pub table Hotel | title: Str | wave_count: Size | clue_percent: Int {
-  motel         | "Motel"    | 3                | 50
-  villa         | "Villa"    | 4                | 60
-  resort        | "Resort"   | 5                | 55
+  motel         | "Motel"    | 3                | 60
+  villa         | "Villa"    | 4                | 75
+  resort        | "Resort"   | 5                | 70
   palace        | "Palace"   | 6                | 0
 }
 
