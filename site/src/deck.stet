@@ -48,6 +48,16 @@ pub fn Deck.new(plan: Str) -> Deck {
 
 pub fn Deck.size(self) -> Size { @loungers.size }
 
+// The last column and the last row that have anything in them.
+pub fn Deck.far_corner(self) -> Spot {
+  var corner = Spot { column: 0, row: 0 }
+  for spot in @loungers + @water + @palms + @parasols {
+    corner = Spot { column: max(corner.column, spot.column), row: max(corner.row, spot.row) }
+  }
+
+  corner
+}
+
 fn spots_marked(plan: Str, mark: u8) -> List<Spot> {
   var spots = List<Spot>()
   for row, line in plan.lines() {
