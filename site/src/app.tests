@@ -1,16 +1,19 @@
-import test_tabs { css, open_tab, wait }
+import test_tabs { open_tab, wait }
 import ./hotels { Hotel }
-import ./layout { Layout }
+import ./playing { Player }
 import ./point { Point }
 
-test "the pool is blue, and the terrace isn't" with test_tabs {
-  tab = open_tab("/")
+with test_tabs
+
+test "the pool is blue, and the terrace isn't" {
+  player = Player(open_tab("/"), Hotel.motel.deck(1), 3)
   wait(100ms)
-  box = tab.bounding_box(css("canvas"))
-  deck = Hotel.motel.deck(1)
-  layout = Layout(deck, Point(box.width, box.height))
-  middle = layout.to_pixels(layout.center(deck.water[1]))
-  pool = tab.color_at(css("canvas"), middle.x, middle.y)
-  terrace = tab.color_at(css("canvas"), 30.0, 30.0)
+  pool = player.color_at(player.layout.center(player.deck.water[1]))
+  terrace = player.color_at(Point {})
   expect pool.b > pool.r and terrace.r > terrace.b
+}
+
+test "at first, every towel shows every wave" {
+  player = Player(open_tab("/"), Hotel.motel.deck(1), 3)
+  expect player.painted_waves() == "123 123 123 123 123 123 123 123 123"
 }

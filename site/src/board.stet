@@ -2,31 +2,43 @@
 import browser
 import ./game
 import ./layout { Layout, height_when_turned }
+import ./paint/day { paint_day }
 import ./paint/scenery { paint_scenery }
 import ./paint/shapes { Pen }
 import ./point { Point }
 
+const ms_to_unroll = 300.0
+
 pub view Board() {
-  <div class="board" style.aspect-ratio={560.0 / height_when_turned(game.morning.puzzle.deck)}>
+  <div class="board" style.aspect-ratio={560.0 / height_when_turned(game.deck)}>
     <canvas role="img" aria-label="The pool deck" on.mount={await animate(element)}></canvas>
   </div>
 }
 
 fn animate(canvas: HTMLCanvasElement) {
   pen = canvas.get_context("2d") else return
+  var unrolled = List<F64>()
+  var last_frame = 0.0
   loop {
     now = await Window.next_frame()
+    is_still = Window.matches_media("(prefers-reduced-motion: reduce)")
+    unroll_towels(edit unrolled, if is_still { 1.0 } else { (now - last_frame) / ms_to_unroll })
+    last_frame = now
+
     size = Point(F64(canvas.client_width), F64(canvas.client_height))
     if size.x == 0.0 or size.y == 0.0 { continue }
-    layout = Layout(game.morning.puzzle.deck, size)
+    layout = Layout(game.deck, size)
     prepare(canvas, pen, layout)
-    seconds = if Window.matches_media("(prefers-reduced-motion: reduce)") {
-      0.0
-    } else {
-      now / 1000.0
-    }
+    paint_scenery(pen, layout, game.deck, if is_still { 0.0 } else { now / 1000.0 })
+    paint_day(pen, layout, unrolled)
+  }
+}
 
-    paint_scenery(pen, layout, game.morning.puzzle.deck, seconds)
+fn unroll_towels(edit unrolled: List<F64>, step: F64) {
+  if unrolled.size != game.deck.size() { unrolled = List.filled(game.deck.size(), 0.0) }
+  for lounger in 0..unrolled.size {
+    is_settled = game.outlook.settled(lounger) is not none
+    unrolled[lounger] = if is_settled { min(unrolled[lounger] + step, 1.0) } else { 0.0 }
   }
 }
 
