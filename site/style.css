@@ -41,6 +41,23 @@ main {
 
 .board { position: relative; width: 100%; height: 100% }
 .board canvas { position: absolute; inset: 0; width: 100%; height: 100%; user-select: none }
+.board canvas.pointing { cursor: pointer }
+
+.desk {
+  display: flex;
+  flex-direction: column;
+  gap: 1rem;
+  padding: 1rem 1.25rem;
+  overflow-y: auto;
+  border-left: 1px solid #ead6bd;
+}
+
+.desk h2 { margin: 0; font-size: 1.3rem }
+.desk p { margin: 0 }
+.desk progress { width: 100% }
+.buttons { display: flex; gap: 0.4rem }
+.buttons > * { flex: 1; white-space: nowrap }
+.tools { display: grid; gap: 0.4rem; margin-top: auto }
 
 @media (max-width: 760px) {
   .page { height: auto; min-height: 100dvh }

@@ -1,4 +1,5 @@
 import ./board { Board }
+import ./desk { Desk }
 
 view Page() {
   <div class="page light">
@@ -7,6 +8,7 @@ view Page() {
     </header>
     <main>
       <Board/>
+      <Desk/>
     </main>
   </div>
 }

@@ -1,12 +1,11 @@
-import test_tabs { open_tab, wait }
-import ./hotels { Hotel }
-import ./playing { Player }
+import test_tabs { wait }
+import ./playing { open_motel }
 import ./point { Point }
 
 with test_tabs
 
 test "the pool is blue, and the terrace isn't" {
-  player = Player(open_tab("/"), Hotel.motel.deck(1), 3)
+  player = open_motel()
   wait(100ms)
   pool = player.color_at(player.layout.center(player.deck.water[1]))
   terrace = player.color_at(Point {})
@@ -14,6 +13,6 @@ test "the pool is blue, and the terrace isn't" {
 }
 
 test "at first, every towel shows every wave" {
-  player = Player(open_tab("/"), Hotel.motel.deck(1), 3)
+  player = open_motel()
   expect player.painted_waves() == "123 123 123 123 123 123 123 123 123"
 }

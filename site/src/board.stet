@@ -6,12 +6,25 @@ import ./paint/day { paint_day }
 import ./paint/scenery { paint_scenery }
 import ./paint/shapes { Pen }
 import ./point { Point }
+import ./pointer
 
 const ms_to_unroll = 300.0
 
 pub view Board() {
   <div class="board" style.aspect-ratio={560.0 / height_when_turned(game.deck)}>
-    <canvas role="img" aria-label="The pool deck" on.mount={await animate(element)}></canvas>
+    <canvas
+      role="img"
+      aria-label="The pool deck"
+      class.pointing={pointer.hovered is not none}
+      on.mount={await animate(element)}
+      on.pointerdown={pointer.press(event)}
+      on.pointermove={pointer.move(event)}
+      on.pointerup={pointer.lift(event)}
+      on.pointercancel={pointer.cancel(event)}
+      on.pointerleave={pointer.leave()}
+      // A finger that starts on a lounger draws, and one that starts anywhere else scrolls.
+      on.touchstart={if not game.trail.is_empty() { event.prevent_default() }}
+    ></canvas>
   </div>
 }
 

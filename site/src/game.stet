@@ -1,11 +1,64 @@
 // The puzzle that's being played, and all that the player has done to it.
+import extra/undo { History }
+import ./chains { arrows_along }
 import ./morning { Morning }
-import ./notes { Notes }
+import ./notes { Arrow, Notes }
 import ./outlook { Outlook }
 
 pub var morning = Morning(:motel, 1)
-pub var notes = Notes {}
+var written = Notes {}
+var history = History<Notes>.new()
+
+// The loungers that a drag has passed through. Its arrows show at once, but they're only written
+// down when it ends.
+pub var trail: List<Int> = []
 
 pub live puzzle = @morning.puzzle
 pub live deck = @puzzle.deck
+pub live notes = with_chain(@written, @trail)
 pub live outlook = Outlook.on(@puzzle, @notes)
+pub live can_undo = @history.can_undo()
+pub live can_redo = @history.can_redo()
+
+fn with_chain(take changed: Notes, chain: [Int]) -> Notes {
+  for arrow in arrows_along(chain) { changed.draw(arrow) }
+
+  changed
+}
+
+// Going back to the lounger before takes the last arrow away again.
+pub fn extend_trail(lounger: Int) {
+  if @trail.get(@trail.size - 2) == lounger {
+    _ = @trail.pop()
+  } else if @trail.is_empty() or @deck.neighbors[@trail[@trail.size - 1]].has(lounger) {
+    @trail.push(lounger)
+  }
+}
+
+pub fn finish_trail() { write(with_chain(@written, @trail)) }
+pub fn drop_trail() { @trail.clear() }
+
+pub fn cycle_arrow(earlier: Int, later: Int) {
+  var changed = @written
+  changed.cycle(Arrow { earlier, later })
+  write(changed)
+}
+
+pub fn clear() { write(Notes {}) }
+
+pub fn undo() {
+  @history.undo(edit @written)
+  after_change()
+}
+
+pub fn redo() {
+  @history.redo(edit @written)
+  after_change()
+}
+
+fn write(take changed: Notes) {
+  if changed != @written { @history.record(replace(edit @written, changed)) }
+  after_change()
+}
+
+fn after_change() { drop_trail() }

@@ -32,6 +32,7 @@ pub fn Notes.add(edit self, more: Notes) {
 
 // Replaces any arrow between the same two loungers.
 pub fn Notes.draw(edit self, arrow: Arrow) {
+  if @arrows.has(arrow) { return }
   @erase(arrow)
   @arrows.push(arrow)
 }

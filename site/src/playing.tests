@@ -1,9 +1,12 @@
 // Helpers for the page tests, to point at the canvas and to read it back.
-import test_tabs { BrowserTab, TestColor, css, wait }
-import ./deck { Deck }
+import test_tabs { BrowserTab, TestColor, css, open_tab, wait }
+import ./deck { Deck, letter }
+import ./hotels { Hotel }
 import ./layout { Layout }
 import ./paint/loungers { chip_center, wave_color }
+import ./paint/shapes { ink }
 import ./point { Point }
+import ./samples
 
 pub data Player { tab: BrowserTab, deck: Deck, wave_count: Size, layout: Layout }
 
@@ -14,6 +17,38 @@ pub fn Player.new(tab: BrowserTab, deck: Deck, wave_count: Size) -> Player {
 }
 
 pub fn Player.center(self, lounger: Int) -> Point { @layout.center(@deck.loungers[lounger]) }
+
+pub fn Player.pixel(self, name: Str) -> Point {
+  ends = samples.loungers(name)
+  @layout.to_pixels(@center(ends[0]).toward(@center(ends[ends.size - 1]), 0.5))
+}
+
+// Points at a lounger, such as "A", or at the link between two, such as "AB".
+pub fn Player.point_at(self, name: Str) {
+  @tab.point_at(css("canvas"), @pixel(name).x, @pixel(name).y)
+}
+
+pub fn Player.click(self, name: Str) {
+  @point_at(name)
+  @tab.pointer_down()
+  @tab.pointer_up()
+}
+
+// Drags through these loungers, and doesn't let go.
+pub fn Player.start_drag(self, letters: Str) {
+  for i in 0..letters.size {
+    @point_at(letters[i..i + 1])
+    if i == 0 { @tab.pointer_down() }
+  }
+}
+
+// Draws some chains, such as "ABC DE", with one drag for each.
+pub fn Player.draw(self, chains: Str) {
+  for letters in chains.words() {
+    @start_drag(letters)
+    @tab.pointer_up()
+  }
+}
 
 pub fn Player.color_at(self, point: Point) -> TestColor {
   pixel = @layout.to_pixels(point)
@@ -40,4 +75,32 @@ pub fn Player.painted_waves(self) -> Text {
   }
 
   towels.join(" ")
+}
+
+// The arrows that are painted in this color, as in "AB DA". An arrow is told from its reverse by
+// its head, which is wider than its tail.
+pub fn Player.painted_arrows(self, color: Str = ink) -> Text {
+  wait(200ms)
+  var found = List<Text>()
+  for lounger, neighbors in @deck.neighbors {
+    for other in neighbors {
+      offset = @center(other) - @center(lounger)
+      along = offset / offset.length()
+      barb = @center(lounger) + offset / 2.0 + along * 5.5 + Point(-along.y, along.x) * 5.5
+      if @hex_at(barb) == color { found.push(letter(lounger) + letter(other)) }
+    }
+  }
+
+  found.join(" ")
+}
+
+// Opens the first puzzle, whose loungers, clues and answer are these.
+//
+//      A B C         1 - -         2 3 1
+//     D     E       -     2       1     2
+//      F G H I       1 2 0 2       2 3 1 3
+pub fn open_motel() -> Player {
+  tab = open_tab("/")
+  tab.set_frame_rate(10)
+  Player(tab, Hotel.motel.deck(1), 3)
 }

@@ -1,0 +1,68 @@
+// Turns presses and drags on the canvas into moves.
+import ./game
+import ./layout { Layout, Target }
+import ./point { Point }
+
+// A quick drag reports few positions, so this many are tried between each and the next.
+const steps_per_move = 12
+
+data Press { id: Int, target: Target? }
+
+var held: Press? = none
+pub var position = Point {}
+pub var hovered: Target? = none
+
+pub fn press(event: PointerEvent) {
+  if event.button != 0 or is_second_finger(event) { return }
+  follow(event)
+  @held = Press { id: event.id, target: @hovered }
+  game.drop_trail()
+  if @hovered is some(:lounger(lounger)) { game.extend_trail(lounger) }
+}
+
+pub fn move(event: PointerEvent) {
+  if is_second_finger(event) { return }
+  start = @position
+  follow(event)
+  if game.trail.is_empty() { return }
+  layout = layout_for(event)
+  for step in 1..=steps_per_move {
+    passed = start.toward(@position, F64(step) / F64(steps_per_move))
+    if layout.target_at(game.deck, passed) is some(:lounger(lounger)) { game.extend_trail(lounger) }
+  }
+}
+
+pub fn lift(event: PointerEvent) {
+  if is_second_finger(event) { return }
+  released = @held.take() else return
+  follow(event)
+  if game.trail.size > 1 {
+    game.finish_trail()
+    return
+  }
+
+  game.drop_trail()
+  if released.target == @hovered { tap(released.target) }
+}
+
+pub fn cancel(event: PointerEvent) {
+  if is_second_finger(event) { return }
+  @held = none
+  game.drop_trail()
+}
+
+pub fn leave() { @hovered = none }
+
+fn tap(target: Target?) {
+  if target is some(:link(a, b)) { game.cycle_arrow(a, b) }
+}
+
+fn is_second_finger(event: PointerEvent) -> Bool { @held is some(first) and first.id != event.id }
+
+fn follow(event: PointerEvent) {
+  layout = layout_for(event)
+  @position = layout.from_pixels(Point(event.x, event.y))
+  @hovered = layout.target_at(game.deck, @position)
+}
+
+fn layout_for(event: PointerEvent) -> Layout { Layout(game.deck, Point(event.width, event.height)) }
