@@ -59,6 +59,29 @@ main {
 .buttons > * { flex: 1; white-space: nowrap }
 .tools { display: grid; gap: 0.4rem; margin-top: auto }
 
+.inspector {
+  display: grid;
+  gap: 0.45rem;
+  padding: 0.7rem;
+  font-size: 0.88rem;
+  background: #fff;
+  border: 2px solid #0d8fa0;
+  border-radius: 14px;
+}
+
+.choices { display: flex; align-items: center; gap: 0.25rem }
+.choices span { flex: 0 0 4.1rem }
+.choices button { flex: 1; min-width: 0; padding-inline: 0; font-size: 1rem; font-weight: 700 }
+.pick { color: #fff; border: 0 }
+.pick.impossible { opacity: 0.3 }
+.pick[aria-pressed="true"] { box-shadow: inset 0 0 0 2px var(--ink), inset 0 0 0 4px #fff }
+
+.cross[aria-pressed="true"] {
+  background: linear-gradient(135deg, #f3ece2 47%, #d81e2c 48% 52%, #f3ece2 53%);
+}
+
+.links { display: grid; grid-template-columns: repeat(3, 1fr); gap: 0.25rem }
+
 @media (max-width: 760px) {
   .page { height: auto; min-height: 100dvh }
   .masthead { flex-wrap: wrap; padding: 0.4rem 0.75rem; gap: 0.2rem }

@@ -1,10 +1,12 @@
 // The attendant's desk, beside the pool, which has all of the words and buttons.
 import icons { Icon }
 import ./game
+import ./inspector { Inspector }
 
 pub view Desk() {
   <aside class="desk">
     <Progress/>
+    if game.selected is some(lounger) { <Inspector lounger={lounger}/> }
     <Tools/>
   </aside>
 }

@@ -2,12 +2,13 @@
 import extra/undo { History }
 import ./chains { arrows_along }
 import ./morning { Morning }
-import ./notes { Arrow, Notes }
+import ./notes { Arrow, Cross, Notes }
 import ./outlook { Outlook }
 
 pub var morning = Morning(:motel, 1)
 var written = Notes {}
 var history = History<Notes>.new()
+pub var selected: Int? = none
 
 // The loungers that a drag has passed through. Its arrows show at once, but they're only written
 // down when it ends.
@@ -41,6 +42,20 @@ pub fn drop_trail() { @trail.clear() }
 pub fn cycle_arrow(earlier: Int, later: Int) {
   var changed = @written
   changed.cycle(Arrow { earlier, later })
+  write(changed)
+}
+
+pub fn select(lounger: Int?) { @selected = lounger }
+
+pub fn pick_wave(lounger: Int, wave: Int) {
+  var changed = @written
+  changed.pick(lounger, wave, @puzzle.wave_count)
+  write(changed)
+}
+
+pub fn toggle_cross(lounger: Int, wave: Int) {
+  var changed = @written
+  changed.toggle(Cross { lounger, wave })
   write(changed)
 }
 

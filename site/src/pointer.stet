@@ -54,7 +54,11 @@ pub fn cancel(event: PointerEvent) {
 pub fn leave() { @hovered = none }
 
 fn tap(target: Target?) {
-  if target is some(:link(a, b)) { game.cycle_arrow(a, b) }
+  match target {
+    some(:link(a, b)) => game.cycle_arrow(a, b)
+    some(:lounger(lounger)) if game.selected != lounger => game.select(lounger)
+    else => game.select(none)
+  }
 }
 
 fn is_second_finger(event: PointerEvent) -> Bool { @held is some(first) and first.id != event.id }

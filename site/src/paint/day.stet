@@ -8,6 +8,8 @@ import ./arrows
 import ./loungers
 import ./shapes { Pen, disc, ink, placed }
 
+const selection_color = "#0d8fa0"
+
 // `unrolled` says how far each settled lounger's colored towel has been laid out.
 pub fn paint_day(pen: Pen, layout: Layout, unrolled: [F64]) {
   for lounger, neighbors in game.deck.neighbors {
@@ -57,6 +59,7 @@ fn paint_lounger(pen: Pen, lounger: Int, unrolled: F64) {
     loungers.paint_outline(pen, 4.0, "rgb(255 255 255 / 0.8)")
   }
 
+  if game.selected == lounger { loungers.paint_outline(pen, 4.0, selection_color) }
   loungers.paint_frame(pen, lounger)
   if unrolled < 1.0 {
     loungers.paint_plain_towel(pen)

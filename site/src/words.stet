@@ -1,0 +1,22 @@
+// Small pieces of English.
+import ./deck { letter }
+
+// "A", "A and B" or "A, B and C".
+pub fn names(loungers: [Int]) -> Text { listed(loungers.map(letter), "and") }
+
+// "wave 1", "wave 1 or 2" or "wave 1, 2 or 3".
+pub fn any_wave(waves: [Int]) -> Text { "wave " + listed(waves.map(wave => "{wave}"), "or") }
+
+pub fn towels(count: Int) -> Text {
+  if count == 0 { "no towels" } else { count.with_noun("towel", "towels") }
+}
+
+pub fn chain(loungers: [Int]) -> Text { loungers.map(letter).join(" → ") }
+
+fn listed(items: [Text], conjunction: Str) -> Text {
+  if items.size < 2 { return items.join("") }
+  "{items[..items.size - 1].join(", ")} {conjunction} {items[items.size - 1]}"
+}
+
+expect names([0]) == "A" and names([0, 1, 3]) == "A, B and D"
+expect any_wave([2, 3]) == "wave 2 or 3"
