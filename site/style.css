@@ -82,6 +82,31 @@ main {
 
 .links { display: grid; grid-template-columns: repeat(3, 1fr); gap: 0.25rem }
 
+.attendant {
+  padding: 0.8rem 0.9rem;
+  font-size: 0.95rem;
+  line-height: 1.45;
+  background: #f8ecdb;
+  border-radius: 14px;
+  transition: background-color 0.2s;
+}
+
+.attendant p { margin-top: 0.45rem }
+.attendant.hint { background: #ffeeb8 }
+.attendant.alarm { background: #ffe3e0 }
+.attendant.alarm h2 { color: #b3121f }
+
+.clue {
+  display: inline-block;
+  width: 1.4em;
+  font-weight: 700;
+  line-height: 1.4;
+  color: #fff;
+  text-align: center;
+  background: var(--ink);
+  border-radius: 50%;
+}
+
 @media (max-width: 760px) {
   .page { height: auto; min-height: 100dvh }
   .masthead { flex-wrap: wrap; padding: 0.4rem 0.75rem; gap: 0.2rem }

@@ -6,6 +6,7 @@ import ./inspector { Inspector }
 pub view Desk() {
   <aside class="desk">
     <Progress/>
+    <Attendant/>
     if game.selected is some(lounger) { <Inspector lounger={lounger}/> }
     <Tools/>
   </aside>
@@ -20,6 +21,38 @@ view Progress() {
       value={game.outlook.settled_count()}
     ></progress>
   </div>
+}
+
+view Attendant() {
+  <div
+    class="attendant"
+    class.alarm={game.remark?.tone == :alarm}
+    class.hint={game.remark?.tone == :hint}
+  >
+    <div role="status">
+      if game.remark is some(remark) {
+        <h2>{remark.title}</h2>
+        <p>{remark.text}</p>
+      } else {
+        <Briefing/>
+      }
+    </div>
+  </div>
+}
+
+view Briefing() {
+  <h2>"Who came first?"</h2>
+  <p>
+    "The guests came in " <strong>"{game.puzzle.wave_count} waves"</strong>
+    ", and neighbors never came in the same one. A " <span class="clue">"2"</span>
+    " means that exactly two neighbors' towels were there already."
+  </p>
+  if game.selected is none {
+    <p>
+      <strong>"Drag"</strong> " from an earlier lounger to a later one to draw an arrow. "
+      <strong>"Select"</strong> " a lounger to narrow its waves."
+    </p>
+  }
 }
 
 view Tools() {

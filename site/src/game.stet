@@ -4,6 +4,8 @@ import ./chains { arrows_along }
 import ./morning { Morning }
 import ./notes { Arrow, Cross, Notes }
 import ./outlook { Outlook }
+import ./remarks { explain_trouble }
+import ./trouble { find_trouble }
 
 pub var morning = Morning(:motel, 1)
 var written = Notes {}
@@ -18,6 +20,7 @@ pub live puzzle = @morning.puzzle
 pub live deck = @puzzle.deck
 pub live notes = with_chain(@written, @trail)
 pub live outlook = Outlook.on(@puzzle, @notes)
+pub live remark = find_trouble(@puzzle, @notes).map(it => explain_trouble(@puzzle, @outlook, it))
 pub live can_undo = @history.can_undo()
 pub live can_redo = @history.can_redo()
 

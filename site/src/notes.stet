@@ -6,6 +6,8 @@ pub data Notes { arrows: List<Arrow> = [], crosses: List<Cross> = [] }
 
 pub fn Arrow.reversed(self) -> Arrow { Arrow { earlier: @later, later: @earlier } }
 
+pub fn Arrow.touches(self, lounger: Int) -> Bool { @earlier == lounger or @later == lounger }
+
 pub fn Arrow.fits(self, waves: [Int]) -> Bool {
   0 <= @earlier < waves.size and 0 <= @later < waves.size and waves[@earlier] < waves[@later]
 }

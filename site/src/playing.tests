@@ -94,6 +94,19 @@ pub fn Player.painted_arrows(self, color: Str = ink) -> Text {
   found.join(" ")
 }
 
+// The letters of the loungers that are outlined in this color.
+pub fn Player.outlined(self, color: Str) -> Text {
+  wait(200ms)
+  var found = ""
+  for lounger in 0..@deck.size() {
+    if @hex_at(@center(lounger) + Point(0.0, -50.5)) == color { found.add(letter(lounger)) }
+  }
+
+  found
+}
+
+pub fn Player.hears(self) -> Text { @tab.texts(css(".attendant p")).join(" ") }
+
 // Opens the first puzzle, whose loungers, clues and answer are these.
 //
 //      A B C         1 - -         2 3 1

@@ -11,6 +11,10 @@ pub fn towels(count: Int) -> Text {
   if count == 0 { "no towels" } else { count.with_noun("towel", "towels") }
 }
 
+pub fn only(count: Int) -> Text {
+  if count == 0 { "none" } else { "only {count}" }
+}
+
 pub fn chain(loungers: [Int]) -> Text { loungers.map(letter).join(" → ") }
 
 fn listed(items: [Text], conjunction: Str) -> Text {

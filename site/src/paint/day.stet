@@ -3,12 +3,20 @@ import browser
 import ../game
 import ../layout { Layout }
 import ../notes { Arrow }
+import ../point { Point }
 import ../pointer
+import ../remarks { Remark, Tone }
 import ./arrows
 import ./loungers
-import ./shapes { Pen, disc, ink, placed }
+import ./shapes { Pen, disc, ink, placed, wash }
 
 const selection_color = "#0d8fa0"
+const hover_color = "rgb(255 255 255 / 0.8)"
+
+pub table tone_color(tone: Tone) -> Str {
+  :hint  => "#f59f00"
+  :alarm => "#d81e2c"
+}
 
 // `unrolled` says how far each settled lounger's colored towel has been laid out.
 pub fn paint_day(pen: Pen, layout: Layout, unrolled: [F64]) {
@@ -18,23 +26,42 @@ pub fn paint_day(pen: Pen, layout: Layout, unrolled: [F64]) {
     }
   }
 
-  for lounger, spot in game.deck.loungers {
-    placed(pen, layout.center(spot), 0.0, () => paint_lounger(pen, lounger, unrolled[lounger]))
+  for lounger, share in unrolled {
+    placed(pen, center_of(layout, lounger), 0.0, () => paint_lounger(pen, lounger, share))
   }
 
   for arrow in game.notes.arrows { paint_arrow(pen, layout, arrow, ink) }
+  if game.remark is some(remark) { paint_spotlight(pen, layout, remark, unrolled) }
   if game.trail.last() is some(lounger) and pointer.hovered != :lounger(lounger) {
-    arrows.paint_tether(pen, layout.center(game.deck.loungers[lounger]), pointer.position)
+    arrows.paint_tether(pen, center_of(layout, lounger), pointer.position)
   }
+}
+
+// Dims the deck, and then paints what the remark is about over the top.
+fn paint_spotlight(pen: Pen, layout: Layout, remark: Remark, unrolled: [F64]) {
+  color = tone_color(remark.tone)
+  wash(pen, "rgb(35 28 80 / 0.36)")
+  for lounger, share in unrolled {
+    if not remark.lights(lounger) { continue }
+    placed(pen, center_of(layout, lounger), 0.0, () => {
+      paint_lounger(pen, lounger, share)
+      if remark.loungers.find(lounger) is some(place) {
+        loungers.paint_outline(pen, 4.5, color)
+        if remark.counts_waves {
+          loungers.paint_needed_wave(pen, place + 1, game.puzzle.wave_count, color)
+        }
+      }
+    })
+  }
+
+  for arrow in remark.arrows { paint_arrow(pen, layout, arrow, color) }
 }
 
 // A link that has no arrow gets a faint mark, if the waves at its ends have decided its direction.
 fn paint_link(pen: Pen, layout: Layout, a: Int, b: Int) {
-  (from, to) = (layout.center(game.deck.loungers[a]), layout.center(game.deck.loungers[b]))
-  if pointer.hovered == :link(a, b) {
-    disc(pen, from.toward(to, 0.5), 20.0, "rgb(255 255 255 / 0.8)")
-  }
-
+  (from, to) = (center_of(layout, a), center_of(layout, b))
+  if pointer.hovered == :link(a, b) { disc(pen, from.toward(to, 0.5), 20.0, hover_color) }
+  if game.notes.arrows.any(arrow => arrow.touches(a) and arrow.touches(b)) { return }
   if game.outlook.is_before(a, b) {
     arrows.paint_implied_arrow(pen, from, to)
   } else if game.outlook.is_before(b, a) {
@@ -45,20 +72,11 @@ fn paint_link(pen: Pen, layout: Layout, a: Int, b: Int) {
 }
 
 fn paint_arrow(pen: Pen, layout: Layout, arrow: Arrow, color: Str) {
-  spots = game.deck.loungers
-  arrows.paint_arrow(
-    pen,
-    layout.center(spots[arrow.earlier]),
-    layout.center(spots[arrow.later]),
-    color,
-  )
+  arrows.paint_arrow(pen, center_of(layout, arrow.earlier), center_of(layout, arrow.later), color)
 }
 
 fn paint_lounger(pen: Pen, lounger: Int, unrolled: F64) {
-  if pointer.hovered == :lounger(lounger) {
-    loungers.paint_outline(pen, 4.0, "rgb(255 255 255 / 0.8)")
-  }
-
+  if pointer.hovered == :lounger(lounger) { loungers.paint_outline(pen, 4.0, hover_color) }
   if game.selected == lounger { loungers.paint_outline(pen, 4.0, selection_color) }
   loungers.paint_frame(pen, lounger)
   if unrolled < 1.0 {
@@ -74,3 +92,5 @@ fn paint_lounger(pen: Pen, lounger: Int, unrolled: F64) {
     loungers.paint_clue(pen, clue, is_done)
   }
 }
+
+fn center_of(layout: Layout, lounger: Int) -> Point { layout.center(game.deck.loungers[lounger]) }

@@ -79,6 +79,21 @@ pub fn paint_possible_waves(pen: Pen, possible: [Int], wave_count: Size) {
   }
 }
 
+// The wave that a lounger would need, on a chain that's too long. One that doesn't exist stands
+// out.
+pub fn paint_needed_wave(pen: Pen, wave: Int, wave_count: Size, color: Str) {
+  center = Point(0.0, 25.0)
+  exists = wave <= wave_count
+  slab(pen, center, Point(60.0, 26.0), 6.0, if exists { "#ffe3e0" } else { color })
+  label(
+    pen,
+    if exists { "wave {wave}" } else { "wave {wave}?" },
+    center,
+    13.5,
+    if exists { color } else { white },
+  )
+}
+
 // Up to three waves go in one row, and more than that in two.
 pub fn chip_center(wave: Int, wave_count: Size) -> Point {
   if wave_count <= 3 { return Point(across(wave, wave_count), 24.0) }

@@ -21,6 +21,15 @@ pub fn placed(pen: Pen, center: Point, angle: F64, paint: fn()) {
   pen.restore()
 }
 
+// Covers the whole canvas.
+pub fn wash(pen: Pen, color: Str) {
+  pen.save()
+  pen.reset_transform()
+  pen.fill_style = color
+  pen.fill_rect(0, 0, pen.canvas.width, pen.canvas.height)
+  pen.restore()
+}
+
 pub fn disc(pen: Pen, center: Point, radius: F64, color: Str) {
   oval(pen, center, Point(radius, radius), color)
 }

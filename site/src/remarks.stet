@@ -1,0 +1,86 @@
+// What the attendant says, and what on the deck is lit up meanwhile.
+import ./chains { arrows_along, loop_in }
+import ./deck { letter }
+import ./notes { Arrow }
+import ./outlook { Outlook }
+import ./puzzle { Puzzle }
+import ./trouble { Trouble }
+import ./words
+
+pub type Tone = hint | alarm
+
+pub data Remark {
+  tone: Tone,
+  title: Text,
+  text: Text,
+  // These loungers are outlined, and these arrows are colored.
+  loungers: List<Int>,
+  arrows: List<Arrow> = [],
+  // Whether the loungers are labeled in order, with the waves that they'd need.
+  counts_waves: Bool = false,
+}
+
+pub fn Remark.lights(self, lounger: Int) -> Bool {
+  @loungers.has(lounger) or @arrows.any(arrow => arrow.touches(lounger))
+}
+
+pub fn explain_trouble(puzzle: Puzzle, outlook: Outlook, trouble: Trouble) -> Remark {
+  match trouble {
+    :too_long(chain) => explain_chain(chain, puzzle.wave_count)
+    :no_wave_left(stranded) => alarm(
+      "No wave left",
+      "Your arrows and crosses leave no wave for {words.names(stranded)}.",
+      stranded,
+      outlook.arrows.filter(it => stranded.has(it.earlier) and stranded.has(it.later)),
+    )
+    :shared_wave(a, b, wave) => alarm(
+      "A dead heat",
+      "{words.names([a, b])} are both in wave {wave}, but neighbors never share a wave.",
+      [a, b],
+      [],
+    )
+    :too_many_earlier(lounger, clue, found) => alarm(
+      "Too many towels",
+      "{letter(lounger)} found {words.towels(clue)}, but you have {found} of its neighbors there before it.",
+      [lounger],
+      known_earlier(puzzle, outlook, lounger),
+    )
+    :too_few_earlier(lounger, clue, possible) => alarm(
+      "Too few towels",
+      "{letter(lounger)} found {words.towels(clue)}, but now {words.only(possible)} of its neighbors can have come before it.",
+      [lounger],
+      known_later(puzzle, outlook, lounger),
+    )
+  }
+}
+
+fn explain_chain(chain: [Int], wave_count: Size) -> Remark {
+  if loop_in(chain) is some(circle) {
+    return alarm(
+      "That chain never ends",
+      "{words.chain(circle)} has {letter(circle[0])} arriving before itself. No number of waves is enough.",
+      circle[1..],
+      arrows_along(circle),
+    )
+  }
+
+  text = "{words.chain(chain)} needs {chain.size} waves, and there were only {wave_count}."
+  Remark { ..alarm("That chain is too long", text, chain, arrows_along(chain)), counts_waves: true }
+}
+
+pub fn alarm(title: Str, text: Str, loungers: [Int], arrows: [Arrow]) -> Remark {
+  Remark { tone: :alarm, title, text, loungers, arrows }
+}
+
+// An arrow from each neighbor that's known to have come before this lounger.
+pub fn known_earlier(puzzle: Puzzle, outlook: Outlook, lounger: Int) -> List<Arrow> {
+  puzzle.deck.neighbors[lounger]
+    .filter(other => outlook.is_before(other, lounger))
+    .map(other => Arrow { earlier: other, later: lounger })
+}
+
+pub fn known_later(puzzle: Puzzle, outlook: Outlook, lounger: Int) -> List<Arrow> {
+  puzzle.deck.neighbors[lounger]
+    .filter(other => outlook.is_before(lounger, other))
+    .map(other => Arrow { earlier: lounger, later: other })
+}

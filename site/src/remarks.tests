@@ -1,0 +1,57 @@
+import test_tabs
+import ./paint/day { tone_color }
+import ./playing { open_motel }
+
+with test_tabs
+
+const red = tone_color(:alarm)
+
+test "a chain that's too long is highlighted, apart from the other arrows, until it's mended" {
+  player = open_motel()
+  player.draw("HG ABC")
+  expect player.outlined(red) == ""
+  player.draw("DA")
+  expect player.hears() == "D → A → B → C needs 4 waves, and there were only 3."
+  expect player.outlined(red) == "ABCD"
+  expect player.painted_arrows(color: red) == "AB BC DA"
+  player.click("BC")
+  expect player.outlined(red) == ""
+  expect player.painted_arrows() == "AB CB DA HG"
+}
+
+test "the chain is highlighted while it's still being dragged" {
+  player = open_motel()
+  player.start_drag("FGHI")
+  expect player.outlined(red) == "FGHI"
+}
+
+test "a loop is highlighted" {
+  player = open_motel()
+  player.draw("EHIE")
+  expect player.hears()
+    == "E → H → I → E has E arriving before itself. No number of waves is enough."
+  expect player.painted_arrows(color: red) == "EH HI IE"
+}
+
+test "a broken clue is pointed out, with the arrows that break it" {
+  player = open_motel()
+  player.draw("BA DA")
+  expect player.hears() == "A found 1 towel, but you have 2 of its neighbors there before it."
+  expect player.outlined(red) == "A" and player.painted_arrows(color: red) == "BA DA"
+  player.draw("AB AD")
+  expect player.hears() == "A found 1 towel, but now none of its neighbors can have come before it."
+  expect player.painted_arrows(color: red) == "AB AD"
+}
+
+test "neighbors in one wave are pointed out, and so are loungers with none" {
+  player = open_motel()
+  for lounger in ["B", "C"] {
+    player.click(lounger)
+    player.tab.click("Came in wave 1")
+  }
+
+  expect player.hears() == "B and C are both in wave 1, but neighbors never share a wave."
+  expect player.outlined(red) == "BC"
+  player.draw("AB")
+  expect player.hears() == "Your arrows and crosses leave no wave for A and B."
+}
