@@ -1,0 +1,32 @@
+import ./hotels { Hotel }
+import ./samples { arrows }
+
+test "a wrong note is pointed out, even if it breaks no rule yet" {
+  morning = Morning(:motel, 1)
+  expect choose_hint(morning, Notes { arrows: arrows("BC HG") }) == :wrong_arrow(arrows("BC")[0])
+  cross = Cross { lounger: 1, wave: 3 }
+  expect choose_hint(morning, Notes { crosses: [cross] }) == :wrong_cross(cross)
+}
+
+test "hints lead to the answer from any notes" (
+  hotel: Hotel,
+  number: u16,
+  scribbles: List<(u8, u8, Bool)>,
+) {
+  set_time_limit(300s)
+  morning = Morning(hotel, Int(number) + 1)
+  var notes = Notes {}
+  for (place, choice, is_arrow) in scribbles {
+    lounger = Int(place) % morning.puzzle.size()
+    neighbors = morning.puzzle.deck.neighbors[lounger]
+    if is_arrow {
+      notes.draw(Arrow { earlier: lounger, later: neighbors[Int(choice) % neighbors.size] })
+    } else {
+      notes.toggle(Cross { lounger, wave: Int(choice) % hotel.wave_count + 1 })
+    }
+  }
+
+  while choose_hint(morning, notes) is some(hint) { hint.apply(edit notes) }
+
+  expect Outlook.on(morning.puzzle, notes).waves() == morning.answer
+}
