@@ -7,7 +7,6 @@ pub view Desk() {
   <aside class="desk">
     <Progress/>
     <Attendant/>
-    if game.selected is some(lounger) { <Inspector lounger={lounger}/> }
     <Tools/>
   </aside>
 }
@@ -57,6 +56,20 @@ view Briefing() {
 
 view Tools() {
   <div class="tools">
+    if game.selected is some(lounger) { <Inspector lounger={lounger}/> }
+    <div class="buttons">
+      // One button does both jobs, so that it keeps the focus from one hint to the next.
+      <button class="primary" on.click={game.advance_hint()}>
+        if game.hint is none {
+          <Icon name={icons.lightbulb}/>"Hint"
+        } else {
+          <Icon name={icons.pencil}/>"Do it for me"
+        }
+      </button>
+      if game.hint is not none {
+        <button on.click={game.dismiss_hint()}>"Hide the hint"</button>
+      }
+    </div>
     <div class="buttons">
       <button disabled={not game.can_undo} on.click={game.undo()}>
         <Icon name={icons.undo_2}/>"Undo"

@@ -1,16 +1,19 @@
 // The puzzle that's being played, and all that the player has done to it.
 import extra/undo { History }
+import ./advice { explain_hint }
 import ./chains { arrows_along }
+import ./hints { Hint, choose_hint }
 import ./morning { Morning }
 import ./notes { Arrow, Cross, Notes }
 import ./outlook { Outlook }
-import ./remarks { explain_trouble }
+import ./remarks { Remark, explain_trouble }
 import ./trouble { find_trouble }
 
 pub var morning = Morning(:motel, 1)
 var written = Notes {}
 var history = History<Notes>.new()
 pub var selected: Int? = none
+pub var hint: Hint? = none
 
 // The loungers that a drag has passed through. Its arrows show at once, but they're only written
 // down when it ends.
@@ -20,9 +23,15 @@ pub live puzzle = @morning.puzzle
 pub live deck = @puzzle.deck
 pub live notes = with_chain(@written, @trail)
 pub live outlook = Outlook.on(@puzzle, @notes)
-pub live remark = find_trouble(@puzzle, @notes).map(it => explain_trouble(@puzzle, @outlook, it))
+pub live remark = current_remark()
 pub live can_undo = @history.can_undo()
 pub live can_redo = @history.can_redo()
+
+// A hint gives way as soon as a drag has drawn something, since that may be trouble of its own.
+fn current_remark() -> Remark? {
+  if @hint is some(hint) and @trail.size < 2 { return explain_hint(@puzzle, @written, hint) }
+  explain_trouble(@puzzle, @outlook, try find_trouble(@puzzle, @notes))
+}
 
 fn with_chain(take changed: Notes, chain: [Int]) -> Notes {
   for arrow in arrows_along(chain) { changed.draw(arrow) }
@@ -62,6 +71,20 @@ pub fn toggle_cross(lounger: Int, wave: Int) {
   write(changed)
 }
 
+pub fn dismiss_hint() { @hint = none }
+
+// Shows a hint, or follows the one that's showing.
+pub fn advance_hint() {
+  followed = @hint else {
+    @hint = choose_hint(@morning, @written)
+    return
+  }
+
+  var changed = @written
+  followed.apply(edit changed)
+  write(changed)
+}
+
 pub fn clear() { write(Notes {}) }
 
 pub fn undo() {
@@ -79,4 +102,7 @@ fn write(take changed: Notes) {
   after_change()
 }
 
-fn after_change() { drop_trail() }
+fn after_change() {
+  drop_trail()
+  dismiss_hint()
+}

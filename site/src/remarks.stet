@@ -1,7 +1,7 @@
 // What the attendant says, and what on the deck is lit up meanwhile.
 import ./chains { arrows_along, loop_in }
 import ./deck { letter }
-import ./notes { Arrow }
+import ./notes { Arrow, Cross }
 import ./outlook { Outlook }
 import ./puzzle { Puzzle }
 import ./trouble { Trouble }
@@ -13,15 +13,20 @@ pub data Remark {
   tone: Tone,
   title: Text,
   text: Text,
-  // These loungers are outlined, and these arrows are colored.
+  // These loungers are outlined, and these arrows and crosses are colored.
   loungers: List<Int>,
   arrows: List<Arrow> = [],
+  crosses: List<Cross> = [],
+  // These arrows are lit, but keep their usual color.
+  evidence: List<Arrow> = [],
   // Whether the loungers are labeled in order, with the waves that they'd need.
   counts_waves: Bool = false,
 }
 
 pub fn Remark.lights(self, lounger: Int) -> Bool {
-  @loungers.has(lounger) or @arrows.any(arrow => arrow.touches(lounger))
+  @loungers.has(lounger)
+    or (@arrows + @evidence).any(arrow => arrow.touches(lounger))
+    or @crosses.any(cross => cross.lounger == lounger)
 }
 
 pub fn explain_trouble(puzzle: Puzzle, outlook: Outlook, trouble: Trouble) -> Remark {

@@ -54,7 +54,17 @@ fn paint_spotlight(pen: Pen, layout: Layout, remark: Remark, unrolled: [F64]) {
     })
   }
 
+  for arrow in remark.evidence { paint_arrow(pen, layout, arrow, ink) }
   for arrow in remark.arrows { paint_arrow(pen, layout, arrow, color) }
+  for cross in remark.crosses {
+    chip = loungers.chip_center(cross.wave, game.puzzle.wave_count)
+    placed(
+      pen,
+      center_of(layout, cross.lounger) + chip,
+      0.0,
+      () => loungers.paint_strike(pen, color),
+    )
+  }
 }
 
 // A link that has no arrow gets a faint mark, if the waves at its ends have decided its direction.

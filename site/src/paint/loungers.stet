@@ -79,6 +79,12 @@ pub fn paint_possible_waves(pen: Pen, possible: [Int], wave_count: Size) {
   }
 }
 
+// Marks a wave that a hint would cross out.
+pub fn paint_strike(pen: Pen, color: Str) {
+  ring(pen, Point {}, 11.0, 3.0, color)
+  line(pen, Point(-7.5, 7.5), Point(7.5, -7.5), 2.5, color)
+}
+
 // The wave that a lounger would need, on a chain that's too long. One that doesn't exist stands
 // out.
 pub fn paint_needed_wave(pen: Pen, wave: Int, wave_count: Size, color: Str) {

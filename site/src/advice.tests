@@ -1,0 +1,64 @@
+import test_tabs
+import ./paint/day { tone_color }
+import ./playing { open_motel }
+import ./samples { arrows, diamond }
+
+const amber = tone_color(:hint)
+
+fn say(reason: Reason, puzzle: Puzzle, notes: Notes) -> Text {
+  conclusion = reason.conclusion(puzzle, Outlook.on(puzzle, notes))
+  explain_step(puzzle, notes, Step { reason, conclusion }).text
+}
+
+test "a hint follows the chain that its arrows make" {
+  expect say(:clue_is_met(2), diamond(4, clues: [none, none, 1, none]), Notes {
+    arrows: arrows("BAC"),
+  })
+    == "C found 1 towel, and you know where: on A. So it came before D. "
+      + "Then the chain B → A → C → D puts B in wave 1."
+}
+
+test "a hint names the chains that it relies on" {
+  expect say(:no_room(0, 3), diamond(3), Notes { arrows: arrows("AB CD") })
+    == "A came in wave 2 at the latest (A → B), and D in wave 2 at the earliest (C → D). "
+      + "They can't share it, so A came first."
+}
+
+test "a hint that crosses out waves says how many towels they'd have meant" {
+  puzzle = diamond(4, clues: [1, none, none, none])
+  expect say(:too_soon(0), puzzle, Notes {})
+    == "A found 1 towel, but in wave 1 it would have found none."
+  expect say(:too_late(0), puzzle, Notes {})
+    == "A found 1 towel, but in wave 4 it would have found at least 3."
+}
+
+test "a hint says who is shut out of a wave" {
+  var notes = Notes {}
+  notes.pick(1, 2, 3)
+  expect say(:wave_is_taken(1), diamond(3), notes)
+    == "B came in wave 2, so A and D next to it didn't."
+  expect say(:pair(0, 3), diamond(3), Notes { arrows: arrows("AB DB") })
+    == "A and D use up waves 1 and 2 between them. That leaves neither for B and C, next to them both."
+}
+
+test "a hint is shown on the deck, and changes nothing until it's followed" with test_tabs {
+  player = open_motel()
+  player.tab.click("Hint")
+  expect player.hears()
+    .starts_with("G found 2 towels, and has no neighbor to spare. So F and H came before it.")
+  expect player.outlined(amber) == "G" and player.painted_arrows(color: amber) == "FG HG"
+  player.tab.click("Hide the hint")
+  expect player.outlined(amber) == "" and player.painted_arrows() == ""
+  player.tab.click("Hint")
+  player.tab.click("Do it for me")
+  expect player.painted_arrows() == "FG HG"
+}
+
+test "a hint points out a mistake, and is dropped when the notes change" with test_tabs {
+  player = open_motel()
+  player.draw("BC")
+  player.tab.click("Hint")
+  expect player.hears() == "B didn't come before C."
+  player.tab.click("Undo")
+  expect player.tab.is_visible("Hint") and player.tab.is_visible("Who came first?")
+}
