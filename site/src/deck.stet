@@ -48,10 +48,12 @@ pub fn Deck.new(plan: Str) -> Deck {
 
 pub fn Deck.size(self) -> Size { @loungers.size }
 
+pub fn Deck.things(self) -> List<Spot> { @loungers + @water + @palms + @parasols }
+
 // The last column and the last row that have anything in them.
 pub fn Deck.far_corner(self) -> Spot {
   var corner = Spot { column: 0, row: 0 }
-  for spot in @loungers + @water + @palms + @parasols {
+  for spot in @things() {
     corner = Spot { column: max(corner.column, spot.column), row: max(corner.row, spot.row) }
   }
 
