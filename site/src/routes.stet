@@ -43,13 +43,13 @@ fn gates(corner: Paver) -> List<Paver> {
 
 fn is_blocked(deck: Deck, paver: Paver) -> Bool {
   deck.things().any(spot => paver_under(spot) == paver)
-    or deck.water.any(a => deck.water.any(b => are_adjacent(a, b) and paver_between(a, b) == paver))
+    or deck.water.any(a => deck.water.any(b => are_adjacent(a, b) and paver.is_between(a, b)))
 }
 
 fn paver_under(spot: Spot) -> Paver { Paver { column: spot.column, half_row: spot.row * 2 } }
 
-fn paver_between(a: Spot, b: Spot) -> Paver {
-  Paver { column: (a.column + b.column) / 2, half_row: a.row + b.row }
+fn Paver.is_between(self, a: Spot, b: Spot) -> Bool {
+  @half_row == a.row + b.row and (2 * @column - a.column - b.column).abs() <= 1
 }
 
 fn Paver.sides(self) -> List<Paver> {

@@ -15,3 +15,7 @@ test "nobody wades between two patches of water" {
   expect is_blocked(deck, Paver { column: 3, half_row: 0 })
   expect not is_blocked(deck, Paver { column: 1, half_row: 0 })
 }
+
+test "nor cuts the corner of a pool that runs aslant" {
+  expect is_blocked(Deck("L ~\n L ~"), Paver { column: each(2, 3), half_row: 1 })
+}
