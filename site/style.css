@@ -107,6 +107,13 @@ main {
   border-radius: 50%;
 }
 
+.report { padding: 1rem; color: #fff; background: linear-gradient(#171c45, #35296b); border-radius: 14px }
+.report .clock { font-size: 2.4rem; font-variant-numeric: tabular-nums; color: #ffd98a }
+.report ol { display: grid; gap: 0.6rem; margin: 0.5rem 0 0; padding: 0; list-style: none }
+.report li { margin: 0; transition: opacity 0.4s }
+.report li.waiting { opacity: 0.55 }
+.report strong { display: inline-block; margin-right: 0.3rem; padding: 0.1rem 0.5rem; border-radius: 6px }
+
 @media (max-width: 760px) {
   .page { height: auto; min-height: 100dvh }
   .masthead { flex-wrap: wrap; padding: 0.4rem 0.75rem; gap: 0.2rem }

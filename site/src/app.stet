@@ -1,3 +1,4 @@
+import widgets/dialog
 import ./board { Board }
 import ./desk { Desk }
 
@@ -10,5 +11,6 @@ view Page() {
       <Board/>
       <Desk/>
     </main>
+    <dialog.ConfirmDialog/>
   </div>
 }

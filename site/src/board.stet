@@ -2,13 +2,18 @@
 import browser
 import ./game
 import ./layout { Layout, height_when_turned }
+import ./paint/dark { paint_light, paint_scramble }
 import ./paint/day { paint_day }
 import ./paint/scenery { paint_scenery }
 import ./paint/shapes { Pen }
 import ./point { Point }
 import ./pointer
+import ./replay
 
 const ms_to_unroll = 300.0
+
+// Coarse light is quicker to paint, and has softer edges.
+const light_density = 0.25
 
 pub view Board() {
   <div class="board" style.aspect-ratio={560.0 / height_when_turned(game.deck)}>
@@ -30,21 +35,37 @@ pub view Board() {
 
 fn animate(canvas: HTMLCanvasElement) {
   pen = canvas.get_context("2d") else return
+  light_pen = document.create_element("canvas").get_context("2d") else return
   var unrolled = List<F64>()
   var last_frame = 0.0
   loop {
     now = await Window.next_frame()
-    is_still = Window.matches_media("(prefers-reduced-motion: reduce)")
+    is_still = replay.wants_stillness()
     unroll_towels(edit unrolled, if is_still { 1.0 } else { (now - last_frame) / ms_to_unroll })
     last_frame = now
 
     size = Point(F64(canvas.client_width), F64(canvas.client_height))
     if size.x == 0.0 or size.y == 0.0 { continue }
     layout = Layout(game.deck, size)
-    prepare(canvas, pen, layout)
+    prepare(pen, layout, window.device_pixel_ratio)
     paint_scenery(pen, layout, game.deck, if is_still { 0.0 } else { now / 1000.0 })
-    paint_day(pen, layout, unrolled)
+    match replay.time {
+      some(time) => paint_night(pen, light_pen, layout, time)
+      none => paint_day(pen, layout, unrolled)
+    }
   }
+}
+
+// The light is painted on a canvas of its own, by which the picture is then multiplied.
+fn paint_night(pen: Pen, light_pen: Pen, layout: Layout, time: Int) {
+  paint_scramble(pen, layout, time)
+  prepare(light_pen, layout, light_density)
+  paint_light(light_pen, layout, time)
+  pen.save()
+  pen.reset_transform()
+  pen.global_composite_operation = :multiply
+  pen.draw_image(light_pen.canvas, 0, 0, pen.canvas.width, pen.canvas.height)
+  pen.restore()
 }
 
 fn unroll_towels(edit unrolled: List<F64>, step: F64) {
@@ -55,9 +76,10 @@ fn unroll_towels(edit unrolled: List<F64>, step: F64) {
   }
 }
 
-// Gives the canvas a pixel for each of the screen's, and has the pen measure in the deck's units.
-fn prepare(canvas: HTMLCanvasElement, pen: Pen, layout: Layout) {
-  density = window.device_pixel_ratio
+// Gives the canvas `density` pixels for each CSS pixel, and has the pen measure in the deck's
+// units.
+fn prepare(pen: Pen, layout: Layout, density: F64) {
+  canvas = pen.canvas
   width = (layout.size.x * density).to_int_clamped(1, 16_384)
   height = (layout.size.y * density).to_int_clamped(1, 16_384)
   if canvas.width != width { canvas.width = width }

@@ -1,13 +1,20 @@
 // The attendant's desk, beside the pool, which has all of the words and buttons.
 import icons { Icon }
+import widgets/dialog
 import ./game
 import ./inspector { Inspector }
+import ./replay
+import ./report { Report }
 
 pub view Desk() {
-  <aside class="desk">
-    <Progress/>
-    <Attendant/>
-    <Tools/>
+  <aside class="desk" tabindex="-1">
+    if replay.time is some(time) {
+      <Report time={time}/>
+    } else {
+      <Progress/>
+      <Attendant/>
+      <Tools/>
+    }
   </aside>
 }
 
@@ -68,6 +75,8 @@ view Tools() {
       </button>
       if game.hint is not none {
         <button on.click={game.dismiss_hint()}>"Hide the hint"</button>
+      } else {
+        <button on.click={give_up()}><Icon name={icons.moon}/>"Show the answer"</button>
       }
     </div>
     <div class="buttons">
@@ -82,4 +91,16 @@ view Tools() {
       </button>
     </div>
   </div>
+}
+
+action give_up() {
+  skip if running
+
+  is_sure = await dialog.confirm(
+    "Watch what happened?",
+    detail: "The replay gives away every wave. Your notes will stay as they are.",
+    accept: "Watch",
+    decline: "Keep trying",
+  )
+  if is_sure { game.show_answer() }
 }

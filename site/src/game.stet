@@ -7,6 +7,8 @@ import ./morning { Morning }
 import ./notes { Arrow, Cross, Notes }
 import ./outlook { Outlook }
 import ./remarks { Remark, explain_trouble }
+import ./replay
+import ./routes { find_routes }
 import ./trouble { find_trouble }
 
 pub var morning = Morning(:motel, 1)
@@ -24,6 +26,7 @@ pub live deck = @puzzle.deck
 pub live notes = with_chain(@written, @trail)
 pub live outlook = Outlook.on(@puzzle, @notes)
 pub live remark = current_remark()
+pub live guest_routes = find_routes(@deck)
 pub live can_undo = @history.can_undo()
 pub live can_redo = @history.can_redo()
 
@@ -83,6 +86,11 @@ pub fn advance_hint() {
   var changed = @written
   followed.apply(edit changed)
   write(changed)
+}
+
+pub fn show_answer() {
+  drop_trail()
+  replay.start(@puzzle.wave_count)
 }
 
 pub fn clear() { write(Notes {}) }

@@ -26,6 +26,15 @@ pub fn Morning.new(hotel: Hotel, number: Int) -> Morning {
   morning
 }
 
+pub fn Morning.loungers_in(self, wave: Int) -> List<Int> {
+  var found = List<Int>()
+  for lounger, its_wave in @answer {
+    if its_wave == wave { found.push(lounger) }
+  }
+
+  found
+}
+
 fn Morning.hide_clues(edit self, percent_to_keep: Int, edit rng: Rng) {
   var order = List.filled_by(@puzzle.size(), lounger => lounger)
   rng.shuffle(edit order)

@@ -2,6 +2,7 @@
 import ./game
 import ./layout { Layout, Target }
 import ./point { Point }
+import ./replay
 
 // A quick drag reports few positions, so this many are tried between each and the next.
 const steps_per_move = 12
@@ -13,7 +14,7 @@ pub var position = Point {}
 pub var hovered: Target? = none
 
 pub fn press(event: PointerEvent) {
-  if event.button != 0 or is_second_finger(event) { return }
+  if event.button != 0 or is_second_finger(event) or replay.time is not none { return }
   follow(event)
   @held = Press { id: event.id, target: @hovered }
   game.drop_trail()
@@ -66,7 +67,7 @@ fn is_second_finger(event: PointerEvent) -> Bool { @held is some(first) and firs
 fn follow(event: PointerEvent) {
   layout = layout_for(event)
   @position = layout.from_pixels(Point(event.x, event.y))
-  @hovered = layout.target_at(game.deck, @position)
+  @hovered = if replay.time is none { layout.target_at(game.deck, @position) } else { none }
 }
 
 fn layout_for(event: PointerEvent) -> Layout { Layout(game.deck, Point(event.width, event.height)) }

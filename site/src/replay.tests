@@ -1,0 +1,55 @@
+import test_tabs { css, wait }
+import ./playing { Player, open_motel }
+import ./paint/loungers { wave_color }
+import ./point { Point }
+
+with test_tabs
+
+fn watch(player: Player) {
+  player.tab.click("Show the answer")
+  player.tab.click("Watch")
+}
+
+test "the replay is dark, lists the waves as they come, and ends on the answer in daylight" {
+  player = open_motel()
+  watch(player)
+  wait(1s)
+  expect player.color_at(Point {}).r < 60
+  expect player.tab.texts(css(".report li"))
+    == ["Wave 1 C, D and H", "Wave 2 still in bed", "Wave 3 still in bed"]
+  player.tab.set_frame_rate(4)
+  wait(15s)
+  expect player.tab.texts(css(".report li"))
+    == ["Wave 1 C, D and H", "Wave 2 A, E and F", "Wave 3 B, G and I"]
+  expect player.painted_waves() == "2 3 1 1 2 2 3 1 3"
+  expect player.painted_arrows(color: wave_color(1)) == "CB CE DA DF HE HG HI"
+  expect player.painted_arrows(color: wave_color(2)) == "AB EI FG"
+  expect player.tab.is_visible("6:30 am") and player.tab.is_visible("Play")
+}
+
+test "partway through the night, only the earlier waves' towels are down" {
+  player = open_motel()
+  watch(player)
+  player.tab.type("Time of night", "4400")
+  wait(2s)
+
+  // Even in the dark, the first wave's towel is far bluer than bare wood.
+  laid = [0, 1, 2, 3, 4, 5, 6, 7, 8].filter(
+    it => player.color_at(player.center(it) + Point(0.0, 12.0)).b > 100
+  )
+  expect laid == [2, 3, 7]
+  expect player.tab.is_visible("4:46 am")
+}
+
+test "the answer is only shown if it's wanted, and the notes can't be changed meanwhile" {
+  player = open_motel()
+  player.draw("HG")
+  player.tab.click("Show the answer")
+  player.tab.click("Keep trying")
+  expect player.tab.count(css(".report")) == 0
+  watch(player)
+  player.draw("AB")
+  player.click("CE")
+  player.tab.click("Back to the puzzle")
+  expect player.painted_arrows() == "HG"
+}
