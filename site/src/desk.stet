@@ -5,6 +5,7 @@ import ./game
 import ./inspector { Inspector }
 import ./replay
 import ./report { Report }
+import ./words
 
 pub view Desk() {
   <aside class="desk" tabindex="-1">
@@ -39,6 +40,11 @@ view Attendant() {
       if game.remark is some(remark) {
         <h2>{remark.title}</h2>
         <p>{remark.text}</p>
+      } else if game.is_solved {
+        <h2>"Case closed!"</h2>
+        <p>
+          "{words.names(game.morning.loungers_in(1))} came first. The attendant will be having a word."
+        </p>
       } else {
         <Briefing/>
       }
@@ -64,21 +70,7 @@ view Briefing() {
 view Tools() {
   <div class="tools">
     if game.selected is some(lounger) { <Inspector lounger={lounger}/> }
-    <div class="buttons">
-      // One button does both jobs, so that it keeps the focus from one hint to the next.
-      <button class="primary" on.click={game.advance_hint()}>
-        if game.hint is none {
-          <Icon name={icons.lightbulb}/>"Hint"
-        } else {
-          <Icon name={icons.pencil}/>"Do it for me"
-        }
-      </button>
-      if game.hint is not none {
-        <button on.click={game.dismiss_hint()}>"Hide the hint"</button>
-      } else {
-        <button on.click={give_up()}><Icon name={icons.moon}/>"Show the answer"</button>
-      }
-    </div>
+    if game.is_solved { <SolvedButtons/> } else { <HelpButtons/> }
     <div class="buttons">
       <button disabled={not game.can_undo} on.click={game.undo()}>
         <Icon name={icons.undo_2}/>"Undo"
@@ -90,6 +82,30 @@ view Tools() {
         <Icon name={icons.eraser}/>"Clear"
       </button>
     </div>
+  </div>
+}
+
+view HelpButtons() {
+  <div class="buttons">
+    // One button does both jobs, so that it keeps the focus from one hint to the next.
+    <button class="primary" on.click={game.advance_hint()}>
+      if game.hint is none {
+        <Icon name={icons.lightbulb}/>"Hint"
+      } else {
+        <Icon name={icons.pencil}/>"Do it for me"
+      }
+    </button>
+    if game.hint is not none {
+      <button on.click={game.dismiss_hint()}>"Hide the hint"</button>
+    } else {
+      <button on.click={give_up()}><Icon name={icons.moon}/>"Show the answer"</button>
+    }
+  </div>
+}
+
+view SolvedButtons() {
+  <div class="buttons">
+    <button on.click={game.show_answer()}><Icon name={icons.moon}/>"Watch the replay"</button>
   </div>
 }
 

@@ -27,6 +27,7 @@ pub live notes = with_chain(@written, @trail)
 pub live outlook = Outlook.on(@puzzle, @notes)
 pub live remark = current_remark()
 pub live guest_routes = find_routes(@deck)
+pub live is_solved = @morning.is_solved(Outlook.on(@puzzle, @written))
 pub live can_undo = @history.can_undo()
 pub live can_redo = @history.can_redo()
 
@@ -106,8 +107,19 @@ pub fn redo() {
 }
 
 fn write(take changed: Notes) {
+  was_solved = @is_solved
   if changed != @written { @history.record(replace(edit @written, changed)) }
   after_change()
+  if @is_solved and not was_solved { celebrate() }
+}
+
+// The last towel has time to unroll before night falls.
+action celebrate() {
+  restart if running
+
+  @selected = none
+  await sleep(1s)
+  if @is_solved and replay.time is none { show_answer() }
 }
 
 fn after_change() {

@@ -2,6 +2,7 @@
 import random { Rng }
 import ./arrivals { make_up_arrivals }
 import ./hotels { Hotel }
+import ./outlook { Outlook }
 import ./puzzle { Puzzle, towels_found }
 import ./solver { is_only_answer, solve }
 
@@ -24,6 +25,14 @@ pub fn Morning.new(hotel: Hotel, number: Int) -> Morning {
     else panic("with every clue showing, the arrows can be read off from the first wave onward")
   morning.hide_clues(hotel.clue_percent, edit rng)
   morning
+}
+
+// The player has won once every lounger is down to one wave, and those waves keep the rules.
+pub fn Morning.is_solved(self, outlook: Outlook) -> Bool {
+  claim result == (outlook.waves() == @answer)
+
+  waves = outlook.waves() else return false
+  @puzzle.is_solved_by(waves)
 }
 
 pub fn Morning.loungers_in(self, wave: Int) -> List<Int> {

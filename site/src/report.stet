@@ -8,7 +8,9 @@ import ./words
 
 pub view Report(time: Int) {
   <div class="report">
-    <h2>"What really happened"</h2>
+    <h2>
+      if game.is_solved { "Case closed!" } else { "What really happened" }
+    </h2>
     <p class="clock">{night.clock(game.puzzle.wave_count, time)}</p>
     <ol>
       for wave in 1..=game.puzzle.wave_count {
