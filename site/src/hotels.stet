@@ -1,4 +1,5 @@
 // The four hotels, from the easiest to the hardest, and the decks that each may have.
+import json { Json }
 import ./deck { Deck }
 
 // At least `clue_percent` of a hotel's towels show a clue.
@@ -8,6 +9,8 @@ pub table Hotel | title: Str | wave_count: Size | clue_percent: Int {
   resort        | "Resort"   | 5                | 70
   palace        | "Palace"   | 6                | 0
 }
+
+pub Hotel is Json
 
 pub fn Hotel.deck(self, morning: Int) -> Deck {
   plans = match self {

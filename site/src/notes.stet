@@ -1,8 +1,13 @@
 // What the player has written down: arrows between neighbors, and waves that are crossed out.
+import json { Json }
 
 pub data Arrow { earlier: Int, later: Int }
 pub data Cross { lounger: Int, wave: Int }
 pub data Notes { arrows: List<Arrow> = [], crosses: List<Cross> = [] }
+
+pub Arrow is Json
+pub Cross is Json
+pub Notes is Json
 
 pub fn Arrow.reversed(self) -> Arrow { Arrow { earlier: @later, later: @earlier } }
 

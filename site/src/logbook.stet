@@ -1,0 +1,52 @@
+// What's kept between visits: the notes on the puzzles that were played most recently.
+import json { Json }
+import ./hotels { Hotel }
+import ./notes { Notes }
+import ./puzzle { Puzzle }
+
+// The whole logbook is saved after each move, so it's kept short.
+const max_entries = 100
+
+pub type MorningNumber = Int where it >= 1
+pub data Case { hotel: Hotel, number: MorningNumber }
+pub data Entry { case: Case, notes: Notes }
+
+// The latest entry is last.
+pub data Logbook { entries: List<Entry> = [] }
+
+pub Case is Json
+pub Entry is Json
+pub Logbook is Json
+
+pub fn Logbook.record(edit self, case: Case, notes: Notes) {
+  @entries.retain(entry => entry.case != case)
+  @entries.push(Entry { case, notes })
+  if @entries.size <= max_entries { return }
+
+  // The entry that marks the player's place at a hotel stays, however old it is.
+  if @entries.find_where(entry => entry.case != @latest_at(entry.case.hotel)) is some(oldest) {
+    _ = @entries.remove(oldest)
+  }
+}
+
+pub fn Logbook.latest(self) -> Case { @latest_at(@entries.last()?.case.hotel else :motel) }
+
+pub fn Logbook.latest_at(self, hotel: Hotel) -> Case {
+  @entries.last_where(entry => entry.case.hotel == hotel)?.case else Case { hotel, number: 1 }
+}
+
+// Saved text can say anything, so this leaves out any note that couldn't be made on the puzzle.
+pub fn Logbook.notes_on(self, case: Case, puzzle: Puzzle) -> Notes {
+  var notes = Notes {}
+  entry = @entries.last_where(it => it.case == case) else return notes
+  for arrow in entry.notes.arrows {
+    if puzzle.deck.neighbors.get(arrow.earlier) is some(near) and near.has(arrow.later) {
+      notes.draw(arrow)
+    }
+  }
+
+  notes.crosses = entry.notes.crosses.filter(
+    it => 0 <= it.lounger < puzzle.size() and 1 <= it.wave <= puzzle.wave_count
+  )
+  notes
+}
