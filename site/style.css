@@ -34,8 +34,29 @@
   white-space: nowrap;
 }
 
-main {
+.masthead [role="tablist"] { gap: 0.25rem; margin: 0; border: 0; box-shadow: none }
+
+.masthead [role="tab"] {
+  display: block;
+  margin: 0;
+  padding: 0.3rem 1rem;
+  font-weight: 700;
+  line-height: 1.2;
+  color: #fff;
+  border: 0;
+  border-radius: 10px;
+  box-shadow: none;
+}
+
+.masthead [role="tab"] small { display: block; font-weight: 400; color: inherit }
+.masthead [role="tab"]:hover { background: rgb(255 255 255 / 0.16) }
+.masthead [role="tab"][aria-selected="true"] { color: var(--ink); background: var(--paper) }
+
+.poolside {
   display: grid;
+  height: 100%;
+  margin: 0;
+  padding: 0;
   grid-template: minmax(0, 1fr) / minmax(0, 1fr) 22rem;
 }
 
@@ -52,9 +73,12 @@ main {
   border-left: 1px solid #ead6bd;
 }
 
-.desk h2 { margin: 0; font-size: 1.3rem }
+.desk h2 { margin: 0; font-family: var(--font-heading); font-size: 1.3rem }
 .desk p { margin: 0 }
 .desk progress { width: 100% }
+.calendar { display: flex; align-items: center }
+.calendar h2 { margin-right: auto }
+.tally { margin-top: -0.75rem }
 .buttons { display: flex; gap: 0.4rem }
 .buttons > * { flex: 1; white-space: nowrap }
 .tools { display: grid; gap: 0.4rem; margin-top: auto }
@@ -118,7 +142,9 @@ main {
   .page { height: auto; min-height: 100dvh }
   .masthead { flex-wrap: wrap; padding: 0.4rem 0.75rem; gap: 0.2rem }
   .masthead h1 { font-size: 1.35rem }
-  main { display: flex; flex-direction: column }
+  .masthead [role="tablist"] { order: 1; width: 100% }
+  .masthead [role="tab"] { flex: 1; padding-inline: 0 }
+  .poolside { display: flex; flex-direction: column }
 
   /* With no height of its own, the board takes the shape of its deck. */
   .board { height: auto; max-height: 92dvh }

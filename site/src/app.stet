@@ -1,15 +1,29 @@
 import widgets/dialog
+import widgets/tabs
 import ./board { Board }
 import ./desk { Desk }
+import ./game
+import ./hotels { Hotel }
 
 view Page() {
   <div class="page light">
     <header class="masthead">
       <h1>"Towels Before Dawn"</h1>
+      <tabs.Tabs
+        id="hotels"
+        aria-label="Hotels"
+        items={Hotel.all}
+        selected={game.case.hotel}
+        on.select={game.visit(value)}
+      >
+        view label(hotel) { "{hotel.title} "<small>"{hotel.wave_count} waves"</small> }
+      </tabs.Tabs>
     </header>
     <main>
-      <Board/>
-      <Desk/>
+      <tabs.Panel id="hotels" class="poolside">
+        <Board/>
+        <Desk/>
+      </tabs.Panel>
     </main>
     <dialog.ConfirmDialog/>
   </div>

@@ -4,11 +4,12 @@ import widgets/dialog
 import ./game
 import ./inspector { Inspector }
 import ./replay
-import ./report { Report }
+import ./report { NextMorningButton, Report }
 import ./words
 
 pub view Desk() {
   <aside class="desk" tabindex="-1">
+    <Calendar/>
     if replay.time is some(time) {
       <Report time={time}/>
     } else {
@@ -17,6 +18,23 @@ pub view Desk() {
       <Tools/>
     }
   </aside>
+}
+
+view Calendar() {
+  <nav class="calendar" aria-label="Mornings">
+    <h2>"{game.case.hotel.title}, morning {game.case.number}"</h2>
+    <button
+      class="icon ghost"
+      aria-label="The morning before"
+      disabled={game.case.number == 1}
+      on.click={game.skip_mornings(-1)}
+    >
+      <Icon name={icons.chevron_left}/>
+    </button>
+    <button class="icon ghost" aria-label="The morning after" on.click={game.skip_mornings(1)}>
+      <Icon name={icons.chevron_right}/>
+    </button>
+  </nav>
 }
 
 view Progress() {
@@ -105,6 +123,7 @@ view HelpButtons() {
 
 view SolvedButtons() {
   <div class="buttons">
+    <NextMorningButton/>
     <button on.click={game.show_answer()}><Icon name={icons.moon}/>"Watch the replay"</button>
   </div>
 }

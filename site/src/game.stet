@@ -1,8 +1,11 @@
 // The puzzle that's being played, and all that the player has done to it.
+import storage
 import extra/undo { History }
 import ./advice { explain_hint }
 import ./chains { arrows_along }
 import ./hints { Hint, choose_hint }
+import ./hotels { Hotel }
+import ./logbook { Case, Logbook, MorningNumber }
 import ./morning { Morning }
 import ./notes { Arrow, Cross, Notes }
 import ./outlook { Outlook }
@@ -11,8 +14,11 @@ import ./replay
 import ./routes { find_routes }
 import ./trouble { find_trouble }
 
-pub var morning = Morning(:motel, 1)
-var written = Notes {}
+live saved = storage.slot("logbook", Logbook {}, on.outside_change: catch_up())
+
+pub var case = @saved.value.latest()
+pub var morning = Morning(@case.hotel, @case.number)
+var written = @saved.value.notes_on(@case, @morning.puzzle)
 var history = History<Notes>.new()
 pub var selected: Int? = none
 pub var hint: Hint? = none
@@ -41,6 +47,36 @@ fn with_chain(take changed: Notes, chain: [Int]) -> Notes {
   for arrow in arrows_along(chain) { changed.draw(arrow) }
 
   changed
+}
+
+pub fn visit(hotel: Hotel) {
+  if hotel != @case.hotel { open(@saved.value.latest_at(hotel)) }
+}
+
+pub fn skip_mornings(count: Int) {
+  if MorningNumber.of(@case.number + count) is some(number) { open(Case { ..@case, number }) }
+}
+
+fn open(chosen: Case) {
+  celebrate.stop()
+  replay.close()
+  @case = chosen
+  @morning = Morning(chosen.hotel, chosen.number)
+  @written = @saved.value.notes_on(chosen, @morning.puzzle)
+  @selected = none
+  @history.clear()
+  after_change()
+}
+
+// Takes over what another tab has written on this puzzle. Undo would erase that, so it starts
+// afresh.
+fn catch_up() {
+  latest = @saved.value.notes_on(@case, @puzzle)
+  if latest == @written { return }
+  @written = latest
+  @history.clear()
+  drop_trail()
+  dismiss_hint()
 }
 
 // Going back to the lounger before takes the last arrow away again.
@@ -125,4 +161,6 @@ action celebrate() {
 fn after_change() {
   drop_trail()
   dismiss_hint()
+  (played, kept) = (@case, @written)
+  @saved.change(it => it.record(played, kept))
 }

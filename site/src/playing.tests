@@ -67,7 +67,9 @@ pub fn Player.painted_waves(self) -> Text {
   for lounger in 0..@deck.size() {
     var waves = ""
     for wave in 1..=@wave_count {
-      corner = @center(lounger) + chip_center(wave, @wave_count) + Point(-5.5, -6.0)
+      // This reads a corner of the chip that's clear of the words on a settled towel.
+      chip = chip_center(wave, @wave_count)
+      corner = @center(lounger) + chip + Point(-5.5, if chip.y > 30.0 { 6.0 } else { -6.0 })
       if @hex_at(corner) == wave_color(wave) { waves.add("{wave}") }
     }
 

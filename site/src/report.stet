@@ -44,5 +44,12 @@ pub view Report(time: Int) {
       </button>
       <button on.click={replay.close()}>"Back to the puzzle"</button>
     </div>
+    <NextMorningButton/>
   </div>
+}
+
+pub view NextMorningButton() {
+  <button class="primary" on.click={game.skip_mornings(1)}>
+    <Icon name={icons.sunrise}/>"Next morning"
+  </button>
 }

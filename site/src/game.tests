@@ -1,0 +1,61 @@
+import test_tabs { css, open_tab, wait }
+import ./playing { Player, open_motel }
+
+with test_tabs
+
+test "each puzzle keeps its own notes, and the page reopens where it was" {
+  player = open_motel()
+  player.draw("HG")
+  player.click("I")
+  player.tab.click("Villa 4 waves")
+  expect player.tab.is_disabled("Undo") and player.tab.is_disabled("Clear")
+  player.tab.click("The morning after")
+  player.tab.reload()
+  expect player.tab.is_visible("Villa, morning 2")
+  player.tab.click("Motel 3 waves")
+  expect player.tab.is_disabled("The morning before")
+  expect player.painted_arrows() == "HG"
+}
+
+test "two tabs on one puzzle build on each other's notes" {
+  set_time_limit(120s)
+  first = open_motel()
+  second = open_motel()
+  first.draw("HG")
+  first.tab.click("Hint")
+  second.draw("AB")
+  expect first.tab.is_disabled("Undo") and first.tab.is_visible("Hint")
+  first.draw("CE")
+  expect second.painted_arrows() == "AB CE HG"
+  first.tab.click("Villa 4 waves")
+  expect second.tab.is_visible("Motel, morning 1")
+}
+
+test "moving on straight after a win doesn't give away the next answer" {
+  player = open_motel()
+  player.draw("DAB DFG HEI CE")
+  player.tab.click("Next morning")
+  wait(2s)
+  expect player.tab.is_visible("Motel, morning 2") and player.tab.is_visible("Who came first?")
+}
+
+test "hints alone solve the largest hotel, and leaving it ends its replay" {
+  set_time_limit(120s)
+  tab = open_tab("/")
+  tab.set_frame_rate(4)
+  tab.click("Palace 6 waves")
+  while tab.is_visible("Hint") {
+    tab.click("Hint")
+    tab.click("Do it for me")
+  }
+
+  wait(2s)
+  tab.click("Back to the puzzle")
+  palace = Morning(:palace, 1)
+  expect Player(tab, palace.puzzle.deck, 6).painted_waves()
+    == palace.answer.map(wave => "{wave}").join(" ")
+  tab.click("Watch the replay")
+  expect tab.count(css(".report")) == 1
+  tab.click("Motel 3 waves")
+  expect tab.is_visible("0 of 9 loungers settled")
+}
