@@ -138,6 +138,13 @@
 .report li.waiting { opacity: 0.55 }
 .report strong { display: inline-block; margin-right: 0.3rem; padding: 0.1rem 0.5rem; border-radius: 6px }
 
+.masthead .help { color: #fff; white-space: nowrap }
+.masthead .help:hover { background: rgb(255 255 255 / 0.16) }
+
+.guide { width: 38rem; color: var(--ink) }
+.guide header { display: flex; align-items: center; justify-content: space-between }
+.guide h2 { margin: 0; font: 700 1.5rem var(--font-heading) }
+
 @media (max-width: 760px) {
   .page { height: auto; min-height: 100dvh }
   .masthead { flex-wrap: wrap; padding: 0.4rem 0.75rem; gap: 0.2rem }

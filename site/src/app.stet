@@ -3,10 +3,12 @@ import widgets/tabs
 import ./board { Board }
 import ./desk { Desk }
 import ./game
+import ./help { Help }
 import ./hotels { Hotel }
+import ./keys
 
 view Page() {
-  <div class="page light">
+  <div class="page light" on.keydown={keys.press(event)}>
     <header class="masthead">
       <h1>"Towels Before Dawn"</h1>
       <tabs.Tabs
@@ -18,6 +20,7 @@ view Page() {
       >
         view label(hotel) { "{hotel.title} "<small>"{hotel.wave_count} waves"</small> }
       </tabs.Tabs>
+      <Help/>
     </header>
     <main>
       <tabs.Panel id="hotels" class="poolside">

@@ -1,0 +1,58 @@
+import icons { Icon }
+import widgets/dialog
+import widgets/shortcuts
+import ./keys
+
+pub view Help() {
+  var is_open = false
+
+  <button class="ghost help" on.click={@is_open = true}>
+    <Icon name={icons.life_buoy}/>"How to play"
+  </button>
+  if @is_open {
+    <dialog.Dialog class="guide" aria-label="The rules" on.close={@is_open = false}>
+      <header>
+        <h2>"How to play"</h2>
+        <button class="primary" on.click={@is_open = false}>"To the pool"</button>
+      </header>
+      <Rules/>
+      <h3>"Keys"</h3>
+      <shortcuts.Sheet commands={keys.commands(1)}/>
+      <p class="muted">"The other waves have their own digits."</p>
+    </dialog.Dialog>
+  }
+}
+
+view Rules() {
+  <p>
+    "By sunrise every lounger has a towel on it. The guests crept down in waves, starting with wave 1. "
+    "Find each lounger's wave. There's just one answer, and you never need to guess."
+  </p>
+  <ul>
+    <li>
+      "Loungers that are joined by a line are "
+      <strong>"neighbors"</strong>
+      ". They never share a wave."
+    </li>
+    <li>
+      "A clue such as "
+      <span class="clue">"2"</span>
+      " counts exactly the neighbors from earlier waves."
+    </li>
+  </ul>
+  <h3>"Your notes"</h3>
+  <ul>
+    <li>
+      <strong>"Drag"</strong>
+      " from an earlier lounger to a later one, and on through as many as you like. "
+      "Or click between two to draw an arrow, turn it round or remove it."
+    </li>
+    <li>
+      "Each step along a "
+      <strong>"chain"</strong>
+      " needs a later wave, so arrows narrow the waves for you. "
+      "A chain that needs more waves than there were turns red."
+    </li>
+    <li><strong>"Select"</strong> " a lounger to cross out waves, or to say which it came in."</li>
+  </ul>
+}

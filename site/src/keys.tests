@@ -1,0 +1,37 @@
+import test_tabs
+import ./playing { Player, open_motel }
+
+with test_tabs
+
+fn press_all(player: Player, names: Str) {
+  for name in names.words() { player.tab.press(name) }
+}
+
+test "keys select loungers, pick and cross out waves, undo and redo" {
+  player = open_motel()
+  press_all(player, "1 n 2 4 n x 1 p p 3 ctrl+z")
+  expect player.painted_waves() == "2 23 123 123 123 123 123 123 123"
+  press_all(player, "ctrl+shift+z")
+  expect player.painted_waves() == "2 23 123 123 123 123 123 123 3"
+}
+
+test "Escape abandons a drag" {
+  player = open_motel()
+  player.start_drag("ABC")
+  press_all(player, "escape")
+  player.tab.pointer_up()
+  expect player.painted_arrows() == ""
+}
+
+test "keys leave the notes alone behind the help, and during the replay" {
+  player = open_motel()
+  player.tab.click("How to play")
+  press_all(player, "h h")
+  player.tab.click("To the pool")
+  player.tab.click("Show the answer")
+  player.tab.click("Watch")
+  press_all(player, "h h escape")
+  expect player.painted_arrows() == ""
+  press_all(player, "h h")
+  expect player.painted_arrows() == "FG HG"
+}
