@@ -10,6 +10,10 @@
   --paper: #fffaf2;
 }
 
+@media (prefers-reduced-motion: no-preference) {
+  :root { scroll-behavior: smooth }
+}
+
 .page {
   display: grid;
   grid-template: auto minmax(0, 1fr) / minmax(0, 1fr);
@@ -81,6 +85,7 @@
 .tally { margin-top: -0.75rem }
 .buttons { display: flex; gap: 0.4rem }
 .buttons > * { flex: 1; white-space: nowrap }
+.counter { display: flex; flex: 1; flex-direction: column; gap: 1rem }
 .tools { display: grid; gap: 0.4rem; margin-top: auto }
 
 .inspector {
@@ -155,4 +160,36 @@
 
   /* With no height of its own, the board takes the shape of its deck. */
   .board { height: auto; max-height: 92dvh }
+  .page:has(.report) .board { max-height: max(100dvh - 27rem, 20rem) }
+
+  .desk { display: contents }
+  .desk > * { margin: 0.4rem 0.75rem }
+  .desk h2 { font-size: 1.1rem }
+  .desk > .calendar { order: -1; margin-block: 0 }
+
+  /* The room for the counter never changes, so the deck can't shift under a finger as it grows. */
+  .page:has(.counter) { padding-bottom: 21rem }
+
+  .desk > .counter {
+    position: fixed;
+    inset: auto 0 0;
+    gap: 0.4rem;
+    max-height: 60dvh;
+    margin: 0;
+    padding: 0.5rem;
+    overflow-y: auto;
+    background: var(--paper);
+    box-shadow: 0 -4px 14px rgb(60 30 20 / 0.18);
+  }
+
+  .attendant { padding: 0.5rem 0.7rem; font-size: 0.85rem; line-height: 1.3 }
+  .attendant p { margin-top: 0.2rem }
+  .attendant.idle { display: none }
+  .inspector { gap: 0.25rem; padding: 0.4rem 0.5rem }
+  .links { display: flex }
+  .links button { flex: 1; padding-inline: 0 }
+  .report { padding: 0.6rem 0.8rem; font-size: 0.85rem }
+  .report h2 { float: left }
+  .report .clock { font-size: 1.1rem; text-align: right }
+  .report ol { grid-template-columns: 1fr 1fr; gap: 0.3rem }
 }

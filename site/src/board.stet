@@ -8,6 +8,7 @@ import ./paint/scenery { paint_scenery }
 import ./paint/shapes { Pen }
 import ./point { Point }
 import ./pointer
+import ./remarks { Remark }
 import ./replay
 
 const ms_to_unroll = 300.0
@@ -16,6 +17,13 @@ const ms_to_unroll = 300.0
 const light_density = 0.25
 
 pub view Board() {
+  task follow_the_action {
+    restart on game.hint, replay.time is none
+
+    if replay.time is not none { window.scroll_to(0, 0) }
+    if game.hint is not none and game.remark is some(remark) { scroll_to(remark) }
+  }
+
   <div class="board" style.aspect-ratio={560.0 / height_when_turned(game.deck)}>
     <canvas
       role="img"
@@ -31,6 +39,15 @@ pub view Board() {
       on.touchstart={if not game.trail.is_empty() { event.prevent_default() }}
     ></canvas>
   </div>
+}
+
+// On a phone the deck can be taller than the room above the buttons. Elsewhere nothing scrolls.
+fn scroll_to(remark: Remark) {
+  box = document.element("canvas").get_bounding_client_rect()
+  lounger = remark.loungers.first() else remark.arrows[0].earlier
+  layout = Layout(game.deck, Point(box.width, box.height))
+  top = box.top + layout.to_pixels(layout.center(game.deck.loungers[lounger])).y
+  window.scroll_by(0, top - F64(Window.size().1) * 0.3)
 }
 
 fn animate(canvas: HTMLCanvasElement) {

@@ -14,8 +14,10 @@ pub view Desk() {
       <Report time={time}/>
     } else {
       <Progress/>
-      <Attendant/>
-      <Tools/>
+      <div class="counter">
+        <Attendant/>
+        <Tools/>
+      </div>
     }
   </aside>
 }
@@ -49,9 +51,12 @@ view Progress() {
 }
 
 view Attendant() {
+  live has_begun = game.selected is not none or not game.notes.is_empty()
+
   <div
     class="attendant"
     class.alarm={game.remark?.tone == :alarm}
+    class.idle={game.remark is none and not game.is_solved and @has_begun}
     class.hint={game.remark?.tone == :hint}
   >
     <div role="status">

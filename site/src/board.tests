@@ -1,0 +1,54 @@
+import test_tabs { css, open_blank_tab, wait }
+import ./hotels { Hotel }
+import ./playing { Player }
+
+with test_tabs
+
+fn open_palace_on_phone() -> Player {
+  tab = open_blank_tab()
+  tab.add_touch_screen()
+  tab.set_reduced_motion(true)
+  tab.resize(360, 740)
+  tab.visit("/")
+  tab.set_frame_rate(10)
+  tab.click("Palace 6 waves")
+  Player(tab, Hotel.palace.deck(1), 6)
+}
+
+// Gives how far the page scrolled.
+fn swipe(player: Player, from: Point, to: Point) -> F64 {
+  player.tab.finger_down(css("canvas"), from.x, from.y)
+  start = player.tab.bounding_box(css("canvas")).y
+  player.tab.finger_move(css("canvas"), to.x, to.y)
+  player.tab.finger_up()
+  start - player.tab.bounding_box(css("canvas")).y
+}
+
+test "on a phone, a finger draws from a lounger and scrolls from the pool" {
+  player = open_palace_on_phone()
+  expect not player.tab.overflows_horizontally(css("html"))
+  expect swipe(player, player.pixel("B"), player.pixel("A")) == 0.0
+  pool = player.layout.to_pixels(player.layout.center(player.deck.water[0])) - Point(0.0, 20.0)
+  expect swipe(player, pool, pool - Point(0.0, 60.0)) > 0.0
+  player.click("A")
+  expect player.tab.texts(css(".links button")) == ["B → A", "A ? F", "A ? G"]
+}
+
+test "on a phone, each hint's lounger is brought out from behind the buttons" {
+  set_time_limit(120s)
+  player = open_palace_on_phone()
+  for _ in 0..8 {
+    player.tab.click("Hint")
+    wait(200ms)
+    y = player.tab.bounding_box(css("canvas")).y + player.pixel(player.hears()[..1]).y
+    expect 0.0 < y < player.tab.bounding_box(css(".counter")).y
+    player.tab.click("Do it for me")
+  }
+}
+
+test "with reduced motion, the replay waits at its end" {
+  player = open_palace_on_phone()
+  player.tab.click("Show the answer")
+  player.tab.click("Watch")
+  expect player.tab.is_visible("6:30 am") and player.tab.is_visible("Play")
+}
