@@ -72,7 +72,9 @@ fn subjects(reason: Reason) -> List<Int> {
 fn evidence(puzzle: Puzzle, outlook: Outlook, reason: Reason) -> List<Arrow> {
   match reason {
     :clue_is_met(lounger) | :too_late(lounger) => known_earlier(puzzle, outlook, lounger)
-    :clue_needs_all(lounger) | :too_soon(lounger) => known_later(puzzle, outlook, lounger)
+    :clue_needs_all(lounger) =>
+      known_earlier(puzzle, outlook, lounger) + known_later(puzzle, outlook, lounger)
+    :too_soon(lounger) => known_later(puzzle, outlook, lounger)
     :no_room(earlier, later) =>
       arrows_along(chain_out_of(outlook, earlier)) + arrows_along(chain_into(outlook, later))
     :wave_is_taken(_) | :pair(_, _) => []
@@ -85,7 +87,8 @@ fn argument(puzzle: Puzzle, outlook: Outlook, step: Step) -> Text {
   crossed_waves = step.conclusion.crosses.map(cross => cross.wave)
   match step.reason {
     :clue_is_met(lounger) => argue_met(puzzle, outlook, lounger, arrows.map(it => it.later))
-    :clue_needs_all(lounger) => argue_needs_all(puzzle, lounger, arrows.map(it => it.earlier))
+    :clue_needs_all(lounger) =>
+      argue_needs_all(puzzle, outlook, lounger, arrows.map(it => it.earlier))
     :no_room(earlier, later) => argue_no_room(outlook, earlier, later)
     :wave_is_taken(lounger) => argue_taken(outlook, lounger, crossed_loungers)
     :too_soon(lounger) => argue_too_soon(puzzle, outlook, lounger, crossed_waves)
@@ -100,9 +103,10 @@ fn argue_met(puzzle: Puzzle, outlook: Outlook, lounger: Int, rest: [Int]) -> Tex
   "{finding(puzzle, lounger)}{places}. So it came before {words.names(rest)}."
 }
 
-fn argue_needs_all(puzzle: Puzzle, lounger: Int, rest: [Int]) -> Text {
-  "{finding(puzzle, lounger)}, and has no neighbor to spare. "
-    + "So {words.names(rest)} came before it."
+fn argue_needs_all(puzzle: Puzzle, outlook: Outlook, lounger: Int, rest: [Int]) -> Text {
+  possible = puzzle.deck.neighbors[lounger].filter(other => not outlook.is_before(lounger, other))
+  "{finding(puzzle, lounger)}, which can only have been on {words.names(possible)}. "
+    + "So it came after {words.names(rest)}."
 }
 
 fn argue_no_room(outlook: Outlook, earlier: Int, later: Int) -> Text {

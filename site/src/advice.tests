@@ -45,7 +45,7 @@ test "a hint is shown on the deck, and changes nothing until it's followed" with
   player = open_motel()
   player.tab.click("Hint")
   expect player.hears()
-    .starts_with("G found 2 towels, and has no neighbor to spare. So F and H came before it.")
+    .starts_with("G found 2 towels, which can only have been on F and H. So it came after F and H.")
   expect player.outlined(amber) == "G" and player.painted_arrows(color: amber) == "FG HG"
   player.tab.click("Hide the hint")
   expect player.outlined(amber) == "" and player.painted_arrows() == ""
@@ -61,4 +61,13 @@ test "a hint points out a mistake, and is dropped when the notes change" with te
   expect player.hears() == "B didn't come before C."
   player.tab.click("Undo")
   expect player.tab.is_visible("Hint") and player.tab.is_visible("Who came first?")
+}
+
+test "a hint stays up until all of its arrows have been drawn by hand" with test_tabs {
+  player = open_motel()
+  player.tab.click("Hint")
+  player.draw("FG")
+  expect player.painted_arrows(color: amber) == "HG"
+  player.draw("HG")
+  expect player.tab.is_visible("Hint") and player.painted_arrows() == "FG HG"
 }

@@ -11,7 +11,10 @@ import ./pointer
 import ./remarks { Remark }
 import ./replay
 
-const ms_to_unroll = 300.0
+const transition_ms = 300.0
+
+// On a phone, every deck is drawn at the scale that fits this many units across the screen.
+const widest_turned_deck = 560.0
 
 // Coarse light is quicker to paint, and has softer edges.
 const light_density = 0.25
@@ -24,7 +27,7 @@ pub view Board() {
     if game.hint is not none and game.remark is some(remark) { scroll_to(remark) }
   }
 
-  <div class="board" style.aspect-ratio={560.0 / height_when_turned(game.deck)}>
+  <div class="board" style.aspect-ratio={widest_turned_deck / height_when_turned(game.deck)}>
     <canvas
       role="img"
       aria-label="The pool deck"
@@ -54,11 +57,14 @@ fn animate(canvas: HTMLCanvasElement) {
   pen = canvas.get_context("2d") else return
   light_pen = document.create_element("canvas").get_context("2d") else return
   var unrolled = List<F64>()
+  var dimmed = 0.0
   var last_frame = 0.0
   loop {
     now = await Window.next_frame()
     is_still = replay.wants_stillness()
-    unroll_towels(edit unrolled, if is_still { 1.0 } else { (now - last_frame) / ms_to_unroll })
+    step = if is_still { 1.0 } else { (now - last_frame) / transition_ms }
+    unroll_towels(edit unrolled, step)
+    dimmed = if game.remark is none { max(dimmed - step, 0.0) } else { min(dimmed + step, 1.0) }
     last_frame = now
 
     size = Point(F64(canvas.client_width), F64(canvas.client_height))
@@ -68,7 +74,7 @@ fn animate(canvas: HTMLCanvasElement) {
     paint_scenery(pen, layout, game.deck, if is_still { 0.0 } else { now / 1000.0 })
     match replay.time {
       some(time) => paint_night(pen, light_pen, layout, time)
-      none => paint_day(pen, layout, unrolled)
+      none => paint_day(pen, layout, unrolled, dimmed)
     }
   }
 }

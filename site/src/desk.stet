@@ -79,7 +79,7 @@ view Briefing() {
   <h2>"Who came first?"</h2>
   <p>
     "The guests came in " <strong>"{game.puzzle.wave_count} waves"</strong>
-    ", and neighbors never came in the same one. A " <span class="clue">"2"</span>
+    ", and neighbors never came in the same one. A clue of " <span class="clue">"2"</span>
     " means that exactly two neighbors' towels were there already."
   </p>
   if game.selected is none {
@@ -128,8 +128,8 @@ view HelpButtons() {
 
 view SolvedButtons() {
   <div class="buttons">
-    <NextMorningButton/>
     <button on.click={game.show_answer()}><Icon name={icons.moon}/>"Watch the replay"</button>
+    <NextMorningButton/>
   </div>
 }
 

@@ -3,7 +3,7 @@ import storage
 import extra/undo { History }
 import ./advice { explain_hint }
 import ./chains { arrows_along }
-import ./hints { Hint, choose_hint }
+import ./hints { Hint, choose_hint, rest_of }
 import ./hotels { Hotel }
 import ./logbook { Case, Logbook, MorningNumber }
 import ./morning { Morning }
@@ -115,7 +115,7 @@ pub fn dismiss_hint() { @hint = none }
 
 // Shows a hint, or follows the one that's showing.
 pub fn advance_hint() {
-  followed = @hint else {
+  followed = @hint.take() else {
     @hint = choose_hint(@morning, @written)
     return
   }
@@ -145,7 +145,9 @@ pub fn redo() {
 fn write(take changed: Notes) {
   was_solved = @is_solved
   if changed != @written { @history.record(replace(edit @written, changed)) }
+  shown = @hint.take()
   after_change()
+  if shown is some(:step(step)) { @hint = rest_of(step, @morning, @written) }
   if @is_solved and not was_solved { celebrate() }
 }
 

@@ -27,6 +27,15 @@ pub fn choose_hint(morning: Morning, notes: Notes) -> Hint? {
   :step(try next_step(morning.puzzle, Outlook.on(morning.puzzle, notes)))
 }
 
+// What's left of a step that the player has begun to follow by hand, unless they've gone wrong.
+pub fn rest_of(step: Step, morning: Morning, notes: Notes) -> Hint? {
+  claim result is none or (result is some(:step(rest)) and rest.conclusion.fit(morning.answer))
+
+  if choose_hint(morning, notes) is not some(:step(_)) { return none }
+  conclusion = step.reason.conclusion(morning.puzzle, Outlook.on(morning.puzzle, notes))
+  if conclusion.is_empty() { none } else { :step(Step { reason: step.reason, conclusion }) }
+}
+
 pub fn Hint.apply(self, edit notes: Notes) {
   match self {
     :wrong_arrow(arrow) => notes.erase(arrow)

@@ -18,8 +18,9 @@ pub table tone_color(tone: Tone) -> Str {
   :alarm => "#d81e2c"
 }
 
-// `unrolled` says how far each settled lounger's colored towel has been laid out.
-pub fn paint_day(pen: Pen, layout: Layout, unrolled: [F64]) {
+// `unrolled` says how far each settled lounger's colored towel has been laid out, and `dimmed` how
+// far the deck has faded behind a remark.
+pub fn paint_day(pen: Pen, layout: Layout, unrolled: [F64], dimmed: F64) {
   for lounger, neighbors in game.deck.neighbors {
     for other in neighbors {
       if lounger < other { paint_link(pen, layout, lounger, other) }
@@ -31,16 +32,16 @@ pub fn paint_day(pen: Pen, layout: Layout, unrolled: [F64]) {
   }
 
   for arrow in game.notes.arrows { paint_arrow(pen, layout, arrow, ink) }
+  wash(pen, "rgb(52 44 140 / {0.33 * dimmed})")
   if game.remark is some(remark) { paint_spotlight(pen, layout, remark, unrolled) }
   if game.trail.last() is some(lounger) and pointer.hovered != :lounger(lounger) {
     arrows.paint_tether(pen, center_of(layout, lounger), pointer.position)
   }
 }
 
-// Dims the deck, and then paints what the remark is about over the top.
+// Paints what the remark is about again, on top of the dimmed deck.
 fn paint_spotlight(pen: Pen, layout: Layout, remark: Remark, unrolled: [F64]) {
   color = tone_color(remark.tone)
-  wash(pen, "rgb(35 28 80 / 0.36)")
   for lounger, share in unrolled {
     if not remark.lights(lounger) { continue }
     placed(pen, center_of(layout, lounger), 0.0, () => {

@@ -6,7 +6,7 @@ import ../point { Point }
 import ./shapes { Pen, disc, ink, label, line, ring, shadow, shadow_offset, slab, stroke, white }
 
 pub const wave_colors: List<Literal> = [
-  "#3548a8", "#8a42b8", "#cf2f78", "#cc4e14", "#96700a", "#17805c",
+  "#3548a8", "#8a42b8", "#cf2f78", "#cc4e14", "#2c8534", "#0a7f9e",
 ]
 
 const towel_top = -28.0

@@ -9,7 +9,7 @@ import ./shapes {
 }
 
 const tile_size = 62.0
-const pool_radius = 56.0
+const pool_radius = 47.0
 
 pub fn paint_scenery(pen: Pen, layout: Layout, deck: Deck, seconds: F64) {
   paint_terrace(pen, layout)
@@ -76,8 +76,8 @@ fn paint_glints(pen: Pen, center: Point, patch: Int, seconds: F64) {
   for glint in 0..5 {
     seed = patch * 11 + glint
     phase = seconds * 0.9 + jitter(seed) * tau
-    x = center.x + jitter(seed + 70) * 26.0 + phase.cos() * 4.0
-    y = center.y + F64(glint - 2) * 15.0
+    x = center.x + jitter(seed + 70) * 18.0 + phase.cos() * 4.0
+    y = center.y + F64(glint - 2) * 13.0
     pen.begin_path()
     pen.move_to(x - 11.0, y)
     pen.bezier_curve_to(x - 3.0, y - 7.0, x + 3.0, y + 7.0, x + 11.0, y)
@@ -86,7 +86,7 @@ fn paint_glints(pen: Pen, center: Point, patch: Int, seconds: F64) {
 }
 
 fn paint_flamingo(pen: Pen, mooring: Point, seconds: F64) {
-  center = mooring + Point((seconds * 0.21).sin(), (seconds * 0.13).cos()) * 15.0
+  center = mooring + Point((seconds * 0.21).sin(), (seconds * 0.13).cos()) * 9.0
   ring(pen, center + shadow_offset * 0.7, 14.0, 11.0, "rgb(10 90 130 / 0.25)")
   placed(pen, center, seconds * 0.1 - 0.6, () => {
     oval(pen, Point(-19.0, 0.0), Point(7.0, 4.0), "#f2709c")
