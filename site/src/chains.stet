@@ -24,18 +24,19 @@ pub fn too_long_chain(arrows: [Arrow], lounger_count: Size, wave_count: Size) ->
   // This has the longest chain that's known to end at each lounger.
   var longest = List.filled_by(lounger_count, lounger => List.filled(1, Int(lounger)))
   loop {
-    invariant longest.size == lounger_count
     invariant every lounger, chain in longest {
       is_chain(chain, arrows) and 1 <= chain.size <= wave_count and chain[chain.size - 1] == lounger
     }
 
     arrow = arrows.first_where(it => longest[it.later].size <= longest[it.earlier].size) else {
+      // No chain can grow, so the length of each lounger's chain will do as its wave.
       prove is_schedule(longest.map(chain => Int(chain.size)), arrows, wave_count)
       return none
     }
 
     chain = copy longest[arrow.earlier] + [arrow.later]
     if chain.size > wave_count {
+      // Its last lounger would need a wave that doesn't exist.
       prove every waves: List<Int> { not is_schedule(waves, arrows, wave_count) } by {
         chain_climbs(chain, arrows, waves, wave_count, chain.size - 1)
       }

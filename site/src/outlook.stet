@@ -39,12 +39,6 @@ pub fn Outlook.on(puzzle: Puzzle, notes: Notes) -> Outlook {
     if is_answer(puzzle, waves) and notes.fit(waves) { result.allows(waves) }
   }
 
-  prove every waves: List<Int> {
-    if is_answer(puzzle, waves) and notes.fit(waves) {
-      is_candidate(waves, notes, puzzle.size(), puzzle.wave_count)
-    }
-  }
-
   Outlook(notes, puzzle.size(), puzzle.wave_count)
 }
 
@@ -54,11 +48,7 @@ fn earliest_waves(notes: Notes, lounger_count: Size, wave_count: Size) -> List<I
 
   var earliest = List.filled(lounger_count, 1)
   for _ in 0..wave_count {
-    invariant earliest.size == lounger_count and are_floors(earliest, notes, wave_count)
-
     for arrow in notes.arrows {
-      invariant earliest.size == lounger_count and are_floors(earliest, notes, wave_count)
-
       wave = first_open(notes, arrow.earlier, earliest[arrow.earlier])
       prove every waves: List<Int> {
         if is_candidate(waves, notes, lounger_count, wave_count) {
@@ -80,11 +70,7 @@ fn latest_waves(notes: Notes, lounger_count: Size, wave_count: Size) -> List<Int
 
   var latest = List.filled(lounger_count, Int(wave_count))
   for _ in 0..wave_count {
-    invariant latest.size == lounger_count and are_ceilings(latest, notes, wave_count)
-
     for arrow in notes.arrows {
-      invariant latest.size == lounger_count and are_ceilings(latest, notes, wave_count)
-
       wave = last_open(notes, arrow.later, latest[arrow.later])
       prove every waves: List<Int> {
         if is_candidate(waves, notes, lounger_count, wave_count) {

@@ -26,12 +26,6 @@ pub fn find_trouble(puzzle: Puzzle, notes: Notes) -> Trouble? {
   }
 
   if chains.too_long_chain(notes.arrows, puzzle.size(), puzzle.wave_count) is some(chain) {
-    prove every waves: List<Int> {
-      if is_answer(puzzle, waves) and notes.fit(waves) {
-        chains.is_schedule(waves, notes.arrows, puzzle.wave_count)
-      }
-    }
-
     return :too_long(chain)
   }
 
@@ -65,9 +59,6 @@ fn broken_clue(puzzle: Puzzle, outlook: Outlook, lounger: Int) -> Trouble? {
   neighbors = puzzle.deck.neighbors[lounger]
   found = neighbors.count(other => outlook.is_before(other, lounger))
   possible = neighbors.count(other => not outlook.is_before(lounger, other))
-  prove every waves: List<Int> {
-    if is_answer(puzzle, waves) and outlook.allows(waves) { found <= clue <= possible }
-  }
 
   if found > clue { return :too_many_earlier(lounger, clue, found) }
   if possible < clue { return :too_few_earlier(lounger, clue, possible) }
