@@ -40,6 +40,7 @@ fn explain_step(puzzle: Puzzle, take notes: Notes, step: Step) -> Remark {
     loungers: subjects(step.reason),
     arrows: step.conclusion.arrows,
     crosses: step.conclusion.crosses,
+    witnesses: witnesses(puzzle, step.reason),
     evidence: evidence(puzzle, before, step.reason),
   }
 
@@ -66,6 +67,14 @@ fn subjects(reason: Reason) -> List<Int> {
   match reason {
     :clue_is_met(a) | :clue_needs_all(a) | :wave_is_taken(a) | :too_soon(a) | :too_late(a) => [a]
     :no_room(a, b) | :pair(a, b) => [a, b]
+  }
+}
+
+// A count of towels can only be checked by looking at every neighbor's waves.
+fn witnesses(puzzle: Puzzle, reason: Reason) -> List<Int> {
+  match reason {
+    :too_soon(lounger) | :too_late(lounger) => puzzle.deck.neighbors[lounger]
+    else => []
   }
 }
 

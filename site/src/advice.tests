@@ -32,6 +32,13 @@ test "a hint that crosses out waves says how many towels they'd have meant" {
     == "A found 1 towel, but in wave 4 it would have found at least 3."
 }
 
+test "a hint that counts towels lights the neighbors, and nobody else" {
+  puzzle = diamond(4, clues: [none, 1, none, none])
+  conclusion = Reason.too_soon(1).conclusion(puzzle, Outlook.on(puzzle, Notes {}))
+  remark = explain_step(puzzle, Notes {}, Step { reason: :too_soon(1), conclusion })
+  expect [0, 1, 2, 3].filter(lounger => remark.lights(lounger)) == [0, 1, 3]
+}
+
 test "a hint says who is shut out of a wave" {
   var notes = Notes {}
   notes.pick(1, 2, 3)

@@ -17,14 +17,15 @@ pub data Remark {
   loungers: List<Int>,
   arrows: List<Arrow> = [],
   crosses: List<Cross> = [],
-  // These arrows are lit, but keep their usual color.
+  // These loungers and arrows are lit, but keep their usual colors.
+  witnesses: List<Int> = [],
   evidence: List<Arrow> = [],
   // Whether the loungers are labeled in order, with the waves that they'd need.
   counts_waves: Bool = false,
 }
 
 pub fn Remark.lights(self, lounger: Int) -> Bool {
-  @loungers.has(lounger)
+  (@loungers + @witnesses).has(lounger)
     or (@arrows + @evidence).any(arrow => arrow.touches(lounger))
     or @crosses.any(cross => cross.lounger == lounger)
 }
