@@ -44,3 +44,11 @@ test "a win that's undone at once has no replay" {
   wait(2s)
   expect player.tab.is_visible("Who came first?")
 }
+
+test "the page survives being used at random" {
+  set_time_limit(120s)
+  player = open_motel()
+  player.draw("DABC")
+  player.click("E")
+  player.tab.run_random_steps(60)
+}

@@ -3,7 +3,7 @@ import browser
 import ../point { Point }
 import ./shapes { Pen, disc, ink, line, placed, ring, stroke, white }
 
-const faint = "#b98f70"
+pub const faint = "#b98f70"
 
 pub fn paint_open_link(pen: Pen, from: Point, to: Point) {
   line(pen, from, to, 2.5, "rgb(160 112 78 / 0.4)")

@@ -1,0 +1,49 @@
+import test_tabs { wait }
+import ../playing { Player, open_motel }
+
+with test_tabs
+
+// Reads a white digit from a dark clue. Only a 0 has a hole in the middle, and a 2's top is wider
+// than a 1's.
+fn read_clue(player: Player, lounger: Int) -> Text {
+  center = player.center(lounger) + loungers.clue_center
+  if player.hex_at(center + Point(-10.0, 0.0)) != ink { return "-" }
+  if player.color_at(center + Point(3.7, -3.0)).r < 150 { return "1" }
+  if player.color_at(center + Point(0.0, 1.5)).r < 150 { "0" } else { "2" }
+}
+
+fn read_clues(player: Player) -> Text {
+  wait(200ms)
+  List.filled_by(player.deck.size(), lounger => read_clue(player, lounger)).join("")
+}
+
+test "each clue is painted on its towel, and turns pale once all its neighbors are decided" {
+  player = open_motel()
+  expect read_clues(player) == "1---21202"
+  player.draw("DA")
+  expect read_clues(player) == "1---21202"
+  player.draw("AB")
+  expect read_clues(player) == "----21202"
+}
+
+test "when waves decide a link, its faint mark points at the later lounger" {
+  player = open_motel()
+  player.click("A")
+  player.tab.click("Cross out wave 3")
+  player.click("B")
+  player.tab.click("Came in wave 3")
+  wait(200ms)
+  middle = player.center(0).toward(player.center(1), 0.5)
+  expect player.hex_at(middle + Point(3.0, 3.7)) == arrows.faint
+  expect player.hex_at(middle + Point(-3.0, 3.7)) != arrows.faint
+}
+
+test "on a chain that's too long, only the last lounger is marked as needing a missing wave" {
+  player = open_motel()
+  player.draw("CBAD")
+  wait(200ms)
+  marked = [0, 1, 2, 3].filter(
+    it => player.hex_at(player.center(it) + Point(0.0, 35.0)) == tone_color(:alarm)
+  )
+  expect marked == [3]
+}
