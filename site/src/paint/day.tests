@@ -1,4 +1,5 @@
-import test_tabs { wait }
+import test_tabs { open_tab, wait }
+import ../hotels { Hotel }
 import ../playing { Player, open_motel }
 
 with test_tabs
@@ -46,4 +47,21 @@ test "on a chain that's too long, only the last lounger is marked as needing a m
     it => player.hex_at(player.center(it) + Point(0.0, 35.0)) == tone_color(:alarm)
   )
   expect marked == [3]
+}
+
+test "a hint strikes through just the waves that it rules out" {
+  set_time_limit(120s)
+  tab = open_tab("/")
+  tab.set_frame_rate(10)
+  tab.click("Resort 5 waves")
+  while not tab.is_visible("Not that early") { tab.press("h") }
+
+  wait(200ms)
+  player = Player(tab, Hotel.resort.deck(1), 5)
+  expect player.hears() == "Q found 3 towels, but in wave 1, 2 or 3 it would have found at most 2."
+  q = player.center(16)
+  struck = [1, 2, 3, 4, 5].filter(
+    wave => player.hex_at(q + loungers.chip_center(wave, 5)) == tone_color(:hint)
+  )
+  expect struck == [1, 2, 3]
 }
