@@ -35,7 +35,7 @@ These hold for every call that returns. That the searches end, and that nothing 
 | A chain is reported as too long exactly when no choice of waves could satisfy your arrows. It's made of your own arrows, has more loungers than there are waves, and comes ahead of any other broken rule. | chains.stet, trouble.stet |
 | Notes that agree with the answer are never reported as breaking a rule. | trouble.stet |
 | A lounger never loses a wave that your notes leave room for. | outlook.stet |
-| What a hint adds to your notes follows from the rules and the notes so far, and a note that it calls wrong is wrong. | reasons.stet, hints.stet |
+| The arrows and crosses that a hint suggests are true of the answer, and a note that it calls wrong is wrong. | reasons.stet, hints.stet |
 | A puzzle counts as solved exactly when every lounger is down to its wave in the answer. | morning.stet |
 | In the replay's timetable, each wave has laid its towels before a later one sets out. | night.stet |
 
@@ -45,8 +45,8 @@ These hold for every call that returns. That the searches end, and that nothing 
 - Narrowing removes every wave that the notes rule out, which is compared with trying them all on four loungers.
 - Broken clues, shared waves and loungers with no wave left are noticed.
 - The words of hints and warnings, the chains that hints trace, picking a loop out of a chain, and the guests' routes.
-- All that the page does: dragging, touch, keys, Undo, saving, two tabs at once and a phone's layout.
-- All that it shows, including the highlight of rule 3. Tests read arrows, outlines, clues and waves back from the canvas's pixels. They tell a wave by its color, so the lettering of waves and loungers has only been checked by eye.
+- The controls: dragging, touch, keys, Undo, saving, two tabs at once and a phone's layout.
+- What the page shows, including the highlight of rule 3. Tests read arrows, outlines, clues and waves back from the canvas's pixels. They tell a wave by its color, so the lettering of waves and loungers has only been checked by eye.
 
 ## The code
 
