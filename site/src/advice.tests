@@ -4,6 +4,7 @@ import ./playing { open_motel }
 import ./samples { arrows, diamond }
 
 const amber = tone_color(:hint)
+const red = tone_color(:alarm)
 
 fn say(reason: Reason, puzzle: Puzzle, notes: Notes) -> Text {
   conclusion = reason.conclusion(puzzle, Outlook.on(puzzle, notes))
@@ -77,4 +78,63 @@ test "a hint stays up until all of its arrows have been drawn by hand" with test
   expect player.painted_arrows(color: amber) == "HG"
   player.draw("HG")
   expect player.tab.is_visible("Hint") and player.painted_arrows() == "FG HG"
+}
+
+test "a chain that's too long stays highlighted while a hint names its arrow" with test_tabs {
+  set_time_limit(120s)
+  player = open_motel()
+  player.draw("DABC EH")
+  before = player.tab.screen()
+  player.tab.click("Hint")
+  expect player.highlight() == "ABCD / ABC?D / AB BC DA"
+  expect player.hears() == "B didn't come before C."
+  player.tab.click("Hide the hint")
+  expect player.highlight() == "ABCD / ABC?D / AB BC DA"
+  expect player.hears() == "D → A → B → C needs 4 waves, and there were only 3."
+  expect player.tab.screen() == before
+}
+
+test "following a hint on a chain removes that arrow alone" with test_tabs {
+  set_time_limit(120s)
+  player = open_motel()
+  player.draw("DABC EH")
+  player.tab.click("Hint")
+  player.tab.click("Do it for me")
+  expect player.painted_waves() == "2 3 123 1 12 123 123 23 123"
+  expect player.outlined(red) == "" and player.labeled() == ""
+  expect player.painted_arrows() == "AB DA EH"
+  player.tab.click("Hint")
+  expect player.hears() == "E didn't come before H."
+}
+
+test "a loop stays highlighted while a hint names its arrow" with test_tabs {
+  set_time_limit(120s)
+  player = open_motel()
+  player.draw("EIHE BA")
+  player.tab.press("h")
+  expect player.highlight() == "EHI /  / EI HE IH"
+  expect player.hears() == "I didn't come before H."
+}
+
+test "of a chain's backward arrows, a hint names the one that was drawn last" with test_tabs {
+  set_time_limit(120s)
+  player = open_motel()
+  for (chains, hint) in [
+    ("BADF", "A didn't come before D."),
+    ("ADF BA", "B didn't come before A."),
+  ] {
+    player.draw(chains)
+    player.tab.click("Hint")
+    expect player.highlight() == "ABDF / ABDF? / AD BA DF"
+    expect player.hears() == hint
+    player.tab.click("Clear")
+  }
+}
+
+test "with no chain that's too long, a hint marks just the latest mistake" with test_tabs {
+  player = open_motel()
+  player.draw("BC EH")
+  player.tab.click("Hint")
+  expect player.highlight() == " /  / EH"
+  expect player.hears() == "E didn't come before H."
 }

@@ -3,6 +3,7 @@ import test_tabs { BrowserTab, TestColor, css, open_tab, wait }
 import ./deck { Deck, letter }
 import ./hotels { Hotel }
 import ./layout { Layout }
+import ./paint/day { tone_color }
 import ./paint/loungers { chip_center, wave_color }
 import ./paint/shapes { ink }
 import ./point { Point }
@@ -105,6 +106,26 @@ pub fn Player.outlined(self, color: Str) -> Text {
   }
 
   found
+}
+
+// The letters of the loungers that are labeled with a wave that they'd need, as in "ABC?D". A
+// question mark follows one whose wave doesn't exist.
+pub fn Player.labeled(self) -> Text {
+  wait(200ms)
+  var found = ""
+  for lounger in 0..@deck.size() {
+    color = @hex_at(@center(lounger) + Point(0.0, 35.0))
+    if color == "#ffe3e0" { found.add(letter(lounger)) }
+    if color == tone_color(:alarm) { found.add("{letter(lounger)}?") }
+  }
+
+  found
+}
+
+// The outlines, labels and arrows that are highlighted in red, as in "ABCD / ABC?D / AB BC DA".
+pub fn Player.highlight(self) -> Text {
+  red = tone_color(:alarm)
+  "{@outlined(red)} / {@labeled()} / {@painted_arrows(color: red)}"
 }
 
 pub fn Player.hears(self) -> Text { @tab.texts(css(".attendant p")).join(" ") }

@@ -53,3 +53,19 @@ test "the answer is only shown if it's wanted, and the notes can't be changed me
   player.tab.click("Back to the puzzle")
   expect player.painted_arrows() == "HG"
 }
+
+test "a chain that's too long is left out of the replay, and is back after it" {
+  player = open_motel()
+  player.draw("DABC")
+  watch(player)
+
+  // The replay ends in daylight, where a highlight would have its true color.
+  player.tab.type(
+    "Time of night",
+    player.tab.attribute("Time of night", "max") else panic("no max"),
+  )
+  expect player.painted_waves() == "2 3 1 1 2 2 3 1 3"
+  expect player.highlight() == " /  / "
+  player.tab.click("Back to the puzzle")
+  expect player.highlight() == "ABCD / ABC?D / AB BC DA"
+}
