@@ -1,17 +1,29 @@
-// Puts a hint into words, and follows it along the chain of arrivals that it affects.
-import ./chains { arrows_along }
+// Chooses what the attendant says. It puts a hint into words, and follows it along the chain of
+// arrivals that it affects.
+import ./chains { arrows_along, is_schedule }
 import ./deck { letter }
 import ./hints { Hint }
 import ./notes { Arrow, Notes }
 import ./outlook { Outlook }
 import ./puzzle { Puzzle }
 import ./reasons { Reason, fewest_found, most_found }
-import ./remarks { Remark, alarm, known_earlier, known_later }
+import ./remarks { Remark, alarm, explain_trouble, known_earlier, known_later }
 import ./solver { Step }
 import ./tracing { chain_into, chain_out_of, furthest_effect }
+import ./trouble { find_trouble }
 import ./words
 
-pub fn explain_hint(puzzle: Puzzle, notes: Notes, hint: Hint) -> Remark {
+// Everything that's highlighted on the deck comes from here.
+pub fn choose_remark(puzzle: Puzzle, notes: Notes, hint: Hint?) -> Remark? {
+  // When the arrows demand more waves than exist, no hint hides the chain.
+  claim (any waves: List<Int> { is_schedule(waves, notes.arrows, puzzle.wave_count) })
+    or (result is some(remark) and remark.shows_too_long(notes.arrows, puzzle.wave_count))
+
+  if hint is some(shown) { return explain_hint(puzzle, notes, shown) }
+  explain_trouble(puzzle, Outlook.on(puzzle, notes), try find_trouble(puzzle, notes))
+}
+
+fn explain_hint(puzzle: Puzzle, notes: Notes, hint: Hint) -> Remark {
   match hint {
     :wrong_arrow(arrow) => alarm(
       "One arrow is backward",

@@ -1,4 +1,9 @@
+import random
 import test_tabs
+import ./hints { choose_hint }
+import ./hotels { Hotel }
+import ./morning { Morning }
+import ./notes { Cross }
 import ./paint/day { tone_color }
 import ./playing { open_motel }
 import ./samples { arrows, diamond }
@@ -47,6 +52,48 @@ test "a hint says who is shut out of a wave" {
     == "B came in wave 2, so A and D next to it didn't."
   expect say(:pair(0, 3), diamond(3), Notes { arrows: arrows("AB DB") })
     == "A and D use up waves 1 and 2 between them. That leaves neither for B and C, next to them both."
+}
+
+// An arrow between every two neighbors, pointing either way and drawn in any order. That makes
+// many chains that are too long, and loops with chains that lead into them.
+fn tangle(puzzle: Puzzle, seed: Int) -> Notes {
+  var rng = random.new(seed)
+  var scribbles = List<Arrow>()
+  for earlier, neighbors in puzzle.deck.neighbors {
+    for later in neighbors { scribbles.push(Arrow { earlier, later }) }
+  }
+
+  rng.shuffle(edit scribbles)
+  var notes = Notes { crosses: [Cross { lounger: rng.below(puzzle.size()), wave: 1 }] }
+  for arrow in scribbles { notes.draw(arrow) }
+
+  notes
+}
+
+test "in any tangle, a hint keeps the highlight and removes its latest backward arrow" (
+  hotel: Hotel,
+  number: u16,
+) {
+  set_time_limit(300s)
+  morning = Morning(hotel, Int(number) + 1)
+  (puzzle, answer) = (morning.puzzle, morning.answer)
+  var notes = tangle(puzzle, number)
+  while find_trouble(puzzle, notes) is some(:too_long(_)) {
+    warning = choose_remark(puzzle, notes, none) else panic("no warning")
+    hint = choose_hint(morning, notes) else panic("no hint")
+    remark = choose_remark(puzzle, notes, hint) else panic("no remark")
+    expect (remark.loungers, remark.arrows, remark.counts_waves)
+      == (warning.loungers, warning.arrows, warning.counts_waves)
+
+    backward = warning.arrows.filter(it => answer[it.earlier] > answer[it.later])
+    latest = backward.max_by(it => notes.arrows.find(it) else panic("not drawn"))
+      else panic("no backward arrow")
+    expect remark.text == "{letter(latest.earlier)} didn't come before {letter(latest.later)}."
+
+    rest = Notes { ..notes, arrows: notes.arrows.filter(it => it != latest) }
+    hint.apply(edit notes)
+    expect notes == rest
+  }
 }
 
 test "a hint is shown on the deck, and changes nothing until it's followed" with test_tabs {

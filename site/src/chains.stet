@@ -5,6 +5,12 @@ pub spec fn is_chain(chain: [Int], arrows: [Arrow]) -> Bool {
   every i in 1..chain.size { arrows.has(Arrow { earlier: chain[i - 1], later: chain[i] }) }
 }
 
+// Whether these are just the arrows along the chain, in its order.
+pub spec fn are_links(arrows: [Arrow], chain: [Int]) -> Bool {
+  arrows.size == max(chain.size - 1, 0)
+    and every i, arrow in arrows { arrow == Arrow { earlier: chain[i], later: chain[i + 1] } }
+}
+
 // Whether these waves all exist, and put every arrow's loungers in its order.
 pub spec fn is_schedule(waves: [Int], arrows: [Arrow], wave_count: Int) -> Bool {
   (every wave in waves { 1 <= wave <= wave_count })
@@ -68,6 +74,8 @@ pub fn loop_in(chain: [Int]) -> List<Int>? {
 }
 
 pub fn arrows_along(chain: [Int]) -> List<Arrow> {
+  claim are_links(result, chain)
+
   var arrows = List<Arrow>()
   for i in 1..chain.size {
     arrows.push(Arrow { earlier: chain[i - 1], later: chain[i] })

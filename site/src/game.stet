@@ -1,7 +1,7 @@
 // The puzzle that's being played, and all that the player has done to it.
 import storage
 import extra/undo { History }
-import ./advice { explain_hint }
+import ./advice { choose_remark }
 import ./chains { arrows_along }
 import ./hints { Hint, choose_hint, rest_of }
 import ./hotels { Hotel }
@@ -9,10 +9,9 @@ import ./logbook { Case, Logbook, MorningNumber }
 import ./morning { Morning }
 import ./notes { Arrow, Cross, Notes }
 import ./outlook { Outlook }
-import ./remarks { Remark, explain_trouble }
+import ./remarks { Remark }
 import ./replay
 import ./routes { find_routes }
-import ./trouble { find_trouble }
 
 live saved = storage.slot("logbook", Logbook {}, on.outside_change: catch_up())
 
@@ -39,8 +38,7 @@ pub live can_redo = @history.can_redo()
 
 // A hint gives way as soon as a drag has drawn something, since that may be trouble of its own.
 fn current_remark() -> Remark? {
-  if @hint is some(hint) and @trail.size < 2 { return explain_hint(@puzzle, @written, hint) }
-  explain_trouble(@puzzle, @outlook, try find_trouble(@puzzle, @notes))
+  choose_remark(@puzzle, @notes, if @trail.size < 2 { @hint } else { none })
 }
 
 fn with_chain(take changed: Notes, chain: [Int]) -> Notes {

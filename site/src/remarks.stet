@@ -1,5 +1,5 @@
 // What the attendant says, and what on the deck is lit up meanwhile.
-import ./chains { arrows_along, loop_in }
+import ./chains { are_links, arrows_along, loop_in }
 import ./deck { letter }
 import ./notes { Arrow, Cross }
 import ./outlook { Outlook }
@@ -28,6 +28,18 @@ pub fn Remark.lights(self, lounger: Int) -> Bool {
   (@loungers + @witnesses).has(lounger)
     or (@arrows + @evidence).any(arrow => arrow.touches(lounger))
     or @crosses.any(cross => cross.lounger == lounger)
+}
+
+// Whether it highlights a chain of these arrows that's too long. Its loungers are outlined in
+// order, and are labeled unless they form a loop.
+pub spec fn Remark.shows_too_long(self, drawn: [Arrow], wave_count: Int) -> Bool {
+  @tone == :alarm
+    and (every arrow in @arrows { drawn.has(arrow) })
+    and if @counts_waves {
+      @loungers.size > wave_count and are_links(@arrows, @loungers)
+    } else {
+      @loungers.size > 0 and are_links(@arrows, [@loungers[@loungers.size - 1]] + @loungers)
+    }
 }
 
 pub fn explain_trouble(puzzle: Puzzle, outlook: Outlook, trouble: Trouble) -> Remark {
