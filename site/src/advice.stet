@@ -1,13 +1,13 @@
 // Chooses what the attendant says. It puts a hint into words, and follows it along the chain of
 // arrivals that it affects.
-import ./chains { arrows_along, is_schedule }
+import ./chains { arrows_along, arrows_to_blame, is_schedule, too_long_chain }
 import ./deck { letter }
 import ./hints { Hint }
 import ./notes { Arrow, Notes }
 import ./outlook { Outlook }
 import ./puzzle { Puzzle }
 import ./reasons { Reason, fewest_found, most_found }
-import ./remarks { Remark, alarm, explain_trouble, known_earlier, known_later }
+import ./remarks { Remark, alarm, explain_chain, explain_trouble, known_earlier, known_later }
 import ./solver { Step }
 import ./tracing { chain_into, chain_out_of, furthest_effect }
 import ./trouble { find_trouble }
@@ -19,8 +19,16 @@ pub fn choose_remark(puzzle: Puzzle, notes: Notes, hint: Hint?) -> Remark? {
   claim (any waves: List<Int> { is_schedule(waves, notes.arrows, puzzle.wave_count) })
     or (result is some(remark) and remark.shows_too_long(notes.arrows, puzzle.wave_count))
 
-  if hint is some(shown) { return explain_hint(puzzle, notes, shown) }
-  explain_trouble(puzzle, Outlook.on(puzzle, notes), try find_trouble(puzzle, notes))
+  // It's the same chain with a hint as without, and the one that choose_hint keeps to.
+  claim if too_long_chain(notes.arrows, puzzle.size(), puzzle.wave_count) is some(chain) {
+    result is some(remark) and remark.arrows == arrows_to_blame(chain)
+  }
+
+  trouble = find_trouble(puzzle, notes)
+  shown = hint else return explain_trouble(puzzle, Outlook.on(puzzle, notes), try trouble)
+  advice = explain_hint(puzzle, notes, shown)
+  some(:too_long(chain)) = trouble else return advice
+  Remark { ..explain_chain(chain, puzzle.wave_count), title: advice.title, text: advice.text }
 }
 
 fn explain_hint(puzzle: Puzzle, notes: Notes, hint: Hint) -> Remark {

@@ -147,11 +147,15 @@ test "following a hint on a chain removes that arrow alone" with test_tabs {
   player.draw("DABC EH")
   player.tab.click("Hint")
   player.tab.click("Do it for me")
-  expect player.painted_waves() == "2 3 123 1 12 123 123 23 123"
-  expect player.outlined(red) == "" and player.labeled() == ""
-  expect player.painted_arrows() == "AB DA EH"
+
+  // The chain no longer hides the clue that E → H breaks.
+  expect player.hears() == "H found no towels, but you have 1 of its neighbors there before it."
+  expect player.highlight() == "H /  / EH"
   player.tab.click("Hint")
   expect player.hears() == "E didn't come before H."
+  player.tab.click("Do it for me")
+  expect player.painted_waves() == "2 3 123 1 123 123 123 123 123"
+  expect player.painted_arrows() == "AB DA"
 }
 
 test "a loop stays highlighted while a hint names its arrow" with test_tabs {

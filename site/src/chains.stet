@@ -58,7 +58,10 @@ pub fn too_long_chain(arrows: [Arrow], lounger_count: Size, wave_count: Size) ->
 proof fn chain_climbs(chain: [Int], arrows: [Arrow], waves: [Int], wave_count: Int, at: Int) {
   require is_chain(chain, arrows), 1 <= at < chain.size
   claim if is_schedule(waves, arrows, wave_count) {
-    0 <= chain[at] < waves.size and waves[chain[at]] > at
+    0 <= chain[at] < waves.size
+      and waves[chain[at]] > at
+      and 0 <= chain[0] < waves.size
+      and waves[chain[at]] > waves[chain[0]]
   }
 
   if at > 1 { chain_climbs(chain, arrows, waves, wave_count, at - 1) }
@@ -71,6 +74,22 @@ pub fn loop_in(chain: [Int]) -> List<Int>? {
   }
 
   none
+}
+
+// The arrows that make a chain too long. If it has a loop, those that lead into it aren't to blame.
+pub fn arrows_to_blame(chain: [Int]) -> List<Arrow> {
+  require chain.size >= 2
+
+  // Even without the others, they can't do with fewer waves than the chain has loungers.
+  claim every waves: List<Int> { not is_schedule(waves, result, chain.size - 1) }
+
+  part = loop_in(chain) else copy chain
+  arrows = arrows_along(part)
+  prove every waves: List<Int> { not is_schedule(waves, arrows, chain.size - 1) } by {
+    chain_climbs(part, arrows, waves, chain.size - 1, part.size - 1)
+  }
+
+  arrows
 }
 
 pub fn arrows_along(chain: [Int]) -> List<Arrow> {

@@ -1,7 +1,9 @@
 // Chooses a hint. A mistake comes first, since nothing that's built on one can be trusted.
+import ./chains { arrows_to_blame, is_schedule, too_long_chain }
 import ./morning { Morning }
 import ./notes { Arrow, Cross, Notes }
 import ./outlook { Outlook }
+import ./puzzle { Puzzle }
 import ./solver { Step, next_step }
 
 pub type Hint = wrong_arrow(Arrow) | wrong_cross(Cross) | step(Step)
@@ -15,8 +17,23 @@ pub fn choose_hint(morning: Morning, notes: Notes) -> Hint? {
     none => notes.fit(morning.answer)
   }
 
+  // On a chain that's too long, it names the backward arrow that was drawn last. There always is
+  // one.
+  claim if too_long_chain(notes.arrows, morning.puzzle.size(), morning.puzzle.wave_count)
+      is some(chain) {
+    result is some(:wrong_arrow(arrow))
+      and arrow == notes.arrows.last_where(
+        it => arrows_to_blame(chain).has(it) and not it.fits(morning.answer)
+      )
+  }
+
   answer = morning.answer
-  if notes.arrows.last_where(it => not it.fits(answer)) is some(arrow) {
+  suspects = suspect_arrows(morning.puzzle, notes)
+  prove if not notes.arrows.any(it => suspects.has(it) and not it.fits(answer)) {
+    is_schedule(answer, suspects, morning.puzzle.wave_count)
+  }
+
+  if notes.arrows.last_where(it => suspects.has(it) and not it.fits(answer)) is some(arrow) {
     return :wrong_arrow(arrow)
   }
 
@@ -25,6 +42,12 @@ pub fn choose_hint(morning: Morning, notes: Notes) -> Hint? {
   }
 
   :step(try next_step(morning.puzzle, Outlook.on(morning.puzzle, notes)))
+}
+
+// While a chain that's too long is highlighted, a hint keeps to its arrows.
+fn suspect_arrows(puzzle: Puzzle, notes: Notes) -> List<Arrow> {
+  chain = too_long_chain(notes.arrows, puzzle.size(), puzzle.wave_count) else return notes.arrows
+  arrows_to_blame(chain)
 }
 
 // What's left of a step that the player has begun to follow by hand, unless they've gone wrong.

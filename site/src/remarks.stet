@@ -1,5 +1,5 @@
 // What the attendant says, and what on the deck is lit up meanwhile.
-import ./chains { are_links, arrows_along, loop_in }
+import ./chains { are_links, arrows_to_blame, loop_in }
 import ./deck { letter }
 import ./notes { Arrow, Cross }
 import ./outlook { Outlook }
@@ -72,18 +72,21 @@ pub fn explain_trouble(puzzle: Puzzle, outlook: Outlook, trouble: Trouble) -> Re
   }
 }
 
-fn explain_chain(chain: [Int], wave_count: Size) -> Remark {
+pub fn explain_chain(chain: [Int], wave_count: Size) -> Remark {
   if loop_in(chain) is some(circle) {
     return alarm(
       "That chain never ends",
       "{words.chain(circle)} has {letter(circle[0])} arriving before itself. No number of waves is enough.",
       circle[1..],
-      arrows_along(circle),
+      arrows_to_blame(chain),
     )
   }
 
   text = "{words.chain(chain)} needs {chain.size} waves, and there were only {wave_count}."
-  Remark { ..alarm("That chain is too long", text, chain, arrows_along(chain)), counts_waves: true }
+  Remark {
+    ..alarm("That chain is too long", text, chain, arrows_to_blame(chain)),
+    counts_waves: true,
+  }
 }
 
 pub fn alarm(title: Str, text: Str, loungers: [Int], arrows: [Arrow]) -> Remark {
