@@ -28,7 +28,12 @@ pub fn choose_remark(puzzle: Puzzle, notes: Notes, hint: Hint?) -> Remark? {
   shown = hint else return explain_trouble(puzzle, Outlook.on(puzzle, notes), try trouble)
   advice = explain_hint(puzzle, notes, shown)
   some(:too_long(chain)) = trouble else return advice
-  Remark { ..explain_chain(chain, puzzle.wave_count), title: advice.title, text: advice.text }
+  Remark {
+    ..explain_chain(chain, puzzle.wave_count),
+    title: advice.title,
+    text: advice.text,
+    culprit: advice.arrows.first(),
+  }
 }
 
 fn explain_hint(puzzle: Puzzle, notes: Notes, hint: Hint) -> Remark {

@@ -9,7 +9,6 @@ import ./playing { open_motel }
 import ./samples { arrows, diamond }
 
 const amber = tone_color(:hint)
-const red = tone_color(:alarm)
 
 fn say(reason: Reason, puzzle: Puzzle, notes: Notes) -> Text {
   conclusion = reason.conclusion(puzzle, Outlook.on(puzzle, notes))
@@ -89,6 +88,7 @@ test "in any tangle, a hint keeps the highlight and removes its latest backward 
     latest = backward.max_by(it => notes.arrows.find(it) else panic("not drawn"))
       else panic("no backward arrow")
     expect remark.text == "{letter(latest.earlier)} didn't come before {letter(latest.later)}."
+    expect remark.culprit == latest and warning.culprit is none
 
     rest = Notes { ..notes, arrows: notes.arrows.filter(it => it != latest) }
     hint.apply(edit notes)
@@ -134,11 +134,11 @@ test "a chain that's too long stays highlighted while a hint names its arrow" wi
   before = player.tab.screen()
   player.tab.click("Hint")
   expect player.highlight() == "ABCD / ABC?D / AB BC DA"
-  expect player.hears() == "B didn't come before C."
+  expect player.hears() == "B didn't come before C." and player.badged() == "BC"
   player.tab.click("Hide the hint")
   expect player.highlight() == "ABCD / ABC?D / AB BC DA"
   expect player.hears() == "D → A → B → C needs 4 waves, and there were only 3."
-  expect player.tab.screen() == before
+  expect player.tab.screen() == before and player.badged() == ""
 }
 
 test "following a hint on a chain removes that arrow alone" with test_tabs {
@@ -164,7 +164,7 @@ test "a loop stays highlighted while a hint names its arrow" with test_tabs {
   player.draw("EIHE BA")
   player.tab.press("h")
   expect player.highlight() == "EHI /  / EI HE IH"
-  expect player.hears() == "I didn't come before H."
+  expect player.hears() == "I didn't come before H." and player.badged() == "HI"
 }
 
 test "of a chain's backward arrows, a hint names the one that was drawn last" with test_tabs {
@@ -186,6 +186,6 @@ test "with no chain that's too long, a hint marks just the latest mistake" with 
   player = open_motel()
   player.draw("BC EH")
   player.tab.click("Hint")
-  expect player.highlight() == " /  / EH"
+  expect player.highlight() == " /  / EH" and player.badged() == ""
   expect player.hears() == "E didn't come before H."
 }

@@ -3,6 +3,7 @@ import test_tabs { BrowserTab, TestColor, css, open_tab, wait }
 import ./deck { Deck, letter }
 import ./hotels { Hotel }
 import ./layout { Layout }
+import ./paint/arrows { badge_color }
 import ./paint/day { tone_color }
 import ./paint/loungers { chip_center, wave_color }
 import ./paint/shapes { ink }
@@ -126,6 +127,24 @@ pub fn Player.labeled(self) -> Text {
 pub fn Player.highlight(self) -> Text {
   red = tone_color(:alarm)
   "{@outlined(red)} / {@labeled()} / {@painted_arrows(color: red)}"
+}
+
+// The links that have a badge behind their arrow, as in "BC". The letters are in order, whichever
+// way the arrow points.
+pub fn Player.badged(self) -> Text {
+  wait(200ms)
+  var found = List<Text>()
+  for lounger, neighbors in @deck.neighbors {
+    for other in neighbors {
+      offset = @center(other) - @center(lounger)
+      beside = @center(lounger) + offset / 2.0 + Point(-offset.y, offset.x) / offset.length() * 18.0
+      if lounger < other and @hex_at(beside) == badge_color {
+        found.push(letter(lounger) + letter(other))
+      }
+    }
+  }
+
+  found.join(" ")
 }
 
 pub fn Player.hears(self) -> Text { @tab.texts(css(".attendant p")).join(" ") }

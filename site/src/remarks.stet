@@ -22,6 +22,8 @@ pub data Remark {
   evidence: List<Arrow> = [],
   // Whether the loungers are labeled in order, with the waves that they'd need.
   counts_waves: Bool = false,
+  // The arrow that a hint singles out from the rest of a chain.
+  culprit: Arrow? = none,
 }
 
 pub fn Remark.lights(self, lounger: Int) -> Bool {

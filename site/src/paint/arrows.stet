@@ -4,6 +4,7 @@ import ../point { Point }
 import ./shapes { Pen, disc, ink, line, placed, ring, stroke, white }
 
 pub const faint = "#b98f70"
+pub const badge_color = "#ffe23d"
 
 pub fn paint_open_link(pen: Pen, from: Point, to: Point) {
   line(pen, from, to, 2.5, "rgb(160 112 78 / 0.4)")
@@ -29,6 +30,12 @@ pub fn paint_arrow(pen: Pen, from: Point, to: Point, color: Str) {
     pen.fill_style = color
     pen.fill()
   })
+}
+
+// Goes behind an arrow, so that it differs from the others in shape as well as in color.
+pub fn paint_badge(pen: Pen, from: Point, to: Point) {
+  disc(pen, from.toward(to, 0.5), 24.0, badge_color)
+  ring(pen, from.toward(to, 0.5), 24.0, 3.0, ink)
 }
 
 // The dotted line from a drag's last lounger to the pointer.

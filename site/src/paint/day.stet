@@ -55,6 +55,10 @@ fn paint_spotlight(pen: Pen, layout: Layout, remark: Remark, unrolled: [F64]) {
     })
   }
 
+  if remark.culprit is some(arrow) {
+    arrows.paint_badge(pen, center_of(layout, arrow.earlier), center_of(layout, arrow.later))
+  }
+
   for arrow in remark.evidence { paint_arrow(pen, layout, arrow, ink) }
   for arrow in remark.arrows { paint_arrow(pen, layout, arrow, color) }
   for cross in remark.crosses {
