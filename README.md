@@ -13,7 +13,7 @@ It's written in Stet, whose pages are experimental. It has only been tried in Ch
 
 - **Drag** from an earlier lounger to a later one, and on through others, to draw arrows. Or click between two loungers to draw an arrow, turn it round or remove it. Arrows narrow the waves along their chains.
 - **Select** a lounger to cross out waves or to pick one.
-- **Hint** points out a mistake if there is one. While a chain is too long, that's a backward arrow on the highlighted chain or loop, and the one drawn last if there are several. It gets a yellow badge. Dragging over an arrow that's already there doesn't make it newer. With no mistake, it explains one step, and follows it along a chain of arrivals.
+- **Hint** points out a mistake if there is one. While a chain is too long, that's a backward arrow on the highlighted chain or loop, and the one drawn last if there are several. It gets a yellow badge, and a phone scrolls to show it, with the rest of the chain if there's room. Dragging over an arrow that's already there doesn't make it newer. With no mistake, it explains one step, and follows it along a chain of arrivals.
 - The replay starts when you win, or from **Show the answer**.
 
 Four hotels have from 3 to 6 waves, and a puzzle for each numbered morning. The Motel is small, so its answers come round again. The browser keeps your notes on up to 100 puzzles. **How to play** lists the keys.

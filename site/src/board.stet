@@ -2,6 +2,7 @@
 import browser
 import ./game
 import ./layout { Layout, height_when_turned }
+import ./notes { Arrow }
 import ./paint/dark { paint_light, paint_scramble }
 import ./paint/day { paint_day }
 import ./paint/scenery { paint_scenery }
@@ -16,6 +17,9 @@ const transition_ms = 300.0
 // On a phone, every deck is drawn at the scale that fits this many units across the screen.
 const widest_turned_deck = 560.0
 
+// On a phone, a lounger's outline reaches about this many pixels above and below its center.
+const lounger_reach = 38.0
+
 // Coarse light is quicker to paint, and has softer edges.
 const light_density = 0.25
 
@@ -24,7 +28,7 @@ pub view Board() {
     restart on game.hint, replay.time is none
 
     if replay.time is not none { window.scroll_to(0, 0) }
-    if game.hint is not none and game.remark is some(remark) { scroll_to(remark) }
+    if game.hint is not none and game.remark is some(remark) { await scroll_to(remark) }
   }
 
   <div class="board" style.aspect-ratio={widest_turned_deck / height_when_turned(game.deck)}>
@@ -46,11 +50,32 @@ pub view Board() {
 
 // On a phone the deck can be taller than the room above the buttons. Elsewhere nothing scrolls.
 fn scroll_to(remark: Remark) {
-  box = document.element("canvas").get_bounding_client_rect()
+  if remark.culprit is some(arrow) {
+    await scroll_to_chain(remark.loungers, arrow)
+    return
+  }
+
   lounger = remark.loungers.first() else remark.arrows[0].earlier
+  window.scroll_by(0, window_y(lounger) - F64(Window.size().1) * 0.3)
+}
+
+// Centers the chain above the buttons, as nearly as it can with both of the culprit's ends in view.
+fn scroll_to_chain(chain: [Int], culprit: Arrow) {
+  await next_draw()
+  room = document.element(".counter").get_bounding_client_rect().top
+  ys = chain.map(window_y).sorted()
+  centered = (ys[0] + ys[ys.size - 1] - room) / 2.0
+  ends = [culprit.earlier, culprit.later].map(window_y).sorted()
+  least = ends[1] + lounger_reach - room
+  most = ends[0] - lounger_reach
+  window.scroll_by(0, min(max(centered, least), most))
+}
+
+// How far a lounger's center is below the top of the window.
+fn window_y(lounger: Int) -> F64 {
+  box = document.element("canvas").get_bounding_client_rect()
   layout = Layout(game.deck, Point(box.width, box.height))
-  top = box.top + layout.to_pixels(layout.center(game.deck.loungers[lounger])).y
-  window.scroll_by(0, top - F64(Window.size().1) * 0.3)
+  box.top + layout.to_pixels(layout.center(game.deck.loungers[lounger])).y
 }
 
 fn animate(canvas: HTMLCanvasElement) {

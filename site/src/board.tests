@@ -1,5 +1,6 @@
 import test_tabs { css, open_blank_tab, wait }
 import ./hotels { Hotel }
+import ./layout { lounger_height }
 import ./playing { Player }
 
 with test_tabs
@@ -51,4 +52,35 @@ test "with reduced motion, the replay waits at its end" {
   player.tab.click("Show the answer")
   player.tab.click("Watch")
   expect player.tab.is_visible("6:30 am") and player.tab.is_visible("Play")
+}
+
+// Whether these loungers are all in the room above the buttons, from top to bottom.
+fn are_in_view(player: Player, letters: Str) -> Bool {
+  top = player.tab.bounding_box(css("canvas")).y
+  room = player.tab.bounding_box(css(".counter")).y
+  reach = lounger_height / 2.0 * player.layout.scale
+  letters.words().list().all(name => reach < top + player.pixel(name).y < room - reach)
+}
+
+test "on a phone, a hint shows its arrow, and the whole chain if there's room" {
+  set_time_limit(120s)
+  player = open_palace_on_phone()
+  for (chain, named) in [("TUVWXYS", "Y S"), ("SYXWVUT", "W V"), ("VWXYS TUV", "U V")] {
+    // A taller window keeps the buttons out of the drag's way.
+    player.tab.resize(360, 1200)
+    player.draw(chain)
+    player.tab.resize(360, 740)
+    player.tab.click("Hint")
+    expect player.badged() == named.words().list().sorted().join("")
+    expect are_in_view(player, "T U V W X Y S")
+    player.tab.click("Hide the hint")
+
+    // The controls for a selected lounger leave too little room for it all.
+    player.tab.press("n")
+    player.tab.click("Hint")
+    wait(200ms)
+    expect are_in_view(player, named) and not are_in_view(player, "T S")
+    player.tab.press("escape")
+    player.tab.click("Clear")
+  }
 }
