@@ -182,6 +182,29 @@ test "of a chain's backward arrows, a hint names the one that was drawn last" wi
   }
 }
 
+test "the chain stays highlighted through whatever is done while a hint is up" with test_tabs {
+  set_time_limit(120s)
+  player = open_motel()
+  chain = "ABCD / ABC?D / AB BC DA"
+  player.draw("DABC")
+  player.tab.press("h")
+  player.click("B")
+  expect player.highlight() == chain and player.badged() == "BC"
+
+  // The hint gives way to a drag, and is back if the drag is taken back.
+  player.start_drag("FG")
+  expect player.highlight() == chain and player.badged() == ""
+  player.point_at("F")
+  expect player.highlight() == chain and player.badged() == "BC"
+  player.tab.pointer_up()
+
+  for keys in ["1", "h ctrl+z", "h escape", "h h ctrl+z"] {
+    for key in keys.words() { player.tab.press(key) }
+
+    expect player.highlight() == chain and player.badged() == ""
+  }
+}
+
 test "with no chain that's too long, a hint marks just the latest mistake" with test_tabs {
   player = open_motel()
   player.draw("BC EH")
