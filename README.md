@@ -34,8 +34,8 @@ These hold for every call that returns. That the searches end, and that nothing 
 | Every puzzle has exactly one answer that keeps rules 1 and 2. A puzzle is only set once the proved solver has solved it. | morning.stet, solver.stet |
 | A lounger's neighbors are just the adjacent loungers, each counted once. Which positions are adjacent is only tested. | deck.stet |
 | A chain is reported as too long exactly when no choice of waves could satisfy your arrows. It's made of your own arrows, has more loungers than there are waves, and comes ahead of any other broken rule. | chains.stet, trouble.stet |
-| With any hint or none, the chain or loop that's handed to the canvas to highlight is the same, is made of your own arrows, and demands more waves than exist. | advice.stet |
-| While a chain is too long, a hint picks a backward arrow among those that are highlighted, and the last of them in your notes. | hints.stet |
+| Whenever your arrows demand more waves than exist, a chain or loop of them that's too long is chosen for the highlight, and it's the same with any hint or none. Painting it is only tested. | advice.stet |
+| While a chain is too long, a hint picks a backward arrow on that chain or loop, and the last of them in your notes. That notes are kept in the order they were drawn is only tested. | hints.stet |
 | Notes that agree with the answer are never reported as breaking a rule. | trouble.stet |
 | A lounger never loses a wave that your notes leave room for. | outlook.stet |
 | The arrows and crosses that a hint suggests are true of the answer, and a note that it calls wrong is wrong. | reasons.stet, hints.stet |
@@ -50,7 +50,7 @@ These hold for every call that returns. That the searches end, and that nothing 
 - "Do it for me" removes the arrow that a hint names, and nothing else.
 - The words of hints and warnings, the chains that hints trace, picking a loop out of a chain, and the guests' routes.
 - The controls: dragging, touch, keys, Undo, saving, two tabs at once and a phone's layout.
-- What the page shows, including the highlight of rule 3. Tests read arrows, outlines, clues and waves back from the canvas's pixels. They tell a wave by its color, so the lettering of waves and loungers has only been checked by eye.
+- What the page shows, including the highlight of rule 3 and the badge on a hint's arrow. Tests read arrows, outlines, clues and waves back from the canvas's pixels. They tell a wave by its color, so the lettering of waves and loungers has only been checked by eye.
 
 ## The code
 
