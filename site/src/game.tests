@@ -1,4 +1,4 @@
-import test_tabs { css, open_tab, wait }
+import test_tabs { css, open_blank_tab, open_tab, wait }
 import ./playing { Player, open_motel }
 
 with test_tabs
@@ -15,6 +15,24 @@ test "each puzzle keeps its own notes, and the page reopens where it was" {
   player.tab.click("Motel 3 waves")
   expect player.tab.is_disabled("The morning before")
   expect player.painted_arrows() == "HG"
+}
+
+// This is the text that the first version saved. The puzzle is made afresh by the page's
+// JavaScript.
+test "notes that were saved on an earlier visit open on the puzzle that they were written for" {
+  tab = open_blank_tab()
+  text = `{"entries":[{"case":{"hotel":"palace","number":2},"notes":`
+    + `{"arrows":[{"earlier":0,"later":1}],"crosses":[{"lounger":1,"wave":3}]}}]}`
+  tab.store(:local, "logbook", text)
+  tab.visit("/")
+  tab.set_frame_rate(4)
+  expect tab.is_visible("Palace, morning 2")
+  Player(tab, Hotel.palace.deck(2), 6).click("B")
+  expect tab.texts(css(".inspector p")) == ["Lounger B · found 1 towel · wave 2, 4, 5 or 6"]
+
+  // Both notes are true of this puzzle, so the hint finds no mistake.
+  tab.click("Hint")
+  expect tab.count(css(".attendant.hint")) == 1
 }
 
 test "two tabs on one puzzle build on each other's notes" {
