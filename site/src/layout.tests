@@ -19,6 +19,23 @@ test "every lounger is on the canvas, and it and its links can be pointed at" {
   expect deck.water.all(spot => layout.target_at(deck, layout.center(spot)) is none)
 }
 
+// A lounger that was typed one column off in a plan would look adjacent, and not count as it.
+test "on the screen, a lounger's neighbors are just the loungers that stand close to it" {
+  deck = Hotel.all[each(0..4)].deck(each(1..4))
+  layout = Layout(deck, each(Point(900.0, 700.0), Point(320.0, 560.0)))
+  for lounger, spot in deck.loungers {
+    for other, near in deck.loungers {
+      if other == lounger { continue }
+      distance = (layout.center(near) - layout.center(spot)).length()
+      if deck.neighbors[lounger].has(other) {
+        expect 120.0 < distance < 150.0
+      } else {
+        expect distance > 210.0
+      }
+    }
+  }
+}
+
 test "a wide deck is turned on a tall screen" {
   expect Layout(Hotel.palace.deck(1), Point(390.0, 680.0)).is_turned
   expect not Layout(Hotel.palace.deck(1), Point(900.0, 700.0)).is_turned

@@ -24,6 +24,26 @@ pub spec fn keeps_rules_at(puzzle: Puzzle, waves: [Int], lounger: Int) -> Bool {
     }
 }
 
+// The same rules, said of where the loungers stand, with no list of neighbors in between.
+pub proof fn answers_keep_the_brief(puzzle: Puzzle, waves: [Int], lounger: Int) {
+  require is_answer(puzzle, waves), 0 <= lounger < puzzle.size()
+
+  spec spots = puzzle.deck.loungers
+  spec adjacent = range_list(0, spots.size).filter(other => spots[lounger].is_next_to(spots[other]))
+  claim every other in adjacent { waves[other] != waves[lounger] }
+  claim if puzzle.clues[lounger] is some(clue) {
+    clue == adjacent.count(other => waves[other] < waves[lounger])
+  }
+
+  spec neighbors = puzzle.deck.neighbors[lounger]
+  prove every other in neighbors {
+    range_list(0, spots.size)[other] == other and adjacent.has(other)
+  }
+
+  prove every other in adjacent { neighbors.has(other) }
+  same_members_sorted(neighbors, adjacent, (a, b) => a < b)
+}
+
 // How many towels a lounger's guest found on the loungers next to it.
 pub fn towels_found(deck: Deck, waves: [Int], lounger: Int) -> Int {
   deck.neighbors[lounger].count(other => waves[other] < waves[lounger])

@@ -1,4 +1,5 @@
 import test_tabs { open_tab, wait }
+import ../deck { letter }
 import ../hotels { Hotel }
 import ../playing { Player, open_motel }
 
@@ -25,6 +26,23 @@ test "each clue is painted on its towel, and turns pale once all its neighbors a
   expect read_clues(player) == "1---21202"
   player.draw("AB")
   expect read_clues(player) == "----21202"
+}
+
+test "a link is painted between each two neighbors, and no others" {
+  player = open_motel()
+  wait(200ms)
+  var linked = List<Text>()
+  for a in 0..player.deck.size() {
+    for b in a + 1..player.deck.size() {
+      rim = player.center(a).toward(player.center(b), 0.5) + Point(0.0, 6.5)
+
+      // The middle of a longer span may be that of a link that it passes over.
+      is_near = (player.center(a) - player.center(b)).length() < 300.0
+      if is_near and player.hex_at(rim) == arrows.faint { linked.push(letter(a) + letter(b)) }
+    }
+  }
+
+  expect linked.join(" ") == "AB AD BC CE DF EH EI FG GH HI"
 }
 
 test "when waves decide a link, its faint mark points at the later lounger" {
