@@ -11,14 +11,46 @@ pub spec fn Outlook.allows(self, waves: [Int]) -> Bool {
     and (every arrow in @arrows { arrow.fits(waves) })
 }
 
-spec fn is_candidate(waves: [Int], notes: Notes, lounger_count: Int, wave_count: Int) -> Bool {
+pub spec fn is_candidate(waves: [Int], notes: Notes, lounger_count: Int, wave_count: Int) -> Bool {
   waves.size == lounger_count
     and notes.fit(waves)
     and every wave in waves { 1 <= wave <= wave_count }
 }
 
+// Whether narrowing has gone as far as it can. Each lounger's waves exist, are in order and aren't
+// crossed out, and an arrow's later lounger both starts and ends later than its earlier one.
+pub spec fn Outlook.is_narrowed(self, notes: Notes, wave_count: Int) -> Bool {
+  (every lounger, waves in @possible {
+    is_ascending(waves) and every wave in waves {
+      1 <= wave <= wave_count and not notes.has_cross(lounger, wave)
+    }
+  })
+    and every arrow in notes.arrows {
+      0 <= arrow.earlier < @possible.size
+        and 0 <= arrow.later < @possible.size
+        and is_ahead(@possible[arrow.earlier], @possible[arrow.later])
+    }
+}
+
+pub spec fn is_ascending(waves: [Int]) -> Bool {
+  every i in 0..waves.size {
+    every j in i + 1..waves.size { waves[i] < waves[j] }
+  }
+}
+
+spec fn is_ahead(early: [Int], late: [Int]) -> Bool {
+  early.is_empty()
+    or late.is_empty()
+    or (early[0] < late[0] and early[early.size - 1] < late[late.size - 1])
+}
+
 // Each arrow pushes its later lounger's waves up, and its earlier lounger's waves down.
 pub fn Outlook.new(notes: Notes, lounger_count: Size, wave_count: Size) -> Outlook {
+  require wave_count >= 1
+
+  claim result.arrows == notes.arrows and result.possible.size == lounger_count
+  claim result.is_narrowed(notes, wave_count)
+
   // A lounger never loses a wave that the notes leave room for.
   claim every waves: List<Int> {
     if is_candidate(waves, notes, lounger_count, wave_count) { result.allows(waves) }
@@ -35,6 +67,7 @@ pub fn Outlook.new(notes: Notes, lounger_count: Size, wave_count: Size) -> Outlo
 }
 
 pub fn Outlook.on(puzzle: Puzzle, notes: Notes) -> Outlook {
+  claim result.possible.size == puzzle.size() and result.is_narrowed(notes, puzzle.wave_count)
   claim every waves: List<Int> {
     if is_answer(puzzle, waves) and notes.fit(waves) { result.allows(waves) }
   }
@@ -42,13 +75,48 @@ pub fn Outlook.on(puzzle: Puzzle, notes: Notes) -> Outlook {
   Outlook(notes, puzzle.size(), puzzle.wave_count)
 }
 
+// Narrowing misses nothing. Unless a lounger has no wave left, each wave that's shown is part of a
+// choice for the whole deck that fits every arrow and cross.
+pub proof fn shown_waves_are_possible(puzzle: Puzzle, notes: Notes, lounger: Int, wave: Int) {
+  require every cross in notes.crosses { 0 <= cross.lounger < puzzle.size() }
+
+  spec outlook = Outlook.on(puzzle, notes)
+
+  require 0 <= lounger < puzzle.size(), outlook.possible[lounger].has(wave)
+  require every waves in outlook.possible { not waves.is_empty() }
+
+  claim any waves: List<Int> {
+    is_candidate(waves, notes, puzzle.size(), puzzle.wave_count) and waves[lounger] == wave
+  }
+
+  // Those who can't start as early as this lounger take their last wave, and the rest their first.
+  spec start = outlook.possible[lounger][0]
+  spec choice = outlook.possible
+    .map(it => if it[0] > start { it[it.size - 1] } else { it[0] })
+    .with_item_at(lounger, wave)
+  prove every other in 0..choice.size { outlook.possible[other].has(choice[other]) }
+  prove is_candidate(choice, notes, puzzle.size(), puzzle.wave_count)
+}
+
 // One round for each wave reaches the end of any chain that isn't too long.
 fn earliest_waves(notes: Notes, lounger_count: Size, wave_count: Size) -> List<Int> {
   claim result.size == lounger_count and are_floors(result, notes, wave_count)
+  claim every floor in result { floor >= 1 }
+  claim if wave_count >= 1 {
+    every arrow in notes.arrows { has_pushed_up(arrow, notes, result, wave_count) }
+  }
 
   var earliest = List.filled(lounger_count, 1)
-  for _ in 0..wave_count {
-    for arrow in notes.arrows {
+  for round in 0..wave_count {
+    invariant every floor in earliest { floor >= 1 }
+    invariant round == 0
+      or every arrow in notes.arrows { has_pushed_up(arrow, notes, earliest, round) }
+
+    for done, arrow in notes.arrows {
+      invariant every floor in earliest { floor >= 1 }
+      invariant round == 0 or every it in notes.arrows { has_pushed_up(it, notes, earliest, round) }
+      invariant every it in notes.arrows[..done] { has_pushed_up(it, notes, earliest, round + 1) }
+
       wave = first_open(notes, arrow.earlier, earliest[arrow.earlier])
       prove every waves: List<Int> {
         if is_candidate(waves, notes, lounger_count, wave_count) {
@@ -67,10 +135,26 @@ fn earliest_waves(notes: Notes, lounger_count: Size, wave_count: Size) -> List<I
 
 fn latest_waves(notes: Notes, lounger_count: Size, wave_count: Size) -> List<Int> {
   claim result.size == lounger_count and are_ceilings(result, notes, wave_count)
+  claim every ceiling in result { ceiling <= wave_count }
+  claim if wave_count >= 1 {
+    every arrow in notes.arrows { has_pushed_down(arrow, notes, result, 1) }
+  }
 
   var latest = List.filled(lounger_count, Int(wave_count))
-  for _ in 0..wave_count {
-    for arrow in notes.arrows {
+  for round in 0..wave_count {
+    invariant every ceiling in latest { ceiling <= wave_count }
+    invariant round == 0 or every arrow in notes.arrows {
+      has_pushed_down(arrow, notes, latest, wave_count + 1 - round)
+    }
+
+    for done, arrow in notes.arrows {
+      invariant every ceiling in latest { ceiling <= wave_count }
+      invariant round == 0
+        or every it in notes.arrows { has_pushed_down(it, notes, latest, wave_count + 1 - round) }
+      invariant every it in notes.arrows[..done] {
+        has_pushed_down(it, notes, latest, wave_count - round)
+      }
+
       wave = last_open(notes, arrow.later, latest[arrow.later])
       prove every waves: List<Int> {
         if is_candidate(waves, notes, lounger_count, wave_count) {
@@ -103,7 +187,27 @@ spec fn are_ceilings(ceilings: [Int], notes: Notes, wave_count: Int) -> Bool {
   }
 }
 
+// Whether an arrow's later lounger starts after an open wave of its earlier one, or else beyond
+// `reach`. Each round extends the reach by a wave.
+spec fn has_pushed_up(arrow: Arrow, notes: Notes, floors: [Int], reach: Int) -> Bool {
+  0 <= arrow.earlier < floors.size
+    and 0 <= arrow.later < floors.size
+    and (floors[arrow.later] > reach or any wave in floors[arrow.earlier]..floors[arrow.later] {
+      not notes.has_cross(arrow.earlier, wave)
+    })
+}
+
+spec fn has_pushed_down(arrow: Arrow, notes: Notes, ceilings: [Int], reach: Int) -> Bool {
+  0 <= arrow.earlier < ceilings.size
+    and 0 <= arrow.later < ceilings.size
+    and (ceilings[arrow.earlier] < reach
+      or any wave in ceilings[arrow.earlier] + 1..ceilings[arrow.later] + 1 {
+        not notes.has_cross(arrow.later, wave)
+      })
+}
+
 fn first_open(notes: Notes, lounger: Int, from: Int) -> Int {
+  claim result >= from and not notes.has_cross(lounger, result)
   claim every wave in from..result { notes.has_cross(lounger, wave) }
 
   var wave = from
@@ -112,6 +216,7 @@ fn first_open(notes: Notes, lounger: Int, from: Int) -> Int {
 }
 
 fn last_open(notes: Notes, lounger: Int, up_to: Int) -> Int {
+  claim result <= up_to and not notes.has_cross(lounger, result)
   claim every wave in result + 1..up_to + 1 { notes.has_cross(lounger, wave) }
 
   var wave = up_to
@@ -121,6 +226,8 @@ fn last_open(notes: Notes, lounger: Int, up_to: Int) -> Int {
 
 fn open_waves(notes: Notes, lounger: Int, first: Int, last: Int) -> List<Int> {
   claim every wave in first..last + 1 { result.has(wave) or notes.has_cross(lounger, wave) }
+  claim every wave in result { first <= wave <= last and not notes.has_cross(lounger, wave) }
+  claim is_ascending(result)
 
   var open = List<Int>()
   for wave in first..last + 1 {
@@ -139,6 +246,7 @@ pub fn Outlook.settled_count(self) -> Int { @possible.count(waves => waves.size 
 
 // The loungers that have no wave left.
 pub fn Outlook.stranded(self) -> List<Int> {
+  claim result == range_list(0, @possible.size).filter(lounger => @possible[lounger].is_empty())
   claim every waves: List<Int> {
     if @allows(waves) { result.is_empty() }
   }
@@ -153,6 +261,11 @@ pub fn Outlook.stranded(self) -> List<Int> {
 
 // Every lounger's wave, once they're all settled.
 pub fn Outlook.waves(self) -> List<Int>? {
+  claim (result is not none) == every waves in @possible { waves.size == 1 }
+  claim if result is some(found) {
+    found.size == @possible.size and every lounger, wave in found { @possible[lounger] == [wave] }
+  }
+
   claim if result is some(found) {
     every waves: List<Int> {
       if @allows(waves) { waves == found }
@@ -164,7 +277,19 @@ pub fn Outlook.waves(self) -> List<Int>? {
 }
 
 // Whether an arrow says that `a` came before `b`, or else their waves leave no doubt of it.
+pub spec fn Outlook.shows_order(self, a: Int, b: Int) -> Bool {
+  @arrows.has(Arrow { earlier: a, later: b })
+    or (@possible.get(a) is some(early)
+      and @possible.get(b) is some(late)
+      and early.size > 0
+      and late.size > 0
+      and every x in early {
+        every y in late { x < y }
+      })
+}
+
 pub fn Outlook.is_before(self, a: Int, b: Int) -> Bool {
+  claim result == @shows_order(a, b)
   claim every waves: List<Int> {
     if result and @allows(waves) { Arrow { earlier: a, later: b }.fits(waves) }
   }
