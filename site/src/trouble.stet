@@ -1,7 +1,7 @@
 // The ways in which notes can be seen to break a rule, without knowing the answer.
 import ./chains
 import ./notes { Notes }
-import ./outlook { Outlook }
+import ./outlook { Outlook, is_candidate, shown_waves_are_possible }
 import ./puzzle { Puzzle, is_answer }
 
 pub type Trouble =
@@ -10,6 +10,56 @@ pub type Trouble =
   | shared_wave(a: Int, b: Int, wave: Int)
   | too_many_earlier(lounger: Int, clue: Int, found: Int)
   | too_few_earlier(lounger: Int, clue: Int, possible: Int)
+
+// Whether the deck shows this trouble, with just these loungers and numbers.
+pub spec fn Trouble.is_shown(self, puzzle: Puzzle, outlook: Outlook) -> Bool {
+  require outlook.possible.size == puzzle.size()
+
+  match self {
+    :too_long(chain) => chains.is_chain(chain, outlook.arrows) and chain.size > puzzle.wave_count
+    :no_wave_left(loungers) => loungers.size > 0
+      and loungers == range_list(0, puzzle.size()).filter(it => outlook.possible[it].is_empty())
+    :shared_wave(a, b, wave) => 0 <= a < puzzle.size()
+      and puzzle.deck.neighbors[a].has(b)
+      and outlook.possible[a] == [wave]
+      and outlook.possible[b] == [wave]
+    :too_many_earlier(lounger, clue, found) => 0 <= lounger < puzzle.size()
+      and puzzle.clues[lounger] == clue
+      and found == puzzle.deck.neighbors[lounger].count(it => outlook.shows_order(it, lounger))
+      and found > clue
+    :too_few_earlier(lounger, clue, possible) => 0 <= lounger < puzzle.size()
+      and puzzle.clues[lounger] == clue
+      and possible
+        == puzzle.deck.neighbors[lounger].count(it => not outlook.shows_order(lounger, it))
+      and possible < clue
+  }
+}
+
+spec fn shares_no_wave(puzzle: Puzzle, outlook: Outlook, lounger: Int) -> Bool {
+  require outlook.possible.size == puzzle.size(), 0 <= lounger < puzzle.size()
+
+  outlook.possible[lounger].size != 1 or every other in puzzle.deck.neighbors[lounger] {
+    outlook.possible[other] != outlook.possible[lounger]
+  }
+}
+
+// Whether the clue lies between the neighbors that are shown to be earlier and those that could be.
+spec fn can_meet_clue(puzzle: Puzzle, outlook: Outlook, lounger: Int) -> Bool {
+  require 0 <= lounger < puzzle.size()
+
+  clue = puzzle.clues[lounger] else return true
+  neighbors = puzzle.deck.neighbors[lounger]
+  neighbors.count(it => outlook.shows_order(it, lounger)) <= clue
+    and clue <= neighbors.count(it => not outlook.shows_order(lounger, it))
+}
+
+spec fn is_untroubled(puzzle: Puzzle, outlook: Outlook) -> Bool {
+  outlook.possible.size == puzzle.size() and every lounger, waves in outlook.possible {
+    waves.size > 0
+      and shares_no_wave(puzzle, outlook, lounger)
+      and can_meet_clue(puzzle, outlook, lounger)
+  }
+}
 
 // The trouble to show first, if there's any.
 pub fn find_trouble(puzzle: Puzzle, notes: Notes) -> Trouble? {
@@ -25,6 +75,13 @@ pub fn find_trouble(puzzle: Puzzle, notes: Notes) -> Trouble? {
     chains.is_chain(found, notes.arrows) and found.size > puzzle.wave_count
   }
 
+  // What's reported is there to be seen, and no lounger's trouble goes unreported.
+  claim match result {
+    some(:too_long(_)) => true
+    some(trouble) => trouble.is_shown(puzzle, Outlook.on(puzzle, notes))
+    none => is_untroubled(puzzle, Outlook.on(puzzle, notes))
+  }
+
   if chains.too_long_chain(notes.arrows, puzzle.size(), puzzle.wave_count) is some(chain) {
     return :too_long(chain)
   }
@@ -33,6 +90,11 @@ pub fn find_trouble(puzzle: Puzzle, notes: Notes) -> Trouble? {
   stranded = outlook.stranded()
   if not stranded.is_empty() { return :no_wave_left(stranded) }
   for lounger in 0..puzzle.size() {
+    // Spelling this out makes the proof much quicker.
+    invariant every it in 0..lounger {
+      shares_no_wave(puzzle, outlook, it) and can_meet_clue(puzzle, outlook, it)
+    }
+
     if shared_wave(puzzle, outlook, lounger) is some(trouble) { return trouble }
     if broken_clue(puzzle, outlook, lounger) is some(trouble) { return trouble }
   }
@@ -40,12 +102,37 @@ pub fn find_trouble(puzzle: Puzzle, notes: Notes) -> Trouble? {
   none
 }
 
+// A player is never left with a full deck that's wrong, and no word of why.
+pub proof fn wrong_answers_are_noticed(puzzle: Puzzle, notes: Notes) {
+  require find_trouble(puzzle, notes) is none
+
+  claim if Outlook.on(puzzle, notes).waves() is some(waves) { is_answer(puzzle, waves) }
+}
+
+// Nor are they left to go on from arrows and crosses that contradict each other.
+pub proof fn contradictions_are_noticed(puzzle: Puzzle, notes: Notes) {
+  require find_trouble(puzzle, notes) is none,
+    Outlook.on(puzzle, notes) returns _,
+    puzzle.size() > 0
+  require every cross in notes.crosses { 0 <= cross.lounger < puzzle.size() }
+
+  claim any waves: List<Int> { is_candidate(waves, notes, puzzle.size(), puzzle.wave_count) }
+
+  shown_waves_are_possible(puzzle, notes, 0, Outlook.on(puzzle, notes).possible[0][0])
+}
+
 spec fn is_hopeless(puzzle: Puzzle, outlook: Outlook) -> Bool {
   every waves: List<Int> { not (is_answer(puzzle, waves) and outlook.allows(waves)) }
 }
 
 fn shared_wave(puzzle: Puzzle, outlook: Outlook, lounger: Int) -> Trouble? {
+  proved require outlook.possible.size == puzzle.size(), 0 <= lounger < puzzle.size()
+
   claim result is none or (result is some(:shared_wave(_, _, _)) and is_hopeless(puzzle, outlook))
+  claim match result {
+    some(trouble) => trouble.is_shown(puzzle, outlook)
+    none => shares_no_wave(puzzle, outlook, lounger)
+  }
 
   wave = try outlook.settled(lounger)
   other = try puzzle.deck.neighbors[lounger].first_where(it => outlook.settled(it) == wave)
@@ -53,7 +140,13 @@ fn shared_wave(puzzle: Puzzle, outlook: Outlook, lounger: Int) -> Trouble? {
 }
 
 fn broken_clue(puzzle: Puzzle, outlook: Outlook, lounger: Int) -> Trouble? {
+  proved require outlook.possible.size == puzzle.size(), 0 <= lounger < puzzle.size()
+
   claim result is none or (result is not some(:too_long(_)) and is_hopeless(puzzle, outlook))
+  claim match result {
+    some(trouble) => trouble.is_shown(puzzle, outlook)
+    none => can_meet_clue(puzzle, outlook, lounger)
+  }
 
   clue = try puzzle.clues[lounger]
   neighbors = puzzle.deck.neighbors[lounger]

@@ -1,3 +1,4 @@
+import ./remarks { explain_trouble }
 import ./samples { arrows, diamond, loungers }
 
 test "blank notes are no trouble" {
@@ -29,4 +30,20 @@ test "a clue can be broken either way" {
   expect find_trouble(puzzle, Notes { arrows: arrows("BA AC AD") }) is none
   expect find_trouble(puzzle, Notes { arrows: arrows("BA CA") }) == :too_many_earlier(0, 1, 2)
   expect find_trouble(puzzle, Notes { arrows: arrows("AB AC AD") }) == :too_few_earlier(0, 1, 0)
+}
+
+fn warning(puzzle: Puzzle, notes: Notes) -> Text {
+  trouble = find_trouble(puzzle, notes) else return ""
+  explain_trouble(puzzle, Outlook.on(puzzle, notes), trouble).text
+}
+
+test "a clue is broken by waves alone too, and its warning has each number in its place" {
+  var notes = Notes {}
+  for (lounger, wave) in [(0, 1), (1, 2), (2, 2), (3, 3)] { notes.pick(lounger, wave, 4) }
+
+  expect warning(diamond(4, clues: [none, none, none, 2]), notes)
+    == "D found 2 towels, but you have 3 of its neighbors there before it."
+  expect warning(diamond(4, clues: [none, none, 2, none]), notes)
+    == "C found 2 towels, but now only 1 of its neighbors can have come before it."
+  expect warning(diamond(4, clues: [0, 1, 1, 3]), notes) == ""
 }
