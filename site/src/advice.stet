@@ -70,7 +70,7 @@ fn explain_step(puzzle: Puzzle, take notes: Notes, step: Step) -> Remark {
   }
 
   if furthest_effect(before, after) is some(effect) {
-    waves = words.any_wave(after.possible[effect.lounger])
+    waves = words.any_wave(effect.waves)
     remark.text += " Then the chain {words.chain(effect.chain)} puts {letter(effect.lounger)} in {waves}."
     remark.evidence.extend(arrows_along(effect.chain))
   }
