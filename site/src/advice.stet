@@ -1,12 +1,13 @@
 // Chooses what the attendant says. It puts a hint into words, and follows it along the chain of
 // arrivals that it affects.
+import ./arguments { Argument, argue }
 import ./chains { arrows_along, arrows_to_blame, is_schedule, too_long_chain }
 import ./deck { letter }
 import ./hints { Hint }
 import ./notes { Arrow, Notes }
 import ./outlook { Outlook }
 import ./puzzle { Puzzle }
-import ./reasons { Reason, fewest_found, most_found }
+import ./reasons { Reason }
 import ./remarks { Remark, alarm, explain_chain, explain_trouble, known_earlier, known_later }
 import ./solver { Step }
 import ./tracing { chain_into, chain_out_of, furthest_effect }
@@ -61,7 +62,7 @@ fn explain_step(puzzle: Puzzle, take notes: Notes, step: Step) -> Remark {
   var remark = Remark {
     tone: :hint,
     title: title(step.reason),
-    text: argument(puzzle, before, step),
+    text: in_words(argue(puzzle, before, step)),
     loungers: subjects(step.reason),
     arrows: step.conclusion.arrows,
     crosses: step.conclusion.crosses,
@@ -115,77 +116,39 @@ fn evidence(puzzle: Puzzle, outlook: Outlook, reason: Reason) -> List<Arrow> {
   }
 }
 
-fn argument(puzzle: Puzzle, outlook: Outlook, step: Step) -> Text {
-  arrows = step.conclusion.arrows
-  crossed_loungers = distinct(step.conclusion.crosses.map(cross => cross.lounger))
-  crossed_waves = step.conclusion.crosses.map(cross => cross.wave)
-  match step.reason {
-    :clue_is_met(lounger) => argue_met(puzzle, outlook, lounger, arrows.map(it => it.later))
-    :clue_needs_all(lounger) =>
-      argue_needs_all(puzzle, outlook, lounger, arrows.map(it => it.earlier))
-    :no_room(earlier, later) => argue_no_room(outlook, earlier, later)
-    :wave_is_taken(lounger) => argue_taken(outlook, lounger, crossed_loungers)
-    :too_soon(lounger) => argue_too_soon(puzzle, outlook, lounger, crossed_waves)
-    :too_late(lounger) => argue_too_late(puzzle, outlook, lounger, crossed_waves)
-    :pair(a, b) => argue_pair(outlook, a, b, crossed_loungers)
+fn in_words(argument: Argument) -> Text {
+  match argument {
+    :clue_is_met(lounger, clue, earlier, rest) => {
+      places = if earlier.is_empty() {
+        ""
+      } else {
+        ", and you know where: on {words.names(earlier)}"
+      }
+
+      "{finding(lounger, clue)}{places}. So it came before {words.names(rest)}."
+    }
+    :clue_needs_all(lounger, clue, possible, rest) =>
+      "{finding(lounger, clue)}, which can only have been on {words.names(possible)}. "
+        + "So it came after {words.names(rest)}."
+    :no_room(earlier, later, wave, onward, leading) =>
+      "{letter(earlier)} came in wave {wave} at the latest{aside(onward)}, "
+        + "and {letter(later)} in wave {wave} at the earliest{aside(leading)}. "
+        + "They can't share it, so {letter(earlier)} came first."
+    :wave_is_taken(lounger, wave, neighbors) =>
+      "{letter(lounger)} came in wave {wave}, so {words.names(neighbors)} next to it didn't."
+    :too_soon(lounger, clue, waves, most) => {
+      amount = if most == 0 { "none" } else { "at most {most}" }
+      "{finding(lounger, clue)}, but in {words.any_wave(waves)} it would have found {amount}."
+    }
+    :too_late(lounger, clue, waves, fewest) => "{finding(lounger, clue)}, but in {words.any_wave(waves)} it would have found at least {fewest}."
+    :pair(a, b, first_wave, second_wave, others) =>
+      "{words.names([a, b])} use up waves {first_wave} and {second_wave} between them. "
+        + "That leaves neither for {words.names(others)}, next to them both."
   }
 }
 
-fn argue_met(puzzle: Puzzle, outlook: Outlook, lounger: Int, rest: [Int]) -> Text {
-  earlier = known_earlier(puzzle, outlook, lounger).map(arrow => arrow.earlier)
-  places = if earlier.is_empty() { "" } else { ", and you know where: on {words.names(earlier)}" }
-  "{finding(puzzle, lounger)}{places}. So it came before {words.names(rest)}."
-}
-
-fn argue_needs_all(puzzle: Puzzle, outlook: Outlook, lounger: Int, rest: [Int]) -> Text {
-  possible = puzzle.deck.neighbors[lounger].filter(other => not outlook.is_before(lounger, other))
-  "{finding(puzzle, lounger)}, which can only have been on {words.names(possible)}. "
-    + "So it came after {words.names(rest)}."
-}
-
-fn argue_no_room(outlook: Outlook, earlier: Int, later: Int) -> Text {
-  wave = outlook.possible[later][0]
-  "{letter(earlier)} came in wave {wave} at the latest{aside(chain_out_of(outlook, earlier))}, "
-    + "and {letter(later)} in wave {wave} at the earliest{aside(chain_into(outlook, later))}. "
-    + "They can't share it, so {letter(earlier)} came first."
-}
-
-fn argue_taken(outlook: Outlook, lounger: Int, neighbors: [Int]) -> Text {
-  "{letter(lounger)} came in {words.any_wave(outlook.possible[lounger])}, "
-    + "so {words.names(neighbors)} next to it didn't."
-}
-
-fn argue_too_soon(puzzle: Puzzle, outlook: Outlook, lounger: Int, waves: [Int]) -> Text {
-  most = most_found(puzzle, outlook, lounger, waves[waves.size - 1])
-  amount = if most == 0 { "none" } else { "at most {most}" }
-  "{finding(puzzle, lounger)}, but in {words.any_wave(waves)} it would have found {amount}."
-}
-
-fn argue_too_late(puzzle: Puzzle, outlook: Outlook, lounger: Int, waves: [Int]) -> Text {
-  fewest = fewest_found(puzzle, outlook, lounger, waves[0])
-  "{finding(puzzle, lounger)}, but in {words.any_wave(waves)} it would have found at least {fewest}."
-}
-
-fn argue_pair(outlook: Outlook, a: Int, b: Int, others: [Int]) -> Text {
-  waves = outlook.possible[a]
-  "{words.names([a, b])} use up waves {waves[0]} and {waves[1]} between them. "
-    + "That leaves neither for {words.names(others)}, next to them both."
-}
-
-fn finding(puzzle: Puzzle, lounger: Int) -> Text {
-  clue = puzzle.clues[lounger] else panic("a step only counts a lounger that has a clue")
-  "{letter(lounger)} found {words.towels(clue)}"
-}
+fn finding(lounger: Int, clue: Int) -> Text { "{letter(lounger)} found {words.towels(clue)}" }
 
 fn aside(chain: [Int]) -> Text {
   if chain.size > 1 { " ({words.chain(chain)})" } else { "" }
-}
-
-fn distinct(loungers: [Int]) -> List<Int> {
-  var kept = List<Int>()
-  for lounger in loungers {
-    if not kept.has(lounger) { kept.push(lounger) }
-  }
-
-  kept
 }

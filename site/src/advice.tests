@@ -53,6 +53,25 @@ test "a hint says who is shut out of a wave" {
     == "A and D use up waves 1 and 2 between them. That leaves neither for B and C, next to them both."
 }
 
+// No two blanks in a sentence get the same value here, so a swap would show.
+test "a hint's words put each lounger and number in its place" {
+  expect in_words(:clue_is_met(0, 2, [1, 2], [3, 4]))
+    == "A found 2 towels, and you know where: on B and C. So it came before D and E."
+  expect in_words(:clue_is_met(0, 0, [], [3])) == "A found no towels. So it came before D."
+  expect in_words(:clue_needs_all(0, 3, [1, 2, 4], [2]))
+    == "A found 3 towels, which can only have been on B, C and E. So it came after C."
+  expect in_words(:no_room(0, 3, 4, [0], [1, 2, 3]))
+    == "A came in wave 4 at the latest, and D in wave 4 at the earliest (B → C → D). "
+      + "They can't share it, so A came first."
+  expect in_words(:wave_is_taken(1, 5, [2])) == "B came in wave 5, so C next to it didn't."
+  expect in_words(:too_soon(0, 4, [1, 2], 3))
+    == "A found 4 towels, but in wave 1 or 2 it would have found at most 3."
+  expect in_words(:too_late(0, 2, [5, 6], 3))
+    == "A found 2 towels, but in wave 5 or 6 it would have found at least 3."
+  expect in_words(:pair(0, 1, 3, 5, [4]))
+    == "A and B use up waves 3 and 5 between them. That leaves neither for E, next to them both."
+}
+
 // An arrow between every two neighbors, pointing either way and drawn in any order. That makes
 // many chains that are too long, and loops with chains that lead into them.
 fn tangle(puzzle: Puzzle, seed: Int) -> Notes {

@@ -26,6 +26,14 @@ pub spec fn follows(notes: Notes, puzzle: Puzzle, outlook: Outlook) -> Bool {
   }
 }
 
+// Whether the night could have gone this way, for all that the notes and rule 1 say. The clues are
+// left out, since a hint also speaks of what would have been found in a wave that they rule out.
+pub spec fn is_conceivable(waves: [Int], puzzle: Puzzle, outlook: Outlook) -> Bool {
+  waves.size == puzzle.size() and outlook.allows(waves) and every lounger in 0..waves.size {
+    every other in puzzle.deck.neighbors[lounger] { waves[other] != waves[lounger] }
+  }
+}
+
 // The new notes that a reason justifies. There are none if it doesn't apply.
 pub fn Reason.conclusion(self, puzzle: Puzzle, outlook: Outlook) -> Notes {
   claim follows(result, puzzle, outlook)
@@ -107,15 +115,28 @@ fn pair(puzzle: Puzzle, outlook: Outlook, a: Int, b: Int) -> Notes {
   cross_out(outlook, neighbors[a].filter(other => neighbors[b].has(other)), shared)
 }
 
-// The most towels that a lounger's guest could have found, by coming in this wave.
+// The most towels that a lounger's guest could have found, by coming in this wave or an earlier
+// one.
 pub fn most_found(puzzle: Puzzle, outlook: Outlook, lounger: Int, wave: Int) -> Int {
+  claim every waves: List<Int> {
+    if is_conceivable(waves, puzzle, outlook) and waves[lounger] <= wave {
+      puzzle.deck.neighbors[lounger].count(other => waves[other] < waves[lounger]) <= result
+    }
+  }
+
   puzzle.deck.neighbors[lounger].count(
     other => outlook.possible[other].any(it => it < wave) and not outlook.is_before(lounger, other)
   )
 }
 
-// The fewest towels that a lounger's guest could have found, by coming in this wave.
+// The fewest towels that a lounger's guest could have found, by coming in this wave or a later one.
 pub fn fewest_found(puzzle: Puzzle, outlook: Outlook, lounger: Int, wave: Int) -> Int {
+  claim every waves: List<Int> {
+    if is_conceivable(waves, puzzle, outlook) and waves[lounger] >= wave {
+      puzzle.deck.neighbors[lounger].count(other => waves[other] < waves[lounger]) >= result
+    }
+  }
+
   puzzle.deck.neighbors[lounger].count(
     other => outlook.possible[other].all(it => it <= wave) or outlook.is_before(other, lounger)
   )

@@ -6,11 +6,20 @@ import ./reasons { Reason, follows }
 
 pub data Step { reason: Reason, conclusion: Notes }
 
+// Whether it's what its reason adds to this outlook, and isn't left over from other notes.
+pub spec fn Step.is_drawn_from(self, puzzle: Puzzle, outlook: Outlook) -> Bool {
+  @reason.conclusion(puzzle, outlook) returns _
+    and @reason.conclusion(puzzle, outlook) == @conclusion
+    and not @conclusion.is_empty()
+}
+
 // The easiest step that tells us something new.
 pub fn next_step(puzzle: Puzzle, outlook: Outlook) -> Step? {
   claim if result is some(step) {
     follows(step.conclusion, puzzle, outlook) and not step.conclusion.is_empty()
   }
+
+  claim if result is some(step) { step.is_drawn_from(puzzle, outlook) }
 
   for reason in easiest_first(puzzle) {
     conclusion = reason.conclusion(puzzle, outlook)
