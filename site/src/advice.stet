@@ -25,6 +25,21 @@ pub fn choose_remark(puzzle: Puzzle, notes: Notes, hint: Hint?) -> Remark? {
     result is some(remark) and remark.arrows == arrows_to_blame(chain)
   }
 
+  // With no hint, there's an alarm exactly when there's trouble.
+  claim if hint is none {
+    (result is none) == (find_trouble(puzzle, notes) is none)
+      and (result is none or result?.tone == :alarm)
+  }
+
+  claim if hint is some(given) {
+    result is some(remark)
+      and if find_trouble(puzzle, notes) is some(:too_long(_)) {
+        if given is :wrong_arrow(arrow) { remark.culprit == arrow }
+      } else {
+        marks_just(remark, given)
+      }
+  }
+
   trouble = find_trouble(puzzle, notes)
   shown = hint else return explain_trouble(puzzle, Outlook.on(puzzle, notes), try trouble)
   advice = explain_hint(puzzle, notes, shown)
@@ -37,7 +52,22 @@ pub fn choose_remark(puzzle: Puzzle, notes: Notes, hint: Hint?) -> Remark? {
   }
 }
 
+// Whether the notes that a remark colors are the hint's own, in red if they're wrong.
+spec fn marks_just(remark: Remark, hint: Hint) -> Bool {
+  match hint {
+    :wrong_arrow(arrow) =>
+      remark.tone == :alarm and remark.arrows == [arrow] and remark.loungers.is_empty()
+    :wrong_cross(cross) =>
+      remark.tone == :alarm and remark.arrows.is_empty() and remark.loungers == [cross.lounger]
+    :step(step) => remark.tone == :hint
+      and remark.arrows == step.conclusion.arrows
+      and remark.crosses == step.conclusion.crosses
+  }
+}
+
 fn explain_hint(puzzle: Puzzle, notes: Notes, hint: Hint) -> Remark {
+  claim marks_just(result, hint)
+
   match hint {
     :wrong_arrow(arrow) => alarm(
       "One arrow is backward",

@@ -137,6 +137,26 @@ test "a hint points out a mistake, and is dropped when the notes change" with te
   expect player.tab.is_visible("Hint") and player.tab.is_visible("Who came first?")
 }
 
+test "a hint points out a wrong cross, and following it brings back that wave alone"
+    with test_tabs {
+  player = open_motel()
+  player.click("B")
+  player.tab.click("Cross out wave 3")
+  player.tab.click("Cross out wave 1")
+  player.tab.click("Hint")
+  expect player.hears() == "You've crossed out the wave that B really came in."
+  expect player.highlight() == "B /  / "
+  player.tab.click("Do it for me")
+  expect player.painted_waves() == "123 23 123 123 123 123 123 123 123"
+}
+
+test "a step's hint goes away once a mistake has been made" with test_tabs {
+  player = open_motel()
+  player.tab.click("Hint")
+  player.draw("BC")
+  expect player.tab.is_visible("Hint") and player.outlined(amber) == ""
+}
+
 test "a hint stays up until all of its arrows have been drawn by hand" with test_tabs {
   player = open_motel()
   player.tab.click("Hint")

@@ -69,7 +69,8 @@ pub spec fn Argument.leads_to(self, notes: Notes) -> Bool {
       notes.crosses.is_empty() and notes.arrows == [Arrow { earlier, later }]
     :wave_is_taken(_, wave, neighbors) => crosses_out(notes, neighbors, [wave])
     :too_soon(lounger, _, waves, _) | :too_late(lounger, _, waves, _) => {
-      crosses_out(notes, [lounger], waves) and every wave in waves { notes.has_cross(lounger, wave) }
+      crosses_out(notes, [lounger], waves)
+        and every wave in waves { notes.has_cross(lounger, wave) }
     }
     :pair(_, _, first_wave, second_wave, others) =>
       crosses_out(notes, others, [first_wave, second_wave])

@@ -22,7 +22,10 @@ pub spec fn is_schedule(waves: [Int], arrows: [Arrow], wave_count: Int) -> Bool 
 pub fn too_long_chain(arrows: [Arrow], lounger_count: Size, wave_count: Size) -> List<Int>? {
   require wave_count >= 1
 
-  claim if result is some(chain) { is_chain(chain, arrows) and chain.size > wave_count }
+  claim terminates
+
+  // The chain stops at the first lounger that would need a missing wave.
+  claim if result is some(chain) { is_chain(chain, arrows) and chain.size == wave_count + 1 }
 
   // It finds one exactly when the arrows demand more waves than exist.
   claim (result is none) == any waves: List<Int> { is_schedule(waves, arrows, wave_count) }
@@ -33,6 +36,8 @@ pub fn too_long_chain(arrows: [Arrow], lounger_count: Size, wave_count: Size) ->
     invariant every lounger, chain in longest {
       is_chain(chain, arrows) and 1 <= chain.size <= wave_count and chain[chain.size - 1] == lounger
     }
+
+    decreases longest.sum(chain => wave_count - chain.size)
 
     arrow = arrows.first_where(it => longest[it.later].size <= longest[it.earlier].size) else {
       // No chain can grow, so the length of each lounger's chain will do as its wave.
@@ -67,8 +72,22 @@ proof fn chain_climbs(chain: [Int], arrows: [Arrow], waves: [Int], wave_count: I
   if at > 1 { chain_climbs(chain, arrows, waves, wave_count, at - 1) }
 }
 
+pub spec fn has_no_repeats(loungers: [Int]) -> Bool {
+  every later in 0..loungers.size {
+    every earlier in 0..later { loungers[earlier] != loungers[later] }
+  }
+}
+
 // The first loop in a chain, which starts and ends at the same lounger.
 pub fn loop_in(chain: [Int]) -> List<Int>? {
+  claim match result {
+    some(circle) => circle.size >= 2
+      and circle[0] == circle[circle.size - 1]
+      and has_no_repeats(circle[1..])
+      and any start in 0..=chain.size - circle.size { circle == chain[start..start + circle.size] }
+    none => has_no_repeats(chain)
+  }
+
   for end, lounger in chain {
     if chain[..end].find(lounger) is some(start) { return chain[start..end + 1] }
   }

@@ -1,4 +1,5 @@
 // Chooses a hint. A mistake comes first, since nothing that's built on one can be trusted.
+import ./arguments { argue }
 import ./chains { arrows_to_blame, is_schedule, too_long_chain }
 import ./morning { Morning }
 import ./notes { Arrow, Cross, Notes }
@@ -15,6 +16,10 @@ pub fn choose_hint(morning: Morning, notes: Notes) -> Hint? {
     some(:wrong_cross(cross)) => notes.crosses.has(cross) and not cross.fits(morning.answer)
     some(:step(step)) => notes.fit(morning.answer) and step.conclusion.fit(morning.answer)
     none => notes.fit(morning.answer)
+  }
+
+  claim if result is some(:step(step)) {
+    step.is_drawn_from(morning.puzzle, Outlook.on(morning.puzzle, notes))
   }
 
   // On a chain that's too long, it names the backward arrow that was drawn last. There always is
@@ -44,6 +49,15 @@ pub fn choose_hint(morning: Morning, notes: Notes) -> Hint? {
   :step(try next_step(morning.puzzle, Outlook.on(morning.puzzle, notes)))
 }
 
+// The claims on a hint's argument have conditions. This shows that every real hint meets them.
+pub proof fn arguments_are_true(morning: Morning, notes: Notes) {
+  claim if choose_hint(morning, notes) returns some(:step(step)) {
+    if argue(morning.puzzle, Outlook.on(morning.puzzle, notes), step) returns argument {
+      argument.is_true_of(morning.puzzle, morning.answer) and argument.leads_to(step.conclusion)
+    }
+  }
+}
+
 // While a chain that's too long is highlighted, a hint keeps to its arrows.
 fn suspect_arrows(puzzle: Puzzle, notes: Notes) -> List<Arrow> {
   chain = too_long_chain(notes.arrows, puzzle.size(), puzzle.wave_count) else return notes.arrows
@@ -53,6 +67,11 @@ fn suspect_arrows(puzzle: Puzzle, notes: Notes) -> List<Arrow> {
 // What's left of a step that the player has begun to follow by hand, unless they've gone wrong.
 pub fn rest_of(step: Step, morning: Morning, notes: Notes) -> Hint? {
   claim result is none or (result is some(:step(rest)) and rest.conclusion.fit(morning.answer))
+  claim if result is some(:step(rest)) {
+    notes.fit(morning.answer)
+      and rest.reason == step.reason
+      and rest.is_drawn_from(morning.puzzle, Outlook.on(morning.puzzle, notes))
+  }
 
   if choose_hint(morning, notes) is not some(:step(_)) { return none }
   conclusion = step.reason.conclusion(morning.puzzle, Outlook.on(morning.puzzle, notes))
@@ -60,6 +79,20 @@ pub fn rest_of(step: Step, morning: Morning, notes: Notes) -> Hint? {
 }
 
 pub fn Hint.apply(self, edit notes: Notes) {
+  // It removes just the note that it calls wrong, or adds just those that it suggests. Two
+  // loungers have at most one arrow between them, so there's no reverse to go with it.
+  spec was = old notes
+  claim match self {
+    :wrong_arrow(arrow) => notes.crosses == was.crosses
+      and if not was.arrows.has(arrow.reversed()) {
+        notes.arrows == was.arrows.filter(it => it != arrow)
+      }
+    :wrong_cross(cross) => notes.arrows == was.arrows
+      and if was.crosses.has(cross) { notes.crosses == was.crosses.filter(it => it != cross) }
+    :step(step) => notes.arrows == was.arrows + step.conclusion.arrows
+      and notes.crosses == was.crosses + step.conclusion.crosses
+  }
+
   match self {
     :wrong_arrow(arrow) => notes.erase(arrow)
     :wrong_cross(cross) => notes.toggle(cross)

@@ -2,7 +2,8 @@
 import ./deck { Deck }
 
 // A clue is the number on a towel. Many towels have none.
-pub data Puzzle { deck: Deck, wave_count: Size, clues: List<Int?> } where clues.size == deck.size()
+pub data Puzzle { deck: Deck, wave_count: Size, clues: List<Int?> }
+  where clues.size == deck.size() and wave_count >= 1
 
 pub fn Puzzle.size(self) -> Size { @deck.size() }
 

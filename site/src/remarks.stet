@@ -1,5 +1,5 @@
 // What the attendant says, and what on the deck is lit up meanwhile.
-import ./chains { are_links, arrows_to_blame, loop_in }
+import ./chains { are_links, arrows_to_blame, has_no_repeats, loop_in }
 import ./deck { letter }
 import ./notes { Arrow, Cross }
 import ./outlook { Outlook }
@@ -33,18 +33,28 @@ pub fn Remark.lights(self, lounger: Int) -> Bool {
 }
 
 // Whether it highlights a chain of these arrows that's too long. Its loungers are outlined in
-// order, and are labeled unless they form a loop.
+// order, once each, and are labeled unless they form a loop.
 pub spec fn Remark.shows_too_long(self, drawn: [Arrow], wave_count: Int) -> Bool {
   @tone == :alarm
+    and has_no_repeats(@loungers)
     and (every arrow in @arrows { drawn.has(arrow) })
     and if @counts_waves {
-      @loungers.size > wave_count and are_links(@arrows, @loungers)
+      @loungers.size == wave_count + 1 and are_links(@arrows, @loungers)
     } else {
       @loungers.size > 0 and are_links(@arrows, [@loungers[@loungers.size - 1]] + @loungers)
     }
 }
 
 pub fn explain_trouble(puzzle: Puzzle, outlook: Outlook, trouble: Trouble) -> Remark {
+  // A warning is red, and outlines the loungers that it's about.
+  claim result.tone == :alarm and match trouble {
+    :too_long(chain) => result.arrows == arrows_to_blame(chain)
+    :no_wave_left(stranded) => result.loungers == stranded
+    :shared_wave(a, b, _) => result.loungers == [a, b]
+    :too_many_earlier(lounger, _, _) | :too_few_earlier(lounger, _, _) =>
+      result.loungers == [lounger]
+  }
+
   match trouble {
     :too_long(chain) => explain_chain(chain, puzzle.wave_count)
     :no_wave_left(stranded) => alarm(
@@ -75,6 +85,8 @@ pub fn explain_trouble(puzzle: Puzzle, outlook: Outlook, trouble: Trouble) -> Re
 }
 
 pub fn explain_chain(chain: [Int], wave_count: Size) -> Remark {
+  claim result.arrows == arrows_to_blame(chain)
+
   if loop_in(chain) is some(circle) {
     return alarm(
       "That chain never ends",

@@ -72,7 +72,11 @@ pub fn find_trouble(puzzle: Puzzle, notes: Notes) -> Trouble? {
   claim (result is some(:too_long(_)))
     == not any waves: List<Int> { chains.is_schedule(waves, notes.arrows, puzzle.wave_count) }
   claim if result is some(:too_long(found)) {
-    chains.is_chain(found, notes.arrows) and found.size > puzzle.wave_count
+    chains.is_chain(found, notes.arrows) and found.size == puzzle.wave_count + 1
+  }
+
+  claim if chains.too_long_chain(notes.arrows, puzzle.size(), puzzle.wave_count) is some(chain) {
+    result == :too_long(chain)
   }
 
   // What's reported is there to be seen, and no lounger's trouble goes unreported.
@@ -107,6 +111,14 @@ pub proof fn wrong_answers_are_noticed(puzzle: Puzzle, notes: Notes) {
   require find_trouble(puzzle, notes) is none
 
   claim if Outlook.on(puzzle, notes).waves() is some(waves) { is_answer(puzzle, waves) }
+
+  // Once every lounger is settled, the order that's shown is the order of their waves.
+  spec outlook = Outlook.on(puzzle, notes)
+  prove if outlook.waves() is some(waves) {
+    every a in 0..waves.size {
+      every b in 0..waves.size { outlook.shows_order(a, b) == (waves[a] < waves[b]) }
+    }
+  }
 }
 
 // Nor are they left to go on from arrows and crosses that contradict each other.
