@@ -1,7 +1,7 @@
 // What's kept between visits: the notes on the puzzles that were played most recently.
 import json { Json }
 import ./hotels { Hotel }
-import ./notes { Notes }
+import ./notes { Arrow, Notes }
 import ./puzzle { Puzzle }
 
 // The whole logbook is saved after each move, so it's kept short.
@@ -19,6 +19,17 @@ pub Entry is Json
 pub Logbook is Json
 
 pub fn Logbook.record(edit self, case: Case, notes: Notes) {
+  claim @entries.last() == Entry { case, notes }
+
+  // No other puzzle's notes are altered, and none are dropped until the logbook is full.
+  claim every entry in @entries {
+    entry == Entry { case, notes } or (entry.case != case and (old @entries).has(entry))
+  }
+
+  claim if (old @entries).size < max_entries {
+    every entry in old @entries { entry.case == case or @entries.has(entry) }
+  }
+
   @entries.retain(entry => entry.case != case)
   @entries.push(Entry { case, notes })
   if @entries.size <= max_entries { return }
@@ -35,8 +46,29 @@ pub fn Logbook.latest_at(self, hotel: Hotel) -> Case {
   @entries.last_where(entry => entry.case.hotel == hotel)?.case else Case { hotel, number: 1 }
 }
 
+// Whether a player could have made these notes: each arrow joins two neighbors, no two join the
+// same pair, and each cross is on a wave that exists.
+pub spec fn belong_on(notes: Notes, puzzle: Puzzle) -> Bool {
+  (every i, arrow in notes.arrows {
+    0 <= arrow.earlier < puzzle.size()
+      and puzzle.deck.neighbors[arrow.earlier].has(arrow.later)
+      and every it in notes.arrows[..i] { it != arrow and it != arrow.reversed() }
+  })
+    and every cross in notes.crosses {
+      0 <= cross.lounger < puzzle.size() and 1 <= cross.wave <= puzzle.wave_count
+    }
+}
+
 // Saved text can say anything, so this leaves out any note that couldn't be made on the puzzle.
 pub fn Logbook.notes_on(self, case: Case, puzzle: Puzzle) -> Notes {
+  claim belong_on(result, puzzle)
+
+  // Notes that could be made come back whole, in their order.
+  claim match @entries.last_where(it => it.case == case) {
+    some(saved) => if belong_on(saved.notes, puzzle) { result == saved.notes }
+    none => result.is_empty()
+  }
+
   var notes = Notes {}
   entry = @entries.last_where(it => it.case == case) else return notes
   for arrow in entry.notes.arrows {

@@ -37,8 +37,18 @@ pub fn Notes.add(edit self, more: Notes) {
   @crosses.extend(more.crosses)
 }
 
+// The arrows that aren't between the same two loungers as this one.
+pub spec fn others(arrows: [Arrow], arrow: Arrow) -> [Arrow] {
+  arrows.filter(it => it != arrow and not (it.earlier == arrow.later and it.later == arrow.earlier))
+}
+
 // Replaces any arrow between the same two loungers.
 pub fn Notes.draw(edit self, arrow: Arrow) {
+  // Arrows stay in the order that they were drawn, and drawing one again doesn't make it newer.
+  claim @crosses == old @crosses
+  claim @arrows
+    == if (old @arrows).has(arrow) { old @arrows } else { others(old @arrows, arrow) + [arrow] }
+
   if @arrows.has(arrow) { return }
   @erase(arrow)
   @arrows.push(arrow)
@@ -46,11 +56,15 @@ pub fn Notes.draw(edit self, arrow: Arrow) {
 
 // Removes the arrow between two loungers, whichever way it points.
 pub fn Notes.erase(edit self, arrow: Arrow) {
+  claim @crosses == old @crosses and @arrows == others(old @arrows, arrow)
+
   @arrows.retain(other => other != arrow and other != arrow.reversed())
 }
 
 // Steps from no arrow to this one, then to its reverse, and then back to none.
 pub fn Notes.cycle(edit self, arrow: Arrow) {
+  claim @crosses == old @crosses and others(@arrows, arrow) == others(old @arrows, arrow)
+
   if @arrows.has(arrow) {
     @draw(arrow.reversed())
   } else if @arrows.has(arrow.reversed()) {
@@ -61,11 +75,18 @@ pub fn Notes.cycle(edit self, arrow: Arrow) {
 }
 
 pub fn Notes.toggle(edit self, cross: Cross) {
+  claim @arrows == old @arrows
+  claim every it: Cross {
+    @crosses.has(it) == ((old @crosses).has(it) != (it == cross))
+  }
+
   if @crosses.has(cross) { @crosses.retain(other => other != cross) } else { @crosses.push(cross) }
 }
 
 // Whether this is the one wave that isn't crossed out on the lounger.
 pub fn Notes.has_picked(self, lounger: Int, wave: Int, wave_count: Size) -> Bool {
+  claim result == every other in 1..=wave_count { @has_cross(lounger, other) == (other != wave) }
+
   for other in 1..=wave_count {
     if @has_cross(lounger, other) == (other == wave) { return false }
   }
@@ -75,10 +96,31 @@ pub fn Notes.has_picked(self, lounger: Int, wave: Int, wave_count: Size) -> Bool
 
 // Crosses out a lounger's other waves. Picking the same wave again brings them all back.
 pub fn Notes.pick(edit self, lounger: Int, wave: Int, wave_count: Size) {
+  claim @arrows == old @arrows
+  claim every it: Cross {
+    @crosses.has(it)
+      == if it.lounger != lounger {
+        (old @crosses).has(it)
+      } else {
+        1 <= it.wave <= wave_count
+          and it.wave != wave
+          and not (old self).has_picked(lounger, wave, wave_count)
+      }
+  }
+
   was_picked = @has_picked(lounger, wave, wave_count)
   @crosses.retain(cross => cross.lounger != lounger)
   if was_picked { return }
-  for other in 1..=wave_count {
+  for other in 1..wave_count + 1 {
+    invariant every it: Cross {
+      @crosses.has(it)
+        == if it.lounger != lounger {
+          (old @crosses).has(it)
+        } else {
+          1 <= it.wave < other and it.wave != wave
+        }
+    }
+
     if other != wave { @crosses.push(Cross { lounger, wave: other }) }
   }
 }
