@@ -36,6 +36,16 @@ pub live is_solved = @morning.is_solved(Outlook.on(@puzzle, @written))
 pub live can_undo = @history.can_undo()
 pub live can_redo = @history.can_redo()
 
+// The proofs about hints take it for granted that the one on show was made for these notes. Page
+// tests check that after every event, and that the notes are all saved.
+tested claim @hint is none or @hint == fresh_hint()
+tested claim @written == @saved.value.notes_on(@case, @puzzle)
+
+fn fresh_hint() -> Hint? {
+  if @hint is some(:step(step)) { return rest_of(step, @morning, @written) }
+  choose_hint(@morning, @written)
+}
+
 // A hint gives way as soon as a drag has drawn something, since that may be trouble of its own.
 fn current_remark() -> Remark? {
   choose_remark(@puzzle, @notes, if @trail.size < 2 { @hint } else { none })

@@ -49,6 +49,25 @@ test "two tabs on one puzzle build on each other's notes" {
   expect second.tab.is_visible("Motel, morning 1")
 }
 
+test "saved text that's damaged, or storage that's full, doesn't stop the game" {
+  tab = open_blank_tab()
+  tab.store(
+    :local,
+    "logbook",
+    each("[", `{"entries":[{"case":{"hotel":"motel","number":0},"notes":{}}]}`),
+  )
+  tab.visit("/")
+  tab.set_frame_rate(10)
+  player = Player(tab, Hotel.motel.deck(1), 3)
+  player.draw("HG")
+  tab.set_storage_full(true)
+  player.draw("AB")
+  tab.set_storage_full(false)
+  player.draw("CE")
+  tab.reload()
+  expect player.painted_arrows() == "AB CE HG"
+}
+
 test "moving on straight after a win doesn't give away the next answer" {
   player = open_motel()
   player.draw("DAB DFG HEI CE")

@@ -1,0 +1,184 @@
+// Plays a long session on the real page, and compares it with a plain model after every move.
+import json
+import random { Rng }
+import test_tabs { css, open_tab }
+import ./deck { letter }
+import ./logbook { Logbook }
+import ./morning { Morning }
+import ./notes { Arrow, Cross, Notes }
+import ./paint/day { tone_color }
+import ./playing { Player }
+
+with test_tabs
+
+type Move = drag | click_link | cross | pick | hint | undo | redo | clear | reload
+
+// Drags come up most, so that chains have time to grow.
+const moves: List<Move> = [
+  :drag, :drag, :drag, :click_link, :cross, :pick, :hint, :hint, :undo, :undo, :redo,
+]
+
+// This is written from README.md, and calls none of the methods of Notes.
+type Model { notes: Notes = Notes {}, past: List<Notes> = [], future: List<Notes> = [] }
+
+fn Model.write(edit self, notes: Notes) {
+  if notes == @notes { return }
+  @past.push(replace(edit @notes, notes))
+  @future.clear()
+}
+
+fn without_link(notes: Notes, a: Int, b: Int) -> Notes {
+  Notes {
+    ..notes,
+    arrows: notes.arrows.filter(
+      it => (it.earlier, it.later) != (a, b) and (it.earlier, it.later) != (b, a)
+    ),
+  }
+}
+
+fn with_arrow(notes: Notes, earlier: Int, later: Int) -> Notes {
+  if notes.arrows.has(Arrow { earlier, later }) { return notes }
+  var changed = without_link(notes, earlier, later)
+  changed.arrows.push(Arrow { earlier, later })
+  changed
+}
+
+// Whether the arrows can be followed through more loungers than there are waves.
+fn demands_too_many(arrows: [Arrow], wave_count: Int) -> Bool {
+  var ends = arrows.map(arrow => arrow.later)
+  for _ in 1..wave_count {
+    ends = arrows.filter(it => ends.has(it.earlier)).map(it => it.later)
+  }
+
+  not ends.is_empty()
+}
+
+fn saved_notes(player: Player) -> Notes {
+  text = player.tab.stored(:local, "logbook") else panic("nothing was saved")
+  entries = (json.try_decode<Logbook>(text) else panic("can't read the logbook")).entries
+  entries[entries.size - 1].notes
+}
+
+fn any_of(choices: [Int], edit rng: Rng) -> Int { choices[rng.below(choices.size)] }
+
+fn drag(player: Player, notes: Notes, start: Int, edit rng: Rng) -> Notes {
+  var path: List<Int> = [start], changed = notes
+  for _ in 0..1 + rng.below(3) {
+    last = path[path.size - 1]
+    onward = player.deck.neighbors[last].filter(it => path.get(path.size - 2) != it)
+    next = any_of(onward, edit rng)
+    changed = with_arrow(changed, last, next)
+    path.push(next)
+  }
+
+  player.draw(path.map(letter).join(""))
+  changed
+}
+
+fn click_link(player: Player, notes: Notes, a: Int, b: Int) -> Notes {
+  player.click(letter(a) + letter(b))
+  if notes.arrows.has(Arrow { earlier: a, later: b }) { return with_arrow(notes, b, a) }
+  if notes.arrows.has(Arrow { earlier: b, later: a }) { return without_link(notes, a, b) }
+  with_arrow(notes, a, b)
+}
+
+fn press_on(player: Player, lounger: Int, keys: Str) {
+  player.tab.press("escape")
+  player.click(letter(lounger))
+  for key in keys.words() { player.tab.press(key) }
+}
+
+fn cross(player: Player, take notes: Notes, lounger: Int, wave: Int) -> Notes {
+  press_on(player, lounger, "x {wave}")
+  match notes.crosses.find(Cross { lounger, wave }) {
+    some(at) => _ = notes.crosses.remove(at)
+    none => notes.crosses.push(Cross { lounger, wave })
+  }
+
+  notes
+}
+
+fn pick(player: Player, notes: Notes, lounger: Int, wave: Int) -> Notes {
+  press_on(player, lounger, "{wave}")
+  rest = List.filled_by(player.wave_count, it => Int(it) + 1).filter(it => it != wave)
+  was_picked = notes.crosses.filter(it => it.lounger == lounger).map(it => it.wave).sorted() == rest
+  elsewhere = notes.crosses.filter(it => it.lounger != lounger)
+  added = rest.filter(_ => not was_picked).map(it => Cross { lounger, wave: it })
+  Notes { ..notes, crosses: elsewhere + added }
+}
+
+fn mistakes(notes: Notes, answer: [Int]) -> Int {
+  notes.arrows.count(it => answer[it.earlier] > answer[it.later])
+    + notes.crosses.count(it => answer[it.lounger] == it.wave)
+}
+
+// The model doesn't choose hints, but one has to remove a single mistake or else add only truths.
+fn follow_hint(player: Player, notes: Notes, answer: [Int]) -> Notes {
+  for key in ["escape", "h", "h"] { player.tab.press(key) }
+
+  changed = saved_notes(player)
+  added = changed.arrows.size + changed.crosses.size - notes.arrows.size - notes.crosses.size
+  expect mistakes(changed, answer) == max(mistakes(notes, answer) - 1, 0)
+  expect if mistakes(notes, answer) > 0 { added == -1 } else { added > 0 }
+  changed
+}
+
+fn make(move: Move, player: Player, answer: [Int], edit model: Model, edit rng: Rng) {
+  notes = copy model.notes
+  lounger = rng.below(player.deck.size())
+  other = any_of(player.deck.neighbors[lounger], edit rng)
+  wave = 1 + rng.below(player.wave_count)
+  match move {
+    :drag => model.write(drag(player, notes, lounger, edit rng))
+    :click_link => model.write(click_link(player, notes, min(lounger, other), max(lounger, other)))
+    :cross => model.write(cross(player, notes, lounger, wave))
+    :pick => model.write(pick(player, notes, lounger, wave))
+    :hint => model.write(follow_hint(player, notes, answer))
+    :undo => {
+      player.tab.press("ctrl+z")
+      if model.past.pop() is some(older) { model.future.push(replace(edit model.notes, older)) }
+    }
+    :redo => {
+      player.tab.press("ctrl+shift+z")
+      if model.future.pop() is some(newer) { model.past.push(replace(edit model.notes, newer)) }
+    }
+    :clear => {
+      if notes != Notes {} { player.tab.click("Clear") }
+      model.write(Notes {})
+    }
+    :reload => {
+      player.tab.reload()
+      model = Model { notes }
+    }
+  }
+}
+
+test "through a long session, the notes and the chain's highlight follow a plain model" {
+  set_time_limit(300s)
+  morning = Morning(:villa, 1)
+  tab = open_tab("/")
+  tab.set_frame_rate(5)
+  tab.click("Villa 4 waves")
+  player = Player(tab, morning.puzzle.deck, 4)
+  var model = Model {}, rng = random.new(each(1, 2)), highlights = 0
+  for turn in 1..=60 {
+    move = match turn {
+      20 => Move.reload
+      35 => :clear
+      else => moves[rng.below(moves.size)]
+    }
+
+    make(move, player, morning.answer, edit model, edit rng)
+    expect saved_notes(player) == model.notes
+    expect tab.is_disabled("Undo") == model.past.is_empty()
+    expect tab.is_disabled("Redo") == model.future.is_empty()
+    is_too_long = demands_too_many(model.notes.arrows, 4)
+    expect tab.texts(css(".attendant h2"))[0].starts_with("That chain") == is_too_long
+    if is_too_long {
+      expect player.outlined(tone_color(:alarm)).size >= 3
+      highlights += 1
+    }
+  }
+
+  expect 5 <= highlights <= 55
+}
