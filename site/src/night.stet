@@ -14,9 +14,39 @@ fn sets_out(wave: Int) -> Int { dusk_ms + (wave - 1) * wave_ms }
 fn arrives(wave: Int) -> Int { sets_out(wave) + creep_ms }
 fn leaves(wave: Int) -> Int { arrives(wave) + unroll_ms }
 
-// This makes the replay agree with the clues, since each guest finds the earlier towels all down.
-pub proof fn waves_take_turns(earlier: u8, later: u8) {
+// This makes the replay agree with the clues. From the moment that a wave is announced, or any of
+// its guests or towels shows, the earlier towels are all down and their owners have gone.
+pub proof fn waves_take_turns(earlier: u8, later: u8, time: u32) {
   claim if earlier < later { leaves(earlier) < sets_out(later) }
+  claim if earlier < later and shows(later, time) {
+    unrolled(earlier, time) == 1.0 and walked(earlier, time) == 0.0 and not is_out(earlier, time)
+  }
+}
+
+spec fn shows(wave: u8, time: u32) -> Bool {
+  has_set_out(wave, time)
+    or is_out(wave, time)
+    or walked(wave, time) != 0.0
+    or unrolled(wave, time) != 0.0
+}
+
+// A towel only unrolls while its guest is standing at the lounger, and a guest only moves in view.
+pub proof fn guests_lay_their_towels(wave: u8, time: u32) {
+  claim unrolled(wave, time) == 0.0 or unrolled(wave, time) == 1.0 or walked(wave, time) == 1.0
+  claim if walked(wave, time) != 0.0 { is_out(wave, time) }
+  claim if is_leaving(wave, time) { unrolled(wave, time) == 1.0 }
+}
+
+// The replay starts on a bare deck, and every towel is down before the sun begins to rise.
+pub proof fn every_wave_comes(wave: u8, wave_count: u8, time: u32) {
+  require 1 <= wave <= wave_count
+
+  claim not shows(wave, 0)
+  claim if sunrise(wave_count, time) != 0.0 {
+    unrolled(wave, time) == 1.0 and not is_out(wave, time)
+  }
+
+  claim sunrise(wave_count, length(wave_count)) == 1.0
 }
 
 pub fn has_set_out(wave: Int, time: Int) -> Bool { time >= sets_out(wave) }
