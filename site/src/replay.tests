@@ -1,7 +1,9 @@
 import test_tabs { css, wait }
+import ./deck { letter }
 import ./playing { Player, open_motel }
 import ./paint/loungers { wave_color }
 import ./point { Point }
+import ./reading { clues_on, labels_on, letters_on, open_to_read }
 
 with test_tabs
 
@@ -39,6 +41,52 @@ test "partway through the night, only the earlier waves' towels are down" {
   )
   expect laid == [2, 3, 7]
   expect player.tab.is_visible("4:46 am")
+}
+
+test "at the end of each wave's turn, just its towels and the earlier ones are down" {
+  player = open_motel()
+  watch(player)
+  for (time, expected) in [(799, ""), (4499, "CDH"), (8199, "ACDEFH"), (11_899, "ABCDEFGHI")] {
+    player.tab.type("Time of night", "{time}")
+    wait(200ms)
+
+    // In any of the night's lights, these waves' towels have over twice as much blue as green.
+    laid = [0, 1, 2, 3, 4, 5, 6, 7, 8].filter(it => {
+      color = player.color_at(player.center(it) + Point(0.0, 12.0))
+      color.b > 2 * color.g
+    })
+
+    expect laid.map(letter).join("") == expected
+  }
+}
+
+test "the replay ends with each lounger's own letter, clue and wave written on it" {
+  set_time_limit(120s)
+  player = open_to_read(:motel, 1)
+  watch(player)
+  player.tab.type(
+    "Time of night",
+    player.tab.attribute("Time of night", "max") else panic("no max"),
+  )
+  expect letters_on(player, "AGH") == "AGH"
+  expect clues_on(player, "AGH") == "120" and labels_on(player, "AGH", 15.0) == "2 3 1"
+}
+
+test "Pause holds the night still, and Play goes on from there or starts again from the end" {
+  player = open_motel()
+  player.tab.set_frame_rate(4)
+  watch(player)
+  wait(2s)
+  player.tab.click("Pause")
+  paused = player.tab.texts(css(".clock"))
+  wait(2s)
+  expect player.tab.texts(css(".clock")) == paused and paused != ["4:00 am"]
+  player.tab.click("Play")
+  wait(1s)
+  expect player.tab.texts(css(".clock")) > paused
+  player.tab.type("Time of night", "14300")
+  player.tab.click("Play")
+  expect player.tab.is_visible("4:00 am") and player.tab.is_visible("Pause")
 }
 
 test "the answer is only shown if it's wanted, and the notes can't be changed meanwhile" {
