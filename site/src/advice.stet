@@ -6,7 +6,7 @@ import ./deck { letter }
 import ./hints { Hint }
 import ./notes { Arrow, Notes }
 import ./outlook { Outlook }
-import ./puzzle { Puzzle }
+import ./puzzle { Puzzle, is_answer }
 import ./reasons { Reason }
 import ./remarks { Remark, alarm, explain_chain, explain_trouble, known_earlier, known_later }
 import ./solver { Step }
@@ -86,6 +86,13 @@ fn explain_hint(puzzle: Puzzle, notes: Notes, hint: Hint) -> Remark {
 }
 
 fn explain_step(puzzle: Puzzle, take notes: Notes, step: Step) -> Remark {
+  // The arrows that it lights as evidence look like facts, so they have to be.
+  claim every waves: List<Int> {
+    if is_answer(puzzle, waves) and (old notes).fit(waves) and step.conclusion.fit(waves) {
+      every arrow in result.evidence { arrow.fits(waves) }
+    }
+  }
+
   before = Outlook.on(puzzle, notes)
   notes.add(step.conclusion)
   after = Outlook.on(puzzle, notes)
@@ -135,6 +142,12 @@ fn witnesses(puzzle: Puzzle, reason: Reason) -> List<Int> {
 }
 
 fn evidence(puzzle: Puzzle, outlook: Outlook, reason: Reason) -> List<Arrow> {
+  claim every waves: List<Int> {
+    if outlook.allows(waves) {
+      every arrow in result { arrow.fits(waves) }
+    }
+  }
+
   match reason {
     :clue_is_met(lounger) | :too_late(lounger) => known_earlier(puzzle, outlook, lounger)
     :clue_needs_all(lounger) =>

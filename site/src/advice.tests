@@ -72,6 +72,24 @@ test "a hint's words put each lounger and number in its place" {
     == "A and B use up waves 3 and 5 between them. That leaves neither for E, next to them both."
 }
 
+test "on any morning, every hint can be put into words, and each chain that it names is lit" (
+  hotel: Hotel,
+  number: u16,
+) {
+  set_time_limit(300s)
+  morning = Morning(hotel, Int(number) + 1)
+  var notes = Notes {}
+  while choose_hint(morning, notes) is some(hint) {
+    remark = choose_remark(morning.puzzle, notes, hint) else panic("no remark")
+    hint.apply(edit notes)
+    pieces = remark.text.split_text(" → ").list()
+    for i in 1..pieces.size {
+      named = arrows(pieces[i - 1][pieces[i - 1].size - 1..] + pieces[i][..1])[0]
+      expect notes.arrows.has(named) and remark.evidence.has(named)
+    }
+  }
+}
+
 // An arrow between every two neighbors, pointing either way and drawn in any order. That makes
 // many chains that are too long, and loops with chains that lead into them.
 fn tangle(puzzle: Puzzle, seed: Int) -> Notes {
@@ -126,6 +144,16 @@ test "a hint is shown on the deck, and changes nothing until it's followed" with
   player.tab.click("Hint")
   player.tab.click("Do it for me")
   expect player.painted_arrows() == "FG HG"
+}
+
+test "the chain that a hint follows is lit, while the other arrows are dimmed" with test_tabs {
+  player = open_motel()
+  player.draw("DF HE")
+  player.tab.click("Hint")
+  expect player.hears()
+    == "F found 1 towel, and you know where: on D. So it came before G. "
+      + "Then the chain D → F → G puts D in wave 1."
+  expect player.painted_arrows(color: amber) == "FG" and player.painted_arrows() == "DF"
 }
 
 test "a hint points out a mistake, and is dropped when the notes change" with test_tabs {
