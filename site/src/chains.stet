@@ -49,6 +49,7 @@ pub fn too_long_chain(arrows: [Arrow], lounger_count: Size, wave_count: Size) ->
     if chain.size > wave_count {
       // Its last lounger would need a wave that doesn't exist.
       prove every waves: List<Int> { not is_schedule(waves, arrows, wave_count) } by {
+        // Each arrow along it climbs by a wave or more.
         chain_climbs(chain, arrows, waves, wave_count, chain.size - 1)
       }
 

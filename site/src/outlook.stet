@@ -94,7 +94,6 @@ pub proof fn shown_waves_are_possible(puzzle: Puzzle, notes: Notes, lounger: Int
   spec choice = outlook.possible
     .map(it => if it[0] > start { it[it.size - 1] } else { it[0] })
     .with_item_at(lounger, wave)
-  prove every other in 0..choice.size { outlook.possible[other].has(choice[other]) }
   prove is_candidate(choice, notes, puzzle.size(), puzzle.wave_count)
 }
 
