@@ -1,7 +1,7 @@
 // What's kept between visits: the notes on the puzzles that were played most recently.
 import json { Json }
 import ./hotels { Hotel }
-import ./notes { Arrow, Notes }
+import ./notes { Notes }
 import ./puzzle { Puzzle }
 
 // The whole logbook is saved after each move, so it's kept short.

@@ -63,7 +63,15 @@ pub fn Notes.erase(edit self, arrow: Arrow) {
 
 // Steps from no arrow to this one, then to its reverse, and then back to none.
 pub fn Notes.cycle(edit self, arrow: Arrow) {
-  claim @crosses == old @crosses and others(@arrows, arrow) == others(old @arrows, arrow)
+  spec was = old @arrows
+  spec rest = others(was, arrow)
+  claim @crosses == old @crosses
+  claim match (was.has(arrow), was.has(arrow.reversed())) {
+    (false, false) => @arrows == was + [arrow]
+    (true, false) => @arrows == rest + [arrow.reversed()]
+    (false, true) => @arrows == rest
+    (true, true) => @arrows == was
+  }
 
   if @arrows.has(arrow) {
     @draw(arrow.reversed())
