@@ -27,33 +27,37 @@ Four hotels have from 3 to 6 waves, and a puzzle for each numbered morning. The 
 
 ## What's proved
 
-These hold for every call that returns. That the searches end, and that nothing panics, is only tested.
+These hold for every call that returns. That nothing panics is only tested, and so is that the searches end, apart from the search for a chain. No proof covers the page itself: which notes game.stet hands to these functions, or how their answers are painted.
 
-| | In site/src |
-|-|-|
-| Every puzzle has exactly one answer that keeps rules 1 and 2. A puzzle is only set once the proved solver has solved it. | morning.stet, solver.stet |
-| A lounger's neighbors are just the adjacent loungers, each counted once. Which positions are adjacent is only tested. | deck.stet |
-| A chain is reported as too long exactly when no choice of waves could satisfy your arrows. It's made of your own arrows, has more loungers than there are waves, and comes ahead of any other broken rule. | chains.stet, trouble.stet |
-| Whenever your arrows demand more waves than exist, a chain or loop of them that's too long is chosen for the highlight, and it's the same with any hint or none. Painting it is only tested. | advice.stet |
-| While a chain is too long, a hint picks a backward arrow on that chain or loop, and the last of them in your notes. That notes are kept in the order they were drawn is only tested. | hints.stet |
-| Notes that agree with the answer are never reported as breaking a rule. | trouble.stet |
-| A lounger never loses a wave that your notes leave room for. | outlook.stet |
-| The arrows and crosses that a hint suggests are true of the answer, and a note that it calls wrong is wrong. | reasons.stet, hints.stet |
-| A puzzle counts as solved exactly when every lounger is down to its wave in the answer. | morning.stet |
-| In the replay's timetable, each wave has laid its towels before a later one sets out. | night.stet |
+| | Where it stops | In site/src |
+|-|-|-|
+| Every puzzle has exactly one answer that keeps rules 1 and 2. | The solver checks its answer against the rules on every call, and a puzzle is only set if that passes. That one always does is tested. | morning.stet, solver.stet, puzzle.stet |
+| The loungers are where the plan has them. A lounger's neighbors are those in the six places round it, each counted once, and being neighbors is mutual. | That these are the ones that look adjacent on the screen is tested. | deck.stet |
+| A chain is reported as too long exactly when no choice of waves could satisfy your arrows. It's made of your own arrows, has one more lounger than there are waves, and comes ahead of any other broken rule. | | chains.stet, trouble.stet |
+| Whenever your arrows demand more waves than exist, a chain or loop of them that's too long is chosen for the highlight, with no lounger on it twice. It's the same with any hint or none. | Painting it, and numbering its labels, are tested. | advice.stet |
+| While a chain is too long, a hint picks the backward arrow on that chain or loop that's last in your notes. A new arrow goes last, and the others keep their order. | | hints.stet, notes.stet |
+| A lounger never loses a wave that your notes leave room for. Unless some lounger has no wave left, each wave that's shown is part of a choice for the whole deck that fits all your notes. | Narrowing goes by arrows and crosses alone, and not by rules 1 and 2. | outlook.stet |
+| Notes that agree with the answer never get a warning. | | trouble.stet |
+| With no hint up, there's a warning whenever your notes contradict each other, two neighbors are down to the same wave, or a clue has too many or too few earlier neighbors. So a full deck that's wrong always gets one. The warning's loungers and numbers are what the deck shows. | A neighbor counts as earlier or later once an arrow between the two, or their waves, says so. The sentence round the numbers is tested. | trouble.stet, remarks.stet, advice.stet |
+| The arrows and crosses that a hint suggests or lights as evidence are true of the answer, and a note that it calls wrong is wrong. Those notes, or a wrong cross's lounger, are what's chosen to be marked, and following the hint changes no other note. | The last part needs at most one arrow between two loungers, which page tests check after every event. | reasons.stet, hints.stet, advice.stet |
+| The loungers, waves and counts in a hint's argument are true of any waves that fit your notes and rule 1, and its conclusion names what the hint would write. | That advice.stet asks for the right argument, and puts it into a sentence, is tested. | arguments.stet, hints.stet |
+| A chain that a hint traces is made of your arrows and the hint's, and sets its lounger's earliest or latest wave, a wave at a time. If a hint closes by following a chain, that wave is one that the hint changes. | That it finds such a chain, and the longest, is tested. | tracing.stet, arguments.stet |
+| A puzzle counts as solved exactly when every lounger is down to its wave in the answer. | | morning.stet, outlook.stet |
+| Saved notes that could be made on their puzzle come back whole and in order, and no saved text gives a note that couldn't be. Saving one puzzle's notes alters no other's, and drops none until there are 100. | Storage, the JSON, and which entry is dropped are tested. | logbook.stet |
+| In the replay, a wave isn't announced, and none of its guests or towels shows, until the earlier towels are all down and their owners have gone. A towel only unrolls while its guest is there, and all are down before sunrise. | This is about the timetable's functions that the painting calls. That it calls them with the right wave is tested. | night.stet |
 
 ## What's only tested
 
+- The puzzles stay as they are. One on each deck is written out, and each hotel's first hundred have a fingerprint.
 - Each deck yields puzzles, and hints lead to the answer from any notes.
-- Narrowing removes every wave that the notes rule out, which is compared with trying them all on four loungers.
-- Broken clues, shared waves and loungers with no wave left are noticed.
-- "Do it for me" removes the arrow that a hint names, and nothing else.
-- The words of hints and warnings, the chains that hints trace, picking a loop out of a chain, and the guests' routes.
+- After every event in a page test, the hint on show was made for the present notes, and those notes are saved. These are the two `tested claim`s in game.stet.
+- Two long sessions of drags, picks, hints and Undo are compared with a plain model after every move.
+- The words of hints and warnings, and the guests' routes.
 - The controls: dragging, touch, keys, Undo, saving, two tabs at once and a phone's layout.
-- What the page shows, including the highlight of rule 3 and the badge on a hint's arrow. Tests read arrows, outlines, clues and waves back from the canvas's pixels. They tell a wave by its color, so the lettering of waves and loungers has only been checked by eye.
+- What the page shows, including the highlight of rule 3, the badge on a hint's arrow and the replay's guests. Tests read arrows, outlines and waves back from the canvas's pixels, along with the loungers' letters and the numbers on clues, chips, towels and a chain's labels. They know the shapes of Arial or Liberation Sans, so they need the page's font to be one of those. The word "wave" itself has only been checked by eye.
 
 ## The code
 
-The files above have no vars or views. game.stet has the state, pointer.stet and keys.stet have the input, board.stet and paint/ draw the canvas, and desk.stet has the panel beside it. Saved notes name their puzzle by hotel and morning, so a change to how puzzles are made would leave old notes on new puzzles.
+The files in the table have no vars or views. game.stet has the state, pointer.stet and keys.stet have the input, board.stet and paint/ draw the canvas, and desk.stet has the panel beside it. Saved notes name their puzzle by hotel and morning, so a change to how puzzles are made would leave old notes on new puzzles. That includes a change to the hints' reasons, which decide what clues can be hidden. morning.tests is there to catch it.
 
 It uses Stet's look, icons, dialog, tabs, shortcuts and extra/undo. It leaves out toasts, since a warning has to stay for as long as it's true, and tooltips and menus, since there's room to show the few buttons. It leaves out extra/zoomable and extra/gestures too, since a drag here draws arrows and doesn't pan.
