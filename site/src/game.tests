@@ -1,5 +1,8 @@
+import json
 import test_tabs { css, open_blank_tab, open_tab, wait }
+import ./logbook { Entry }
 import ./playing { Player, open_motel }
+import ./samples { arrows }
 
 with test_tabs
 
@@ -33,6 +36,25 @@ test "notes that were saved on an earlier visit open on the puzzle that they wer
   // Both notes are true of this puzzle, so the hint finds no mistake.
   tab.click("Hint")
   expect tab.count(css(".attendant.hint")) == 1
+}
+
+test "with notes on 100 puzzles, looking at others loses none of them" {
+  entries = List.filled_by(100, place => Entry {
+    case: Case { hotel: :motel, number: place + 1 },
+    notes: Notes { arrows: arrows("AB") },
+  })
+
+  tab = open_blank_tab()
+  tab.store(:local, "logbook", json.encode(Logbook { entries }))
+  tab.visit("/")
+  tab.set_frame_rate(4)
+  for control in ["The morning after", "Villa 4 waves", "The morning after", "Motel 3 waves"] {
+    tab.click(control)
+  }
+
+  expect tab.is_visible("Motel, morning 101")
+  text = tab.stored(:local, "logbook") else panic("nothing was saved")
+  expect json.decode<Logbook>(text).entries.filter(it => not it.notes.is_empty()) == entries
 }
 
 test "two tabs on one puzzle build on each other's notes" {

@@ -14,6 +14,15 @@ test "old entries go, but not a hotel's latest" {
   expect logbook.notes_on(villa, diamond(4)).arrows == arrows("AB")
 }
 
+test "leafing through blank mornings costs no notes" {
+  var logbook = Logbook {}
+  logbook.record(villa, Notes { arrows: arrows("AB") })
+  for number in 8..=200 { logbook.record(Case { hotel: :villa, number }, Notes {}) }
+
+  expect logbook.notes_on(villa, diamond(4)).arrows == arrows("AB")
+  expect logbook.latest() == Case { hotel: :villa, number: 200 }
+}
+
 test "notes that don't belong on the puzzle are left out" {
   var logbook = Logbook {}
   crosses = [Cross { lounger: 9, wave: 1 }, Cross { lounger: 0, wave: 5 }]
