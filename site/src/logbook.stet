@@ -21,13 +21,24 @@ pub Logbook is Json
 pub fn Logbook.record(edit self, case: Case, notes: Notes) {
   claim @entries.last() == Entry { case, notes }
 
-  // No other puzzle's notes are altered, and none are dropped until the logbook is full.
+  // No other puzzle's notes are altered.
   claim every entry in @entries {
     entry == Entry { case, notes } or (entry.case != case and (old @entries).has(entry))
   }
 
-  claim if (old @entries).size < max_entries {
-    every entry in old @entries { entry.case == case or @entries.has(entry) }
+  // None are dropped, unless these are notes on a 101st puzzle. Even then, only one puzzle's are.
+  spec others = (old @entries).filter(it => it.case != case and not it.notes.is_empty())
+  claim if notes.is_empty() or others.size < 100 {
+    every entry in others { @entries.has(entry) }
+  }
+
+  claim every a in others {
+    every b in others { a == b or @entries.has(a) or @entries.has(b) }
+  }
+
+  // A blank entry may mark the player's place, so it only gives way to another at its own hotel.
+  claim every entry in old @entries {
+    if entry.notes.is_empty() and entry.case.hotel != case.hotel { @entries.has(entry) }
   }
 
   @entries.retain(entry => entry.case != case)
