@@ -16,7 +16,7 @@ It's written in Stet, whose pages are experimental. It has only been tried in Ch
 - **Hint** points out a mistake if there is one. While a chain is too long, that's a backward arrow on the highlighted chain or loop, and the one drawn last if there are several. It gets a yellow badge, and a phone scrolls to show it, with the rest of the chain if there's room. Dragging over an arrow that's already there doesn't make it newer. With no mistake, it explains one step, and follows it along a chain of arrivals.
 - The replay starts when you win, or from **Show the answer**.
 
-Four hotels have from 3 to 6 waves, and a puzzle for each numbered morning. The Motel is small, so its answers come round again. The browser keeps your notes on up to 100 puzzles. **How to play** lists the keys.
+Four hotels have from 3 to 6 waves, and a puzzle for each numbered morning. The Motel is small, so its answers come round again. The browser keeps your notes on up to 100 puzzles, solved or not. Writing on one more drops, without a warning, the notes that you opened longest ago, apart from those where you left off at each hotel. **How to play** lists the keys.
 
 ## The rules
 
@@ -43,7 +43,7 @@ These hold for every call that returns. That nothing panics is only tested, and 
 | The loungers, waves and counts in a hint's argument are true of any waves that fit your notes and rule 1, and its conclusion names what the hint would write. | That advice.stet asks for the right argument, and puts it into a sentence, is tested. | arguments.stet, hints.stet |
 | A chain that a hint traces is made of your arrows and the hint's, and sets its lounger's earliest or latest wave, a wave at a time. If a hint closes by following a chain, that wave is one that the hint changes. | That it finds such a chain, and the longest, is tested. | tracing.stet, arguments.stet |
 | A puzzle counts as solved exactly when every lounger is down to its wave in the answer. | | morning.stet, outlook.stet |
-| Saved notes that could be made on their puzzle come back whole and in order, and no saved text gives a note that couldn't be. Saving one puzzle's notes alters no other's, and drops none until there are 100. | Storage, the JSON, and which entry is dropped are tested. | logbook.stet |
+| Saved notes that could be made on their puzzle come back whole and in order, and no saved text gives a note that couldn't be. Saving one puzzle's notes alters no other's. Only notes on a 101st puzzle can push any out, and then just one puzzle's. | Storage, the JSON, which notes are dropped and your place at each hotel are tested. | logbook.stet |
 | In the replay, a wave isn't announced, and none of its guests or towels shows, until the earlier towels are all down and their owners have gone. A towel only unrolls while its guest is there, and all are down before sunrise. | This is about the timetable's functions that the painting calls. That it calls them with the right wave is tested. | night.stet |
 
 ## What's only tested

@@ -5,13 +5,13 @@ import ./notes { Notes }
 import ./puzzle { Puzzle }
 
 // The whole logbook is saved after each move, so it's kept short.
-const max_entries = 100
+const max_puzzles_with_notes = 100
 
 pub type MorningNumber = Int where it >= 1
 pub data Case { hotel: Hotel, number: MorningNumber }
 pub data Entry { case: Case, notes: Notes }
 
-// The latest entry is last.
+// The latest entry is last. A blank one is only there to mark the player's place at its hotel.
 pub data Logbook { entries: List<Entry> = [] }
 
 pub Case is Json
@@ -41,12 +41,16 @@ pub fn Logbook.record(edit self, case: Case, notes: Notes) {
     if entry.notes.is_empty() and entry.case.hotel != case.hotel { @entries.has(entry) }
   }
 
-  @entries.retain(entry => entry.case != case)
+  @entries.retain(
+    it => it.case != case and (it.case.hotel != case.hotel or not it.notes.is_empty())
+  )
+  is_full = @entries.count(it => not it.notes.is_empty()) >= max_puzzles_with_notes
   @entries.push(Entry { case, notes })
-  if @entries.size <= max_entries { return }
+  if notes.is_empty() or not is_full { return }
 
-  // The entry that marks the player's place at a hotel stays, however old it is.
-  if @entries.find_where(entry => entry.case != @latest_at(entry.case.hotel)) is some(oldest) {
+  // The notes at the player's place in a hotel stay, however old they are.
+  if @entries.find_where(it => not it.notes.is_empty() and it.case != @latest_at(it.case.hotel))
+      is some(oldest) {
     _ = @entries.remove(oldest)
   }
 }

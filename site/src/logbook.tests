@@ -6,7 +6,9 @@ const villa = Case { hotel: :villa, number: 7 }
 test "old entries go, but not a hotel's latest" {
   var logbook = Logbook {}
   logbook.record(villa, Notes { arrows: arrows("AB") })
-  for number in 1..=150 { logbook.record(Case { hotel: :motel, number }, Notes {}) }
+  for number in 1..=150 {
+    logbook.record(Case { hotel: :motel, number }, Notes { arrows: arrows("BA") })
+  }
 
   expect logbook.entries.size == 100
   expect logbook.latest() == Case { hotel: :motel, number: 150 }
