@@ -71,6 +71,34 @@ test "two tabs on one puzzle build on each other's notes" {
   expect second.tab.is_visible("Motel, morning 1")
 }
 
+// The logbook of a player who has drawn these arrows on the Motel's first mornings.
+fn motel_logbook(mornings: [Str]) -> Text {
+  var logbook = Logbook {}
+  for place, chains in reverse mornings {
+    logbook.record(Case { hotel: :motel, number: place + 1 }, Notes { arrows: arrows(chains) })
+  }
+
+  json.encode(logbook)
+}
+
+// A tab that's frozen, or is in the back/forward cache, doesn't hear of another tab's saves.
+test "a tab that slept through another's notes adds to them" {
+  player = open_motel()
+  player.tab.store(:local, "logbook", motel_logbook(["AB"]), is_heard: false)
+  player.draw("HG")
+  expect player.painted_arrows() == "AB HG"
+  player.tab.reload()
+  expect player.painted_arrows() == "AB HG"
+}
+
+test "a tab that slept through another's notes doesn't erase them by opening their puzzle" {
+  player = open_motel()
+  player.tab.store(:local, "logbook", motel_logbook(["", "AB"]), is_heard: false)
+  player.tab.click("The morning after")
+  player.tab.reload()
+  expect Player(player.tab, Hotel.motel.deck(2), 3).painted_arrows() == "AB"
+}
+
 test "saved text that's damaged, or storage that's full, doesn't stop the game" {
   tab = open_blank_tab()
   tab.store(
