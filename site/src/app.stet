@@ -7,6 +7,10 @@ import ./help { Help }
 import ./hotels { Hotel }
 import ./keys
 
+// A save replaces a puzzle's notes, so no move makes one without first reading what's there.
+claim before game.after_change() { game.read_saved called }
+claim never uses Storage.set except [game.after_change]
+
 view Page() {
   <div class="page light" on.keydown={keys.press(event)}>
     <header class="masthead">

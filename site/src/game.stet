@@ -76,6 +76,9 @@ fn open(chosen: Case) {
   after_change()
 }
 
+// This runs catch_up if there's a save that this tab hasn't heard of.
+fn read_saved() { @saved.read_again() }
+
 // Takes over what another tab has written on this puzzle. Undo would erase that, so it starts
 // afresh.
 fn catch_up() {

@@ -93,10 +93,67 @@ test "a tab that slept through another's notes adds to them" {
 
 test "a tab that slept through another's notes doesn't erase them by opening their puzzle" {
   player = open_motel()
-  player.tab.store(:local, "logbook", motel_logbook(["", "AB"]), is_heard: false)
+  player.tab.store(:local, "logbook", motel_logbook(["", "BA"]), is_heard: false)
   player.tab.click("The morning after")
   player.tab.reload()
-  expect Player(player.tab, Hotel.motel.deck(2), 3).painted_arrows() == "AB"
+  expect Player(player.tab, Hotel.motel.deck(2), 3).painted_arrows() == "BA"
+}
+
+type Move =
+  | drag
+  | click_link
+  | pick
+  | cross
+  | follow_hint
+  | undo
+  | redo
+  | clear
+  | next_morning
+  | leave_and_return
+  | wake
+
+fn make(move: Move, player: Player) {
+  tab = player.tab
+  match move {
+    :drag => player.draw("CE")
+    :click_link => player.click("AB")
+    :pick => tab.click("Came in wave 2")
+    :cross => tab.click("Cross out wave 1")
+    :follow_hint => tab.press("h")
+    :undo => tab.press("ctrl+z")
+    :redo => tab.press("ctrl+shift+z")
+    :clear => tab.click("Clear")
+    :next_morning => tab.click("The morning after")
+    :leave_and_return => for hotel in ["Villa 4 waves", "Motel 3 waves"] { tab.click(hotel) }
+    :wake => {
+      tab.hide()
+      tab.show()
+    }
+  }
+}
+
+// What the page shows and has saved after a move that follows another tab's save.
+fn outcome(move: Move, is_heard: Bool) -> (Text, Text?) {
+  tab = open_tab("/", browser: "{is_heard}")
+  tab.set_frame_rate(2)
+
+  // This leaves a lounger selected, a hint up, and something both to undo and to redo.
+  for key in "n x 3 x 1 ctrl+z h".words() { tab.press(key) }
+
+  var theirs = Logbook {}
+  for (hotel, number) in [(Hotel.villa, 2), (:motel, 2), (:motel, 1)] {
+    theirs.record(Case { hotel, number }, Notes { arrows: arrows("AB") })
+  }
+
+  tab.store(:local, "logbook", json.encode(theirs), is_heard: is_heard)
+  make(move, Player(tab, Hotel.motel.deck(1), 3))
+  (tab.screen(), tab.stored(:local, "logbook"))
+}
+
+test "every kind of move does the same in a tab that missed another's save as in one that heard it" {
+  set_time_limit(300s)
+  move = Move.all[each(0..Move.all.size)]
+  expect outcome(move, false) == outcome(move, true)
 }
 
 test "saved text that's damaged, or storage that's full, doesn't stop the game" {
