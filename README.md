@@ -27,7 +27,7 @@ Four hotels have from 3 to 6 waves, and a puzzle for each numbered morning. The 
 
 ## What's proved
 
-These hold for every call that returns. That nothing panics is only tested, and so is that the searches end, apart from the search for a chain. No proof covers the page itself: which notes game.stet hands to these functions, or how their answers are painted.
+These hold for every call that returns. That nothing panics is only tested, and so is that the searches end, apart from the search for a chain. Apart from the last row, no proof covers the page itself: which notes game.stet hands to these functions, or how their answers are painted.
 
 | | Where it stops | In site/src |
 |-|-|-|
@@ -45,6 +45,7 @@ These hold for every call that returns. That nothing panics is only tested, and 
 | A puzzle counts as solved exactly when every lounger is down to its wave in the answer. | | morning.stet, outlook.stet |
 | Saved notes that could be made on their puzzle come back whole and in order, and no saved text gives a note that couldn't be. Saving one puzzle's notes alters no other's. Only notes on a 101st puzzle can push any out, and then just one puzzle's. | Storage, the JSON, which notes are dropped and your place at each hotel are tested. | logbook.stet |
 | In the replay, a wave isn't announced, and none of its guests or towels shows, until the earlier towels are all down and their owners have gone. A towel only unrolls while its guest is there, and all are down before sunrise. | This is about the timetable's functions that the painting calls. That it calls them with the right wave is tested. | night.stet |
+| The page never saves without first reading what other tabs have saved. | That the move is then made on what it read is tested. If two tabs save within a few milliseconds, one's move may be lost. | app.stet |
 
 ## What's only tested
 
@@ -53,11 +54,11 @@ These hold for every call that returns. That nothing panics is only tested, and 
 - After every event in a page test, the hint on show was made for the present notes, and those notes are saved. These are the two `tested claim`s in game.stet.
 - Two long sessions of drags, picks, hints and Undo are compared with a plain model after every move.
 - The words of hints and warnings, and the guests' routes.
-- The controls: dragging, touch, keys, Undo, saving, two tabs at once and a phone's layout.
+- The controls: dragging, touch, keys, Undo, saving, two tabs at once, a tab that slept through another's save, and a phone's layout.
 - What the page shows, including the highlight of rule 3, the badge on a hint's arrow and the replay's guests. Tests read arrows, outlines and waves back from the canvas's pixels, along with the loungers' letters and the numbers on clues, chips, towels and a chain's labels. They know the shapes of Arial or Liberation Sans, so they need the page's font to be one of those. The word "wave" itself has only been checked by eye.
 
 ## The code
 
-The files in the table have no vars or views. game.stet has the state, pointer.stet and keys.stet have the input, board.stet and paint/ draw the canvas, and desk.stet has the panel beside it. Saved notes name their puzzle by hotel and morning, so a change to how puzzles are made would leave old notes on new puzzles. That includes a change to the hints' reasons, which decide what clues can be hidden. morning.tests is there to catch it.
+The files in the table have no vars or views, apart from app.stet. game.stet has the state, pointer.stet and keys.stet have the input, board.stet and paint/ draw the canvas, and desk.stet has the panel beside it. Saved notes name their puzzle by hotel and morning, so a change to how puzzles are made would leave old notes on new puzzles. That includes a change to the hints' reasons, which decide what clues can be hidden. morning.tests is there to catch it.
 
 It uses Stet's look, icons, dialog, tabs, shortcuts and extra/undo. It leaves out toasts, since a warning has to stay for as long as it's true, and tooltips and menus, since there's room to show the few buttons. It leaves out extra/zoomable and extra/gestures too, since a drag here draws arrows and doesn't pan.

@@ -58,11 +58,15 @@ fn with_chain(take changed: Notes, chain: [Int]) -> Notes {
 }
 
 pub fn visit(hotel: Hotel) {
-  if hotel != @case.hotel { open(@saved.value.latest_at(hotel)) }
+  if hotel == @case.hotel { return }
+  read_saved()
+  open(@saved.value.latest_at(hotel))
 }
 
 pub fn skip_mornings(count: Int) {
-  if MorningNumber.of(@case.number + count) is some(number) { open(Case { ..@case, number }) }
+  number = MorningNumber.of(@case.number + count) else return
+  read_saved()
+  open(Case { ..@case, number })
 }
 
 fn open(chosen: Case) {
@@ -74,6 +78,15 @@ fn open(chosen: Case) {
   @selected = none
   @history.clear()
   after_change()
+}
+
+// A tab that's frozen, or is in the back/forward cache, doesn't hear of another tab's saves. So it
+// reads them when it wakes, and again before each move, in case that comes first.
+task read_on_waking {
+  loop {
+    await Window.wait_for(["visibilitychange", "pageshow"])
+    read_saved()
+  }
 }
 
 // This runs catch_up if there's a save that this tab hasn't heard of.
@@ -99,41 +112,34 @@ pub fn extend_trail(lounger: Int) {
   }
 }
 
-pub fn finish_trail() { write(with_chain(@written, @trail)) }
+pub fn finish_trail() {
+  chain = copy @trail
+  write(it => it = with_chain(it, chain))
+}
+
 pub fn drop_trail() { @trail.clear() }
 
-pub fn cycle_arrow(earlier: Int, later: Int) {
-  var changed = @written
-  changed.cycle(Arrow { earlier, later })
-  write(changed)
-}
+pub fn cycle_arrow(earlier: Int, later: Int) { write(it => it.cycle(Arrow { earlier, later })) }
 
 pub fn select(lounger: Int?) { @selected = lounger }
 
 pub fn pick_wave(lounger: Int, wave: Int) {
-  var changed = @written
-  changed.pick(lounger, wave, @puzzle.wave_count)
-  write(changed)
+  write(it => it.pick(lounger, wave, @puzzle.wave_count))
 }
 
-pub fn toggle_cross(lounger: Int, wave: Int) {
-  var changed = @written
-  changed.toggle(Cross { lounger, wave })
-  write(changed)
-}
+pub fn toggle_cross(lounger: Int, wave: Int) { write(it => it.toggle(Cross { lounger, wave })) }
 
 pub fn dismiss_hint() { @hint = none }
 
 // Shows a hint, or follows the one that's showing.
 pub fn advance_hint() {
+  read_saved()
   followed = @hint.take() else {
     @hint = choose_hint(@morning, @written)
     return
   }
 
-  var changed = @written
-  followed.apply(edit changed)
-  write(changed)
+  write(it => followed.apply(edit it))
 }
 
 pub fn show_answer() {
@@ -141,20 +147,25 @@ pub fn show_answer() {
   replay.start(@puzzle.wave_count)
 }
 
-pub fn clear() { write(Notes {}) }
+pub fn clear() { write(it => it = Notes {}) }
 
 pub fn undo() {
+  read_saved()
   @history.undo(edit @written)
   after_change()
 }
 
 pub fn redo() {
+  read_saved()
   @history.redo(edit @written)
   after_change()
 }
 
-fn write(take changed: Notes) {
+fn write(make_change: fn(edit Notes)) {
+  read_saved()
   was_solved = @is_solved
+  var changed = copy @written
+  make_change(edit changed)
   if changed != @written { @history.record(replace(edit @written, changed)) }
   shown = @hint.take()
   after_change()

@@ -175,6 +175,16 @@ test "saved text that's damaged, or storage that's full, doesn't stop the game" 
   expect player.painted_arrows() == "AB CE HG"
 }
 
+test "while storage is full, reading it again doesn't undo the notes that couldn't be saved" {
+  player = open_motel()
+  player.draw("HG")
+  player.tab.set_storage_full(true)
+  player.draw("AB")
+  for move in [Move.wake, :drag, :leave_and_return] { make(move, player) }
+
+  expect player.painted_arrows() == "AB CE HG"
+}
+
 test "moving on straight after a win doesn't give away the next answer" {
   player = open_motel()
   player.draw("DAB DFG HEI CE")
