@@ -9,14 +9,24 @@ It's written in Stet, whose pages are experimental. It has only been tried in Ch
     stet test           # runs the tests, some of them in Chromium
     stet release        # writes the site to site/dist
 
+## Open questions
+
+The spec doesn't settle these, so each is left as it was built.
+
+- **Should a clue's warning follow chains?** On the Resort's first morning, A → B → G puts two neighbors before G, whose clue is 1. There's no warning until an arrow between A and G, or their waves, says so too. Hint does find the mistake.
+- **Should unfinished notes outlast solved puzzles?** Solved ones count toward the 100 that are kept, so they can push out a puzzle that's half done.
+- **Should Clear ask first?** Undo brings the notes back, but not after a reload or a visit to another puzzle.
+- **Should a held key act once?** Holding H follows hint after hint, without the question that **Show the answer** asks. Holding a digit turns its pick on and off.
+- **May answers repeat?** The Motel has shown only 72 in 3,000 mornings, and first repeats one on morning 8. The Villa does on morning 54, the Resort on 123 and the Palace on 973. Avoiding that would change puzzles that have saved notes.
+
 ## Playing
 
 - **Drag** from an earlier lounger to a later one, and on through others, to draw arrows. Or click between two loungers to draw an arrow, turn it round or remove it. Arrows narrow the waves along their chains.
 - **Select** a lounger to cross out waves or to pick one.
-- **Hint** points out a mistake if there is one. While a chain is too long, that's a backward arrow on the highlighted chain or loop, and the one drawn last if there are several. It gets a yellow badge, and a phone scrolls to show it, with the rest of the chain if there's room. Dragging over an arrow that's already there doesn't make it newer. With no mistake, it explains one step, and follows it along a chain of arrivals.
+- **Hint** points out a mistake if there is one. While a chain is too long, that's a backward arrow on the highlighted chain or loop, and the one drawn last if there are several. It gets a yellow badge, and a phone scrolls to show it, with the rest of the chain if there's room. Dragging over an arrow that's already there doesn't make it newer. With no mistake, it explains one step. If that step moves a lounger's earliest or latest wave along a chain of arrivals, it follows the chain.
 - The replay starts when you win, or from **Show the answer**.
 
-Four hotels have from 3 to 6 waves, and a puzzle for each numbered morning. The Motel is small, so its answers come round again. The browser keeps your notes on up to 100 puzzles, solved or not. Writing on one more drops, without a warning, the notes that you opened longest ago, apart from those where you left off at each hotel. **How to play** lists the keys.
+Four hotels have from 3 to 6 waves, and a puzzle for each numbered morning. The browser keeps your notes on up to 100 puzzles, solved or not. Writing on one more drops, without a warning, the notes that you opened longest ago, apart from those where you left off at each hotel. **How to play** lists the keys.
 
 ## The rules
 
