@@ -1,6 +1,7 @@
 import test_tabs
+import ./hotels { Hotel }
 import ./paint/day { tone_color }
-import ./playing { open_motel }
+import ./playing { Player, open_motel }
 
 with test_tabs
 
@@ -41,6 +42,38 @@ test "a broken clue is pointed out, with the arrows that break it" {
   player.draw("AB AD")
   expect player.hears() == "A found 1 towel, but now none of its neighbors can have come before it."
   expect player.painted_arrows(color: red) == "AB AD"
+}
+
+fn open_first_morning(hotel: Hotel) -> Player {
+  tab = open_motel().tab
+  tab.click("{hotel.title} {hotel.wave_count} waves")
+  Player(tab, hotel.deck(1), hotel.wave_count)
+}
+
+test "a clue's warning counts a neighbor that a chain puts before it" {
+  player = open_first_morning(:resort)
+  player.draw("ABG")
+  expect player.hears() == "G found 1 towel, but you have 2 of its neighbors there before it."
+  expect player.outlined(red) == "G" and player.painted_arrows(color: red) == "AB BG"
+  player.tab.click("Undo")
+  player.draw("AGB")
+  expect player.tab.is_visible("Who came first?")
+  expect player.outlined(red) == "" and player.painted_arrows() == "AG GB"
+}
+
+test "a clue's warning counts a neighbor that a chain puts after it" {
+  player = open_first_morning(:resort)
+  player.draw("QLM")
+  expect player.hears()
+    == "Q found 3 towels, but now only 2 of its neighbors can have come before it."
+  expect player.outlined(red) == "Q" and player.painted_arrows(color: red) == "LM QL"
+}
+
+test "a clue's warning follows a chain of three arrows" {
+  player = open_first_morning(:palace)
+  player.draw("DHIE")
+  expect player.hears() == "E found 2 towels, but you have 3 of its neighbors there before it."
+  expect player.outlined(red) == "E" and player.painted_arrows(color: red) == "DH HI IE"
 }
 
 test "neighbors in one wave are pointed out, and so are loungers with none" {
