@@ -5,6 +5,15 @@ pub spec fn is_chain(chain: [Int], arrows: [Arrow]) -> Bool {
   every i in 1..chain.size { arrows.has(Arrow { earlier: chain[i - 1], later: chain[i] }) }
 }
 
+pub spec fn joins(chain: [Int], arrows: [Arrow], first: Int, last: Int) -> Bool {
+  is_chain(chain, arrows) and chain.first() == first and chain.last() == last
+}
+
+// Whether the arrows can be followed from one lounger to another.
+pub spec fn leads_to(arrows: [Arrow], first: Int, last: Int) -> Bool {
+  any chain: List<Int> { joins(chain, arrows, first, last) }
+}
+
 // Whether these are just the arrows along the chain, in its order.
 pub spec fn are_links(arrows: [Arrow], chain: [Int]) -> Bool {
   arrows.size == max(chain.size - 1, 0)

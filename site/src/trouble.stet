@@ -11,6 +11,11 @@ pub type Trouble =
   | too_many_earlier(lounger: Int, clue: Int, found: Int)
   | too_few_earlier(lounger: Int, clue: Int, possible: Int)
 
+// For a clue's warning, `a` came before `b` if a chain of arrows says so, or if their waves do.
+pub spec fn counts_as_earlier(outlook: Outlook, a: Int, b: Int) -> Bool {
+  chains.leads_to(outlook.arrows, a, b) or outlook.shows_order(a, b)
+}
+
 // Whether the deck shows this trouble, with just these loungers and numbers.
 pub spec fn Trouble.is_shown(self, puzzle: Puzzle, outlook: Outlook) -> Bool {
   require outlook.possible.size == puzzle.size()
@@ -25,12 +30,13 @@ pub spec fn Trouble.is_shown(self, puzzle: Puzzle, outlook: Outlook) -> Bool {
       and outlook.possible[b] == [wave]
     :too_many_earlier(lounger, clue, found) => 0 <= lounger < puzzle.size()
       and puzzle.clues[lounger] == clue
-      and found == puzzle.deck.neighbors[lounger].count(it => outlook.shows_order(it, lounger))
+      and found
+        == puzzle.deck.neighbors[lounger].count(it => counts_as_earlier(outlook, it, lounger))
       and found > clue
     :too_few_earlier(lounger, clue, possible) => 0 <= lounger < puzzle.size()
       and puzzle.clues[lounger] == clue
       and possible
-        == puzzle.deck.neighbors[lounger].count(it => not outlook.shows_order(lounger, it))
+        == puzzle.deck.neighbors[lounger].count(it => not counts_as_earlier(outlook, lounger, it))
       and possible < clue
   }
 }
@@ -49,8 +55,8 @@ spec fn can_meet_clue(puzzle: Puzzle, outlook: Outlook, lounger: Int) -> Bool {
 
   clue = puzzle.clues[lounger] else return true
   neighbors = puzzle.deck.neighbors[lounger]
-  neighbors.count(it => outlook.shows_order(it, lounger)) <= clue
-    and clue <= neighbors.count(it => not outlook.shows_order(lounger, it))
+  neighbors.count(it => counts_as_earlier(outlook, it, lounger)) <= clue
+    and clue <= neighbors.count(it => not counts_as_earlier(outlook, lounger, it))
 }
 
 spec fn is_untroubled(puzzle: Puzzle, outlook: Outlook) -> Bool {
@@ -131,6 +137,16 @@ pub proof fn contradictions_are_noticed(puzzle: Puzzle, notes: Notes) {
   claim any waves: List<Int> { is_candidate(waves, notes, puzzle.size(), puzzle.wave_count) }
 
   shown_waves_are_possible(puzzle, notes, 0, Outlook.on(puzzle, notes).possible[0][0])
+}
+
+// Nor from arrows that break a clue, however long their chains are.
+pub proof fn broken_clues_are_noticed(puzzle: Puzzle, notes: Notes, lounger: Int, clue: Int) {
+  require find_trouble(puzzle, notes) is none, Outlook.on(puzzle, notes) returns _
+  require 0 <= lounger < puzzle.size(), puzzle.clues[lounger] == clue
+
+  spec neighbors = puzzle.deck.neighbors[lounger]
+  claim neighbors.count(it => chains.leads_to(notes.arrows, it, lounger)) <= clue
+  claim neighbors.count(it => not chains.leads_to(notes.arrows, lounger, it)) >= clue
 }
 
 spec fn is_hopeless(puzzle: Puzzle, outlook: Outlook) -> Bool {
