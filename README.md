@@ -13,7 +13,6 @@ It's written in Stet, whose pages are experimental. It has only been tried in Ch
 
 The spec doesn't settle these, so each is left as it was built.
 
-- **Should a clue's warning follow chains?** On the Resort's first morning, A → B → G puts two neighbors before G, whose clue is 1. There's no warning until an arrow between A and G, or their waves, says so too. Hint does find the mistake.
 - **Should unfinished notes outlast solved puzzles?** Solved ones count toward the 100 that are kept, so they can push out a puzzle that's half done.
 - **Should Clear ask first?** Undo brings the notes back, but not after a reload or a visit to another puzzle.
 - **Should a held key act once?** Holding H follows hint after hint, without the question that **Show the answer** asks. Holding a digit turns its pick on and off.
@@ -34,10 +33,12 @@ Four hotels have from 3 to 6 waves, and a puzzle for each numbered morning. The 
 2. Each clue counts exactly the neighbors with smaller wave numbers.
 3. When arrows demand more waves than exist, the page highlights the chain that's too long. It shows one chain at a time, up to the first lounger that would need a missing wave. A loop is a chain that never ends. The same chain stays highlighted while a hint is shown. The one time that it isn't shown is the replay, which has the answer without your notes.
 4. A note that a hint calls wrong is wrong.
+5. With no hint up, there's a warning when your notes put too many neighbors before a clue, or leave too few that could be. A neighbor is earlier or later whenever a chain of your arrows says so, or their waves do. For each neighbor that's counted, the warning lights your arrows on one shortest chain between it and the clue's lounger, or marks the link between them if there's no chain. A chain that's too long comes ahead of every other warning.
+6. Notes that agree with the answer never get a warning.
 
 ## What's proved
 
-These hold for every call that returns. That nothing panics is only tested, and so is that the searches end, apart from the search for a chain. Apart from the last row, no proof covers the page itself: which notes game.stet hands to these functions, or how their answers are painted.
+These hold for every call that returns. That nothing panics is only tested, and so is that the searches end, apart from the searches for a chain. Apart from the last row, no proof covers the page itself: which notes game.stet hands to these functions, or how their answers are painted.
 
 | | Where it stops | In site/src |
 |-|-|-|
@@ -48,7 +49,8 @@ These hold for every call that returns. That nothing panics is only tested, and 
 | While a chain is too long, a hint picks the backward arrow on that chain or loop that's last in your notes. A new arrow goes last, and the others keep their order. | | hints.stet, notes.stet |
 | A lounger never loses a wave that your notes leave room for. Unless some lounger has no wave left, each wave that's shown is part of a choice for the whole deck that fits all your notes. | Narrowing goes by arrows and crosses alone, and not by rules 1 and 2. | outlook.stet |
 | Notes that agree with the answer never get a warning. | | trouble.stet |
-| With no hint up, there's a warning whenever your notes contradict each other, two neighbors are down to the same wave, or a clue has too many or too few earlier neighbors. So a full deck that's wrong always gets one. The warning's loungers and numbers are what the deck shows. | A neighbor counts as earlier or later once an arrow between the two, or their waves, says so. The sentence round the numbers is tested. | trouble.stet, remarks.stet, advice.stet |
+| With no hint up, there's a warning whenever your notes contradict each other, two neighbors are down to the same wave, or a clue has too many or too few earlier neighbors. So a full deck that's wrong always gets one. A neighbor counts as earlier or later exactly when a chain of your arrows, of any length, or their waves say so. The warning's loungers and numbers are what the deck shows. | The sentence round the numbers is tested. | trouble.stet, remarks.stet, advice.stet |
+| The arrows that are chosen to show why one neighbor is before another are a shortest chain of yours between them. With no chain, it's their own link if their waves decide it, and otherwise nothing. | That a clue's warning lights these for each of its neighbors is tested. | chains.stet, remarks.stet |
 | The arrows and crosses that a hint suggests or lights as evidence are true of the answer, and a note that it calls wrong is wrong. Those notes, or a wrong cross's lounger, are what's chosen to be marked, and following the hint changes no other note. | The last part needs at most one arrow between two loungers, which page tests check after every event. | reasons.stet, hints.stet, advice.stet |
 | The loungers, waves and counts in a hint's argument are true of any waves that fit your notes and rule 1, and its conclusion names what the hint would write. | That advice.stet asks for the right argument, and puts it into a sentence, is tested. | arguments.stet, hints.stet |
 | A chain that a hint traces is made of your arrows and the hint's, and sets its lounger's earliest or latest wave, a wave at a time. If a hint closes by following a chain, that wave is one that the hint changes. | That it finds such a chain, and the longest, is tested. | tracing.stet, arguments.stet |

@@ -8,7 +8,7 @@ import ./notes { Arrow, Notes }
 import ./outlook { Outlook }
 import ./puzzle { Puzzle, is_answer }
 import ./reasons { Reason }
-import ./remarks { Remark, alarm, explain_chain, explain_trouble, known_earlier, known_later }
+import ./remarks { Remark, alarm, explain_chain, explain_trouble }
 import ./solver { Step }
 import ./tracing { chain_into, chain_out_of, furthest_effect }
 import ./trouble { find_trouble }
@@ -157,6 +157,19 @@ fn evidence(puzzle: Puzzle, outlook: Outlook, reason: Reason) -> List<Arrow> {
       arrows_along(chain_out_of(outlook, earlier)) + arrows_along(chain_into(outlook, later))
     :wave_is_taken(_) | :pair(_, _) => []
   }
+}
+
+// An arrow from each neighbor that's known to have come before this lounger.
+fn known_earlier(puzzle: Puzzle, outlook: Outlook, lounger: Int) -> List<Arrow> {
+  puzzle.deck.neighbors[lounger]
+    .filter(other => outlook.is_before(other, lounger))
+    .map(other => Arrow { earlier: other, later: lounger })
+}
+
+fn known_later(puzzle: Puzzle, outlook: Outlook, lounger: Int) -> List<Arrow> {
+  puzzle.deck.neighbors[lounger]
+    .filter(other => outlook.is_before(lounger, other))
+    .map(other => Arrow { earlier: lounger, later: other })
 }
 
 fn in_words(argument: Argument) -> Text {

@@ -82,6 +82,75 @@ proof fn chain_climbs(chain: [Int], arrows: [Arrow], waves: [Int], wave_count: I
   if at > 1 { chain_climbs(chain, arrows, waves, wave_count, at - 1) }
 }
 
+pub spec fn is_shortest(chain: [Int], arrows: [Arrow], first: Int, last: Int) -> Bool {
+  joins(chain, arrows, first, last) and every other: List<Int> {
+    if joins(other, arrows, first, last) { chain.size <= other.size }
+  }
+}
+
+pub fn shortest_chain(arrows: [Arrow], first: Int, last: Int) -> List<Int>? {
+  claim terminates
+  claim (result is not none) == leads_to(arrows, first, last)
+  claim if result is some(chain) { is_shortest(chain, arrows, first, last) }
+
+  // This has the shortest chain that's known from `first` to each lounger.
+  var shortest = Map<Int, List<Int>>()
+  shortest[first] = [first]
+  loop {
+    invariant shortest.get(first)?.size == 1
+    invariant every lounger, chain in shortest { joins(chain, arrows, first, lounger) }
+    decreases (arrows.count(it => not shortest.has(it.later)), shortest.values().sum(it => it.size))
+
+    arrow = arrows.first_where(it => is_shortcut(it, shortest)) else break
+    shortest[arrow.later] = copy shortest[arrow.earlier] + [arrow.later]
+  }
+
+  prove every chain: List<Int> {
+    if joins(chain, arrows, first, last) {
+      shortest.get(last) is some(found) and found.size <= chain.size
+    }
+  } by {
+    none_is_shorter(chain, arrows, shortest, chain.size - 1)
+  }
+
+  shortest.get(last)
+}
+
+// Whether the arrow leads somewhere new, or gets there sooner than the chain that's known.
+fn is_shortcut(arrow: Arrow, shortest: Map<Int, List<Int>>) -> Bool {
+  before = shortest.get(arrow.earlier) else return false
+  known = shortest.get(arrow.later) else return true
+  before.size + 1 < known.size
+}
+
+// Once no arrow is a shortcut, the known chains keep pace with any other, a lounger at a time.
+proof fn none_is_shorter(chain: [Int], arrows: [Arrow], shortest: Map<Int, List<Int>>, at: Int) {
+  require is_chain(chain, arrows), 0 <= at < chain.size, shortest.get(chain[0])?.size == 1
+  require every arrow in arrows { not is_shortcut(arrow, shortest) }
+  claim shortest.get(chain[at]) is some(known) and known.size <= at + 1
+
+  if at > 0 { none_is_shorter(chain, arrows, shortest, at - 1) }
+}
+
+// Waves that fit each arrow of a chain put its ends in order too.
+pub proof fn chains_keep_order(arrows: [Arrow], waves: [Int], first: Int, last: Int) {
+  require first != last, leads_to(arrows, first, last), every arrow in arrows { arrow.fits(waves) }
+  claim Arrow { earlier: first, later: last }.fits(waves)
+
+  prove every chain: List<Int> {
+    if joins(chain, arrows, first, last) { Arrow { earlier: first, later: last }.fits(waves) }
+  } by {
+    chain_rises(chain, arrows, waves, chain.size - 1)
+  }
+}
+
+proof fn chain_rises(chain: [Int], arrows: [Arrow], waves: [Int], at: Int) {
+  require is_chain(chain, arrows), 1 <= at < chain.size, every arrow in arrows { arrow.fits(waves) }
+  claim Arrow { earlier: chain[0], later: chain[at] }.fits(waves)
+
+  if at > 1 { chain_rises(chain, arrows, waves, at - 1) }
+}
+
 pub spec fn has_no_repeats(loungers: [Int]) -> Bool {
   every later in 0..loungers.size {
     every earlier in 0..later { loungers[earlier] != loungers[later] }

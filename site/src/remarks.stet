@@ -1,5 +1,5 @@
 // What the attendant says, and what on the deck is lit up meanwhile.
-import ./chains { are_links, arrows_to_blame, has_no_repeats, loop_in }
+import ./chains { are_links, arrows_along, arrows_to_blame, has_no_repeats, loop_in }
 import ./deck { letter }
 import ./notes { Arrow, Cross }
 import ./outlook { Outlook }
@@ -73,15 +73,35 @@ pub fn explain_trouble(puzzle: Puzzle, outlook: Outlook, trouble: Trouble) -> Re
       "Too many towels",
       "{letter(lounger)} found {words.towels(clue)}, but you have {found} of its neighbors there before it.",
       [lounger],
-      known_earlier(puzzle, outlook, lounger),
+      puzzle.deck.neighbors[lounger].flat_map(other => grounds(outlook, other, lounger)),
     )
     :too_few_earlier(lounger, clue, possible) => alarm(
       "Too few towels",
       "{letter(lounger)} found {words.towels(clue)}, but now {words.only(possible)} of its neighbors can have come before it.",
       [lounger],
-      known_later(puzzle, outlook, lounger),
+      puzzle.deck.neighbors[lounger].flat_map(other => grounds(outlook, lounger, other)),
     )
   }
+}
+
+// The arrows that show why a clue's warning has one neighbor before another. There are none if it
+// doesn't.
+fn grounds(outlook: Outlook, earlier: Int, later: Int) -> List<Arrow> {
+  claim if chains.leads_to(outlook.arrows, earlier, later) {
+    any chain: List<Int> {
+      chains.is_shortest(chain, outlook.arrows, earlier, later) and are_links(result, chain)
+    }
+  } else if outlook.shows_order(earlier, later) {
+    result == [Arrow { earlier, later }]
+  } else {
+    result.is_empty()
+  }
+
+  if chains.shortest_chain(outlook.arrows, earlier, later) is some(chain) {
+    return arrows_along(chain)
+  }
+
+  if outlook.is_before(earlier, later) { [Arrow { earlier, later }] } else { [] }
 }
 
 pub fn explain_chain(chain: [Int], wave_count: Size) -> Remark {
@@ -105,17 +125,4 @@ pub fn explain_chain(chain: [Int], wave_count: Size) -> Remark {
 
 pub fn alarm(title: Str, text: Str, loungers: [Int], arrows: [Arrow]) -> Remark {
   Remark { tone: :alarm, title, text, loungers, arrows }
-}
-
-// An arrow from each neighbor that's known to have come before this lounger.
-pub fn known_earlier(puzzle: Puzzle, outlook: Outlook, lounger: Int) -> List<Arrow> {
-  puzzle.deck.neighbors[lounger]
-    .filter(other => outlook.is_before(other, lounger))
-    .map(other => Arrow { earlier: other, later: lounger })
-}
-
-pub fn known_later(puzzle: Puzzle, outlook: Outlook, lounger: Int) -> List<Arrow> {
-  puzzle.deck.neighbors[lounger]
-    .filter(other => outlook.is_before(lounger, other))
-    .map(other => Arrow { earlier: lounger, later: other })
 }

@@ -1,6 +1,6 @@
 // The ways in which notes can be seen to break a rule, without knowing the answer.
 import ./chains
-import ./notes { Notes }
+import ./notes { Arrow, Notes }
 import ./outlook { Outlook, is_candidate, shown_waves_are_possible }
 import ./puzzle { Puzzle, is_answer }
 
@@ -178,10 +178,29 @@ fn broken_clue(puzzle: Puzzle, outlook: Outlook, lounger: Int) -> Trouble? {
 
   clue = try puzzle.clues[lounger]
   neighbors = puzzle.deck.neighbors[lounger]
-  found = neighbors.count(other => outlook.is_before(other, lounger))
-  possible = neighbors.count(other => not outlook.is_before(lounger, other))
+  found = neighbors.count(other => is_earlier(outlook, other, lounger))
+  possible = neighbors.count(other => not is_earlier(outlook, lounger, other))
 
   if found > clue { return :too_many_earlier(lounger, clue, found) }
   if possible < clue { return :too_few_earlier(lounger, clue, possible) }
   none
+}
+
+// Hints go by Outlook.is_before alone. They decide which clues are hidden, so following chains
+// there would change the puzzles.
+fn is_earlier(outlook: Outlook, a: Int, b: Int) -> Bool {
+  claim result == counts_as_earlier(outlook, a, b)
+  claim every waves: List<Int> {
+    if result and a != b and outlook.allows(waves) { Arrow { earlier: a, later: b }.fits(waves) }
+  }
+
+  if outlook.is_before(a, b) { return true }
+  if chains.shortest_chain(outlook.arrows, a, b) is none { return false }
+  prove every waves: List<Int> {
+    if a != b and outlook.allows(waves) { Arrow { earlier: a, later: b }.fits(waves) }
+  } by {
+    chains.chains_keep_order(outlook.arrows, waves, a, b)
+  }
+
+  true
 }
