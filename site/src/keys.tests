@@ -1,10 +1,17 @@
-import test_tabs
+import test_tabs { css }
 import ./playing { Player, open_motel }
 
 with test_tabs
 
 fn press_all(player: Player, names: Str) {
   for name in names.words() { player.tab.press(name) }
+}
+
+fn hold(player: Player, name: Str, repeats: Int) {
+  player.tab.key_down(name)
+  for _ in 0..repeats { player.tab.key_repeat(name) }
+
+  player.tab.key_up(name)
 }
 
 test "keys select loungers, pick and cross out waves, undo and redo" {
@@ -34,4 +41,23 @@ test "keys leave the notes alone behind the help, and during the replay" {
   expect player.painted_arrows() == ""
   press_all(player, "h h")
   expect player.painted_arrows() == "FG HG"
+}
+
+test "a held H shows one hint, and only the next press follows it" {
+  set_time_limit(120s)
+  player = open_motel()
+  hold(player, "h", 60)
+  expect player.tab.count(css(".attendant.hint")) == 1 and player.tab.is_disabled("Clear")
+  player.tab.press("h")
+  expect player.tab.count(css(".attendant.hint")) == 0 and player.painted_arrows() == "FG HG"
+}
+
+test "a held digit picks its wave once, or after X crosses it out once" {
+  player = open_motel()
+  player.click("A")
+  hold(player, "2", 1)
+  player.click("B")
+  player.tab.press("x")
+  hold(player, "1", 1)
+  expect player.painted_waves() == "2 23 123 123 123 123 123 123 123"
 }
