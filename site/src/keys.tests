@@ -1,4 +1,4 @@
-import test_tabs { css }
+import test_tabs { BrowserTab, css }
 import ./playing { Player, open_motel }
 
 with test_tabs
@@ -60,4 +60,34 @@ test "a held digit picks its wave once, or after X crosses it out once" {
   player.tab.press("x")
   hold(player, "1", 1)
   expect player.painted_waves() == "2 23 123 123 123 123 123 123 123"
+}
+
+// Presses a key, such as "h" or "ctrl+z", and says whether its repeat then changes what the page
+// shows or has saved.
+fn acts_again(tab: BrowserTab, chord: Str) -> Bool {
+  names = chord.split('+').list()
+  for name in names { tab.key_down(name) }
+
+  pressed = (tab.screen(), tab.stored(:local, "logbook"))
+  tab.key_repeat(names[names.size - 1])
+  repeated = (tab.screen(), tab.stored(:local, "logbook"))
+  for name in names.reversed() { tab.key_up(name) }
+
+  repeated != pressed
+}
+
+test "of all the shortcuts, just N, P, Undo and Redo act again while they're held" {
+  set_time_limit(120s)
+  player = open_motel()
+  player.tab.resize(800, 400)
+  press_all(player, "n 2 n 3")
+  var repeating = List<Text>()
+  for shortcut in commands(3) {
+    player.tab.press("n")
+    for chord in shortcut.keys.replace("mod", "ctrl").words() {
+      if acts_again(player.tab, chord) { repeating.push(shortcut.keys) }
+    }
+  }
+
+  expect repeating == ["n", "p", "mod+z", "mod+shift+z"]
 }
