@@ -15,7 +15,6 @@ The spec doesn't settle these, so each is left as it was built.
 
 - **Should unfinished notes outlast solved puzzles?** Solved ones count toward the 100 that are kept, so they can push out a puzzle that's half done.
 - **Should Clear ask first?** Undo brings the notes back, but not after a reload or a visit to another puzzle.
-- **Should a held key act once?** Holding H follows hint after hint, without the question that **Show the answer** asks. Holding a digit turns its pick on and off.
 - **May answers repeat?** The Motel has shown only 72 in 3,000 mornings, and first repeats one on morning 8. The Villa does on morning 54, the Resort on 123 and the Palace on 973. Avoiding that would change puzzles that have saved notes.
 
 ## Playing
@@ -25,7 +24,13 @@ The spec doesn't settle these, so each is left as it was built.
 - **Hint** points out a mistake if there is one. While a chain is too long, that's a backward arrow on the highlighted chain or loop, and the one drawn last if there are several. It gets a yellow badge, and a phone scrolls to show it, with the rest of the chain if there's room. Dragging over an arrow that's already there doesn't make it newer. With no mistake, it explains one step. If that step moves a lounger's earliest or latest wave along a chain of arrivals, it follows the chain.
 - The replay starts when you win, or from **Show the answer**.
 
-Four hotels have from 3 to 6 waves, and a puzzle for each numbered morning. The browser keeps your notes on up to 100 puzzles, solved or not. Writing on one more drops, without a warning, the notes that you opened longest ago, apart from those where you left off at each hotel. **How to play** lists the keys.
+Four hotels have from 3 to 6 waves, and a puzzle for each numbered morning. The browser keeps your notes on up to 100 puzzles, solved or not. Writing on one more drops, without a warning, the notes that you opened longest ago, apart from those where you left off at each hotel.
+
+### Keys
+
+**How to play** lists the keys.
+
+- H, X and the digits act once for each press, however long they're held. N, P, Undo and Redo repeat.
 
 ## The rules
 

@@ -16,7 +16,14 @@ pub type Shortcut =
 var listener = Listener()
 
 pub fn press(event: KeyEvent) {
-  if @listener.press(event, available()) is some(shortcut) { run(shortcut) }
+  shortcut = @listener.press(event, available()) else return
+  if not event.repeat or repeats(shortcut) { run(shortcut) }
+}
+
+// Whether it acts again and again while its key is held.
+table repeats(shortcut: Shortcut) -> Bool {
+  :move(_) or :undo or :redo or :deselect or :leave_replay => true
+  :pick(_) or :cross(_) or :hint                           => false
 }
 
 fn available() -> List<Command<Shortcut>> {
