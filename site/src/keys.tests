@@ -1,4 +1,4 @@
-import test_tabs { BrowserTab, css }
+import test_tabs { BrowserTab, css, wait }
 import ./playing { Player, open_motel }
 
 with test_tabs
@@ -90,4 +90,20 @@ test "of all the shortcuts, just N, P, Undo and Redo act again while they're hel
   }
 
   expect repeating == ["n", "p", "mod+z", "mod+shift+z"]
+}
+
+test "X waits a minute for its digit, but not past another key" {
+  set_time_limit(120s)
+  player = open_motel()
+  player.click("A")
+  player.tab.press("x")
+  player.tab.set_frame_rate(1)
+  wait(1m)
+  player.tab.set_frame_rate(10)
+  player.tab.press("3")
+  wait(1s)
+  expect player.painted_waves() == "12 123 123 123 123 123 123 123 123"
+  press_all(player, "x n 1")
+  expect player.tab.texts(css(".inspector p")) == ["Lounger B · wave 1"]
+  expect player.painted_waves() == "12 1 123 123 123 123 123 123 123"
 }
