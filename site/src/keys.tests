@@ -107,3 +107,127 @@ test "X waits a minute for its digit, but not past another key" {
   expect player.tab.texts(css(".inspector p")) == ["Lounger B · wave 1"]
   expect player.painted_waves() == "12 1 123 123 123 123 123 123 123"
 }
+
+// What a player may do between X and a digit. Each leaves A selected.
+type Interlude =
+  | keys(Text)
+  | clicks(Text)
+  | think
+  | draw
+  | other_morning
+  | other_hotel
+  | dialog(opener: Text, closer: Text)
+  | keys_in_dialog(opener: Text, keys: Text)
+  | keys_in_replay(Text)
+
+fn play(interlude: Interlude, player: Player) {
+  tab = player.tab
+  match interlude {
+    :keys(names) => press_all(player, names)
+    :clicks(names) => for name in names.words() { player.click(name) }
+    :think => {
+      tab.hide()
+      wait(24h)
+      tab.show()
+    }
+    :draw => player.draw("HG")
+    :other_morning => {
+      for control in ["The morning after", "The morning before"] { tab.click(control) }
+
+      player.click("A")
+    }
+    :other_hotel => {
+      for control in ["Villa 4 waves", "Motel 3 waves"] { tab.click(control) }
+
+      player.click("A")
+    }
+    :dialog(opener, closer) => for control in [opener, closer] { tab.click(control) }
+    :keys_in_dialog(opener, names) => {
+      tab.click(opener)
+      press_all(player, names)
+    }
+    :keys_in_replay(names) => {
+      for control in ["Show the answer", "Watch"] { tab.click(control) }
+
+      press_all(player, names)
+      tab.click("Back to the puzzle")
+    }
+  }
+}
+
+// Presses 3 on A, and then takes that back.
+fn is_waiting(player: Player) -> Bool {
+  player.tab.press("3")
+  summary = player.tab.texts(css(".inspector p"))[0]
+  player.tab.press("ctrl+z")
+  if summary == "Lounger A · found 1 towel · wave 1 or 2" { return true }
+  expect summary == "Lounger A · found 1 towel · wave 3"
+  false
+}
+
+fn waits_through(interlude: Interlude, player: Player) -> Bool {
+  press_all(player, "escape n x")
+  play(interlude, player)
+  is_waiting(player)
+}
+
+test "X's wait outlasts time, modifiers, another X, and whatever takes no key" {
+  set_time_limit(300s)
+  player = open_motel()
+  interludes: List<Interlude> = [
+    :think,
+    :keys("x"),
+    :keys("x x"),
+    :keys("shift"),
+    :keys("ctrl alt meta"),
+    :draw,
+    :dialog("How to play", "To the pool"),
+    :dialog("Show the answer", "Keep trying"),
+    :keys_in_replay("shift x"),
+  ]
+  expect interludes.filter(it => not waits_through(it, player)) == []
+}
+
+test "X's wait ends at any other key, and with the selection or the puzzle" {
+  set_time_limit(300s)
+  player = open_motel()
+  interludes: List<Interlude> = [
+    :keys("q"),
+    :keys("4"),
+    :keys("left"),
+    :keys("tab"),
+    :keys("Insert"),
+    :keys("ctrl+x"),
+    :keys("h"),
+    :keys("ctrl+z"),
+    :keys("1 ctrl+z"),
+    :keys("n p"),
+    :clicks("B A"),
+    :clicks("A A"),
+    :other_morning,
+    :other_hotel,
+    :keys_in_dialog("How to play", "escape"),
+    :keys_in_dialog("Show the answer", "escape"),
+    :keys_in_replay("1"),
+  ]
+  expect interludes.filter(it => waits_through(it, player)) == []
+}
+
+test "X does nothing with no lounger selected, and doesn't wait again for being held" {
+  player = open_motel()
+  player.tab.press("x")
+  player.click("A")
+  expect not is_waiting(player)
+  player.tab.key_down("x")
+  player.tab.key_repeat("x")
+  expect is_waiting(player)
+  player.tab.key_repeat("x")
+  expect not is_waiting(player)
+}
+
+test "the key that ends X's wait does its usual job, and a digit can restore its wave" {
+  player = open_motel()
+  press_all(player, "n x 3 x 2 x 3 x 1 x ctrl+z x h")
+  expect player.tab.texts(css(".inspector p")) == ["Lounger A · found 1 towel · wave 1 or 3"]
+  expect player.tab.is_visible("Do it for me")
+}
