@@ -31,6 +31,7 @@ Four hotels have from 3 to 6 waves, and a puzzle for each numbered morning. The 
 **How to play** lists the keys.
 
 - H, X and the digits act once for each press, however long they're held. N, P, Undo and Redo repeat.
+- X waits for your next key, however long that takes. A wave's digit crosses that wave out, or restores it. Any other key ends the wait and does its usual job, even in a dialog or the replay, except that a second X keeps waiting, and so does a modifier by itself, such as Shift. Changing the selection or the puzzle ends the wait too. With no lounger selected, X does nothing.
 
 ## The rules
 

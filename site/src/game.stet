@@ -13,19 +13,24 @@ import ./remarks { Remark }
 import ./replay
 import ./routes { find_routes }
 
+// X's wait for a digit belongs to the selection, so it can't outlast it.
+data Selection { lounger: Int, is_awaiting_cross: Bool = false }
+
 live saved = storage.slot("logbook", Logbook {}, on.outside_change: catch_up())
 
 pub var case = @saved.value.latest()
 pub var morning = Morning(@case.hotel, @case.number)
 var written = @saved.value.notes_on(@case, @morning.puzzle)
 var history = History<Notes>.new()
-pub var selected: Int? = none
+var selection: Selection? = none
 pub var hint: Hint? = none
 
 // The loungers that a drag has passed through. Its arrows show at once, but they're only written
 // down when it ends.
 pub var trail: List<Int> = []
 
+pub live selected = @selection?.lounger
+pub live is_awaiting_cross = @selection?.is_awaiting_cross else false
 pub live puzzle = @morning.puzzle
 pub live deck = @puzzle.deck
 pub live notes = with_chain(@written, @trail)
@@ -75,7 +80,7 @@ fn open(chosen: Case) {
   @case = chosen
   @morning = Morning(chosen.hotel, chosen.number)
   @written = @saved.value.notes_on(chosen, @morning.puzzle)
-  @selected = none
+  select(none)
   @history.clear()
   after_change()
 }
@@ -121,7 +126,11 @@ pub fn drop_trail() { @trail.clear() }
 
 pub fn cycle_arrow(earlier: Int, later: Int) { write(it => it.cycle(Arrow { earlier, later })) }
 
-pub fn select(lounger: Int?) { @selected = lounger }
+pub fn select(lounger: Int?) { @selection = lounger.map(it => Selection { lounger: it }) }
+
+pub fn set_awaiting_cross(is_awaiting: Bool) {
+  if edit @selection is some(selection) { selection.is_awaiting_cross = is_awaiting }
+}
 
 pub fn pick_wave(lounger: Int, wave: Int) {
   write(it => it.pick(lounger, wave, @puzzle.wave_count))
@@ -177,7 +186,7 @@ fn write(make_change: fn(edit Notes)) {
 action celebrate() {
   restart if running
 
-  @selected = none
+  select(none)
   await sleep(1s)
   if @is_solved and replay.time is none { show_answer() }
 }

@@ -1,5 +1,6 @@
 // The keyboard's shortcuts.
-import widgets/shortcuts { Command, Keys, Listener }
+import browser
+import widgets/shortcuts { Command, Keys, Listener, keys_of }
 import ./game
 import ./replay
 
@@ -7,28 +8,66 @@ pub type Shortcut =
   | move(Int)
   | deselect
   | pick(wave: Int)
+  | await_cross
   | cross(wave: Int)
   | hint
   | undo
   | redo
   | leave_replay
 
+// These are the browser's names for them.
+const modifiers: List<Text> = [
+  "Alt", "AltGraph", "CapsLock", "Control", "Fn", "FnLock", "Hyper", "Meta", "NumLock",
+  "ScrollLock", "Shift", "Super", "Symbol", "SymbolLock",
+]
+
 var listener = Listener()
 
 pub fn press(event: KeyEvent) {
+  follows_x = game.is_awaiting_cross
+  end_wait(event)
   shortcut = @listener.press(event, available()) else return
-  if not event.repeat or repeats(shortcut) { run(shortcut) }
+  if event.repeat and not repeats(shortcut) { return }
+  run(if follows_x and shortcut is :pick(wave) { :cross(wave) } else { shortcut })
+}
+
+// X waits for the next key to go down, other than a modifier or a second X.
+fn end_wait(event: KeyEvent) {
+  if event.repeat or modifiers.has(event.key) or keys_of(event) == "x" { return }
+  game.set_awaiting_cross(false)
+}
+
+// A dialog keeps its keys from `press`, but they end the wait too.
+task overhear_dialogs {
+  window.on_keydown(
+    event => if document.query_selector("dialog[open]") is not none {
+      end_wait(KeyEvent {
+        key: event.key,
+        shift: event.shift_key,
+        ctrl: event.ctrl_key,
+        alt: event.alt_key,
+        meta: event.meta_key,
+        repeat: event.repeat,
+      })
+    },
+    capture: true,
+  )
 }
 
 // Whether it acts again and again while its key is held.
 table repeats(shortcut: Shortcut) -> Bool {
   :move(_) or :undo or :redo or :deselect or :leave_replay => true
-  :pick(_) or :cross(_) or :hint                           => false
+  :pick(_) or :await_cross or :cross(_) or :hint           => false
 }
 
 fn available() -> List<Command<Shortcut>> {
-  if replay.time is none { return commands(game.puzzle.wave_count) }
-  [command(:leave_replay, "Back to the puzzle", "escape")]
+  if replay.time is not none {
+    return [command(:leave_replay, "Back to the puzzle", "escape")]
+  }
+
+  // The listener soon gives up on a sequence, so it's given X as a key by itself.
+  commands(game.puzzle.wave_count).filter(it => it.id is not :cross(_))
+    + [command(:await_cross, "Cross out a wave", "x")]
 }
 
 pub fn commands(wave_count: Size) -> List<Command<Shortcut>> {
@@ -62,6 +101,7 @@ fn run(shortcut: Shortcut) {
       game.drop_trail()
     }
     :pick(wave) => if game.selected is some(lounger) { game.pick_wave(lounger, wave) }
+    :await_cross => game.set_awaiting_cross(true)
     :cross(wave) => if game.selected is some(lounger) { game.toggle_cross(lounger, wave) }
     :hint => game.advance_hint()
     :undo => game.undo()
