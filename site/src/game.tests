@@ -1,5 +1,5 @@
 import json
-import test_tabs { css, open_blank_tab, open_tab, wait }
+import test_tabs { BrowserTab, css, open_blank_tab, open_tab, wait }
 import ./logbook { Entry }
 import ./playing { Player, open_motel }
 import ./samples { arrows }
@@ -55,6 +55,60 @@ test "with notes on 100 puzzles, looking at others loses none of them" {
   expect tab.is_visible("Motel, morning 101")
   text = tab.stored(:local, "logbook") else panic("nothing was saved")
   expect json.decode<Logbook>(text).entries.filter(it => not it.notes.is_empty()) == entries
+}
+
+fn stored_logbook(tab: BrowserTab) -> Logbook {
+  json.decode<Logbook>(tab.stored(:local, "logbook") else panic("nothing was saved"))
+}
+
+// The Motel's mornings, up to this one, that have no saved notes.
+fn blank_mornings(tab: BrowserTab, last: Int) -> List<Int> {
+  noted = stored_logbook(tab).entries.filter(it => not it.notes.is_empty())
+  List
+    .filled_by(last, it => Int(it) + 1)
+    .filter(number => not noted.any(it => it.case.number == number))
+}
+
+// Goes on to this morning of the Motel's from the one before, and draws an arrow.
+fn draw_on_next(tab: BrowserTab, number: Int) {
+  tab.click("The morning after")
+  expect tab.is_visible("Motel, morning {number}")
+  Player(tab, Hotel.motel.deck(number), 3).draw("AB")
+}
+
+// It's much quicker to have another tab draw on these mornings of the Motel's. This one ends up on
+// the last of them.
+fn draw_elsewhere(tab: BrowserTab, first: Int, last: Int) {
+  var logbook = stored_logbook(tab)
+  for number in first..=last {
+    logbook.record(Case { hotel: :motel, number }, Notes { arrows: arrows("AB") })
+  }
+
+  tab.store(:local, "logbook", json.encode(logbook))
+  tab.reload()
+}
+
+test "a 101st puzzle pushes out the solved ones, oldest first, before one that's unfinished" {
+  set_time_limit(180s)
+  player = open_motel()
+  tab = player.tab
+  player.draw("AB")
+  for _ in 2..=3 {
+    tab.click("The morning after")
+    while not tab.is_visible("Case closed!") { tab.press("h") }
+  }
+
+  draw_on_next(tab, 4)
+  draw_elsewhere(tab, 5, 99)
+  draw_on_next(tab, 100)
+  expect blank_mornings(tab, 100) == []
+  draw_on_next(tab, 101)
+  expect blank_mornings(tab, 101) == [2]
+  tab.reload()
+  draw_on_next(tab, 102)
+  expect blank_mornings(tab, 102) == [2, 3]
+  draw_on_next(tab, 103)
+  expect blank_mornings(tab, 103) == [1, 2, 3]
 }
 
 test "two tabs on one puzzle build on each other's notes" {
