@@ -42,9 +42,11 @@ pub live can_undo = @history.can_undo()
 pub live can_redo = @history.can_redo()
 
 // The proofs about hints take it for granted that the one on show was made for these notes. Page
-// tests check that after every event, and that the notes are all saved.
+// tests check that after every event, and that the notes are all saved, along with whether they
+// solve the puzzle.
 tested claim @hint is none or @hint == fresh_hint()
 tested claim @written == @saved.value.notes_on(@case, @puzzle)
+tested claim @is_solved == @saved.value.entries.any(it => it.case == @case and it.is_solved)
 
 fn fresh_hint() -> Hint? {
   if @hint is some(:step(step)) { return rest_of(step, @morning, @written) }
@@ -194,6 +196,6 @@ action celebrate() {
 fn after_change() {
   drop_trail()
   dismiss_hint()
-  (played, kept) = (@case, @written)
-  @saved.change(it => it.record(played, kept))
+  (played, kept, is_won) = (@case, @written, @is_solved)
+  @saved.change(it => it.record(played, kept, is_solved: is_won))
 }

@@ -111,6 +111,43 @@ test "a 101st puzzle pushes out the solved ones, oldest first, before one that's
   expect blank_mornings(tab, 103) == [1, 2, 3]
 }
 
+fn solved_mornings(tab: BrowserTab) -> List<Int> {
+  stored_logbook(tab).entries.filter(it => it.is_solved).map(it => Int(it.case.number))
+}
+
+test "a puzzle that's solved and then cleared in part is unfinished" {
+  player = open_motel()
+  player.draw("DAB DFG HEI CE")
+  player.tab.click("Undo")
+  expect solved_mornings(player.tab) == []
+  player.tab.click("Redo")
+  expect solved_mornings(player.tab) == [1]
+  player.click("CE")
+  player.click("CE")
+  player.tab.click("The morning after")
+  expect solved_mornings(player.tab) == [] and blank_mornings(player.tab, 1) == []
+}
+
+test "a win that was saved without its mark counts once it's opened, even by loading the page" {
+  winning = Notes { arrows: arrows("DAB DFG HEI CE") }
+  won = `{"case":{"hotel":"motel","number":1},"notes":` + json.encode(winning) + "}"
+  later = `{"case":{"hotel":"motel","number":2},"notes":{"arrows":[],"crosses":[]}}`
+  is_latest = each(true, false)
+  tab = open_blank_tab()
+  tab.store(
+    :local,
+    "logbook",
+    `{"entries":[` + won + (if is_latest { "" } else { ",{later}" }) + "]}",
+  )
+  tab.visit("/")
+  tab.set_frame_rate(4)
+  if not is_latest { tab.click("The morning before") }
+  expect tab.is_visible("Case closed!")
+  tab.click("The morning after")
+  expect stored_logbook(tab).entries[0]
+    == Entry { case: Case { hotel: :motel, number: 1 }, notes: winning, is_solved: true }
+}
+
 test "two tabs on one puzzle build on each other's notes" {
   set_time_limit(120s)
   first = open_motel()

@@ -9,7 +9,10 @@ const max_puzzles_with_notes = 100
 
 pub type MorningNumber = Int where it >= 1
 pub data Case { hotel: Hotel, number: MorningNumber }
-pub data Entry { case: Case, notes: Notes }
+
+// A puzzle takes too long to make for `is_solved` to be worked out when it's needed. It's false in
+// older saves.
+pub data Entry { case: Case, notes: Notes, is_solved: Bool = false }
 
 // The latest entry is last. A blank one is only there to mark the player's place at its hotel.
 pub data Logbook { entries: List<Entry> = [] }
@@ -18,12 +21,12 @@ pub Case is Json
 pub Entry is Json
 pub Logbook is Json
 
-pub fn Logbook.record(edit self, case: Case, notes: Notes) {
-  claim @entries.last() == Entry { case, notes }
+pub fn Logbook.record(edit self, case: Case, notes: Notes, is_solved: Bool = false) {
+  claim @entries.last() == Entry { case, notes, is_solved }
 
   // No other puzzle's notes are altered.
   claim every entry in @entries {
-    entry == Entry { case, notes } or (entry.case != case and (old @entries).has(entry))
+    entry == Entry { case, notes, is_solved } or (entry.case != case and (old @entries).has(entry))
   }
 
   // None are dropped, unless these are notes on a 101st puzzle. Even then, only one puzzle's are.
@@ -36,6 +39,13 @@ pub fn Logbook.record(edit self, case: Case, notes: Notes) {
     every b in others { a == b or @entries.has(a) or @entries.has(b) }
   }
 
+  // No unfinished puzzle loses its notes while a solved one could go in its place.
+  claim if others.any(it => not it.is_solved and not @entries.has(it)) {
+    every entry in others {
+      not entry.is_solved or entry.case == @latest_at(entry.case.hotel)
+    }
+  }
+
   // A blank entry may mark the player's place, so it only gives way to another at its own hotel.
   claim every entry in old @entries {
     if entry.notes.is_empty() and entry.case.hotel != case.hotel { @entries.has(entry) }
@@ -45,7 +55,7 @@ pub fn Logbook.record(edit self, case: Case, notes: Notes) {
     it => it.case != case and (it.case.hotel != case.hotel or not it.notes.is_empty())
   )
   is_full = @entries.count(it => not it.notes.is_empty()) >= max_puzzles_with_notes
-  @entries.push(Entry { case, notes })
+  @entries.push(Entry { case, notes, is_solved })
   if notes.is_empty() or not is_full { return }
 
   // The notes at the player's place in a hotel stay, however old they are.

@@ -25,32 +25,52 @@ test "leafing through blank mornings costs no notes" {
   expect logbook.latest() == Case { hotel: :villa, number: 200 }
 }
 
-// This is written from README.md. `noted` starts with the puzzle that was opened longest ago.
-type Model { noted: List<Case> = [], places: Map<Hotel, Case> = Map() }
+type Progress = blank | unfinished | solved
 
-fn Model.play(edit self, case: Case, has_notes: Bool) {
+// This is written from README.md. `noted` starts with the puzzle that was opened longest ago.
+type Model { noted: List<Case> = [], solved: Set<Case> = Set(), places: Map<Hotel, Case> = Map() }
+
+fn Model.play(edit self, case: Case, progress: Progress) {
   @places[case.hotel] = case
   @noted.retain(it => it != case)
-  if has_notes { @noted.push(case) }
+  if progress != :blank { @noted.push(case) }
+  if progress == :solved { _ = @solved.add(case) } else { _ = @solved.swap_remove(case) }
   if @noted.size <= 100 { return }
-  oldest = @noted.first_where(it => @places[it.hotel] != it) else panic("there are four hotels")
-  @noted.retain(it => it != oldest)
+  spare = @noted.filter(it => @places[it.hotel] != it)
+  dropped = spare.sorted_by(it => not @solved.has(it))[0]
+  @noted.retain(it => it != dropped)
 }
 
 test "round its limit, the logbook keeps the notes and places that a plain model does" (
-  plays: List<(Hotel, u8, Bool)>,
+  solved_at_first: List<u8>,
+  plays: List<(Hotel, u8, Progress)>,
 ) {
   var logbook = Logbook {}, model = Model {}
-  filling = List.filled_by(99, it => (Hotel.all[(it + 32) / 33], u8(it), true))
-  for (hotel, number, has_notes) in filling + plays {
+  filling = List.filled_by(99, it => {
+    progress = if solved_at_first.has(u8(it)) { Progress.solved } else { :unfinished }
+    (Hotel.all[(it + 32) / 33], u8(it), progress)
+  })
+
+  for (hotel, number, progress) in filling + plays {
     case = Case { hotel, number: Int(number) + 1 }
-    logbook.record(case, Notes { arrows: arrows(if has_notes { "AB" } else { "" }) })
-    model.play(case, has_notes)
+    notes = Notes { arrows: arrows(if progress == :blank { "" } else { "AB" }) }
+    logbook.record(case, notes, is_solved: progress == :solved)
+    model.play(case, progress)
     expect logbook.entries.filter(it => not it.notes.is_empty()).map(it => it.case) == model.noted
     expect logbook.latest() == case
     expect model.places.all((visited, place) => logbook.latest_at(visited) == place)
     expect logbook.entries.size <= model.noted.size + model.places.size
   }
+}
+
+test "a solved puzzle stays while it's the player's place, so an unfinished one goes" {
+  var logbook = Logbook {}
+  logbook.record(villa, Notes { arrows: arrows("AB") }, is_solved: true)
+  for number in 1..=100 {
+    logbook.record(Case { hotel: :motel, number }, Notes { arrows: arrows("BA") })
+  }
+
+  expect logbook.entries[..2].map(it => it.case) == [villa, Case { hotel: :motel, number: 2 }]
 }
 
 test "notes that don't belong on the puzzle are left out" {
