@@ -13,7 +13,6 @@ It's written in Stet, whose pages are experimental. It has only been tried in Ch
 
 The spec doesn't settle these, so each is left as it was built.
 
-- **Should unfinished notes outlast solved puzzles?** Solved ones count toward the 100 that are kept, so they can push out a puzzle that's half done.
 - **Should Clear ask first?** Undo brings the notes back, but not after a reload or a visit to another puzzle.
 - **May answers repeat?** The Motel has shown only 72 in 3,000 mornings, and first repeats one on morning 8. The Villa does on morning 54, the Resort on 123 and the Palace on 973. Avoiding that would change puzzles that have saved notes.
 
@@ -24,7 +23,13 @@ The spec doesn't settle these, so each is left as it was built.
 - **Hint** points out a mistake if there is one. While a chain is too long, that's a backward arrow on the highlighted chain or loop, and the one drawn last if there are several. It gets a yellow badge, and a phone scrolls to show it, with the rest of the chain if there's room. Dragging over an arrow that's already there doesn't make it newer. With no mistake, it explains one step. If that step moves a lounger's earliest or latest wave along a chain of arrivals, it follows the chain.
 - The replay starts when you win, or from **Show the answer**.
 
-Four hotels have from 3 to 6 waves, and a puzzle for each numbered morning. The browser keeps your notes on up to 100 puzzles, solved or not. Writing on one more drops, without a warning, the notes that you opened longest ago, apart from those where you left off at each hotel.
+Four hotels have from 3 to 6 waves, and a puzzle for each numbered morning.
+
+### Saved notes
+
+The browser keeps your notes on up to 100 puzzles, solved or not. Writing on one more drops, without a warning, the notes of the solved puzzle that you opened longest ago. Only when no solved puzzle can go does an unfinished one go, again the one that you opened longest ago. The puzzle where you left off at each hotel is never dropped.
+
+A puzzle is solved while its notes leave every lounger with just its true wave, so one that you solved and then cleared in part is unfinished. Notes from a version that didn't record wins come back whole, and count as unfinished until their puzzle is next opened.
 
 ### Keys
 
@@ -61,7 +66,7 @@ These hold for every call that returns. That nothing panics is only tested, and 
 | The loungers, waves and counts in a hint's argument are true of any waves that fit your notes and rule 1, and its conclusion names what the hint would write. | That advice.stet asks for the right argument, and puts it into a sentence, is tested. | arguments.stet, hints.stet |
 | A chain that a hint traces is made of your arrows and the hint's, and sets its lounger's earliest or latest wave, a wave at a time. If a hint closes by following a chain, that wave is one that the hint changes. | That it finds such a chain, and the longest, is tested. | tracing.stet, arguments.stet |
 | A puzzle counts as solved exactly when every lounger is down to its wave in the answer. | | morning.stet, outlook.stet |
-| Saved notes that could be made on their puzzle come back whole and in order, and no saved text gives a note that couldn't be. Saving one puzzle's notes alters no other's. Only notes on a 101st puzzle can push any out, and then just one puzzle's. | Storage, the JSON, which notes are dropped and your place at each hotel are tested. | logbook.stet |
+| Saved notes that could be made on their puzzle come back whole and in order, and no saved text gives a note that couldn't be. Saving one puzzle's notes alters no other's. Only notes on a 101st puzzle can push any out, and then just one puzzle's. An unfinished puzzle's never go while a solved one's could, and making room never takes your place at a hotel. | It goes by the mark that's saved with each puzzle's notes. That the mark is right, that the oldest goes, storage, the JSON and keeping your place otherwise are tested. | logbook.stet |
 | In the replay, a wave isn't announced, and none of its guests or towels shows, until the earlier towels are all down and their owners have gone. A towel only unrolls while its guest is there, and all are down before sunrise. | This is about the timetable's functions that the painting calls. That it calls them with the right wave is tested. | night.stet |
 | The page never saves without first reading what other tabs have saved. | That the move is then made on what it read is tested. If two tabs save within a few milliseconds, one's move may be lost. | app.stet |
 
@@ -69,7 +74,7 @@ These hold for every call that returns. That nothing panics is only tested, and 
 
 - The puzzles stay as they are. One on each deck is written out, and each hotel's first hundred have a fingerprint.
 - Each deck yields puzzles, and hints lead to the answer from any notes.
-- After every event in a page test, the hint on show was made for the present notes, and those notes are saved. These are the two `tested claim`s in game.stet.
+- After every event in a page test, the hint on show was made for the present notes, and those notes are saved, along with whether they solve the puzzle. These are the three `tested claim`s in game.stet.
 - Two long sessions of drags, picks, hints and Undo are compared with a plain model after every move.
 - The words of hints and warnings, and the guests' routes.
 - The controls: dragging, touch, keys, Undo, saving, two tabs at once, a tab that slept through another's save, and a phone's layout.

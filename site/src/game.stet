@@ -87,6 +87,12 @@ fn open(chosen: Case) {
   after_change()
 }
 
+// The page loads its first puzzle without `open`, and an older save doesn't say that it's solved.
+task mark_old_win {
+  read_saved()
+  if @is_solved { after_change() }
+}
+
 // A tab that's frozen, or is in the back/forward cache, doesn't hear of another tab's saves. So it
 // reads them when it wakes, and again before each move, in case that comes first.
 task read_on_waking {

@@ -54,15 +54,37 @@ pub fn Logbook.record(edit self, case: Case, notes: Notes, is_solved: Bool = fal
   @entries.retain(
     it => it.case != case and (it.case.hotel != case.hotel or not it.notes.is_empty())
   )
+  prove @entries.count(it => not it.notes.is_empty()) == others.size
   is_full = @entries.count(it => not it.notes.is_empty()) >= max_puzzles_with_notes
   @entries.push(Entry { case, notes, is_solved })
-  if notes.is_empty() or not is_full { return }
+  prove every entry in others { @entries.has(entry) }
+  if is_full and not notes.is_empty() { @make_room() }
+}
 
-  // The notes at the player's place in a hotel stay, however old they are.
-  if @entries.find_where(it => not it.notes.is_empty() and it.case != @latest_at(it.case.hotel))
-      is some(oldest) {
-    _ = @entries.remove(oldest)
+// Drops the oldest solved puzzle's notes, or the oldest unfinished one's if no solved one can go.
+fn Logbook.make_room(edit self) {
+  spec was = old self
+  claim @entries.last() == was.entries.last()
+  claim every entry in @entries { was.entries.has(entry) }
+  claim every entry in was.entries { @entries.has(entry) or was.can_drop(entry) }
+  claim every a in was.entries {
+    every b in was.entries { a == b or @entries.has(a) or @entries.has(b) }
   }
+
+  claim if was.entries.any(it => it.is_solved and was.can_drop(it)) {
+    every entry in was.entries { entry.is_solved or @entries.has(entry) }
+  }
+
+  claim every hotel: Hotel { @latest_at(hotel) == was.latest_at(hotel) }
+
+  oldest_solved = @entries.find_where(it => it.is_solved and @can_drop(it))
+  oldest = oldest_solved else @entries.find_where(it => @can_drop(it)) else return
+  _ = @entries.remove(oldest)
+}
+
+// The notes at the player's place in a hotel stay, however old they are.
+fn Logbook.can_drop(self, entry: Entry) -> Bool {
+  not entry.notes.is_empty() and entry.case != @latest_at(entry.case.hotel)
 }
 
 pub fn Logbook.latest(self) -> Case { @latest_at(@entries.last()?.case.hotel else :motel) }
