@@ -117,3 +117,27 @@ test "a chain that's too long is left out of the replay, and is back after it" {
   player.tab.click("Back to the puzzle")
   expect player.highlight() == "ABCD / ABC?D / AB BC DA"
 }
+
+const slider = "Time of night"
+
+// Where the slider stands, and what the clock says, as in "2000 4:20 am".
+fn moment(player: Player) -> Text {
+  "{player.tab.value(slider)} {player.tab.texts(css(".clock"))[0]}"
+}
+
+test "the slider's arrow keys move the replay by half a second, and Home and End reach its ends" {
+  player = open_motel()
+  watch(player)
+  wait(1s)
+  player.tab.press_in(slider, "home")
+  expect moment(player) == "0 4:00 am"
+  for _ in 0..4 { player.tab.press("right") }
+
+  expect moment(player) == "2000 4:20 am" and player.tab.is_visible("Play")
+  player.tab.press("end")
+  expect moment(player) == "14300 6:30 am"
+  player.tab.press("right")
+  expect moment(player) == "14300 6:30 am"
+  player.tab.press("left")
+  expect moment(player) == "13800 6:24 am"
+}
