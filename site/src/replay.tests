@@ -141,3 +141,35 @@ test "the slider's arrow keys move the replay by half a second, and Home and End
   player.tab.press("left")
   expect moment(player) == "13800 6:24 am"
 }
+
+test "from anywhere, each arrow key moves half a second, stops at the ends and pauses" {
+  set_time_limit(120s)
+  player = open_motel()
+  watch(player)
+  player.tab.click("Pause")
+  (key, step) = each(("left", -500), ("down", -500), ("right", 500), ("up", 500))
+
+  // No frame comes between Play and the key, so the replay is still where it was put.
+  for start in [0, 123, 7001, 14_299] {
+    player.tab.type(slider, "{start}")
+    player.tab.click("Play")
+    expect player.tab.is_visible("Pause") and player.tab.value(slider) == "{start}"
+    player.tab.press_in(slider, key)
+    wait(300ms)
+    expect player.tab.value(slider) == "{(start + step).clamp(0, 14_300)}"
+    expect player.tab.is_visible("Play")
+  }
+}
+
+test "an arrow key goes on from where the replay has played to, while the slider has the focus" {
+  player = open_motel()
+  watch(player)
+  player.tab.press_in(slider, "home")
+  expect player.tab.is_visible("Play")
+  player.tab.click("Play")
+  player.tab.focus(slider)
+  wait(3s)
+  played = player.tab.value(slider).to_int() else panic("no value")
+  player.tab.press("right")
+  expect played > 2500 and player.tab.value(slider) == "{played + 500}"
+}
