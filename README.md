@@ -37,6 +37,7 @@ A puzzle is solved while its notes leave every lounger with just its true wave, 
 
 - H, X and the digits act once for each press, however long they're held. N, P, Undo and Redo repeat.
 - X waits for your next key, however long that takes. A wave's digit crosses that wave out, or restores it. Any other key ends the wait and does its usual job, even in a dialog or the replay, except that a second X keeps waiting, and so does a modifier by itself, such as Shift. Changing the selection or the puzzle ends the wait too. With no lounger selected, X does nothing.
+- On the replay's slider, each arrow key moves the replay by half a second, stops at either end, and pauses it. Home and End reach the two ends.
 
 ## The rules
 

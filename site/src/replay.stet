@@ -1,6 +1,8 @@
 // The replay's clock.
 import ./night
 
+const key_step_ms = 500
+
 // This is none unless the replay is showing.
 pub var time: Int? = none
 pub var length = 0
@@ -21,6 +23,22 @@ pub fn close() {
 pub fn seek(moment: Int) {
   @time = moment
   @is_playing = false
+}
+
+// The slider's own step is a millisecond, which suits dragging but not keys.
+pub fn press(event: KeyEvent) {
+  // With these, an arrow may be the browser's Back or Forward.
+  if event.alt or event.meta { return }
+  now = @time else return
+  match event.key {
+    "ArrowLeft" | "ArrowDown" => seek(max(now - key_step_ms, 0))
+    "ArrowRight" | "ArrowUp" => seek(min(now + key_step_ms, @length))
+    "Home" => seek(0)
+    "End" => seek(@length)
+    else => return
+  }
+
+  event.prevent_default()
 }
 
 pub fn play_or_pause() {

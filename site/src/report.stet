@@ -33,6 +33,7 @@ pub view Report(time: Int) {
       max={replay.length}
       value={time}
       on.input={replay.seek(value)}
+      on.keydown={replay.press(event)}
     />
     <div class="buttons">
       <button on.click={replay.play_or_pause()}>
