@@ -9,21 +9,15 @@ It's written in Stet, whose pages are experimental. It has only been tried in Ch
     stet test           # runs the tests, some of them in Chromium
     stet release        # writes the site to site/dist
 
-## Open questions
-
-The spec doesn't settle these, so each is left as it was built.
-
-- **Should Clear ask first?** Undo brings the notes back, but not after a reload or a visit to another puzzle.
-- **May answers repeat?** The Motel has shown only 72 in 3,000 mornings, and first repeats one on morning 8. The Villa does on morning 54, the Resort on 123 and the Palace on 973. Avoiding that would change puzzles that have saved notes.
-
 ## Playing
 
 - **Drag** from an earlier lounger to a later one, and on through others, to draw arrows. Or click between two loungers to draw an arrow, turn it round or remove it. Arrows narrow the waves along their chains.
 - **Select** a lounger to cross out waves or to pick one.
 - **Hint** points out a mistake if there is one. While a chain is too long, that's a backward arrow on the highlighted chain or loop, and the one drawn last if there are several. It gets a yellow badge, and a phone scrolls to show it, with the rest of the chain if there's room. Dragging over an arrow that's already there doesn't make it newer. With no mistake, it explains one step. If that step moves a lounger's earliest or latest wave along a chain of arrivals, it follows the chain.
+- **Clear** doesn't ask first, since Undo brings the notes back, until you reload or visit another puzzle.
 - The replay starts when you win, or from **Show the answer**.
 
-Four hotels have from 3 to 6 waves, and a puzzle for each numbered morning.
+Four hotels have from 3 to 6 waves, and a puzzle for each numbered morning. Answers may repeat from one morning to another.
 
 ### Saved notes
 
@@ -77,8 +71,9 @@ These hold for every call that returns. That nothing panics is only tested, and 
 - Each deck yields puzzles, and hints lead to the answer from any notes.
 - After every event in a page test, the hint on show was made for the present notes, and those notes are saved, along with whether they solve the puzzle. These are the three `tested claim`s in game.stet.
 - Two long sessions of drags, picks, hints and Undo are compared with a plain model after every move.
+- On every deck, a clue's warning is compared with a plain model, for its count and for the arrows that it lights.
 - The words of hints and warnings, and the guests' routes.
-- The controls: dragging, touch, keys, Undo, saving, two tabs at once, a tab that slept through another's save, and a phone's layout.
+- The controls: dragging, touch, keys and holding them, X's wait, the replay's slider, Undo, saving, two tabs at once, a tab that slept through another's save, and a phone's layout.
 - What the page shows, including the highlight of rule 3, the badge on a hint's arrow and the replay's guests. Tests read arrows, outlines and waves back from the canvas's pixels, along with the loungers' letters and the numbers on clues, chips, towels and a chain's labels. They know the shapes of Arial or Liberation Sans, so they need the page's font to be one of those. The word "wave" itself has only been checked by eye.
 
 ## The code
