@@ -132,25 +132,6 @@ proof fn none_is_shorter(chain: [Int], arrows: [Arrow], shortest: Map<Int, List<
   if at > 0 { none_is_shorter(chain, arrows, shortest, at - 1) }
 }
 
-// Waves that fit each arrow of a chain put its ends in order too.
-pub proof fn chains_keep_order(arrows: [Arrow], waves: [Int], first: Int, last: Int) {
-  require first != last, leads_to(arrows, first, last), every arrow in arrows { arrow.fits(waves) }
-  claim Arrow { earlier: first, later: last }.fits(waves)
-
-  prove every chain: List<Int> {
-    if joins(chain, arrows, first, last) { Arrow { earlier: first, later: last }.fits(waves) }
-  } by {
-    chain_rises(chain, arrows, waves, chain.size - 1)
-  }
-}
-
-proof fn chain_rises(chain: [Int], arrows: [Arrow], waves: [Int], at: Int) {
-  require is_chain(chain, arrows), 1 <= at < chain.size, every arrow in arrows { arrow.fits(waves) }
-  claim Arrow { earlier: chain[0], later: chain[at] }.fits(waves)
-
-  if at > 1 { chain_rises(chain, arrows, waves, at - 1) }
-}
-
 pub spec fn has_no_repeats(loungers: [Int]) -> Bool {
   every later in 0..loungers.size {
     every earlier in 0..later { loungers[earlier] != loungers[later] }

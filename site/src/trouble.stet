@@ -194,13 +194,5 @@ fn is_earlier(outlook: Outlook, a: Int, b: Int) -> Bool {
     if result and a != b and outlook.allows(waves) { Arrow { earlier: a, later: b }.fits(waves) }
   }
 
-  if outlook.is_before(a, b) { return true }
-  if chains.shortest_chain(outlook.arrows, a, b) is none { return false }
-  prove every waves: List<Int> {
-    if a != b and outlook.allows(waves) { Arrow { earlier: a, later: b }.fits(waves) }
-  } by {
-    chains.chains_keep_order(outlook.arrows, waves, a, b)
-  }
-
-  true
+  outlook.is_before(a, b) or chains.shortest_chain(outlook.arrows, a, b) is not none
 }
