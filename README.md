@@ -16,21 +16,46 @@ It's written in Stet, whose pages are experimental. It has only been tried in Ch
 - **Hint** points out a mistake if there is one. While a chain is too long, that's a backward arrow on the highlighted chain or loop, and the one drawn last if there are several. It gets a yellow badge, and a phone scrolls to show it, with the rest of the chain if there's room. Dragging over an arrow that's already there doesn't make it newer. With no mistake, it explains one step. If that step moves a lounger's earliest or latest wave along a chain of arrivals, it follows the chain.
 - **Clear** doesn't ask first, since Undo brings the notes back, until you reload or visit another puzzle.
 - The replay starts when you win, or from **Show the answer**.
+- **Next morning** goes to the nearest later morning at the hotel that has no result. The two arrows beside the morning's name move by one.
 
 Four hotels have from 3 to 6 waves, and a puzzle for each numbered morning. Answers may repeat from one morning to another.
 
+### Help and results
+
+Each morning remembers the help that you take before your first win, and the desk shows it. A hint counts once each time that Hint or H puts one up, and following it adds nothing. The answer is seen once you accept Watch. Warnings are free. Undo, Clear, reloading and dropped notes don't wipe help, and help in one tab counts in the others.
+
+Your first win settles the result for good, and the desk shows it whenever that morning is open:
+
+- "Solved after seeing the answer", if you saw it, whatever the hints;
+- else "Solved with 1 hint", "Solved with 2 hints" and so on;
+- else "Solved unaided".
+
+A morning with no result is "Begun" if it has notes or help, and otherwise "New".
+
+A win from before the casebook is plain "Solved", which isn't unaided, and lasts like any result. One that was saved without its mark becomes that when it's next opened. Unfinished notes from then start with no help counted. A win in a tab that's still running such a version is plain "Solved" too, unless the casebook already has help for that morning, and then it owns up to that.
+
+### The casebook
+
+**Casebook**, beside the morning's name, opens it for the present hotel. It has that hotel's totals, and thirty mornings to a page, starting on the page with the present morning, which is marked.
+
+- **Only begun** shows just the begun mornings, lowest first. It's off each time that the casebook opens.
+- **Go to morning** takes a whole number from 1 to 1,000,000, in digits, with or without commas between the thousands. The pages and the arrows go on past that.
+- Choosing a morning closes the casebook and opens that puzzle with its notes. Choosing the present one just closes it, so Undo still works.
+- Looking through it changes no notes, and doesn't count as opening a puzzle.
+- The arrow keys, Home and End move among a page's mornings, and Page Up and Page Down turn the pages. No key that's pressed in the casebook reaches the deck.
+
 ### Saved notes
 
-The browser keeps your notes on up to 100 puzzles, solved or not. Writing on one more drops, without a warning, the notes of the solved puzzle that you opened longest ago. Only when no solved puzzle can go does an unfinished one go, again the one that you opened longest ago. The puzzle where you left off at each hotel is never dropped.
+The browser keeps your notes on up to 100 puzzles, solved or not. Writing on one more drops, without a warning, the notes of the solved puzzle that you opened longest ago. Only when no solved puzzle can go does an unfinished one go, again the one that you opened longest ago. The puzzle where you left off at each hotel is never dropped. The limit is on notes alone, and not on help or results.
 
-A puzzle is solved while its notes leave every lounger with just its true wave, so one that you solved and then cleared in part is unfinished. Notes from a version that didn't record wins come back whole, and count as unfinished until their puzzle is next opened.
+For this limit, a puzzle is solved while its notes leave every lounger with just its true wave, so one that you solved and then cleared in part is unfinished, though it keeps its result. Notes from a version that didn't record wins come back whole, and count as unfinished until their puzzle is next opened.
 
 ### Keys
 
 **How to play** lists the keys.
 
 - H, X and the digits act once for each press, however long they're held. N, P, Undo and Redo repeat.
-- X waits for your next key, however long that takes. A wave's digit crosses that wave out, or restores it. Any other key ends the wait and does its usual job, even in a dialog or the replay, except that a second X keeps waiting, and so does a modifier by itself, such as Shift. Changing the selection or the puzzle ends the wait too. With no lounger selected, X does nothing.
+- X waits for your next key, however long that takes, and says so by the Cross out buttons. A wave's digit crosses that wave out, or restores it. Any other key ends the wait and does its usual job, even in a dialog or the replay, except that a second X keeps waiting, and so does a modifier by itself, such as Shift. Changing the selection or the puzzle ends the wait too. With no lounger selected, X does nothing.
 - On the replay's slider, each arrow key moves the replay by half a second, stops at either end, and pauses it. Home and End reach the two ends.
 
 ## The rules
@@ -41,6 +66,8 @@ A puzzle is solved while its notes leave every lounger with just its true wave, 
 4. A note that a hint calls wrong is wrong.
 5. With no hint up, there's a warning when your notes put too many neighbors before a clue, or leave too few that could be. A neighbor is earlier or later whenever a chain of your arrows says so, or their waves do. For each neighbor that's counted, the warning lights your arrows on one shortest chain between it and the clue's lounger, or marks the link between them if there's no chain. A chain that's too long comes ahead of every other warning.
 6. Notes that agree with the answer never get a warning.
+7. A result never flatters you: it owns up to all the help that the page gave you on that morning before your first win.
+8. Once a morning has a result, it's never changed or lost, however much more you play.
 
 ## What's proved
 
