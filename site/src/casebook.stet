@@ -1,0 +1,115 @@
+// What's kept for good about each morning: the help that was taken, and then its result.
+import json { Json }
+import ./hotels { Hotel }
+import ./logbook { Case, MorningNumber }
+
+pub data Help { hints: Size = 0, has_seen_answer: Bool = false }
+
+// A morning's result. A `plain` one is from before help was counted.
+pub type Verdict = unaided | hinted(Size) | after_answer | plain
+
+// An `old_win` is one that was found in the saved notes, so nobody saw how it came about.
+pub type Event = hint | answer | win | old_win
+
+// The results pile up, so they're saved by hotel, which takes less than half the room.
+pub type Casebook {
+  help: Map<Case, Help> = Map(),
+  verdicts: Map<Hotel, Map<MorningNumber, Verdict>> = Map(),
+}
+  // A result is never changed or lost.
+  claim every method {
+    every case: Case {
+      if (old self).verdict_on(case) is some(verdict) { @verdict_on(case) == verdict }
+    }
+  }
+
+pub Help is Json
+pub Verdict is Json
+pub Casebook is Json
+
+pub fn Casebook.new() -> Casebook { Casebook {} }
+
+pub fn Casebook.verdict_on(self, case: Case) -> Verdict? {
+  (try @verdicts.get(case.hotel)).get(case.number)
+}
+
+// The help so far. Once there's a result, that tells of it instead.
+pub fn Casebook.help_on(self, case: Case) -> Help { @help.get(case) else Help {} }
+
+pub fn Casebook.enter(edit self, case: Case, event: Event) {
+  spec was = old self
+  spec help = was.help_on(case)
+  claim every other: Case {
+    other == case
+      or (@verdict_on(other) == was.verdict_on(other) and @help_on(other) == was.help_on(other))
+  }
+
+  claim if was.verdict_on(case) is none {
+    match event {
+      :hint => @verdict_on(case) is none
+        and @help_on(case).hints == help.hints + 1
+        and @help_on(case).has_seen_answer == help.has_seen_answer
+      :answer => @verdict_on(case) is none
+        and @help_on(case) == Help { ..help, has_seen_answer: true }
+      :win | :old_win => match @verdict_on(case) {
+        some(:after_answer) => help.has_seen_answer
+        some(:hinted(count)) => count > 0 and help == Help { hints: count }
+        some(:unaided) => help == Help {} and event == :win
+        some(:plain) => help == Help {} and event == :old_win
+        none => false
+      }
+    }
+  }
+
+  if @verdict_on(case) is not none { return }
+  taken = @help_on(case)
+  match event {
+    :hint => @help[case] = Help { ..taken, hints: taken.hints + 1 }
+    :answer => @help[case] = Help { ..taken, has_seen_answer: true }
+    :win | :old_win => {
+      verdict = judge(taken, is_old: event == :old_win)
+      @verdicts.get_or_insert(case.hotel, Map())[case.number] = verdict
+      _ = @help.swap_remove(case)
+    }
+  }
+}
+
+fn judge(help: Help, is_old: Bool) -> Verdict {
+  if help.has_seen_answer { return :after_answer }
+  if help.hints > 0 { return :hinted(help.hints) }
+  if is_old { :plain } else { :unaided }
+}
+
+// Whatever happens, on whichever mornings, a result owns up to all the help before the first win.
+// The page never calls this. It plays out any history, so that a claim can speak of all of them.
+pub fn never_flatters(before: [(Case, Event)], since: [(Case, Event)], case: Case) -> Casebook {
+  require not before.has((case, :win)) and not before.has((case, :old_win))
+
+  spec hints = before.count(it => it == (case, :hint))
+  spec has_seen_answer = before.has((case, :answer))
+  claim match result.verdict_on(case) {
+    some(:after_answer) => has_seen_answer
+    some(:hinted(count)) => count == hints and hints > 0 and not has_seen_answer
+    some(:unaided) => hints == 0 and not has_seen_answer
+    else => false
+  }
+
+  var casebook = Casebook()
+  for at, step in before {
+    invariant casebook.verdict_on(case) is none
+    invariant casebook.help_on(case).hints == before[..at].count(it => it == (case, :hint))
+    invariant casebook.help_on(case).has_seen_answer == before[..at].has((case, :answer))
+
+    casebook.enter(step.0, step.1)
+  }
+
+  casebook.enter(case, :win)
+  verdict = casebook.verdict_on(case)
+  for step in since {
+    invariant casebook.verdict_on(case) == verdict
+
+    casebook.enter(step.0, step.1)
+  }
+
+  casebook
+}

@@ -1,0 +1,49 @@
+import json
+
+type Few = Int where 1 <= it <= 3
+
+fn motel(number: MorningNumber) -> Case { Case { hotel: :motel, number } }
+
+fn verdict_after(events: [Event]) -> Verdict? {
+  var casebook = Casebook()
+  for event in events { casebook.enter(motel(1), event) }
+
+  casebook.verdict_on(motel(1))
+}
+
+expect verdict_after([:hint, :answer]) is none
+expect verdict_after([:win, :hint, :answer, :win]) == Verdict.unaided
+expect verdict_after([:hint, :hint, :win, :hint]) == Verdict.hinted(2)
+expect verdict_after([:hint, :answer, :hint, :win]) == Verdict.after_answer
+expect verdict_after([:old_win, :win]) == Verdict.plain
+expect verdict_after([:hint, :old_win]) == Verdict.hinted(1)
+
+// This is written from README.md, and goes by all that has happened on one morning.
+fn model_verdict(events: [Event]) -> Verdict? {
+  first_win = try events.find_where(it => it is :win | :old_win)
+  before = events[..first_win]
+  if before.has(:answer) { return :after_answer }
+  if before.has(:hint) { return :hinted(before.size) }
+  if events[first_win] == :win { :unaided } else { :plain }
+}
+
+test "saved and read back after every event, the casebook agrees with a plain model" (
+  history: List<(Hotel, Few, Event)>,
+) {
+  var casebook = Casebook()
+  for (hotel, number, event) in history {
+    casebook.enter(Case { hotel, number }, event)
+    casebook = json.decode<Casebook>(json.encode(casebook))
+  }
+
+  for hotel in Hotel.all {
+    for number in 1..=3 {
+      events = history.filter(it => it.0 == hotel and it.1 == number).map(it => it.2)
+      expect casebook.verdict_on(Case { hotel, number }) == model_verdict(events)
+      if model_verdict(events) is none {
+        expect casebook.help_on(Case { hotel, number })
+          == Help { hints: events.count(it => it == :hint), has_seen_answer: events.has(:answer) }
+      }
+    }
+  }
+}
