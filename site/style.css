@@ -82,6 +82,18 @@
 .desk progress { width: 100% }
 .calendar { display: flex; align-items: center }
 .calendar h2 { margin-right: auto }
+.desk .standing {
+  display: flex;
+  flex: none;
+  align-items: center;
+  gap: 0.35rem;
+  height: 1.25rem;
+  margin-top: -1rem;
+  font-size: 0.88rem;
+  color: #7a4b00;
+}
+
+.desk .standing.solved { font-weight: 700; color: #0a6673 }
 .tally { margin-top: -0.75rem }
 .buttons { display: flex; gap: 0.4rem }
 .buttons > * { flex: 1; white-space: nowrap }
@@ -166,6 +178,9 @@
   .desk > * { margin: 0.4rem 0.75rem }
   .desk h2 { font-size: 1.1rem }
   .desk > .calendar { order: -1; margin-block: 0 }
+
+  /* This keeps its room while it's empty, so a hint or a win doesn't shift the deck. */
+  .desk > .standing { order: -1; margin: -0.3rem 0.75rem 0.2rem; font-size: 0.8rem }
 
   /* The room for the counter never changes, so the deck can't shift under a finger as it grows. */
   .page:has(.counter) { padding-bottom: 21rem }

@@ -6,10 +6,14 @@ import ./game
 import ./help { Help }
 import ./hotels { Hotel }
 import ./keys
+import ./replay
 
 // A save replaces a puzzle's notes, so no move makes one without first reading what's there.
 claim before game.after_change() { game.read_saved called }
-claim never uses Storage.set except [game.after_change]
+claim never uses Storage.set except [game.after_change, game.enter]
+
+// The answer never shows before the casebook has been told.
+claim before replay.start(_) { game.enter(_, :answer) called }
 
 view Page() {
   <div class="page light" on.keydown={keys.press(event)}>

@@ -1,6 +1,7 @@
 // The attendant's desk, beside the pool, which has all of the words and buttons.
 import icons { Icon }
 import widgets/dialog
+import ./casebook { Help }
 import ./game
 import ./inspector { Inspector }
 import ./replay
@@ -10,6 +11,7 @@ import ./words
 pub view Desk() {
   <aside class="desk" tabindex="-1">
     <Calendar/>
+    <Standing/>
     if replay.time is some(time) {
       <Report time={time}/>
     } else {
@@ -37,6 +39,16 @@ view Calendar() {
       <Icon name={icons.chevron_right}/>
     </button>
   </nav>
+}
+
+view Standing() {
+  <p class="standing" class.solved={game.verdict is not none} role="status">
+    if game.verdict is some(verdict) {
+      <Icon name={icons.stamp}/>{words.verdict(verdict)}
+    } else if game.help != (Help {}) {
+      <Icon name={icons.life_buoy}/>"Help so far: {words.help(game.help)}"
+    }
+  </p>
 }
 
 view Progress() {
@@ -136,9 +148,10 @@ view SolvedButtons() {
 action give_up() {
   skip if running
 
+  cost = if game.verdict is none { ", and that will go in the casebook" } else { "" }
   is_sure = await dialog.confirm(
     "Watch what happened?",
-    detail: "The replay gives away every wave. Your notes will stay as they are.",
+    detail: "The replay gives away every wave{cost}. Your notes will stay as they are.",
     accept: "Watch",
     decline: "Keep trying",
   )

@@ -2,6 +2,7 @@
 import storage
 import extra/undo { History }
 import ./advice { choose_remark }
+import ./casebook { Casebook, Event }
 import ./chains { arrows_along }
 import ./hints { Hint, choose_hint, rest_of }
 import ./hotels { Hotel }
@@ -17,6 +18,10 @@ import ./routes { find_routes }
 data Selection { lounger: Int, is_awaiting_cross: Bool = false }
 
 live saved = storage.slot("logbook", Logbook {}, on.outside_change: catch_up())
+
+// This has a slot of its own, so that most moves needn't save it, and an older version of the page
+// can't strip it. What's `:unsent` outlasts a browser that's killed.
+live filed = storage.slot("casebook", Casebook(), area: :unsent)
 
 pub var case = @saved.value.latest()
 pub var morning = Morning(@case.hotel, @case.number)
@@ -38,6 +43,8 @@ pub live outlook = Outlook.on(@puzzle, @notes)
 pub live remark = current_remark()
 pub live guest_routes = find_routes(@deck)
 pub live is_solved = @morning.is_solved(Outlook.on(@puzzle, @written))
+pub live verdict = @filed.value.verdict_on(@case)
+pub live help = @filed.value.help_on(@case)
 pub live can_undo = @history.can_undo()
 pub live can_redo = @history.can_redo()
 
@@ -47,6 +54,10 @@ pub live can_redo = @history.can_redo()
 tested claim @hint is none or @hint == fresh_hint()
 tested claim @written == @saved.value.notes_on(@case, @puzzle)
 tested claim @is_solved == @saved.value.entries.any(it => it.case == @case and it.is_solved)
+
+// Until there's a result, no help is on show that the casebook doesn't have.
+tested claim @verdict is not none or @hint is none or @help.hints > 0
+tested claim @verdict is not none or replay.time is none or @help.has_seen_answer
 
 fn fresh_hint() -> Hint? {
   if @hint is some(:step(step)) { return rest_of(step, @morning, @written) }
@@ -103,7 +114,10 @@ task read_on_waking {
 }
 
 // This runs catch_up if there's a save that this tab hasn't heard of.
-fn read_saved() { @saved.read_again() }
+fn read_saved() {
+  @filed.read_again()
+  @saved.read_again()
+}
 
 // Takes over what another tab has written on this puzzle. Undo would erase that, so it starts
 // afresh.
@@ -153,6 +167,7 @@ pub fn advance_hint() {
   read_saved()
   followed = @hint.take() else {
     @hint = choose_hint(@morning, @written)
+    if @hint is not none { enter([@case], :hint) }
     return
   }
 
@@ -160,6 +175,8 @@ pub fn advance_hint() {
 }
 
 pub fn show_answer() {
+  read_saved()
+  enter([@case], :answer)
   drop_trail()
   replay.start(@puzzle.wave_count)
 }
@@ -184,10 +201,12 @@ fn write(make_change: fn(edit Notes)) {
   var changed = copy @written
   make_change(edit changed)
   if changed != @written { @history.record(replace(edit @written, changed)) }
+  is_win = @is_solved and not was_solved
+  if is_win { enter([@case], :win) }
   shown = @hint.take()
   after_change()
   if shown is some(:step(step)) { @hint = rest_of(step, @morning, @written) }
-  if @is_solved and not was_solved { celebrate() }
+  if is_win { celebrate() }
 }
 
 // The last towel has time to unroll before night falls.
@@ -202,6 +221,16 @@ action celebrate() {
 fn after_change() {
   drop_trail()
   dismiss_hint()
+
+  // What the casebook couldn't save gets another try, ahead of the notes that it helped with.
+  if @filed.has_failed { @filed.change(_ => {}) }
   (played, kept, is_won) = (@case, @written, @is_solved)
   @saved.change(it => it.record(played, kept, is_solved: is_won))
+}
+
+// A large casebook is slow to save, so that's only done for a morning that has no result.
+fn enter(cases: [Case], event: Event) {
+  unsolved = cases.filter(it => @filed.value.verdict_on(it) is none)
+  if unsolved.is_empty() { return }
+  @filed.change(it => for played in unsolved { it.enter(played, event) })
 }

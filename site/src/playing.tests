@@ -159,3 +159,21 @@ pub fn open_motel() -> Player {
   tab.set_frame_rate(10)
   Player(tab, Hotel.motel.deck(1), 3)
 }
+
+// What the desk says of the morning's result, or of the help so far.
+pub fn Player.standing(self) -> Text { @tab.texts(css(".standing")).join("") }
+
+pub fn Player.click_all(self, controls: [Str]) {
+  for control in controls { @tab.click(control) }
+}
+
+// Wins the Motel's first morning, with no help.
+pub fn Player.win_first(self) { @draw("DAB DFG HEI CE") }
+
+// Picks a wave for each lounger in turn, by its digit, starting with nothing selected.
+pub fn Player.pick_all(self, waves: Str) {
+  for wave in waves.words() {
+    @tab.press("n")
+    @tab.press(wave)
+  }
+}

@@ -1,4 +1,5 @@
 // Small pieces of English.
+import ./casebook { Help, Verdict }
 import ./deck { letter }
 
 // "A", "A and B" or "A, B and C".
@@ -16,6 +17,22 @@ pub fn only(count: Int) -> Text {
 }
 
 pub fn chain(loungers: [Int]) -> Text { loungers.map(letter).join(" → ") }
+
+pub fn hints(count: Int) -> Text { count.with_noun("hint", "hints") }
+
+pub fn help(taken: Help) -> Text {
+  if not taken.has_seen_answer { return hints(taken.hints) }
+  if taken.hints == 0 { "the answer" } else { "{hints(taken.hints)} and the answer" }
+}
+
+pub fn verdict(given: Verdict) -> Text {
+  match given {
+    :unaided => "Solved unaided"
+    :hinted(count) => "Solved with {hints(count)}"
+    :after_answer => "Solved after seeing the answer"
+    :plain => "Solved"
+  }
+}
 
 fn listed(items: [Text], conjunction: Str) -> Text {
   if items.size < 2 { return items.join("") }
