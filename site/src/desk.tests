@@ -1,5 +1,5 @@
 import test_tabs { css, wait }
-import ./playing { open_motel }
+import ./playing { first_win, old_logbook, open_motel, open_saved }
 
 with test_tabs
 
@@ -103,4 +103,45 @@ test "on a phone, the deck stays put as help and a result come" {
   player.pick_all("2 3 1 1 2 2 3 1 3")
   expect player.standing() == "Solved with 1 hint"
   expect player.tab.bounding_box(css("canvas")) == before
+}
+
+test "an old win is plain Solved, with or without its mark, and stays so when it's won again" {
+  set_time_limit(120s)
+  (is_marked, is_open) = (each(true, false), each(true, false))
+  logbook = old_logbook(
+    if is_open { [(2, "AB"), (1, first_win)] } else { [(1, first_win), (2, "AB")] },
+    marked: if is_marked { [1] } else { [] },
+  )
+  player = open_saved(logbook, 1)
+  if not is_open { player.tab.click("The morning before") }
+  expect player.standing() == "Solved"
+  player.click_all(["Clear", "Undo", "Clear"])
+  player.tab.reload()
+  player.at(1).win_first()
+  expect player.standing() == "Solved"
+}
+
+test "an old win outlasts its notes, even if the first move drops them" {
+  others = List.filled_by(99, it => (Int(it) + 3, "AB"))
+  player = open_saved(old_logbook([(1, first_win)] + others + [(2, "")], marked: [1]), 2)
+  player.draw("AB")
+  player.tab.reload()
+  player.tab.click("The morning before")
+  expect player.tab.is_disabled("Clear") and player.standing() == "Solved"
+}
+
+test "a win in a tab that has no casebook isn't unaided, and owns up to the help that's known" {
+  set_time_limit(120s)
+  (has_hint, is_heard) = (each(true, false), each(true, false))
+  player = open_motel()
+  player.draw("AB")
+  if has_hint { player.tab.click("Hint") }
+  player.tab.store(
+    :local,
+    "logbook",
+    old_logbook([(1, first_win)], marked: [1]),
+    is_heard: is_heard,
+  )
+  player.tab.click("Clear")
+  expect player.standing() == if has_hint { "Solved with 1 hint" } else { "Solved" }
 }

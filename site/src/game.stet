@@ -55,6 +55,11 @@ tested claim @hint is none or @hint == fresh_hint()
 tested claim @written == @saved.value.notes_on(@case, @puzzle)
 tested claim @is_solved == @saved.value.entries.any(it => it.case == @case and it.is_solved)
 
+// Every win has a result.
+tested claim @saved.value.entries.all(
+  it => not it.is_solved or @filed.value.verdict_on(it.case) is not none
+)
+
 // Until there's a result, no help is on show that the casebook doesn't have.
 tested claim @verdict is not none or @hint is none or @help.hints > 0
 tested claim @verdict is not none or replay.time is none or @help.has_seen_answer
@@ -101,7 +106,16 @@ fn open(chosen: Case) {
 // The page loads its first puzzle without `open`, and an older save doesn't say that it's solved.
 task mark_old_win {
   read_saved()
-  if @is_solved { after_change() }
+  if @is_solved { after_change() } else { enter_old_wins() }
+}
+
+// Gives a result to each win in the notes that has none, before those notes can change or go.
+// Another tab saves a result ahead of its notes, so that's read first.
+fn enter_old_wins() {
+  @filed.read_again()
+  var won = @saved.value.entries.filter(it => it.is_solved).map(it => it.case)
+  if @is_solved { won.push(@case) }
+  enter(won, :old_win)
 }
 
 // A tab that's frozen, or is in the back/forward cache, doesn't hear of another tab's saves. So it
@@ -123,11 +137,14 @@ fn read_saved() {
 // afresh.
 fn catch_up() {
   latest = @saved.value.notes_on(@case, @puzzle)
-  if latest == @written { return }
-  @written = latest
-  @history.clear()
-  drop_trail()
-  dismiss_hint()
+  if latest != @written {
+    @written = latest
+    @history.clear()
+    drop_trail()
+    dismiss_hint()
+  }
+
+  enter_old_wins()
 }
 
 // Going back to the lounger before takes the last arrow away again.
@@ -221,9 +238,13 @@ action celebrate() {
 fn after_change() {
   drop_trail()
   dismiss_hint()
+  enter_old_wins()
 
   // What the casebook couldn't save gets another try, ahead of the notes that it helped with.
-  if @filed.has_failed { @filed.change(_ => {}) }
+  if @filed.has_failed {
+    @filed.change(_ => {})
+  }
+
   (played, kept, is_won) = (@case, @written, @is_solved)
   @saved.change(it => it.record(played, kept, is_solved: is_won))
 }

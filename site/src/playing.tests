@@ -1,5 +1,6 @@
 // Helpers for the page tests, to point at the canvas and to read it back.
-import test_tabs { BrowserTab, TestColor, css, open_tab, wait }
+import json
+import test_tabs { BrowserTab, TestColor, css, open_blank_tab, open_tab, wait }
 import ./deck { Deck, letter }
 import ./hotels { Hotel }
 import ./layout { Layout }
@@ -167,8 +168,10 @@ pub fn Player.click_all(self, controls: [Str]) {
   for control in controls { @tab.click(control) }
 }
 
+pub const first_win = "DAB DFG HEI CE"
+
 // Wins the Motel's first morning, with no help.
-pub fn Player.win_first(self) { @draw("DAB DFG HEI CE") }
+pub fn Player.win_first(self) { @draw(first_win) }
 
 // Picks a wave for each lounger in turn, by its digit, starting with nothing selected.
 pub fn Player.pick_all(self, waves: Str) {
@@ -176,4 +179,31 @@ pub fn Player.pick_all(self, waves: Str) {
     @tab.press("n")
     @tab.press(wave)
   }
+}
+
+// The logbook that a version with no casebook saved, with these arrows on the Motel's mornings. The
+// last of them is the one that's open.
+pub fn old_logbook(mornings: [(Int, Str)], marked: [Int] = []) -> Text {
+  entries = mornings.map(((number, chains)) => json.fill(
+    `{"case":{"hotel":"motel","number":?},"notes":{"arrows":?,"crosses":[]},"is_solved":?}`,
+    number,
+    samples.arrows(chains),
+    marked.has(number),
+  ))
+  `{"entries":[` + entries.join(",") + "]}"
+}
+
+// Loads the page on what's been saved, and looks at this morning of the Motel's.
+pub fn open_saved(logbook: Str, number: Int) -> Player {
+  tab = open_blank_tab()
+  tab.store(:local, "logbook", logbook)
+  tab.visit("/")
+  tab.set_frame_rate(10)
+  Player(tab, Hotel.motel.deck(number), 3)
+}
+
+// Looks at another of the Motel's mornings, once the tab has gone to it.
+pub fn Player.at(self, number: Int) -> Player {
+  expect @tab.is_visible("Motel, morning {number}")
+  Player(@tab, Hotel.motel.deck(number), 3)
 }
