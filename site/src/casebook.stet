@@ -36,6 +36,21 @@ pub fn Casebook.verdict_on(self, case: Case) -> Verdict? {
 // The help so far. Once there's a result, that tells of it instead.
 pub fn Casebook.help_on(self, case: Case) -> Help { @help.get(case) else Help {} }
 
+// The nearest later morning at the same hotel that has no result.
+pub fn Casebook.next_unsolved(self, case: Case) -> Case {
+  claim result.hotel == case.hotel and result.number > case.number and @verdict_on(result) is none
+  claim every skipped: Case {
+    if skipped.hotel == case.hotel and case.number < skipped.number < result.number {
+      @verdict_on(skipped) is not none
+    }
+  }
+
+  var next = Case { ..case, number: case.number + 1 }
+  while @verdict_on(next) is not none { next.number += 1 }
+
+  next
+}
+
 pub fn Casebook.enter(edit self, case: Case, event: Event) {
   spec was = old self
   spec help = was.help_on(case)

@@ -18,6 +18,16 @@ expect verdict_after([:hint, :answer, :hint, :win]) == Verdict.after_answer
 expect verdict_after([:old_win, :win]) == Verdict.plain
 expect verdict_after([:hint, :old_win]) == Verdict.hinted(1)
 
+test "the next morning passes over results at its own hotel, and not over help" {
+  var casebook = Casebook()
+  for (number, event) in [(2, Event.win), (3, :old_win), (4, :answer), (5, :win)] {
+    casebook.enter(motel(number), event)
+  }
+
+  casebook.enter(Case { hotel: :villa, number: 4 }, :win)
+  expect [1, 3, 4, 6].map(it => casebook.next_unsolved(motel(it)).number) == [4, 4, 6, 7]
+}
+
 // This is written from README.md, and goes by all that has happened on one morning.
 fn model_verdict(events: [Event]) -> Verdict? {
   first_win = try events.find_where(it => it is :win | :old_win)

@@ -1,5 +1,5 @@
 import test_tabs { css, wait }
-import ./playing { first_win, old_logbook, open_motel, open_saved }
+import ./playing { first_win, old_logbook, open_motel, open_saved, second_answer }
 
 with test_tabs
 
@@ -144,4 +144,22 @@ test "a win in a tab that has no casebook isn't unaided, and owns up to the help
   )
   player.tab.click("Clear")
   expect player.standing() == if has_hint { "Solved with 1 hint" } else { "Solved" }
+}
+
+test "Next morning passes over the mornings that have a result, and the arrows don't" {
+  set_time_limit(120s)
+  player = open_motel()
+  player.tab.click("The morning after")
+  player.pick_all(second_answer)
+  player.tab.click("The morning after")
+  player.pick_all("2 3 1 2 1 3 2 3 2 1")
+  player.click_all(["Clear", "The morning after"])
+  player.at(4).draw("BA")
+  for _ in 0..3 { player.tab.click("The morning before") }
+
+  player.win_first()
+  player.tab.click("Next morning")
+  expect player.at(4).painted_arrows() == "BA"
+  player.tab.click("The morning before")
+  expect player.at(3).tab.is_disabled("Clear") and player.standing() == "Solved unaided"
 }

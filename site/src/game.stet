@@ -92,6 +92,11 @@ pub fn skip_mornings(count: Int) {
   open(Case { ..@case, number })
 }
 
+pub fn next_morning() {
+  read_saved()
+  open(@filed.value.next_unsolved(@case))
+}
+
 fn open(chosen: Case) {
   celebrate.stop()
   replay.close()

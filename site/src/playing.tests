@@ -169,6 +169,7 @@ pub fn Player.click_all(self, controls: [Str]) {
 }
 
 pub const first_win = "DAB DFG HEI CE"
+pub const second_answer = "2 1 3 1 3 2 2 1 3 1"
 
 // Wins the Motel's first morning, with no help.
 pub fn Player.win_first(self) { @draw(first_win) }

@@ -50,7 +50,7 @@ pub view Report(time: Int) {
 }
 
 pub view NextMorningButton() {
-  <button class="primary" on.click={game.skip_mornings(1)}>
+  <button class="primary" on.click={game.next_morning()}>
     <Icon name={icons.sunrise}/>"Next morning"
   </button>
 }
