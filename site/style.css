@@ -81,7 +81,21 @@
 .desk p { margin: 0 }
 .desk progress { width: 100% }
 .calendar { display: flex; align-items: center }
-.calendar h2 { margin-right: auto }
+.desk .calendar h2 { margin-right: auto; font-size: 1.15rem; line-height: 1.15 }
+.calendar button { flex: none }
+
+.calendar .open-casebook {
+  flex-direction: column;
+  gap: 0;
+  height: auto;
+  padding: 0.2rem 0.35rem;
+  font-size: 0.72rem;
+  line-height: 1.2;
+  color: #0a6673;
+  outline-offset: -2px;
+}
+
+.open-casebook svg { width: 1.15rem; height: 1.15rem }
 .desk .standing {
   display: flex;
   flex: none;
@@ -162,6 +176,112 @@
 .guide header { display: flex; align-items: center; justify-content: space-between }
 .guide h2 { margin: 0; font: 700 1.5rem var(--font-heading) }
 
+/* It hangs from a fixed height, so its buttons stay put when a page is short. */
+.casebook {
+  --top: max(0.5rem, 50dvh - 22.5rem);
+  width: 46rem;
+  max-height: calc(100dvh - var(--top) - 0.5rem);
+  margin-top: var(--top);
+  padding: 0 1.25rem 1.25rem;
+  color: var(--ink);
+  background: var(--paper);
+}
+
+:root:has(.casebook) { overflow: hidden }
+.casebook > * { margin: 0.75rem 0 0 }
+
+.casebook > header {
+  display: flex;
+  align-items: center;
+  justify-content: space-between;
+  margin: 0 -1.25rem;
+  padding: 0.8rem 1.25rem;
+  color: #fff;
+  background: linear-gradient(100deg, #171c45, #43307a 55%, #a83f68);
+}
+
+.casebook h2 { margin: 0; font: italic 700 1.5rem var(--font-heading) }
+.casebook .totals { margin: 0; font-size: 1rem; color: #ffd98a }
+.casebook > header button { color: #fff }
+.casebook > header button:hover { background: rgb(255 255 255 / 0.16) }
+.casebook .controls { display: flex; align-items: center; justify-content: space-between }
+.pager { display: flex; align-items: center; gap: 0.25rem }
+.pager p { min-width: 5rem; margin: 0; font: 700 1.1rem var(--font-heading); text-align: center }
+
+.mornings {
+  display: grid;
+  grid-template-columns: repeat(5, minmax(0, 1fr));
+  gap: 0.5rem;
+  padding: 0;
+  list-style: none;
+}
+
+.mornings li { margin: 0 }
+
+/* Each morning is a lounger. It's bare at first, and a win lays a fringed towel over it. */
+.morning {
+  position: relative;
+  display: grid;
+  grid-template: auto 1fr / 1fr auto;
+  gap: 0.1rem;
+  align-items: start;
+  width: 100%;
+  height: 100%;
+  min-height: 4.1rem;
+  padding: 0.35rem 0.6rem 0.3rem;
+  font-size: 0.75rem;
+  line-height: 1.15;
+  color: #6b5a45;
+  text-align: left;
+  white-space: normal;
+  background: none;
+  border: 2px dashed #dcc5a6;
+  border-radius: 10px;
+  transition: translate 0.12s;
+}
+
+.morning strong { font: 700 1.15rem/1.2 var(--font-heading); font-variant-numeric: lining-nums }
+.morning span { grid-column: 1 / -1 }
+.morning svg { width: 1.2rem; height: 1.2rem }
+.morning:hover { translate: 0 -2px }
+.morning:focus-visible { outline: 3px solid #0d7f8f; outline-offset: 3px }
+
+.morning.begun {
+  color: var(--ink);
+  background: linear-gradient(transparent 0.55rem, #d5ecf0 0 0.8rem, transparent 0 1.05rem, #d5ecf0 0 1.3rem, transparent 0), #fff;
+  border: 2px solid #b9814a;
+}
+
+.morning.solved {
+  --towel: #56607a;
+  color: #fff;
+  background:
+    repeating-linear-gradient(90deg, var(--towel) 0 4px, var(--paper) 4px 7px) bottom / 100% 5px no-repeat border-box,
+    linear-gradient(transparent 0.55rem, rgb(255 255 255 / 0.16) 0 0.8rem, transparent 0 1.05rem, rgb(255 255 255 / 0.16) 0 1.3rem, transparent 0),
+    var(--towel);
+  border-color: transparent;
+  border-radius: 10px 10px 0 0;
+}
+
+.morning.unaided { --towel: #ffc94d; color: var(--ink) }
+.morning.unaided svg { fill: #fff }
+.morning.hinted { --towel: #0d7280 }
+.morning.after-answer { --towel: #35296b }
+.morning[aria-current="true"] { box-shadow: 0 0 0 1px var(--paper), 0 0 0 3px #c2255c }
+
+.morning .here {
+  position: absolute;
+  top: -0.6rem;
+  left: 50%;
+  translate: -50%;
+  padding: 0 0.4rem;
+  font-size: 0.65rem;
+  font-weight: 700;
+  color: #fff;
+  background: #c2255c;
+  border-radius: 1rem;
+}
+
 @media (max-width: 760px) {
   .page { height: auto; min-height: 100dvh }
   .masthead { flex-wrap: wrap; padding: 0.4rem 0.75rem; gap: 0.2rem }
@@ -196,6 +316,14 @@
     background: var(--paper);
     box-shadow: 0 -4px 14px rgb(60 30 20 / 0.18);
   }
+
+  .casebook { width: 100%; max-width: calc(100vw - 0.75rem); padding: 0 0.6rem 0.75rem }
+  .casebook > header { margin-inline: -0.6rem; padding: 0.5rem 0.6rem }
+  .casebook h2 { font-size: 1.2rem }
+  .mornings { gap: 0.45rem 0.3rem }
+  .morning { display: flex; flex-direction: column; align-items: center; justify-content: space-between; gap: 0; min-height: 3.7rem; padding: 0.2rem 0 0.3rem; font-size: 0.65rem; text-align: center }
+  .morning strong { font-size: 1rem }
+  .morning svg { width: 0.95rem; height: 0.95rem }
 
   .attendant { padding: 0.5rem 0.7rem; font-size: 0.85rem; line-height: 1.3 }
   .attendant p { margin-top: 0.2rem }

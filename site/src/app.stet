@@ -6,6 +6,7 @@ import ./game
 import ./help { Help }
 import ./hotels { Hotel }
 import ./keys
+import ./reader { Reader }
 import ./replay
 
 // A save replaces a puzzle's notes, so no move makes one without first reading what's there.
@@ -36,6 +37,7 @@ view Page() {
         <Desk/>
       </tabs.Panel>
     </main>
+    if reader.is_open { <Reader/> }
     <dialog.ConfirmDialog/>
   </div>
 }

@@ -1,7 +1,7 @@
 // What's kept for good about each morning: the help that was taken, and then its result.
 import json { Json }
 import ./hotels { Hotel }
-import ./logbook { Case, MorningNumber }
+import ./logbook { Case, Logbook, MorningNumber }
 
 pub data Help { hints: Size = 0, has_seen_answer: Bool = false }
 
@@ -10,6 +10,9 @@ pub type Verdict = unaided | hinted(Size) | after_answer | plain
 
 // An `old_win` is one that was found in the saved notes, so nobody saw how it came about.
 pub type Event = hint | answer | win | old_win
+
+pub type State = new | begun | solved(Verdict)
+pub data Totals { solved: Int, unaided: Int }
 
 // The results pile up, so they're saved by hotel, which takes less than half the room.
 pub type Casebook {
@@ -35,6 +38,28 @@ pub fn Casebook.verdict_on(self, case: Case) -> Verdict? {
 
 // The help so far. Once there's a result, that tells of it instead.
 pub fn Casebook.help_on(self, case: Case) -> Help { @help.get(case) else Help {} }
+
+pub fn Casebook.state_of(self, case: Case, logbook: Logbook) -> State {
+  spec has_notes = any entry in logbook.entries {
+    entry.case == case and not entry.notes.is_empty()
+  }
+
+  claim match result {
+    :solved(verdict) => @verdict_on(case) == verdict
+    :begun => @verdict_on(case) is none and (has_notes or @help_on(case) != Help {})
+    :new => @verdict_on(case) is none and not has_notes and @help_on(case) == Help {}
+  }
+
+  if @verdict_on(case) is some(verdict) { return :solved(verdict) }
+  is_begun = @help_on(case) != Help {}
+    or logbook.entries.any(it => it.case == case and not it.notes.is_empty())
+  if is_begun { :begun } else { :new }
+}
+
+pub fn Casebook.totals_at(self, hotel: Hotel) -> Totals {
+  verdicts = @verdicts.get(hotel) else return Totals { solved: 0, unaided: 0 }
+  Totals { solved: verdicts.size, unaided: verdicts.count((_, it) => it == :unaided) }
+}
 
 // The nearest later morning at the same hotel that has no result.
 pub fn Casebook.next_unsolved(self, case: Case) -> Case {

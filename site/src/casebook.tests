@@ -1,4 +1,6 @@
 import json
+import ./notes { Notes }
+import ./samples { arrows }
 
 type Few = Int where 1 <= it <= 3
 
@@ -28,6 +30,22 @@ test "the next morning passes over results at its own hotel, and not over help" 
   expect [1, 3, 4, 6].map(it => casebook.next_unsolved(motel(it)).number) == [4, 4, 6, 7]
 }
 
+test "notes or help make a morning begun, and marking the player's place doesn't" {
+  var casebook = Casebook(), logbook = Logbook {}
+  for number in 1..=2 {
+    logbook.record(motel(number), Notes { arrows: arrows("AB") })
+  }
+
+  logbook.record(motel(5), Notes {})
+  for (number, event) in [(2, Event.win), (3, :hint), (4, :answer), (6, :old_win)] {
+    casebook.enter(motel(number), event)
+  }
+
+  expect [1, 2, 3, 4, 5, 6].map(it => casebook.state_of(motel(it), logbook))
+    == [State.begun, :solved(:unaided), :begun, :begun, :new, :solved(:plain)]
+  expect casebook.state_of(Case { hotel: :villa, number: 1 }, logbook) == :new
+}
+
 // This is written from README.md, and goes by all that has happened on one morning.
 fn model_verdict(events: [Event]) -> Verdict? {
   first_win = try events.find_where(it => it is :win | :old_win)
@@ -47,13 +65,19 @@ test "saved and read back after every event, the casebook agrees with a plain mo
   }
 
   for hotel in Hotel.all {
+    var verdicts = List<Verdict>()
     for number in 1..=3 {
       events = history.filter(it => it.0 == hotel and it.1 == number).map(it => it.2)
       expect casebook.verdict_on(Case { hotel, number }) == model_verdict(events)
-      if model_verdict(events) is none {
+      if model_verdict(events) is some(verdict) {
+        verdicts.push(verdict)
+      } else {
         expect casebook.help_on(Case { hotel, number })
           == Help { hints: events.count(it => it == :hint), has_seen_answer: events.has(:answer) }
       }
     }
+
+    expect casebook.totals_at(hotel)
+      == Totals { solved: verdicts.size, unaided: verdicts.count(it => it == :unaided) }
   }
 }

@@ -4,6 +4,7 @@ import widgets/dialog
 import ./casebook { Help }
 import ./game
 import ./inspector { Inspector }
+import ./reader { CasebookButton }
 import ./replay
 import ./report { NextMorningButton, Report }
 import ./words
@@ -27,6 +28,7 @@ pub view Desk() {
 view Calendar() {
   <nav class="calendar" aria-label="Mornings">
     <h2>"{game.case.hotel.title}, morning {game.case.number}"</h2>
+    <CasebookButton/>
     <button
       class="icon ghost"
       aria-label="The morning before"

@@ -22,6 +22,9 @@ test "warnings and a declined answer are free, and a later win changes nothing" 
   while not player.tab.is_visible("Case closed!") { player.tab.press("h") }
 
   expect player.standing() == "Solved unaided"
+  expect player.glance() == "1 solved, 1 unaided / Solved unaided"
+  player.tab.click("Villa 4 waves")
+  expect player.glance() == "0 solved, 0 unaided / New"
 }
 
 test "a hint counts when it's put up, and Undo and a reload don't wipe it" {
@@ -31,6 +34,7 @@ test "a hint counts when it's put up, and Undo and a reload don't wipe it" {
   player.click_all(["Hide the hint", "Hint", "Do it for me", "Undo"])
   player.tab.reload()
   expect player.painted_arrows() == "" and player.standing() == "Help so far: 2 hints"
+  expect player.glance() == "0 solved, 0 unaided / Begun"
   player.win_first()
   expect player.standing() == "Solved with 2 hints"
 }
@@ -56,6 +60,7 @@ test "seeing the answer outweighs any hints" {
   player.tab.reload()
   player.win_first()
   expect player.standing() == "Solved after seeing the answer"
+  expect player.glance() == "1 solved, 0 unaided / Solved after seeing the answer"
 }
 
 test "help in one tab counts in the other" {

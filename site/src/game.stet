@@ -2,7 +2,7 @@
 import storage
 import extra/undo { History }
 import ./advice { choose_remark }
-import ./casebook { Casebook, Event }
+import ./casebook { Casebook, Event, State }
 import ./chains { arrows_along }
 import ./hints { Hint, choose_hint, rest_of }
 import ./hotels { Hotel }
@@ -45,6 +45,7 @@ pub live guest_routes = find_routes(@deck)
 pub live is_solved = @morning.is_solved(Outlook.on(@puzzle, @written))
 pub live verdict = @filed.value.verdict_on(@case)
 pub live help = @filed.value.help_on(@case)
+pub live totals = @filed.value.totals_at(@case.hotel)
 pub live can_undo = @history.can_undo()
 pub live can_redo = @history.can_redo()
 
@@ -86,8 +87,15 @@ pub fn visit(hotel: Hotel) {
   open(@saved.value.latest_at(hotel))
 }
 
-pub fn skip_mornings(count: Int) {
-  number = MorningNumber.of(@case.number + count) else return
+pub fn skip_mornings(count: Int) { go_to(MorningNumber.of(@case.number + count) else return) }
+
+pub fn state_of(number: MorningNumber) -> State {
+  @filed.value.state_of(Case { ..@case, number }, @saved.value)
+}
+
+// Going to the present morning leaves it as it is, with its Undo.
+pub fn go_to(number: MorningNumber) {
+  if number == @case.number { return }
   read_saved()
   open(Case { ..@case, number })
 }
@@ -133,7 +141,7 @@ task read_on_waking {
 }
 
 // This runs catch_up if there's a save that this tab hasn't heard of.
-fn read_saved() {
+pub fn read_saved() {
   @filed.read_again()
   @saved.read_again()
 }

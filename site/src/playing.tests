@@ -185,12 +185,14 @@ pub fn Player.pick_all(self, waves: Str) {
 // The logbook that a version with no casebook saved, with these arrows on the Motel's mornings. The
 // last of them is the one that's open.
 pub fn old_logbook(mornings: [(Int, Str)], marked: [Int] = []) -> Text {
-  entries = mornings.map(((number, chains)) => json.fill(
-    `{"case":{"hotel":"motel","number":?},"notes":{"arrows":?,"crosses":[]},"is_solved":?}`,
-    number,
-    samples.arrows(chains),
-    marked.has(number),
-  ))
+  entries = mornings.map(
+    ((number, chains)) => json.fill(
+      `{"case":{"hotel":"motel","number":?},"notes":{"arrows":?,"crosses":[]},"is_solved":?}`,
+      number,
+      samples.arrows(chains),
+      marked.has(number),
+    )
+  )
   `{"entries":[` + entries.join(",") + "]}"
 }
 
@@ -207,4 +209,24 @@ pub fn open_saved(logbook: Str, number: Int) -> Player {
 pub fn Player.at(self, number: Int) -> Player {
   expect @tab.is_visible("Motel, morning {number}")
   Player(@tab, Hotel.motel.deck(number), 3)
+}
+
+// What a screen reader says of these mornings in the casebook, as in "Begun / New".
+pub fn Player.states(self, numbers: [Int]) -> Text {
+  numbers
+    .map(number => {
+      name = @tab.name_of(morning_tile(number))
+      Text(name.strip_prefix("Morning {number}, ") else panic("the tile has another name"))
+    })
+    .join(" / ")
+}
+
+pub fn morning_tile(number: Int) -> Text { css(`.morning[aria-label^="Morning ` + "{number},\"]") }
+
+// Opens the casebook to read its totals and the first morning's state, and closes it again.
+pub fn Player.glance(self) -> Text {
+  @tab.click("Casebook")
+  seen = "{@tab.texts(css(".totals"))[0]} / {@states([1])}"
+  @tab.click("Close the casebook")
+  seen
 }

@@ -1,5 +1,5 @@
 // Small pieces of English.
-import ./casebook { Help, Verdict }
+import ./casebook { Help, State, Verdict }
 import ./deck { letter }
 
 // "A", "A and B" or "A, B and C".
@@ -31,6 +31,24 @@ pub fn verdict(given: Verdict) -> Text {
     :hinted(count) => "Solved with {hints(count)}"
     :after_answer => "Solved after seeing the answer"
     :plain => "Solved"
+  }
+}
+
+pub fn state(given: State) -> Text {
+  match given {
+    :new => "New"
+    :begun => "Begun"
+    :solved(how) => verdict(how)
+  }
+}
+
+// This fits on a phone's casebook.
+pub fn short_state(given: State) -> Text {
+  match given {
+    :solved(:unaided) => "Unaided"
+    :solved(:hinted(count)) => hints(count)
+    :solved(:after_answer) => "Saw answer"
+    else => state(given)
   }
 }
 

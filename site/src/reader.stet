@@ -1,0 +1,112 @@
+// The casebook as the player leafs through it.
+import icons { Icon }
+import widgets/dialog
+import ./casebook { State }
+import ./game
+import ./logbook { MorningNumber }
+import ./pages { mornings_on, page_with }
+import ./words
+
+pub var is_open = false
+
+fn open() {
+  game.read_saved()
+  @is_open = true
+}
+
+fn choose(number: MorningNumber) {
+  @is_open = false
+  game.go_to(number)
+}
+
+pub view CasebookButton() {
+  <button class="ghost open-casebook" aria-haspopup="dialog" on.click={open()}>
+    <Icon name={icons.book_open}/>"Casebook"
+  </button>
+}
+
+pub view Reader() {
+  var page = page_with(game.case.number)
+  var has_leafed = false
+  live shown = mornings_on(@page)
+
+  fn turn(step: Int) {
+    @page = Size.of(@page + step) else return
+    @has_leafed = true
+  }
+
+  <dialog.Dialog class="casebook" aria-labelledby="casebook-title" on.close={@is_open = false}>
+    <header>
+      <div>
+        <h2 id="casebook-title">"The {game.case.hotel.title}'s casebook"</h2>
+        <p class="totals">
+          "{game.totals.solved.with_commas()} solved, {game.totals.unaided.with_commas()} unaided"
+        </p>
+      </div>
+      <button class="icon ghost" aria-label="Close the casebook" on.click={@is_open = false}>
+        <Icon name={icons.x}/>
+      </button>
+    </header>
+    <div class="controls">
+      <Pager
+        label="{@shown[0]}–{@shown[@shown.size - 1]}"
+        is_first={@page == 0}
+        is_last={false}
+        on.turn={turn(value)}
+      />
+    </div>
+    <ul class="mornings" aria-label="Mornings">
+      for number in @shown {
+        <li><Tile number={number} autofocus={number == game.case.number and not @has_leafed}/></li>
+      }
+    </ul>
+  </dialog.Dialog>
+}
+
+// A button that's really disabled would lose the focus.
+view Pager(label: Str, is_first: Bool, is_last: Bool, on.turn: Int) {
+  <nav class="pager" aria-label="Pages">
+    <button class="icon" aria-label="Previous page" aria-disabled={is_first} on.click={on.turn(-1)}>
+      <Icon name={icons.chevron_left}/>
+    </button>
+    <p aria-live="polite">{label}</p>
+    <button class="icon" aria-label="Next page" aria-disabled={is_last} on.click={on.turn(1)}>
+      <Icon name={icons.chevron_right}/>
+    </button>
+  </nav>
+}
+
+view Tile(number: MorningNumber, ...button) {
+  live state = game.state_of(number)
+  live is_present = number == game.case.number
+
+  <button
+    class="morning {look(@state)}"
+    aria-label="Morning {number}, {words.state(@state)}"
+    aria-current={@is_present}
+    ...
+    on.click={choose(number)}
+  >
+    <strong>"{number}"</strong>
+    match @state {
+      :new => {}
+      :begun => <Icon name={icons.pencil}/>
+      :solved(:unaided) => <Icon name={icons.star}/>
+      :solved(:hinted(_)) => <Icon name={icons.lightbulb}/>
+      :solved(:after_answer) => <Icon name={icons.moon}/>
+      :solved(:plain) => <Icon name={icons.check}/>
+    }
+    <span class="wide-only">{words.state(@state)}</span>
+    <span class="narrow-only">{words.short_state(@state)}</span>
+    if @is_present { <small class="here">"Here"</small> }
+  </button>
+}
+
+table look(state: State) -> Literal {
+  :new                   => "new"
+  :begun                 => "begun"
+  :solved(:unaided)      => "solved unaided"
+  :solved(:hinted(_))    => "solved hinted"
+  :solved(:after_answer) => "solved after-answer"
+  :solved(:plain)        => "solved"
+}

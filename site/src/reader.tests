@@ -1,0 +1,113 @@
+import json
+import test_tabs { css }
+import ./logbook { Case, Logbook }
+import ./notes { Notes }
+import ./playing {
+  Player, first_win, morning_tile, old_logbook, open_motel, open_saved, second_answer,
+}
+import ./samples { arrows }
+
+with test_tabs
+
+fn page_label(player: Player) -> Text { player.tab.texts(css(".pager p")).join("") }
+
+fn listed(player: Player) -> Text { player.tab.texts(css(".morning strong")).join(" ") }
+
+fn marked(player: Player) -> List<Text> {
+  player.tab.texts(css(".morning[aria-current=true] strong"))
+}
+
+fn counting(first: Int, last: Int) -> Text {
+  List.filled_by(last - first + 1, it => "{first + it}").join(" ")
+}
+
+test "it opens on the present morning's page, and leafing through it saves nothing" {
+  player = open_saved(old_logbook([(1, "AB"), (60, "AB")]), 60)
+  tab = player.tab
+  before = (tab.stored(:local, "logbook"), tab.stored(:unsent, "casebook"))
+  tab.click("Casebook")
+  expect page_label(player) == "31–60" and listed(player) == counting(31, 60)
+  expect marked(player) == ["60"] and tab.is_focused(morning_tile(60))
+  tab.click("Next page")
+  expect page_label(player) == "61–90" and marked(player) == []
+  tab.click("Previous page")
+  expect tab.is_focused("Previous page")
+  for _ in 0..2 { tab.press("enter") }
+
+  expect listed(player) == counting(1, 30) and player.states([1, 2]) == "Begun / New"
+  tab.press("escape")
+  expect tab.is_focused("Casebook")
+  expect (tab.stored(:local, "logbook"), tab.stored(:unsent, "casebook")) == before
+}
+
+test "choosing a morning opens it with its notes, and choosing the present one keeps Undo" {
+  player = open_motel()
+  player.draw("HG")
+  player.click_all(["Casebook", "Morning 1, Begun"])
+  expect player.tab.count(css("dialog")) == 0 and player.tab.is_enabled("Undo")
+  player.click_all(["Casebook", "Morning 17, New"])
+  expect player.at(17).tab.is_disabled("Clear") and player.tab.count(css("dialog")) == 0
+  player.click_all(["Casebook", "Morning 1, Begun"])
+  expect player.at(1).painted_arrows() == "HG"
+}
+
+test "results and help outlast their notes" {
+  set_time_limit(120s)
+  player = open_motel()
+  tab = player.tab
+  player.win_first()
+  player.click_all(["The morning after", "Hint", "Hide the hint"])
+  player.at(2).draw("AB")
+
+  // It's much quicker to have another tab draw on most of the mornings.
+  var logbook = json.decode<Logbook>(tab.stored(:local, "logbook") else panic("nothing was saved"))
+  for number in 3..=100 {
+    logbook.record(Case { hotel: :motel, number }, Notes { arrows: arrows("AB") })
+  }
+
+  tab.store(:local, "logbook", json.encode(logbook))
+  tab.reload()
+  for number in 101..=102 {
+    tab.click("The morning after")
+    player.at(number).draw("AB")
+  }
+
+  tab.reload()
+  tab.click("Casebook")
+  expect page_label(player) == "91–120"
+  for _ in 0..3 { tab.click("Previous page") }
+
+  expect player.states([1, 2]) == "Solved unaided / Begun"
+  tab.click(morning_tile(2))
+  expect player.at(2).tab.is_disabled("Clear")
+  player.pick_all(second_answer)
+  expect player.standing() == "Solved with 1 hint"
+  tab.click("The morning before")
+  expect tab.is_disabled("Clear") and player.standing() == "Solved unaided"
+}
+
+test "an older save's win is plain Solved, and its unfinished notes can still be won unaided" {
+  set_time_limit(120s)
+  player = open_saved(old_logbook([(1, first_win), (2, "AB")], marked: [1]), 2)
+  player.tab.click("Casebook")
+  expect player.states([1, 2, 3]) == "Solved / Begun / New"
+  expect player.tab.is_visible("1 solved, 0 unaided")
+  player.click_all(["Morning 1, Solved", "Clear"])
+  player.at(1).win_first()
+  expect player.standing() == "Solved"
+  player.click_all(["The morning after", "Clear"])
+  player.pick_all(second_answer)
+  expect player.standing() == "Solved unaided"
+  expect player.glance() == "2 solved, 1 unaided / Solved"
+}
+
+test "it has what another tab saved while this one slept, and keeps up while it's open" {
+  player = open_motel()
+  player.tab.store(:local, "logbook", old_logbook([(2, "AB")]), is_heard: false)
+  player.tab.click("Casebook")
+  expect player.states([2, 3]) == "Begun / New"
+  player.tab.store(:unsent, "casebook", `{"verdicts":[["motel",[[3,{"hinted":4}]]]]}`)
+  expect player.states([2, 3]) == "Begun / Solved with 4 hints"
+  expect player.tab.texts(morning_tile(3)) == ["3 Solved with 4 hints"]
+  expect player.tab.is_visible("1 solved, 0 unaided")
+}
