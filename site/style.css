@@ -208,6 +208,15 @@
 .pager { display: flex; align-items: center; gap: 0.25rem }
 .pager p { min-width: 5rem; margin: 0; font: 700 1.1rem var(--font-heading); text-align: center }
 
+.casebook .controls { flex-wrap: wrap; gap: 0.25rem }
+.casebook .controls label { margin: 0; white-space: nowrap }
+.casebook .none-begun { padding: 2.5rem 1rem 1.75rem; font: italic 1.1rem var(--font-heading); text-align: center }
+.casebook .none-begun:empty { margin: 0; padding: 0 }
+.go-to { display: flex; flex-wrap: wrap; align-items: center; gap: 0 0.5rem }
+.go-to label { display: flex; align-items: center; gap: 0.5rem; margin: 0; white-space: nowrap }
+.go-to input { width: 7rem }
+.go-to p { margin: 0; font-size: 0.88rem; color: #b3121f }
+
 .mornings {
   display: grid;
   grid-template-columns: repeat(5, minmax(0, 1fr));

@@ -56,6 +56,19 @@ pub fn Casebook.state_of(self, case: Case, logbook: Logbook) -> State {
   if is_begun { :begun } else { :new }
 }
 
+// A hotel's begun mornings, lowest first.
+pub fn Casebook.begun_at(self, hotel: Hotel, logbook: Logbook) -> List<MorningNumber> {
+  claim every number: MorningNumber {
+    result.has(number) == (@state_of(Case { hotel, number }, logbook) == :begun)
+  }
+
+  claim every i in 1..result.size { result[i - 1] < result[i] }
+
+  known = @help.keys() + logbook.entries.map(it => it.case)
+  begun = known.filter(it => it.hotel == hotel and @state_of(it, logbook) == :begun)
+  Set.of(begun.map(it => it.number)).into_list().sorted()
+}
+
 pub fn Casebook.totals_at(self, hotel: Hotel) -> Totals {
   verdicts = @verdicts.get(hotel) else return Totals { solved: 0, unaided: 0 }
   Totals { solved: verdicts.size, unaided: verdicts.count((_, it) => it == :unaided) }

@@ -44,6 +44,9 @@ test "notes or help make a morning begun, and marking the player's place doesn't
   expect [1, 2, 3, 4, 5, 6].map(it => casebook.state_of(motel(it), logbook))
     == [State.begun, :solved(:unaided), :begun, :begun, :new, :solved(:plain)]
   expect casebook.state_of(Case { hotel: :villa, number: 1 }, logbook) == :new
+  casebook.enter(motel(1), :hint)
+  expect casebook.begun_at(:motel, logbook) == [1, 3, 4]
+    and casebook.begun_at(:villa, logbook) == []
 }
 
 // This is written from README.md, and goes by all that has happened on one morning.

@@ -46,6 +46,7 @@ pub live is_solved = @morning.is_solved(Outlook.on(@puzzle, @written))
 pub live verdict = @filed.value.verdict_on(@case)
 pub live help = @filed.value.help_on(@case)
 pub live totals = @filed.value.totals_at(@case.hotel)
+pub live begun = @filed.value.begun_at(@case.hotel, @saved.value)
 pub live can_undo = @history.can_undo()
 pub live can_redo = @history.can_redo()
 

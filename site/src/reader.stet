@@ -4,7 +4,7 @@ import widgets/dialog
 import ./casebook { State }
 import ./game
 import ./logbook { MorningNumber }
-import ./pages { mornings_on, page_with }
+import ./pages { furthest_jump, last_page, mornings_on, page_with, part_on, read_morning }
 import ./words
 
 pub var is_open = false
@@ -26,12 +26,28 @@ pub view CasebookButton() {
 }
 
 pub view Reader() {
-  var page = page_with(game.case.number)
+  var is_only_begun = false
+  var wanted_page = page_with(game.case.number)
   var has_leafed = false
-  live shown = mornings_on(@page)
+
+  // The mornings never end, but another tab can make the begun ones fewer.
+  live last = if @is_only_begun { some(last_page(game.begun)) } else { none }
+  live page = min(@wanted_page, @last else @wanted_page)
+  live shown = if @is_only_begun { part_on(@page, game.begun) } else { mornings_on(@page) }
+  live label = match @last {
+    some(final) => "Page {@page + 1} of {final + 1}"
+    none => "{@shown[0]}–{@shown[@shown.size - 1]}"
+  }
 
   fn turn(step: Int) {
-    @page = Size.of(@page + step) else return
+    if step > 0 and @page == @last { return }
+    @wanted_page = Size.of(@page + step) else return
+    @has_leafed = true
+  }
+
+  fn filter(is_on: Bool) {
+    @is_only_begun = is_on
+    @wanted_page = if is_on { 0 } else { page_with(game.case.number) }
     @has_leafed = true
   }
 
@@ -48,18 +64,23 @@ pub view Reader() {
       </button>
     </header>
     <div class="controls">
-      <Pager
-        label="{@shown[0]}–{@shown[@shown.size - 1]}"
-        is_first={@page == 0}
-        is_last={false}
-        on.turn={turn(value)}
-      />
+      <Pager label={@label} is_first={@page == 0} is_last={@page == @last} on.turn={turn(value)}/>
+      <label>
+        <input type="checkbox" role="switch" checked={@is_only_begun} on.change={filter(checked)}/>
+        "Only begun"
+      </label>
     </div>
+    <p class="none-begun" role="status">
+      if @shown.is_empty() {
+        "There are no begun mornings at the {game.case.hotel.title}."
+      }
+    </p>
     <ul class="mornings" aria-label="Mornings">
       for number in @shown {
         <li><Tile number={number} autofocus={number == game.case.number and not @has_leafed}/></li>
       }
     </ul>
+    <GoTo/>
   </dialog.Dialog>
 }
 
@@ -74,6 +95,36 @@ view Pager(label: Str, is_first: Bool, is_last: Bool, on.turn: Int) {
       <Icon name={icons.chevron_right}/>
     </button>
   </nav>
+}
+
+view GoTo() {
+  var typed = ""
+  var is_refused = false
+
+  fn go() {
+    if read_morning(@typed) is some(number) { choose(number) } else { @is_refused = true }
+  }
+
+  <form class="go-to" on.submit={go()}>
+    <label>
+      "Go to morning"
+      <input
+        inputmode="numeric"
+        enterkeyhint="go"
+        autocomplete="off"
+        aria-invalid={@is_refused}
+        aria-describedby="go-to-refusal"
+        value={edit @typed}
+        on.input={@is_refused = false}
+      />
+    </label>
+    <button class="primary">"Go"</button>
+    <p id="go-to-refusal" role="alert">
+      if @is_refused {
+        "Enter a whole number from 1 to {furthest_jump.with_commas()}."
+      }
+    </p>
+  </form>
 }
 
 view Tile(number: MorningNumber, ...button) {

@@ -111,3 +111,61 @@ test "it has what another tab saved while this one slept, and keeps up while it'
   expect player.tab.texts(morning_tile(3)) == ["3 Solved with 4 hints"]
   expect player.tab.is_visible("1 solved, 0 unaided")
 }
+
+fn go_to(player: Player, typed: Str) {
+  player.tab.type("Go to morning", typed)
+  player.tab.press_in("Go to morning", "enter")
+}
+
+test "Go to morning takes a whole number up to a million, and Only begun finds the way back" {
+  set_time_limit(120s)
+  player = open_motel()
+  tab = player.tab
+  player.draw("HG")
+  player.click("A")
+  for key in ["x", "escape"] { tab.press(key) }
+
+  player.click("A")
+  tab.click("Casebook")
+  for typed in ["", "0", "-3", "2.5", "abc", "1000001"] {
+    expect not tab.is_visible("Enter a whole number from 1 to 1,000,000.")
+    go_to(player, typed)
+    expect tab.is_visible("Enter a whole number from 1 to 1,000,000.")
+    tab.type("Go to morning", "3")
+  }
+
+  go_to(player, "250")
+  player.at(250).draw("AB")
+  tab.click("Casebook")
+  expect page_label(player) == "241–270" and marked(player) == ["250"]
+  tab.click("Only begun")
+  expect listed(player) == "1 250"
+  tab.click(morning_tile(1))
+  expect player.at(1).painted_arrows() == "HG"
+  expect player.painted_waves() == "123 123 123 123 123 123 23 12 123"
+  tab.click("Casebook")
+  tab.type("Go to morning", "1000000")
+  tab.click("Go")
+  expect player.at(1_000_000).tab.count(css("dialog")) == 0
+}
+
+test "Only begun has thirty to a page, lowest first, or says that there are none" {
+  set_time_limit(120s)
+  noted = List.filled_by(30, it => (100 - Int(it), "AB"))
+  player = open_saved(old_logbook([(1, first_win)] + noted + [(9, "")], marked: [1]), 9)
+  tab = player.tab
+  player.click_all(["Hint", "Casebook", "Only begun"])
+  expect page_label(player) == "Page 1 of 2" and listed(player) == "9 " + counting(71, 99)
+  expect tab.is_focused("Only begun")
+  tab.click("Next page")
+  tab.press("enter")
+  expect page_label(player) == "Page 2 of 2" and listed(player) == "100"
+
+  // Another tab clears all the notes.
+  tab.store(:local, "logbook", old_logbook([(9, "")]))
+  expect page_label(player) == "Page 1 of 1" and listed(player) == "9"
+  tab.click("Only begun")
+  expect listed(player) == counting(1, 30)
+  player.click_all(["Close the casebook", "Villa 4 waves", "Casebook", "Only begun"])
+  expect listed(player) == "" and tab.is_visible("There are no begun mornings at the Villa.")
+}
