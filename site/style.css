@@ -212,6 +212,7 @@
 .casebook .controls label { margin: 0; white-space: nowrap }
 .casebook .none-begun { padding: 2.5rem 1rem 1.75rem; font: italic 1.1rem var(--font-heading); text-align: center }
 .casebook .none-begun:empty { margin: 0; padding: 0 }
+.casebook #casebook-keys { margin-top: 0.5rem; font-size: 0.78rem }
 .go-to { display: flex; flex-wrap: wrap; align-items: center; gap: 0 0.5rem }
 .go-to label { display: flex; align-items: center; gap: 0.5rem; margin: 0; white-space: nowrap }
 .go-to input { width: 7rem }

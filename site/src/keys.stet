@@ -2,6 +2,7 @@
 import browser
 import widgets/shortcuts { Command, Keys, Listener, keys_of }
 import ./game
+import ./reader
 import ./replay
 
 pub type Shortcut =
@@ -23,7 +24,11 @@ const modifiers: List<Text> = [
 
 var listener = Listener()
 
+// Whether the latest key to go down did so in the casebook. It may still be held once that closes.
+var is_for_casebook = false
+
 pub fn press(event: KeyEvent) {
+  if @is_for_casebook { return }
   follows_x = game.is_awaiting_cross
   end_wait(event)
   shortcut = @listener.press(event, available()) else return
@@ -35,6 +40,14 @@ pub fn press(event: KeyEvent) {
 fn end_wait(event: KeyEvent) {
   if event.repeat or modifiers.has(event.key) or keys_of(event) == "x" { return }
   game.set_awaiting_cross(false)
+}
+
+// The page hears keys from a dialog if the focus has been lost, so the casebook's are picked out.
+task spot_casebook_keys {
+  window.on_keydown(
+    event => if not event.repeat { @is_for_casebook = reader.is_open },
+    capture: true,
+  )
 }
 
 // A dialog keeps its keys from `press`, but they end the wait too.

@@ -183,6 +183,7 @@ test "X's wait outlasts time, modifiers, another X, and whatever takes no key" {
     :draw,
     :dialog("How to play", "To the pool"),
     :dialog("Show the answer", "Keep trying"),
+    :dialog("Casebook", "Morning 1, Begun"),
     :keys_in_replay("shift x"),
   ]
   expect interludes.filter(it => not waits_through(it, player)) == []
@@ -208,6 +209,7 @@ test "X's wait ends at any other key, and with the selection or the puzzle" {
     :other_hotel,
     :keys_in_dialog("How to play", "escape"),
     :keys_in_dialog("Show the answer", "escape"),
+    :keys_in_dialog("Casebook", "escape"),
     :keys_in_replay("1"),
   ]
   expect interludes.filter(it => waits_through(it, player)) == []

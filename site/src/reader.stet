@@ -1,11 +1,15 @@
 // The casebook as the player leafs through it.
 import icons { Icon }
 import widgets/dialog
+import widgets/list_keys { item_after, move_for }
 import ./casebook { State }
 import ./game
 import ./logbook { MorningNumber }
 import ./pages { furthest_jump, last_page, mornings_on, page_with, part_on, read_morning }
 import ./words
+
+// style.css has this too.
+const columns = 5
 
 pub var is_open = false
 
@@ -29,6 +33,7 @@ pub view Reader() {
   var is_only_begun = false
   var wanted_page = page_with(game.case.number)
   var has_leafed = false
+  var last_focused = game.case.number
 
   // The mornings never end, but another tab can make the begun ones fewer.
   live last = if @is_only_begun { some(last_page(game.begun)) } else { none }
@@ -37,6 +42,23 @@ pub view Reader() {
   live label = match @last {
     some(final) => "Page {@page + 1} of {final + 1}"
     none => "{@shown[0]}–{@shown[@shown.size - 1]}"
+  }
+
+  // Tab stops at just one of the page's mornings, and other keys move among them.
+  live cursor = Size(@shown.find(@last_focused) else 0)
+
+  fn press(event: KeyEvent) {
+    if event.alt or event.ctrl or event.meta or @shown.is_empty() { return }
+    from = @cursor
+    to = if event.key is "PageUp" | "PageDown" {
+      turn(if event.key == "PageUp" { -1 } else { 1 })
+      min(from, @shown.size - 1)
+    } else {
+      step_from(from, event.key, @shown.size) else return
+    }
+
+    event.prevent_default()
+    Window.focus("morning-{@shown[to]}")
   }
 
   fn turn(step: Int) {
@@ -75,13 +97,35 @@ pub view Reader() {
         "There are no begun mornings at the {game.case.hotel.title}."
       }
     </p>
-    <ul class="mornings" aria-label="Mornings">
-      for number in @shown {
-        <li><Tile number={number} autofocus={number == game.case.number and not @has_leafed}/></li>
+    <ul
+      class="mornings"
+      aria-label="Mornings"
+      aria-describedby="casebook-keys"
+      on.keydown={press(event)}
+    >
+      for at, number in @shown key number {
+        <li>
+          <Tile
+            number={number}
+            id="morning-{number}"
+            tabindex={if at == @cursor { 0 } else { -1 }}
+            on.focus={@last_focused = number}
+            autofocus={number == game.case.number and not @has_leafed}
+          />
+        </li>
       }
     </ul>
     <GoTo/>
+    <p id="casebook-keys" class="muted wide-only">
+      "The arrow keys move among the mornings, and Page Up and Page Down turn the pages."
+    </p>
   </dialog.Dialog>
+}
+
+// Where a key takes the focus among a page's mornings, if it's one that moves it.
+fn step_from(at: Size, key: Str, count: Size) -> Size? {
+  if move_for(key, :row) is some(move) { return item_after(move, at, count, :stop, _ => true) }
+  item_after(try move_for(key, :column), at, count, :stop, it => it % columns == at % columns)
 }
 
 // A button that's really disabled would lose the focus.

@@ -169,3 +169,59 @@ test "Only begun has thirty to a page, lowest first, or says that there are none
   player.click_all(["Close the casebook", "Villa 4 waves", "Casebook", "Only begun"])
   expect listed(player) == "" and tab.is_visible("There are no begun mornings at the Villa.")
 }
+
+test "keys move among the mornings, turn the pages and choose" {
+  set_time_limit(120s)
+  player = open_saved(old_logbook([(8, "")]), 8)
+  tab = player.tab
+  tab.press_in("Casebook", "enter")
+  for (key, number) in [
+    ("right", 9), ("down", 14), ("left", 13), ("up", 8), ("up", 3), ("up", 3), ("PageUp", 3),
+    ("PageDown", 33), ("End", 60), ("right", 60), ("down", 60), ("PageUp", 30), ("Home", 1),
+    ("down", 6),
+  ] {
+    tab.press(key)
+    expect tab.is_focused(morning_tile(number))
+  }
+
+  tab.press("tab")
+  expect tab.is_focused("Go to morning")
+  for key in ["shift+tab", "enter"] { tab.press(key) }
+
+  expect player.at(6).tab.is_focused("Casebook")
+}
+
+test "keys that are pressed in the casebook never reach the deck, wherever the focus is" {
+  set_time_limit(120s)
+  player = open_motel()
+  tab = player.tab
+  player.draw("HG")
+  player.click("A")
+  tab.click("Hint")
+  before = (tab.screen(), tab.stored(:local, "logbook"))
+  tab.click("Casebook")
+  for target in [morning_tile(1), "Previous page", "Only begun", "Go to morning"] {
+    tab.focus(target)
+    for key in "h 2 x 1 n ctrl+z".words() { tab.press(key) }
+  }
+
+  tab.click(css(".totals"))
+  for key in "h 2 ctrl+z".words() { tab.press(key) }
+
+  tab.key_down("escape")
+  tab.key_repeat("escape")
+  tab.key_up("escape")
+  expect (tab.screen(), tab.stored(:local, "logbook")) == before
+  tab.press("escape")
+  expect tab.is_visible("Hint")
+}
+
+test "nor do they when another tab takes away the morning that had the focus" {
+  player = open_saved(old_logbook([(2, "AB"), (1, "")]), 1)
+  player.click_all(["Casebook", "Only begun"])
+  player.tab.focus(morning_tile(2))
+  player.tab.store(:local, "logbook", old_logbook([(1, "")]))
+  for key in "h down PageDown End escape".words() { player.tab.press(key) }
+
+  expect player.tab.is_visible("Hint") and player.standing() == ""
+}
