@@ -135,6 +135,10 @@
   background: linear-gradient(135deg, #f3ece2 47%, #d81e2c 48% 52%, #f3ece2 53%);
 }
 
+.crossing.awaiting { background: #ffeeb8; border-radius: 8px; box-shadow: 0 0 0 3px #ffeeb8 }
+.crossing.awaiting .cross { box-shadow: inset 0 0 0 2px var(--ink) }
+.crossing [role="status"] { font-weight: 700; text-align: center }
+
 .links { display: grid; grid-template-columns: repeat(3, 1fr); gap: 0.25rem }
 
 .attendant {

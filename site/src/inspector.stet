@@ -12,9 +12,14 @@ pub view Inspector(lounger: Int) {
       <span>"Came in"</span>
       for wave in 1..=game.puzzle.wave_count { <PickButton lounger={lounger} wave={wave}/> }
     </div>
-    <div class="choices">
-      <span>"Cross out"</span>
-      for wave in 1..=game.puzzle.wave_count { <CrossButton lounger={lounger} wave={wave}/> }
+    <div class="crossing" class.awaiting={game.is_awaiting_cross}>
+      <div class="choices">
+        <span>"Cross out"</span>
+        for wave in 1..=game.puzzle.wave_count { <CrossButton lounger={lounger} wave={wave}/> }
+      </div>
+      <div role="status">
+        if game.is_awaiting_cross { "X is waiting for a wave's digit" }
+      </div>
     </div>
     <div class="links">
       for other in game.deck.neighbors[lounger] {

@@ -155,14 +155,17 @@ fn play(interlude: Interlude, player: Player) {
   }
 }
 
-// Presses 3 on A, and then takes that back.
+const waiting = "X is waiting for a wave's digit"
+
+// Presses 3 on A, and then takes that back. It has to do what the Cross out buttons said it would.
 fn is_waiting(player: Player) -> Bool {
+  is_shown = player.tab.is_visible(waiting)
   player.tab.press("3")
+  expect not player.tab.is_visible(waiting)
   summary = player.tab.texts(css(".inspector p"))[0]
   player.tab.press("ctrl+z")
-  if summary == "Lounger A · found 1 towel · wave 1 or 2" { return true }
-  expect summary == "Lounger A · found 1 towel · wave 3"
-  false
+  expect summary == "Lounger A · found 1 towel · " + if is_shown { "wave 1 or 2" } else { "wave 3" }
+  is_shown
 }
 
 fn waits_through(interlude: Interlude, player: Player) -> Bool {

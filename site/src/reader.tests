@@ -123,8 +123,9 @@ test "Go to morning takes a whole number up to a million, and Only begun finds t
   tab = player.tab
   player.draw("HG")
   player.click("A")
-  for key in ["x", "escape"] { tab.press(key) }
-
+  tab.press("x")
+  expect tab.has_text(css(".crossing.awaiting"), "X is waiting")
+  tab.press("escape")
   player.click("A")
   tab.click("Casebook")
   for typed in ["", "0", "-3", "2.5", "abc", "1000001"] {
