@@ -208,11 +208,10 @@
 .casebook .totals { margin: 0; font-size: 1rem; color: #ffd98a }
 .casebook > header button { color: #fff }
 .casebook > header button:hover { background: rgb(255 255 255 / 0.16) }
-.casebook .controls { display: flex; align-items: center; justify-content: space-between }
+.casebook .controls { display: flex; flex-wrap: wrap; align-items: center; justify-content: space-between; gap: 0.25rem }
 .pager { display: flex; align-items: center; gap: 0.25rem }
 .pager p { min-width: 5rem; margin: 0; font: 700 1.1rem var(--font-heading); text-align: center }
 
-.casebook .controls { flex-wrap: wrap; gap: 0.25rem }
 .casebook .controls label { margin: 0; white-space: nowrap }
 .casebook .none-begun { padding: 2.5rem 1rem 1.75rem; font: italic 1.1rem var(--font-heading); text-align: center }
 .casebook .none-begun:empty { margin: 0; padding: 0 }
@@ -306,7 +305,7 @@
 
   /* With no height of its own, the board takes the shape of its deck. */
   .board { height: auto; max-height: 92dvh }
-  .page:has(.report) .board { max-height: max(100dvh - 27rem, 20rem) }
+  .page:has(.report) .board { max-height: max(100dvh - 28.5rem, 18.5rem) }
 
   .desk { display: contents }
   .desk > * { margin: 0.4rem 0.75rem }
@@ -335,8 +334,21 @@
   .casebook > header { margin-inline: -0.6rem; padding: 0.5rem 0.6rem }
   .casebook h2 { font-size: 1.2rem }
   .mornings { gap: 0.45rem 0.3rem }
-  .morning { display: flex; flex-direction: column; align-items: center; justify-content: space-between; gap: 0; min-height: 3.7rem; padding: 0.2rem 0 0.3rem; font-size: 0.65rem; text-align: center }
+
+  .morning {
+    display: flex;
+    flex-direction: column;
+    align-items: center;
+    justify-content: space-between;
+    gap: 0;
+    min-height: 3.7rem;
+    padding: 0.2rem 0 0.3rem;
+    font-size: 0.65rem;
+    text-align: center;
+  }
+
   .morning strong { font-size: 1rem }
+  .morning strong.long { font: 700 0.72rem/1.65 Arial, sans-serif }
   .morning svg { width: 0.95rem; height: 0.95rem }
 
   .attendant { padding: 0.5rem 0.7rem; font-size: 0.85rem; line-height: 1.3 }

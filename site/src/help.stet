@@ -16,6 +16,7 @@ pub view Help() {
         <button class="primary" on.click={@is_open = false}>"To the pool"</button>
       </header>
       <Rules/>
+      <AboutTheCasebook/>
       <h3>"Keys"</h3>
       <shortcuts.Sheet commands={keys.commands(1)}/>
       <p class="muted">"The other waves have their own digits."</p>
@@ -54,5 +55,22 @@ view Rules() {
       "A chain that needs more waves than there were turns red."
     </li>
     <li><strong>"Select"</strong> " a lounger to cross out waves, or to say which it came in."</li>
+  </ul>
+}
+
+view AboutTheCasebook() {
+  <h3>"The casebook"</h3>
+  <ul>
+    <li>
+      "Your first win settles a morning's " <strong>"result"</strong>
+      " for good: unaided, with so many hints, or after seeing the answer. "
+      "Each hint counts when it's put up, and Undo and Clear don't take it back. Warnings are free."
+    </li>
+    <li>
+      <strong>"Casebook"</strong>
+      ", beside the morning's name, shows which of this hotel's mornings are solved, begun or new. "
+      "Choose one to open it, show only the begun ones, or go to a morning by its number."
+    </li>
+    <li><strong>"Next morning"</strong> " passes over the mornings that have a result."</li>
   </ul>
 }

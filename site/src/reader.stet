@@ -182,7 +182,7 @@ view Tile(number: MorningNumber, ...button) {
     ...
     on.click={choose(number)}
   >
-    <strong>"{number}"</strong>
+    <strong class.long={number >= 100_000}>"{number}"</strong>
     match @state {
       :new => {}
       :begun => <Icon name={icons.pencil}/>

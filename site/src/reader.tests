@@ -1,5 +1,6 @@
 import json
 import test_tabs { css }
+import ./casebook { Casebook }
 import ./logbook { Case, Logbook }
 import ./notes { Notes }
 import ./playing {
@@ -225,4 +226,47 @@ test "nor do they when another tab takes away the morning that had the focus" {
   for key in "h down PageDown End escape".words() { player.tab.press(key) }
 
   expect player.tab.is_visible("Hint") and player.standing() == ""
+}
+
+test "How to play explains it" {
+  player = open_motel()
+  player.tab.click("How to play")
+  expect player.tab.texts(css(".guide h3")) == ["Your notes", "The casebook", "Keys"]
+}
+
+test "on a small phone, even the longest numbers fit, and every morning is big enough to tap" {
+  player = open_saved(old_logbook([(1_000_000, "")]), 1_000_000)
+  tab = player.tab
+  tab.resize(320, 640)
+  player.click_all(["Show the answer", "Watch", "Casebook"])
+  for part in ["html", ".calendar", ".casebook", ".morning"] {
+    expect not tab.overflows_horizontally(css(part))
+  }
+
+  expect tab.bounding_boxes(css(".morning"))
+    .all(it => it.width >= 44.0 and it.height >= 44.0 and 0.0 <= it.x <= 320.0 - it.width)
+  expect tab.texts(morning_tile(1_000_000)) == ["1000000 Begun Here"]
+}
+
+test "10,000 results are all kept, and a move that's no help and no win doesn't save them again" {
+  set_time_limit(120s)
+  var casebook = Casebook()
+  for number in 2..=10_001 {
+    if number % 4 == 0 { casebook.enter(Case { hotel: :motel, number }, :hint) }
+    casebook.enter(Case { hotel: :motel, number }, :win)
+  }
+
+  // A save would take the space off the end.
+  text = json.encode(casebook) + " "
+  player = open_motel()
+  player.tab.store(:unsent, "casebook", text)
+  player.draw("DAB DFG HEI")
+  player.click_all(["Undo", "Redo", "The morning after", "Hint", "The morning before"])
+  expect player.tab.stored(:unsent, "casebook") == text
+  player.draw("CE")
+  player.tab.click("Next morning")
+  player.tab.reload()
+  player.at(10_002).tab.click("Casebook")
+  expect player.tab.is_visible("10,001 solved, 7,501 unaided")
+  expect player.states([10_000, 10_001, 10_002]) == "Solved with 1 hint / Solved unaided / New"
 }
