@@ -153,14 +153,14 @@ fn make(move: Move, player: Player, answer: [Int], edit model: Model, edit rng: 
   }
 }
 
-test "through a long session, the notes and the chain's highlight follow a plain model" {
+test "through a long session, the notes, the help and the chain's highlight follow a plain model" {
   set_time_limit(300s)
   morning = Morning(:villa, 1)
   tab = open_tab("/")
   tab.set_frame_rate(5)
   tab.click("Villa 4 waves")
   player = Player(tab, morning.puzzle.deck, 4)
-  var model = Model {}, rng = random.new(each(1, 2)), highlights = 0
+  var model = Model {}, rng = random.new(each(1, 2)), highlights = 0, hints = 0
   for turn in 1..=60 {
     move = match turn {
       20 => Move.reload
@@ -172,6 +172,9 @@ test "through a long session, the notes and the chain's highlight follow a plain
     expect saved_notes(player) == model.notes
     expect tab.is_disabled("Undo") == model.past.is_empty()
     expect tab.is_disabled("Redo") == model.future.is_empty()
+    if move == :hint { hints += 1 }
+    expect player.standing()
+      == if hints == 0 { "" } else { "Help so far: " + hints.with_noun("hint", "hints") }
     is_too_long = demands_too_many(model.notes.arrows, 4)
     expect tab.texts(css(".attendant h2"))[0].starts_with("That chain") == is_too_long
     if is_too_long {
