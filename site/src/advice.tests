@@ -205,7 +205,8 @@ test "a chain that's too long stays highlighted while a hint names its arrow" wi
   player.tab.click("Hide the hint")
   expect player.highlight() == "ABCD / ABC?D / AB BC DA"
   expect player.hears() == "D → A → B → C needs 4 waves, and there were only 3."
-  expect player.tab.screen() == before and player.badged() == ""
+  counted = before.replace("[The morning after]\n", "[The morning after]\nHelp so far: 1 hint\n")
+  expect player.tab.screen() == counted and player.badged() == ""
 }
 
 test "following a hint on a chain removes that arrow alone" with test_tabs {
