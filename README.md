@@ -9,20 +9,34 @@ It's written in Stet, whose pages are experimental. It has only been tried in Ch
     stet test           # runs the tests, some of them in Chromium
     stet release        # writes the site to site/dist
 
+## An open question
+
+Should a result name checks apart from hints? Check uses the answer, so rule 7 doesn't let it be free, and for now each check counts as a hint. A result such as "Solved with 2 checks" would need a place of its own in storage. A tab that's still on the version before Check couldn't read a casebook that had one, and would save over it, against rule 8.
+
 ## Playing
 
 - **Drag** from an earlier lounger to a later one, and on through others, to draw arrows. Or click between two loungers to draw an arrow, turn it round or remove it. Arrows narrow the waves along their chains.
 - **Select** a lounger to cross out waves or to pick one.
 - **Hint** points out a mistake if there is one. While a chain is too long, that's a backward arrow on the highlighted chain or loop, and the one drawn last if there are several. It gets a yellow badge, and a phone scrolls to show it, with the rest of the chain if there's room. Dragging over an arrow that's already there doesn't make it newer. With no mistake, it explains one step. If that step moves a lounger's earliest or latest wave along a chain of arrivals, it follows the chain.
+- **Check** says how many of your notes are wrong, but not which. It counts as a hint.
 - **Clear** doesn't ask first, since Undo brings the notes back, until you reload or visit another puzzle.
 - The replay starts when you win, or from **Show the answer**.
 - **Next morning** goes to the nearest later morning at the hotel that has no result. The two arrows beside the morning's name move by one.
 
 Four hotels have from 3 to 6 waves, and a puzzle for each numbered morning. Answers may repeat from one morning to another.
 
+### Check
+
+**Check**, or C, compares your notes with the answer. The desk says "Nothing wrong so far.", "1 of your notes is wrong.", "2 of your notes are wrong." and so on, and a screen reader hears it too. Any warning stays up beside it.
+
+- Each arrow that points backward is one wrong note, and so is each lounger's true wave that you've crossed out. So a wrong pick is one wrong note. Waves that your arrows have narrowed away aren't notes.
+- The message goes as soon as your notes change, in this tab or another. The arrows of a drag count from when they show, before you let go. It also goes on Escape, a hint, the replay, another puzzle or a reload.
+- It stays when you select a lounger, make a move that changes nothing, or close a dialog, even by Escape.
+- Check can't be used with no notes, while a hint is up, while the deck is solved, or in the replay.
+
 ### Help and results
 
-Each morning remembers the help that you take before your first win, and the desk shows it. A hint counts once each time that Hint or H puts one up, and following it adds nothing. The answer is seen once you accept Watch. Warnings are free. Undo, Clear, reloading and dropped notes don't wipe help, and help in one tab counts in the others.
+Each morning remembers the help that you take before your first win, and the desk shows it. A hint counts once each time that Hint or H puts one up, and following it adds nothing. A check counts as one hint each time that it puts its message up, even if nothing is wrong. Pressing Check while the message is still up says it again, and adds nothing. The answer is seen once you accept Watch. Warnings are free. Undo, Clear, reloading and dropped notes don't wipe help, and help in one tab counts in the others.
 
 Your first win settles the result for good, and the desk shows it whenever that morning is open:
 
@@ -58,7 +72,7 @@ For this limit, a puzzle is solved while its notes leave every lounger with just
 
 **How to play** lists the keys.
 
-- H, X and the digits act once for each press, however long they're held. N, P, Undo and Redo repeat.
+- H, C, X and the digits act once for each press, however long they're held. N, P, Undo and Redo repeat.
 - X waits for your next key, however long that takes, and says so by the Cross out buttons. A wave's digit crosses that wave out, or restores it. Any other key ends the wait and does its usual job, even in a dialog or the replay, except that a second X keeps waiting, and so does a modifier by itself, such as Shift. Changing the selection or the puzzle ends the wait too. With no lounger selected, X does nothing.
 - On the replay's slider, each arrow key moves the replay by half a second, stops at either end, and pauses it. Home and End reach the two ends.
 
@@ -72,6 +86,9 @@ For this limit, a puzzle is solved while its notes leave every lounger with just
 6. Notes that agree with the answer never get a warning.
 7. A result never flatters you: it owns up to all the help that the page gave you on that morning before your first win.
 8. Once a morning has a result, it's never changed or lost, however much more you play.
+9. The number that Check has on show is exactly right for the notes that you have now.
+10. Check never shows which notes are wrong.
+11. Check never changes your notes, or what Undo and Redo would do.
 
 ## What's proved
 
