@@ -114,6 +114,24 @@
 .counter { display: flex; flex: 1; flex-direction: column; gap: 1rem }
 .tools { display: grid; gap: 0.4rem; margin-top: auto }
 
+/* The columns stay put as the words change, so Check never moves under a finger that's on Hint. */
+.helping { display: grid; grid-template-columns: 8fr 5fr 10fr }
+.helping > * { gap: 0.3rem; padding: 0 0.2rem; line-height: 1; white-space: normal }
+
+@media (max-width: 380px) {
+  .helping > * { font-size: 0.9rem }
+  .helping svg { display: none }
+}
+
+.desk .checked p {
+  margin-bottom: 0.4rem;
+  padding: 0.35rem 0.7rem;
+  font-weight: 700;
+  text-align: center;
+  background: #d5ecf0;
+  border-radius: 10px;
+}
+
 .inspector {
   display: grid;
   gap: 0.45rem;

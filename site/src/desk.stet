@@ -107,7 +107,11 @@ view Briefing() {
 view Tools() {
   <div class="tools">
     if game.selected is some(lounger) { <Inspector lounger={lounger}/> }
-    if game.is_solved { <SolvedButtons/> } else { <HelpButtons/> }
+    if game.is_solved {
+      <SolvedButtons/>
+    } else {
+      <div><CheckMessage/><HelpButtons/></div>
+    }
     <div class="buttons">
       <button disabled={not game.can_undo} on.click={game.undo()}>
         <Icon name={icons.undo_2}/>"Undo"
@@ -122,8 +126,17 @@ view Tools() {
   </div>
 }
 
+view CheckMessage() {
+  <div class="checked" role="status">
+    if game.wrong_count is some(count) {
+      // A new key has a screen reader say it again.
+      <p key={game.check_repeats}>{words.wrong_notes(count)}</p>
+    }
+  </div>
+}
+
 view HelpButtons() {
-  <div class="buttons">
+  <div class="buttons helping">
     // One button does both jobs, so that it keeps the focus from one hint to the next.
     <button class="primary" on.click={game.advance_hint()}>
       if game.hint is none {
@@ -132,10 +145,11 @@ view HelpButtons() {
         <Icon name={icons.pencil}/>"Do it for me"
       }
     </button>
+    <button disabled={not game.can_check} on.click={game.check()}>"Check"</button>
     if game.hint is not none {
       <button on.click={game.dismiss_hint()}>"Hide the hint"</button>
     } else {
-      <button on.click={give_up()}><Icon name={icons.moon}/>"Show the answer"</button>
+      <button on.click={give_up()}>"Show the answer"</button>
     }
   </div>
 }

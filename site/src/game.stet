@@ -7,6 +7,7 @@ import ./chains { arrows_along }
 import ./hints { Hint, choose_hint, rest_of }
 import ./hotels { Hotel }
 import ./logbook { Case, Logbook, MorningNumber }
+import ./mistakes { count_mistakes }
 import ./morning { Morning }
 import ./notes { Arrow, Cross, Notes }
 import ./outlook { Outlook }
@@ -16,6 +17,9 @@ import ./routes { find_routes }
 
 // X's wait for a digit belongs to the selection, so it can't outlast it.
 data Selection { lounger: Int, is_awaiting_cross: Bool = false }
+
+// The notes that Check was asked about, and how often it's been asked again since it answered.
+data Check { notes: Notes, repeats: Int = 0 }
 
 live saved = storage.slot("logbook", Logbook {}, on.outside_change: catch_up())
 
@@ -29,6 +33,7 @@ var written = @saved.value.notes_on(@case, @morning.puzzle)
 var history = History<Notes>.new()
 var selection: Selection? = none
 pub var hint: Hint? = none
+var checked: Check? = none
 
 // The loungers that a drag has passed through. Its arrows show at once, but they're only written
 // down when it ends.
@@ -50,12 +55,21 @@ pub live begun = @filed.value.begun_at(@case.hotel, @saved.value)
 pub live can_undo = @history.can_undo()
 pub live can_redo = @history.can_redo()
 
+pub live can_check =
+  not @notes.is_empty() and @hint is none and not @is_solved and replay.time is none
+
+pub live wrong_count = @checked.map(it => count_mistakes(@morning, it.notes))
+pub live check_repeats = @checked?.repeats else 0
+
 // The proofs about hints take it for granted that the one on show was made for these notes. Page
 // tests check that after every event, and that the notes are all saved, along with whether they
 // solve the puzzle.
 tested claim @hint is none or @hint == fresh_hint()
 tested claim @written == @saved.value.notes_on(@case, @puzzle)
 tested claim @is_solved == @saved.value.entries.any(it => it.case == @case and it.is_solved)
+
+// Check's message is about the notes that are on show, and is only up while Check can be used.
+tested claim @checked is none or (@checked?.notes == @notes and @can_check)
 
 // Every win has a result.
 tested claim @saved.value.entries.all(
@@ -64,6 +78,7 @@ tested claim @saved.value.entries.all(
 
 // Until there's a result, no help is on show that the casebook doesn't have.
 tested claim @verdict is not none or @hint is none or @help.hints > 0
+tested claim @verdict is not none or @checked is none or @help.hints > 0
 tested claim @verdict is not none or replay.time is none or @help.has_seen_answer
 
 fn fresh_hint() -> Hint? {
@@ -113,6 +128,7 @@ fn open(chosen: Case) {
   @morning = Morning(chosen.hotel, chosen.number)
   @written = @saved.value.notes_on(chosen, @morning.puzzle)
   select(none)
+  dismiss_check()
   @history.clear()
   after_change()
 }
@@ -168,6 +184,8 @@ pub fn extend_trail(lounger: Int) {
   } else if @trail.is_empty() or @deck.neighbors[@trail[@trail.size - 1]].has(lounger) {
     @trail.push(lounger)
   }
+
+  dismiss_stale_check()
 }
 
 pub fn finish_trail() {
@@ -175,7 +193,11 @@ pub fn finish_trail() {
   write(it => it = with_chain(it, chain))
 }
 
-pub fn drop_trail() { @trail.clear() }
+// Every change to the written notes ends with this.
+pub fn drop_trail() {
+  @trail.clear()
+  dismiss_stale_check()
+}
 
 pub fn cycle_arrow(earlier: Int, later: Int) { write(it => it.cycle(Arrow { earlier, later })) }
 
@@ -196,6 +218,7 @@ pub fn dismiss_hint() { @hint = none }
 // Shows a hint, or follows the one that's showing.
 pub fn advance_hint() {
   read_saved()
+  dismiss_check()
   followed = @hint.take() else {
     @hint = choose_hint(@morning, @written)
     if @hint is not none { enter([@case], :hint) }
@@ -205,10 +228,32 @@ pub fn advance_hint() {
   write(it => followed.apply(edit it))
 }
 
+// A check uses the answer, so it counts as a hint. Asking again tells nothing new, and is free.
+pub fn check() {
+  read_saved()
+  if not @can_check { return }
+  if edit @checked is some(shown) {
+    shown.repeats += 1
+    return
+  }
+
+  enter([@case], :hint)
+  show_check()
+}
+
+pub fn show_check() { @checked = Check { notes: @notes } }
+
+pub fn dismiss_check() { @checked = none }
+
+fn dismiss_stale_check() {
+  if @checked is some(shown) and shown.notes != @notes { dismiss_check() }
+}
+
 pub fn show_answer() {
   read_saved()
   enter([@case], :answer)
   drop_trail()
+  dismiss_check()
   replay.start(@puzzle.wave_count)
 }
 

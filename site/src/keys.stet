@@ -111,6 +111,7 @@ fn run(shortcut: Shortcut) {
     :deselect => {
       game.select(none)
       game.dismiss_hint()
+      game.dismiss_check()
       game.drop_trail()
     }
     :pick(wave) => if game.selected is some(lounger) { game.pick_wave(lounger, wave) }

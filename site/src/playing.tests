@@ -164,6 +164,14 @@ pub fn open_motel() -> Player {
 // What the desk says of the morning's result, or of the help so far.
 pub fn Player.standing(self) -> Text { @tab.texts(css(".standing")).join("") }
 
+// Check's message, from where a screen reader hears it. It's empty if there's none.
+pub fn Player.checked(self) -> Text { @tab.texts(css(`.checked[role="status"]`)).join("") }
+
+pub fn Player.check(self) -> Text {
+  @tab.click("Check")
+  @checked()
+}
+
 pub fn Player.click_all(self, controls: [Str]) {
   for control in controls { @tab.click(control) }
 }

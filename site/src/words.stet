@@ -20,6 +20,14 @@ pub fn chain(loungers: [Int]) -> Text { loungers.map(letter).join(" → ") }
 
 pub fn hints(count: Int) -> Text { count.with_noun("hint", "hints") }
 
+pub fn wrong_notes(count: Int) -> Text {
+  match count {
+    0 => "Nothing wrong so far."
+    1 => "1 of your notes is wrong."
+    else => "{count} of your notes are wrong."
+  }
+}
+
 pub fn help(taken: Help) -> Text {
   if not taken.has_seen_answer { return hints(taken.hints) }
   if taken.hints == 0 { "the answer" } else { "{hints(taken.hints)} and the answer" }
