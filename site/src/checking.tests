@@ -10,7 +10,8 @@ const two_wrong = "2 of your notes are wrong."
 
 test "Check needs notes, and its message outlasts a selection but not Escape" {
   player = open_motel()
-  expect player.tab.is_disabled("Check")
+  player.tab.press("c")
+  expect player.tab.is_disabled("Check") and player.checked() == "" and player.standing() == ""
   player.draw("DAB")
   expect player.check() == nothing_wrong
   player.click("E")
@@ -22,7 +23,8 @@ test "Check needs notes, and its message outlasts a selection but not Escape" {
 test "Check leaves the arrows, Undo and Redo as they were" {
   player = open_motel()
   player.draw("BC HG")
-  expect player.check() == one_wrong and player.painted_arrows() == "BC HG"
+  player.tab.press("c")
+  expect player.checked() == one_wrong and player.painted_arrows() == "BC HG"
   player.tab.click("Undo")
   expect player.checked() == "" and player.painted_arrows() == "BC"
   expect player.check() == one_wrong
@@ -67,8 +69,9 @@ test "a hint takes the message away, and Check waits until it's hidden" {
   player = open_motel()
   player.draw("BC")
   player.click_all(["Check", "Hint"])
+  player.tab.press("c")
   expect player.checked() == "" and player.hears() == "B didn't come before C."
-  expect player.tab.is_disabled("Check")
+  expect player.tab.is_disabled("Check") and player.standing() == "Help so far: 2 hints"
   player.tab.click("Hide the hint")
   expect player.checked() == "" and player.check() == one_wrong
 }
@@ -102,11 +105,14 @@ test "a tab that slept through another's notes checks those, and drops its messa
 test "there's no Check while the deck is solved, or in the replay" {
   player = open_motel()
   player.win_first()
+  player.tab.press("c")
   expect not player.tab.is_visible("Check")
   wait(2s)
+  player.tab.press("c")
   expect player.tab.is_visible("Pause") and not player.tab.is_visible("Check")
   player.tab.click("Back to the puzzle")
-  expect not player.tab.is_visible("Check") and player.standing() == "Solved unaided"
+  player.tab.press("c")
+  expect not player.tab.is_visible("Check") and player.checked() == ""
 
   // A check after the first win changes no result.
   player.tab.click("Undo")
@@ -125,8 +131,10 @@ test "the message outlasts whatever changes no note, but not the replay" {
   ])
   player.tab.press("escape")
   expect player.checked() == one_wrong
-  player.click_all(["Show the answer", "Watch", "Back to the puzzle"])
-  expect player.checked() == ""
+  player.click_all(["Show the answer", "Watch"])
+  player.tab.press("c")
+  player.tab.click("Back to the puzzle")
+  expect player.checked() == "" and player.standing() == "Help so far: 1 hint and the answer"
 }
 
 test "the message goes as soon as a drag shows a new arrow" {
@@ -140,6 +148,50 @@ test "the message goes as soon as a drag shows a new arrow" {
   player.point_at("B")
   player.tab.pointer_up()
   expect player.checked() == "" and player.painted_arrows() == "BC"
+}
+
+test "C in the middle of a drag checks the arrows on show, for as long as they last" {
+  player = open_motel()
+  player.draw("BC")
+  player.start_drag("BA")
+  player.tab.press("c")
+  expect player.checked() == two_wrong
+  player.tab.pointer_up()
+  expect player.checked() == two_wrong and player.painted_arrows() == "BA BC"
+  player.start_drag("GH")
+  player.tab.press("c")
+  expect player.checked() == "3 of your notes are wrong."
+  player.point_at("G")
+  expect player.checked() == ""
+}
+
+test "a held C checks once, and neither Ctrl+C nor a C in a dialog checks at all" {
+  player = open_motel()
+  player.draw("BC")
+  player.tab.press("ctrl+c")
+  for opener in ["How to play", "Casebook", "Show the answer"] {
+    player.tab.click(opener)
+    for key in ["c", "escape"] { player.tab.press(key) }
+  }
+
+  expect player.standing() == ""
+  player.tab.key_down("c")
+  expect player.checked() == one_wrong
+  player.draw("HG")
+  player.tab.key_repeat("c")
+  expect player.checked() == "" and player.standing() == "Help so far: 1 hint"
+}
+
+test "the keys go on working when Check is disabled with the focus on it" {
+  player = open_motel()
+  player.draw("BC")
+  player.tab.click("Check")
+  for key in ["h", "escape", "c"] { player.tab.press(key) }
+
+  expect player.checked() == one_wrong and player.standing() == "Help so far: 3 hints"
+
+  // Reading the canvas moves this test to Chromium, whose focus is real.
+  expect player.painted_arrows() == "BC"
 }
 
 // The colors on each lounger, round its edge and on each link.

@@ -196,6 +196,7 @@ type Move =
   | pick
   | cross
   | follow_hint
+  | check
   | undo
   | redo
   | clear
@@ -211,6 +212,7 @@ fn make(move: Move, player: Player) {
     :pick => tab.click("Came in wave 2")
     :cross => tab.click("Cross out wave 1")
     :follow_hint => tab.press("h")
+    :check => tab.press("c")
     :undo => tab.press("ctrl+z")
     :redo => tab.press("ctrl+shift+z")
     :clear => tab.click("Clear")

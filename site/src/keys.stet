@@ -12,6 +12,7 @@ pub type Shortcut =
   | await_cross
   | cross(wave: Int)
   | hint
+  | check
   | undo
   | redo
   | leave_replay
@@ -70,7 +71,7 @@ task overhear_dialogs {
 // Whether it acts again and again while its key is held.
 table repeats(shortcut: Shortcut) -> Bool {
   :move(_) or :undo or :redo or :deselect or :leave_replay => true
-  :pick(_) or :await_cross or :cross(_) or :hint           => false
+  :pick(_) or :await_cross or :cross(_) or :hint or :check => false
 }
 
 fn available() -> List<Command<Shortcut>> {
@@ -87,8 +88,9 @@ pub fn commands(wave_count: Size) -> List<Command<Shortcut>> {
   var all: List<Command<Shortcut>> = [
     command(:move(1), "Select the next lounger", "n"),
     command(:move(-1), "Select the previous lounger", "p"),
-    command(:deselect, "Select nothing, and hide the hint", "escape"),
+    command(:deselect, "Select nothing, and hide the hint or the check", "escape"),
     command(:hint, "Show a hint, or follow it", "h"),
+    command(:check, "Check your notes", "c"),
     command(:undo, "Undo", "mod+z"),
     command(:redo, "Redo", "mod+shift+z"),
   ]
@@ -118,6 +120,7 @@ fn run(shortcut: Shortcut) {
     :await_cross => game.set_awaiting_cross(true)
     :cross(wave) => if game.selected is some(lounger) { game.toggle_cross(lounger, wave) }
     :hint => game.advance_hint()
+    :check => game.check()
     :undo => game.undo()
     :redo => game.redo()
     :leave_replay => replay.close()

@@ -203,6 +203,7 @@ test "X's wait ends at any other key, and with the selection or the puzzle" {
     :keys("Insert"),
     :keys("ctrl+x"),
     :keys("h"),
+    :keys("c"),
     :keys("ctrl+z"),
     :keys("1 ctrl+z"),
     :keys("n p"),
