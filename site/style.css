@@ -114,6 +114,10 @@
 .counter { display: flex; flex: 1; flex-direction: column; gap: 1rem }
 .tools { display: grid; gap: 0.4rem; margin-top: auto }
 
+/* When the desk is too full for the screen, Check and its message stay in view as the rest scrolls. */
+.pinned { position: sticky; bottom: -0.5rem; background: var(--paper) }
+.inspector button { scroll-margin-bottom: 6rem }
+
 /* The columns stay put as the words change, so Check never moves under a finger that's on Hint. */
 .helping { display: grid; grid-template-columns: 8fr 5fr 10fr }
 .helping > * { gap: 0.3rem; padding: 0 0.2rem; line-height: 1; white-space: normal }

@@ -1,5 +1,6 @@
 // Check, on the real page.
-import test_tabs { css, wait }
+import test_tabs { BrowserTab, css, open_blank_tab, wait }
+import ./hotels { Hotel }
 import ./playing { Player, old_logbook, open_motel, open_saved }
 
 with test_tabs
@@ -236,4 +237,41 @@ test "each check that puts the message up counts, in any tab, and asking again d
   second.tab.click("Hint")
   second.win_first()
   expect first.standing() == "Solved with 4 hints" and first.checked() == ""
+}
+
+// Whether all of it is within the phone's screen.
+fn is_on_screen(tab: BrowserTab, target: Str, height: Int) -> Bool {
+  box = tab.bounding_box(target)
+  0.0 <= box.x <= 320.0 - box.width and 0.0 <= box.y <= F64(height) + 0.5 - box.height
+}
+
+test "on a small phone, Check and its message can both be seen, however full the desk is" {
+  set_time_limit(120s)
+  height = each(480, 568, 740)
+  tab = open_blank_tab()
+  tab.add_touch_screen()
+  tab.resize(320, height)
+  tab.visit("/")
+  tab.set_frame_rate(5)
+  tab.click("Villa 4 waves")
+  player = Player(tab, Hotel.villa.deck(1), 4)
+  for key in "n x 3 n x 2 n x 1 n x 1".words() { tab.press(key) }
+
+  tab.tap("Check")
+  expect player.checked() == "3 of your notes are wrong."
+  expect is_on_screen(tab, "Check", height) and is_on_screen(tab, css(".checked"), height)
+  expect tab.bounding_box("Check").width >= 44.0 and tab.bounding_box("Check").height >= 44.0
+
+  // A warning and a lounger's controls fill the room above the buttons.
+  for key in "1 p 1 c".words() { tab.press(key) }
+
+  expect tab.count(css(".attendant.alarm")) == 1
+    and player.checked() == "3 of your notes are wrong."
+  expect is_on_screen(tab, "Check", height) and is_on_screen(tab, css(".checked"), height)
+  for key in ["c", "h"] {
+    tab.press(key)
+    for part in ["html", ".counter", ".helping button"] {
+      expect not tab.overflows_horizontally(css(part))
+    }
+  }
 }

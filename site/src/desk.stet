@@ -110,7 +110,7 @@ view Tools() {
     if game.is_solved {
       <SolvedButtons/>
     } else {
-      <div><CheckMessage/><HelpButtons/></div>
+      <div class="pinned"><CheckMessage/><HelpButtons/></div>
     }
     <div class="buttons">
       <button disabled={not game.can_undo} on.click={game.undo()}>
