@@ -275,3 +275,15 @@ test "on a small phone, Check and its message can both be seen, however full the
     }
   }
 }
+
+test "How to play explains Check, what it costs and its key" {
+  player = open_motel()
+  player.tab.click("How to play")
+  for words in [
+    "how many of your notes are wrong",
+    "each check counts as a hint",
+    "Check your notes",
+  ] {
+    expect player.tab.has_text(css(".guide"), words)
+  }
+}

@@ -55,6 +55,12 @@ view Rules() {
       "A chain that needs more waves than there were turns red."
     </li>
     <li><strong>"Select"</strong> " a lounger to cross out waves, or to say which it came in."</li>
+    <li>
+      <strong>"Check"</strong>
+      " says how many of your notes are wrong, but not which. "
+      "Each backward arrow is one, and so is each true wave that you've crossed out. "
+      "It uses the answer, so each check counts as a hint in the casebook."
+    </li>
   </ul>
 }
 
@@ -64,7 +70,7 @@ view AboutTheCasebook() {
     <li>
       "Your first win settles a morning's " <strong>"result"</strong>
       " for good: unaided, with so many hints, or after seeing the answer. "
-      "Each hint counts when it's put up, and Undo and Clear don't take it back. Warnings are free."
+      "Each hint or check counts when it's put up, and Undo and Clear don't take it back. Warnings are free."
     </li>
     <li>
       <strong>"Casebook"</strong>
