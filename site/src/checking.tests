@@ -1,6 +1,11 @@
 // Check, on the real page.
+import json
 import test_tabs { BrowserTab, css, open_blank_tab, wait }
+import ./casebook { Casebook }
 import ./hotels { Hotel }
+import ./logbook { Case, Logbook }
+import ./morning { Morning }
+import ./notes { Arrow, Cross, Notes }
 import ./playing { Player, old_logbook, open_motel, open_saved }
 
 with test_tabs
@@ -286,4 +291,24 @@ test "How to play explains Check, what it costs and its key" {
   ] {
     expect player.tab.has_text(css(".guide"), words)
   }
+}
+
+test "at the Palace, with 10,000 results, Check counts every note that can be wrong" {
+  set_time_limit(120s)
+  palace = Morning(:palace, 1)
+  var notes = Notes {}, logbook = Logbook {}, casebook = Casebook()
+  for lounger, neighbors in palace.puzzle.deck.neighbors {
+    for wave in 1..=6 { notes.toggle(Cross { lounger, wave }) }
+    for other in neighbors.filter(it => palace.answer[it] < palace.answer[lounger]) {
+      notes.draw(Arrow { earlier: lounger, later: other })
+    }
+  }
+
+  logbook.record(Case { hotel: :palace, number: 1 }, notes)
+  for number in 2..=10_001 { casebook.enter(Case { hotel: :palace, number }, :win) }
+
+  player = open_saved(json.encode(logbook), 1)
+  player.tab.store(:unsent, "casebook", json.encode(casebook))
+  expect player.check() == "{notes.arrows.size + 25} of your notes are wrong."
+  expect player.glance() == "10,000 solved, 10,000 unaided / Begun"
 }

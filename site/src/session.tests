@@ -112,6 +112,20 @@ fn mistakes(notes: Notes, answer: [Int]) -> Int {
     + notes.crosses.count(it => answer[it.lounger] == it.wave)
 }
 
+// Presses C, and gives whether that put Check's message up. Some moves press Escape as they begin.
+fn check_after(move: Move, before: Notes, notes: Notes, player: Player, answer: [Int]) -> Bool {
+  was_up = player.checked() != ""
+  expect was_up == (notes == before and notes != Notes {} and move is :drag | :undo | :redo)
+  player.tab.press("c")
+  expect player.checked() == match mistakes(notes, answer) {
+    0 => if notes == Notes {} { "" } else { "Nothing wrong so far." }
+    1 => "1 of your notes is wrong."
+    count => "{count} of your notes are wrong."
+  }
+
+  not was_up and notes != Notes {}
+}
+
 // The model doesn't choose hints, but one has to remove a single mistake or else add only truths.
 fn follow_hint(player: Player, notes: Notes, answer: [Int]) -> Notes {
   for key in ["escape", "h", "h"] { player.tab.press(key) }
@@ -153,7 +167,7 @@ fn make(move: Move, player: Player, answer: [Int], edit model: Model, edit rng: 
   }
 }
 
-test "through a long session, the notes, the help and the chain's highlight follow a plain model" {
+test "through a long session, the notes, Check, the help and the highlight follow a plain model" {
   set_time_limit(300s)
   morning = Morning(:villa, 1)
   tab = open_tab("/")
@@ -168,7 +182,9 @@ test "through a long session, the notes, the help and the chain's highlight foll
       else => moves[rng.below(moves.size)]
     }
 
+    before = copy model.notes
     make(move, player, morning.answer, edit model, edit rng)
+    if check_after(move, before, model.notes, player, morning.answer) { hints += 1 }
     expect saved_notes(player) == model.notes
     expect tab.is_disabled("Undo") == model.past.is_empty()
     expect tab.is_disabled("Redo") == model.future.is_empty()
