@@ -16,6 +16,9 @@ claim never uses Storage.set except [game.after_change, game.enter]
 // The answer never shows before the casebook has been told.
 claim before replay.start(_) { game.enter(_, :answer) called }
 
+// Nor does Check's message.
+claim before game.show_check() { game.enter(_, :hint) called }
+
 view Page() {
   <div class="page light" on.keydown={keys.press(event)}>
     <header class="masthead">
