@@ -11,7 +11,7 @@ It's written in Stet, whose pages are experimental. It has only been tried in Ch
 
 ## An open question
 
-Should a result name checks apart from hints? Check uses the answer, so rule 7 doesn't let it be free, and for now each check counts as a hint. A result such as "Solved with 2 checks" would need a place of its own in storage. A tab that's still on the version before Check couldn't read a casebook that had one, and would save over it, against rule 8.
+Should a result name checks apart from hints? Check uses the answer, so rule 7 doesn't let it be free, and for now each check counts as a hint. A result such as "Solved with 2 checks" would have to be saved apart from the casebook. Otherwise a tab that's still on the version before Check couldn't read the casebook, and would save over it, against rule 8. Checks that have already been counted as hints would stay so.
 
 ## Playing
 
@@ -33,6 +33,7 @@ Four hotels have from 3 to 6 waves, and a puzzle for each numbered morning. Answ
 - The message goes as soon as your notes change, in this tab or another. The arrows of a drag count from when they show, before you let go. It also goes on Escape, a hint, the replay, another puzzle or a reload.
 - It stays when you select a lounger, make a move that changes nothing, or close a dialog, even by Escape.
 - Check can't be used with no notes, while a hint is up, while the deck is solved, or in the replay.
+- When the desk is too full for the screen, Hint, Check and the message stay in view as the rest scrolls.
 
 ### Help and results
 
@@ -58,7 +59,7 @@ A win from before the casebook is plain "Solved", which isn't unaided, and lasts
 - Looking through it changes no notes, and doesn't count as opening a puzzle.
 - The arrow keys, Home and End move among a page's mornings, and Page Up and Page Down turn the pages. No key that's pressed in the casebook reaches the deck.
 
-The casebook is saved apart from the notes, with a copy that outlasts a browser that's killed. The browser has room for over 200,000 results. With 10,000, on a desktop, it opens in about 30 ms, and a hint or a win takes 15 to 30 ms. Other moves don't save it.
+The casebook is saved apart from the notes, with a copy that outlasts a browser that's killed. The browser has room for over 200,000 results. With 10,000, on a desktop, it opens in about 30 ms, and a hint or a win takes 15 to 30 ms. A check saves it as a hint does. Other moves don't save it.
 
 If the browser refuses to save, the page says so and plays on, and tries again at each move. Help or a result that still isn't saved when the tab is closed or reloaded is lost, and rules 7 and 8 can't cover that. Nor can they cover two tabs that save within a few milliseconds, or hints from a tab that's running a version with no casebook.
 
@@ -92,7 +93,7 @@ For this limit, a puzzle is solved while its notes leave every lounger with just
 
 ## What's proved
 
-These hold for every call that returns. That nothing panics is only tested, and so is that the searches end, apart from the searches for a chain. Apart from the last two rows, no proof covers the page itself: which notes game.stet hands to these functions, or how their answers are painted.
+These hold for every call that returns. That nothing panics is only tested, and so is that the searches end, apart from the searches for a chain. Apart from the last three rows, no proof covers the page itself: which notes game.stet hands to these functions, or how their answers are painted.
 
 | | Where it stops | In site/src |
 |-|-|-|
@@ -108,21 +109,24 @@ These hold for every call that returns. That nothing panics is only tested, and 
 | The arrows and crosses that a hint suggests or lights as evidence are true of the answer, and a note that it calls wrong is wrong. Those notes, or a wrong cross's lounger, are what's chosen to be marked, and following the hint changes no other note. | The last part needs at most one arrow between two loungers, which page tests check after every event. | reasons.stet, hints.stet, advice.stet |
 | The loungers, waves and counts in a hint's argument are true of any waves that fit your notes and rule 1, and its conclusion names what the hint would write. | That advice.stet asks for the right argument, and puts it into a sentence, is tested. | arguments.stet, hints.stet |
 | A chain that a hint traces is made of your arrows and the hint's, and sets its lounger's earliest or latest wave, a wave at a time. If a hint closes by following a chain, that wave is one that the hint changes. | That it finds such a chain, and the longest, is tested. | tracing.stet, arguments.stet |
+| For any notes that could be made on the puzzle, Check's count is the backward arrows plus the loungers whose true wave is crossed out. It's zero exactly when every note agrees with the answer. | That the message has this count, for the notes that you have now, is tested. So are rules 10 and 11. | mistakes.stet |
 | A puzzle counts as solved exactly when every lounger is down to its wave in the answer. | | morning.stet, outlook.stet |
 | Saved notes that could be made on their puzzle come back whole and in order, and no saved text gives a note that couldn't be. Saving one puzzle's notes alters no other's. Only notes on a 101st puzzle can push any out, and then just one puzzle's. An unfinished puzzle's never go while a solved one's could, and making room never takes your place at a hotel. | It goes by the mark that's saved with each puzzle's notes. That the mark is right, that the oldest goes, storage, the JSON and keeping your place otherwise are tested. | logbook.stet |
 | In the replay, a wave isn't announced, and none of its guests or towels shows, until the earlier towels are all down and their owners have gone. A towel only unrolls while its guest is there, and all are down before sunrise. | This is about the timetable's functions that the painting calls. That it calls them with the right wave is tested. | night.stet |
-| Entering a hint adds one to that morning's count, and nothing that's entered touches another morning. After any series of hints, answers and wins, a morning's result tells of exactly the help before its first win. An old win is never unaided. Nothing that's entered changes or removes a result. | That the page enters each hint and each win, and that they're saved and read back, are tested. | casebook.stet |
+| Entering a hint adds one to that morning's count, and nothing that's entered touches another morning. After any series of hints, answers and wins, a morning's result tells of exactly the help before its first win. An old win is never unaided. Nothing that's entered changes or removes a result. | That the page enters each hint, check and win, and that they're saved and read back, are tested. | casebook.stet |
 | A morning is begun exactly when it has notes or help and no result. The list for Only begun has just those, once each and lowest first. Next morning finds the nearest later one at the hotel with no result. | The totals, and the words for each state, are tested. | casebook.stet |
 | The casebook's pages are mornings 1–30, 31–60 and so on, or thirty at a time of the begun ones, and the page that's worked out for a morning has it. Go to morning gives no number outside 1 to 1,000,000. | Which text it takes, and that it gives the number that was typed, are tested. | pages.stet |
 | The replay never starts without first telling the casebook that the answer is seen. | That it names the present morning is tested. | app.stet |
+| The step that puts Check's message up is never taken without first telling the casebook of a hint. | That it names the present morning, and that nothing else puts the message up, are tested. | app.stet |
 | The page never saves notes without first reading what other tabs have saved. | That the move is then made on what it read is tested. If two tabs save within a few milliseconds, one's move may be lost. | app.stet |
 
 ## What's only tested
 
 - The puzzles stay as they are. One on each deck is written out, and each hotel's first hundred have a fingerprint.
 - Each deck yields puzzles, and hints lead to the answer from any notes.
-- After every event in a page test, the hint on show was made for the present notes, and those notes are saved, along with whether they solve the puzzle. Every saved win has a result, and until there's a result, a hint or an answer is only on show if the casebook has help of that kind. These are the six `tested claim`s in game.stet.
-- Two long sessions of drags, picks, hints and Undo are compared with a plain model after every move.
+- After every event in a page test, the hint on show was made for the present notes, and those notes are saved, along with whether they solve the puzzle. Check's message is about the notes on show, and is only up while Check can be used. Every saved win has a result, and until there's a result, a hint, a check or an answer is only on show if the casebook has help of that kind. These are the eight `tested claim`s in game.stet.
+- Two long sessions of drags, picks, hints and Undo are compared with a plain model after every move, and so is what Check then says.
+- Check adds nothing to the page but its message and the count of help, and leaves the notes, Undo and Redo alone. Page tests also cover when its message goes, its key, two tabs and a screen 320 wide. The message is in a status region, but no real screen reader has been tried.
 - Help, results and totals are compared with a plain model. Page tests cover old saves, dropped notes, two tabs, the casebook's controls and keys, and 10,000 results.
 - On every deck, a clue's warning is compared with a plain model, for its count and for the arrows that it lights.
 - The words of hints and warnings, and the guests' routes.
@@ -133,4 +137,4 @@ These hold for every call that returns. That nothing panics is only tested, and 
 
 The files in the table have no vars or views, apart from app.stet. game.stet has the state, pointer.stet and keys.stet have the input, board.stet and paint/ draw the canvas, desk.stet has the panel beside it, and reader.stet shows the casebook. Saved notes name their puzzle by hotel and morning, so a change to how puzzles are made would leave old notes on new puzzles. That includes a change to the hints' reasons, which decide what clues can be hidden. morning.tests is there to catch it.
 
-It uses Stet's look, icons, dialog, tabs, shortcuts, list_keys and extra/undo. It leaves out toasts, since a warning has to stay for as long as it's true, and tooltips and menus, since there's room to show the few buttons. It leaves out extra/zoomable and extra/gestures too, since a drag here draws arrows and doesn't pan. The casebook leaves out extra/data_table, since it's a grid of buttons with no columns to sort, and that package's pagination, since the mornings have no last page and page numbers would be taken for mornings.
+It uses Stet's look, icons, dialog, tabs, shortcuts, list_keys and extra/undo. It leaves out toasts, since a warning or Check's message has to stay for as long as it's true, and tooltips and menus, since there's room to show the few buttons. It leaves out extra/zoomable and extra/gestures too, since a drag here draws arrows and doesn't pan. The casebook leaves out extra/data_table, since it's a grid of buttons with no columns to sort, and that package's pagination, since the mornings have no last page and page numbers would be taken for mornings.
