@@ -93,32 +93,64 @@ For this limit, a puzzle is solved while its notes leave every lounger with just
 
 ## What's proved
 
-These hold for every call that returns. That nothing panics is only tested, and so is that the searches end, apart from the searches for a chain. Apart from the last three rows, no proof covers the page itself: which notes game.stet hands to these functions, or how their answers are painted.
+The proofs cover the game's reasoning. These gaps apply to all of them:
 
-| | Where it stops | In site/src |
+- **The page is only tested,** apart from the order of a few steps, below. That includes which notes it hands to the proved code, what it paints, the sentences that it writes, and what it saves and reads back.
+- **A proof holds if the code finishes.** That nothing panics is only tested. So is that the searches end, apart from the searches for a chain.
+
+The files named here are in site/src.
+
+### Puzzles
+
+| Proved | Where it stops | Files |
 |-|-|-|
-| Every puzzle has exactly one answer that keeps rules 1 and 2. | The solver checks its answer against the rules on every call, and a puzzle is only set if that passes. That one always does is tested. | morning.stet, solver.stet, puzzle.stet |
-| The loungers are where the plan has them. A lounger's neighbors are those in the six places round it, each counted once, and being neighbors is mutual. | That these are the ones that look adjacent on the screen is tested. | deck.stet |
-| A chain is reported as too long exactly when no choice of waves could satisfy your arrows. It's made of your own arrows, has one more lounger than there are waves, and comes ahead of any other broken rule. | | chains.stet, trouble.stet |
-| Whenever your arrows demand more waves than exist, a chain or loop of them that's too long is chosen for the highlight, with no lounger on it twice. It's the same with any hint or none. | Painting it, and numbering its labels, are tested. | advice.stet |
-| While a chain is too long, a hint picks the backward arrow on that chain or loop that's last in your notes. A new arrow goes last, and the others keep their order. | | hints.stet, notes.stet |
-| A lounger never loses a wave that your notes leave room for. Unless some lounger has no wave left, each wave that's shown is part of a choice for the whole deck that fits all your notes. | Narrowing goes by arrows and crosses alone, and not by rules 1 and 2. | outlook.stet |
+| Every puzzle has exactly one answer that keeps rules 1 and 2. | The solver's answer is checked against the rules on every call, and a puzzle is only set if it passes. That it does pass is tested. | morning.stet, solver.stet, puzzle.stet |
+| The loungers stand where the hotel's plan has them. A lounger's neighbors are those in the six places round it, each counted once, and being neighbors is mutual. | | deck.stet |
+| A puzzle is solved exactly when every lounger is down to its true wave. | | morning.stet, outlook.stet |
+| In the replay's timetable, a wave doesn't start until the earlier towels are down and their owners have gone. A towel only unrolls while its guest is there, and all are down before sunrise. | | night.stet |
+
+### Notes and warnings
+
+| Proved | Where it stops | Files |
+|-|-|-|
+| A lounger never loses a wave that your notes leave room for. Each wave that it keeps can fit all your notes, unless some lounger has none left. | This goes by your arrows and crosses alone, and not by rules 1 and 2. | outlook.stet |
+| A chain is called too long exactly when your arrows demand more waves than exist. That comes ahead of any other warning. | | chains.stet, trouble.stet |
+| The chain that's chosen for the highlight is made of your own arrows, with no lounger on it twice. It's a loop, or it has one more lounger than there are waves. A hint doesn't change it. | | advice.stet |
 | Notes that agree with the answer never get a warning. | | trouble.stet |
-| With no hint up, there's a warning whenever your notes contradict each other, two neighbors are down to the same wave, or a clue has too many or too few earlier neighbors. So a full deck that's wrong always gets one. A neighbor counts as earlier or later exactly when a chain of your arrows, of any length, or their waves say so. The warning's loungers and numbers are what the deck shows. | The sentence round the numbers is tested. | trouble.stet, remarks.stet, advice.stet |
-| The arrows that are chosen to show why one neighbor is before another are a shortest chain of yours between them. With no chain, it's their own link if their waves decide it, and otherwise nothing. | That a clue's warning lights these for each of its neighbors is tested. | chains.stet, remarks.stet |
-| The arrows and crosses that a hint suggests or lights as evidence are true of the answer, and a note that it calls wrong is wrong. Those notes, or a wrong cross's lounger, are what's chosen to be marked, and following the hint changes no other note. | The last part needs at most one arrow between two loungers, which page tests check after every event. | reasons.stet, hints.stet, advice.stet |
-| The loungers, waves and counts in a hint's argument are true of any waves that fit your notes and rule 1, and its conclusion names what the hint would write. | That advice.stet asks for the right argument, and puts it into a sentence, is tested. | arguments.stet, hints.stet |
-| A chain that a hint traces is made of your arrows and the hint's, and sets its lounger's earliest or latest wave, a wave at a time. If a hint closes by following a chain, that wave is one that the hint changes. | That it finds such a chain, and the longest, is tested. | tracing.stet, arguments.stet |
-| For any notes that could be made on the puzzle, Check's count is the backward arrows plus the loungers whose true wave is crossed out. It's zero exactly when every note agrees with the answer. | That the message has this count, for the notes that you have now, is tested. So are rules 10 and 11. | mistakes.stet |
-| A puzzle counts as solved exactly when every lounger is down to its wave in the answer. | | morning.stet, outlook.stet |
-| Saved notes that could be made on their puzzle come back whole and in order, and no saved text gives a note that couldn't be. Saving one puzzle's notes alters no other's. Only notes on a 101st puzzle can push any out, and then just one puzzle's. An unfinished puzzle's never go while a solved one's could, and making room never takes your place at a hotel. | It goes by the mark that's saved with each puzzle's notes. That the mark is right, that the oldest goes, storage, the JSON and keeping your place otherwise are tested. | logbook.stet |
-| In the replay, a wave isn't announced, and none of its guests or towels shows, until the earlier towels are all down and their owners have gone. A towel only unrolls while its guest is there, and all are down before sunrise. | This is about the timetable's functions that the painting calls. That it calls them with the right wave is tested. | night.stet |
-| Entering a hint adds one to that morning's count, and nothing that's entered touches another morning. After any series of hints, answers and wins, a morning's result tells of exactly the help before its first win. An old win is never unaided. Nothing that's entered changes or removes a result. | That the page enters each hint, check and win, and that they're saved and read back, are tested. | casebook.stet |
-| A morning is begun exactly when it has notes or help and no result. The list for Only begun has just those, once each and lowest first. Next morning finds the nearest later one at the hotel with no result. | The totals, and the words for each state, are tested. | casebook.stet |
-| The casebook's pages are mornings 1–30, 31–60 and so on, or thirty at a time of the begun ones, and the page that's worked out for a morning has it. Go to morning gives no number outside 1 to 1,000,000. | Which text it takes, and that it gives the number that was typed, are tested. | pages.stet |
-| The replay never starts without first telling the casebook that the answer is seen. | That it names the present morning is tested. | app.stet |
-| The step that puts Check's message up is never taken without first telling the casebook of a hint. | That it names the present morning, and that nothing else puts the message up, are tested. | app.stet |
-| The page never saves notes without first reading what other tabs have saved. | That the move is then made on what it read is tested. If two tabs save within a few milliseconds, one's move may be lost. | app.stet |
+| With no hint up, you get a warning whenever your notes contradict each other, put two neighbors in one wave, or put too many or too few before a clue. So a full deck that's wrong always gets one. | | trouble.stet, advice.stet |
+| A warning names the right loungers and numbers. A clue's warning counts a neighbor as earlier or later exactly when a chain of your arrows says so, or their waves do. | | trouble.stet, remarks.stet |
+| To show why a neighbor counts, a clue's warning picks a shortest chain of your arrows, or the link between the two if only their waves say so. | That it does this for every neighbor that counts is tested. | chains.stet, remarks.stet |
+
+### Hints and Check
+
+| Proved | Where it stops | Files |
+|-|-|-|
+| If a note is wrong, the hint is about a wrong note, and it never calls a right one wrong. Whatever it suggests, or lights as evidence, is true. | That there's always a hint when your notes are right is tested. | reasons.stet, hints.stet, advice.stet |
+| While a chain is too long, the hint picks the backward arrow on it that was drawn last. | | hints.stet, notes.stet |
+| A hint marks the notes that it's about, or a wrong cross's lounger. Following it changes no other note. | This needs two loungers to have at most one arrow between them, which is tested. | hints.stet, advice.stet |
+| The loungers, waves and counts in a hint's explanation are true, and it concludes just what the hint would write. | That the hint shows its own explanation is tested. | arguments.stet, hints.stet |
+| A chain that a hint follows is made of your arrows and the hint's, and really does set its lounger's earliest or latest wave. If the hint ends on a chain, the hint changes that wave. | That it finds such a chain, and the longest, is tested. | tracing.stet, arguments.stet |
+| Check's count is your backward arrows plus the true waves that you've crossed out. It's zero exactly when every note is right. | That the message shows this count for your present notes (rule 9) is tested, and so are rules 10 and 11. | mistakes.stet |
+
+### Saved notes and the casebook
+
+| Proved | Where it stops | Files |
+|-|-|-|
+| Your notes come back whole and in order from an undamaged save. A damaged one never gives a note that you couldn't have made. | | logbook.stet |
+| Saving one puzzle's notes alters no other's. Only notes on a 101st puzzle push any out, and then just one puzzle's. Unfinished notes never go while solved ones could, and making room never takes your place at a hotel. | That the right puzzles are marked as solved, that the oldest goes, and that your place is kept at other times, are tested. | logbook.stet |
+| A result tells of exactly the help that was recorded before the first win: the answer if it was seen, and otherwise the number of hints. A win from before the casebook is never unaided. | That the page records each hint, check, answer and win is tested, so rule 7 is only proved in part. A hint that stays up also shows that your later moves are right, and that help isn't recorded (see REVIEWS.md). | casebook.stet |
+| Recording help or a win never changes or removes a result, and touches no other morning. | That results last in the browser's storage is tested, so rule 8 is only proved in part. | casebook.stet |
+| A morning is begun exactly when it has notes or help and no result. Only begun lists just those, once each and lowest first. Next morning finds the nearest later one at the hotel with no result. | The totals are tested. | casebook.stet |
+| The casebook's pages are mornings 1–30, 31–60 and so on, or thirty begun ones at a time, and the right page is found for a morning. Go to morning gives no number outside 1 to 1,000,000. | Which text it accepts, and that it gives the number that you typed, are tested. | pages.stet |
+
+### The order of the page's steps
+
+app.stet proves that the page takes some steps in the right order:
+
+- The step that records help comes before the one that starts the replay, and before the one that puts up Check's message.
+- The step that reads other tabs' saves comes before the one that saves your notes.
+
+Only the order is proved. It's tested that these steps do their jobs, for the present morning, and that nothing else shows the answer or the message. If two tabs save within a few milliseconds, one's move may still be lost.
 
 ## What's only tested
 
@@ -135,6 +167,6 @@ These hold for every call that returns. That nothing panics is only tested, and 
 
 ## The code
 
-The files in the table have no vars or views, apart from app.stet. game.stet has the state, pointer.stet and keys.stet have the input, board.stet and paint/ draw the canvas, desk.stet has the panel beside it, and reader.stet shows the casebook. Saved notes name their puzzle by hotel and morning, so a change to how puzzles are made would leave old notes on new puzzles. That includes a change to the hints' reasons, which decide what clues can be hidden. morning.tests is there to catch it.
+The files in the tables above have no vars or views. game.stet has the state, pointer.stet and keys.stet have the input, board.stet and paint/ draw the canvas, desk.stet has the panel beside it, and reader.stet shows the casebook. Saved notes name their puzzle by hotel and morning, so a change to how puzzles are made would leave old notes on new puzzles. That includes a change to the hints' reasons, which decide what clues can be hidden. morning.tests is there to catch it.
 
 It uses Stet's look, icons, dialog, tabs, shortcuts, list_keys and extra/undo. It leaves out toasts, since a warning or Check's message has to stay for as long as it's true, and tooltips and menus, since there's room to show the few buttons. It leaves out extra/zoomable and extra/gestures too, since a drag here draws arrows and doesn't pan. The casebook leaves out extra/data_table, since it's a grid of buttons with no columns to sort, and that package's pagination, since the mornings have no last page and page numbers would be taken for mornings.
