@@ -38,3 +38,44 @@ It can also lose another puzzle's notes for good. With unfinished notes on the M
 - 16,000 mornings drawn from 3,001 to 1,000,000 gave no panic or hang. On 1,600 of them, hints led from scribbled notes to the answer, and mended just as many mistakes as Check had counted.
 - Full storage with one tab and with two, blocked storage, a browser killed just after a win, and 200,000 results.
 - Double clicks on Next morning and Show the answer, keys behind each dialog, Caps Lock, a held Enter, and a drag that's let go off the deck.
+
+## 2027-01-08, a second review, of 4ee77bc
+
+The code is as it was in the review above, so its two bugs still stand. I played the built page in Chromium, with a mouse, keys and emulated touch, and looked at clue warnings, short screens and long play. No real phone or screen reader was tried. I found two more bugs.
+
+### Bug 3: a lounger in wave 1 gets no warning, though its clue says that it found towels
+
+**Input.** On the Motel's blank morning 1, drag A → B → C. Or just select A, and pick wave 1.
+
+**Right answer.** "A found 1 towel, but now none of its neighbors can have come before it." The deck shows A in wave 1, and nobody comes before wave 1. Rule 5 promises a warning when the notes "leave too few that could be" before a clue, and README.md calls that proved.
+
+**What it did.** There was no warning, with "wave 1" painted under A's clue of 1. After the pick, it came only once I'd also crossed out wave 1 on both B and D. I picked wave 1, alone, for each of the 120 loungers with a clue above 0 on every hotel's first three mornings. None got a warning, not even a clue of 5.
+
+- A warning's number can be wrong in the same way. On the blank morning 1, drag G → F → D, which puts G in wave 1. It says "only 1 of its neighbors can have come before it", where none can.
+- The last wave is missed too. Pick wave 3 for H, whose clue is 0. Its neighbors can't share that wave, so they all came before it, and there's no warning.
+
+### Bug 4: on a short phone, tapping Undo twice takes a hint
+
+**Input.** On a touch screen 375 by 553, open the Motel's blank morning 1. Select A and pick wave 2. Select B, pick wave 2, and then wave 3. Tap the middle of Undo, and a second later tap the same spot.
+
+**Right answer.** Both of B's picks are undone, and no help is counted. README.md says that a hint counts when Hint or H puts one up, and the player only meant to undo.
+
+**What it did.** The first Undo brought back a warning, and Hint moved to where Undo had been. The second tap took a hint, which nothing can take back, so winning by hand gave "Solved with 1 hint" for good. It's the same at 360 by 560 and 320 by 568. A second tap within 0.4 seconds did nothing at all. At 375 by 600 and taller, Undo stayed under the finger with these notes.
+
+### More on bug 1
+
+It isn't only the casebook. At 1280 by 800, on the Villa's blank morning 1, press Show the answer and double-click Keep trying. G → J is drawn and saved, just after the page has said "Your notes will stay as they are". That happened on 4 of 12 puzzles, and on 1 of 12 with a double tap at 390 by 844.
+
+### For the owner to decide
+
+1. **Should the desk scroll to a hint's words?** At 667 by 375, select A, pick wave 2, scroll the desk down to Undo, and tap Hint. The deck lights up and the hint is counted, but its words are out of sight until the desk is scrolled back. It's the same at 740 by 360 and 844 by 390.
+2. **Should the letter keys work on a Russian keyboard?** Ctrl+Z does, but H and X don't. So X and then 2 acts as a pick of wave 2, and doesn't cross it out.
+
+### Tried, with no bug found
+
+- About 24,000 random keys, drags, taps, turns of the screen and reloads, with 103 wins. Nothing panicked, no result changed, and no hint, check or answer showed on a morning with no help counted.
+- 144 hints on four sizes of phone. Each time, the arrow or the first lounger that it named was in view.
+- 40 hints, each followed at once by a reload, were all counted. Ten wins with a second tab open were unaided in both.
+- 500 mornings at each of the three larger hotels opened in under 40 ms each. Memory stayed level over 75 seconds of painting.
+- Dark mode, forced colors, tablets, a pinch on the deck, shifted digits and the number pad.
+- Double clicks on Back to the puzzle, To the pool and the casebook's close button, and on Next morning when that morning has notes.
