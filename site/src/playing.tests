@@ -161,6 +161,37 @@ pub fn open_motel() -> Player {
   Player(tab, Hotel.motel.deck(1), 3)
 }
 
+// Opens the first puzzle on a phone, where the page scrolls without gliding.
+pub fn open_touch_screen(width: Int, height: Int) -> Player {
+  tab = open_blank_tab()
+  tab.add_touch_screen()
+  tab.set_reduced_motion(true)
+  tab.resize(width, height)
+  tab.visit("/")
+  tab.set_frame_rate(2)
+  Player(tab, Hotel.motel.deck(1), 3)
+}
+
+// Where a target's middle is in the window.
+pub fn Player.middle(self, target: Str) -> Point {
+  box = @tab.bounding_box(target)
+  Point(box.x + box.width / 2.0, box.y + box.height / 2.0)
+}
+
+// The open dialog or else the page, and where this point of the window is in it.
+fn Player.locate(self, spot: Point) -> (Text, Point) {
+  front = css(if @tab.count(css("dialog")) > 0 { "dialog" } else { ".page" })
+  box = @tab.bounding_box(front)
+  (front, spot - Point(box.x, box.y))
+}
+
+// Taps whatever is at this point of the window.
+pub fn Player.tap_at(self, spot: Point) {
+  (front, point) = @locate(spot)
+  @tab.finger_down(front, point.x, point.y)
+  @tab.finger_up()
+}
+
 // What the desk says of the morning's result, or of the help so far.
 pub fn Player.standing(self) -> Text { @tab.texts(css(".standing")).join("") }
 
