@@ -192,6 +192,13 @@ pub fn Player.tap_at(self, spot: Point) {
   @tab.finger_up()
 }
 
+pub fn Player.click_at(self, spot: Point) {
+  (front, point) = @locate(spot)
+  @tab.point_at(front, point.x, point.y)
+  @tab.pointer_down()
+  @tab.pointer_up()
+}
+
 // What the desk says of the morning's result, or of the help so far.
 pub fn Player.standing(self) -> Text { @tab.texts(css(".standing")).join("") }
 

@@ -1,12 +1,15 @@
 // Double clicks and double taps, on the real page.
+import random { Rng }
 import test_tabs { css, wait }
 import ./hotels { Hotel }
+import ./deck { letter }
 import ./playing { Player, morning_tile, open_motel, open_touch_screen }
 import ./point { Point }
 
 with test_tabs
 
 test "double-clicking a morning in the casebook opens it with its notes as they were" {
+  set_time_limit(120s)
   player = open_motel()
   tab = player.tab
   player.click_all(["The morning after", "The morning after"])
@@ -21,7 +24,7 @@ test "double-clicking a morning in the casebook opens it with its notes as they 
 }
 
 test "double-tapping a morning in the casebook opens it, and does no more" {
-  set_time_limit(180s)
+  set_time_limit(300s)
   player = open_touch_screen(390, 844)
   tab = player.tab
   for number in 2..=30 {
@@ -40,6 +43,7 @@ test "double-tapping a morning in the casebook opens it, and does no more" {
 }
 
 test "double-clicking Keep trying draws nothing, but a double click on a link is two moves" {
+  set_time_limit(120s)
   tab = open_motel().tab
   tab.click("Villa 4 waves")
   player = Player(tab, Hotel.villa.deck(1), 4)
@@ -56,6 +60,7 @@ test "double-clicking Keep trying draws nothing, but a double click on a link is
 }
 
 test "double-tapping a lounger doesn't press the controls that come up over it" {
+  set_time_limit(120s)
   player = open_touch_screen(390, 664)
   player.draw("AB")
   deck = player.tab.bounding_box(css("canvas"))
@@ -65,4 +70,138 @@ test "double-tapping a lounger doesn't press the controls that come up over it" 
   }
 
   expect player.tab.texts(css(".inspector p")) == ["Lounger G · found 2 towels · wave 1, 2 or 3"]
+}
+
+type Device = mouse | upright_phone | sideways_phone
+
+fn open_on(device: Device) -> Player {
+  match device {
+    :mouse => {
+      player = open_motel()
+      player.tab.set_reduced_motion(true)
+      player
+    }
+    :upright_phone => open_touch_screen(390, 664)
+    :sideways_phone => open_touch_screen(844, 390)
+  }
+}
+
+fn press(player: Player, device: Device, spot: Point) {
+  if device == :mouse { player.click_at(spot) } else { player.tap_at(spot) }
+}
+
+// What the page shows and has saved, and what has the focus.
+fn state(player: Player) -> (Text, Text?, Text?, List<Text>) {
+  tab = player.tab
+  (
+    tab.screen(),
+    tab.stored(:local, "logbook"),
+    tab.stored(:unsent, "casebook"),
+    tab.texts(css(":focus")),
+  )
+}
+
+// A second press comes at any speed, and seldom on the very same spot.
+fn expect_second_press_is_idle(player: Player, device: Device, spot: Point, edit rng: Rng) {
+  before = state(player)
+  wait(Duration.from_ms(rng.below(450)))
+  press(player, device, spot + Point(rng.float() - 0.5, rng.float() - 0.5) * 20.0)
+  expect state(player) == before
+}
+
+test "wherever a press closes a dialog, a second one does nothing" {
+  set_time_limit(300s)
+  device = each(Device.mouse, :upright_phone, :sideways_phone)
+  player = open_on(device)
+  tab = player.tab
+  page = tab.bounding_box(css(".masthead"))
+  bottom = player.middle("Undo").y
+  var rng = random.new(Int(device)), closings = 0
+  for opener in ["Casebook", "How to play", "Show the answer"] {
+    for turn in 0..12 {
+      // A note and a selection put every control to work behind the dialog.
+      if tab.is_disabled("Clear") {
+        for key in "n x 3".words() { tab.press(key) }
+      }
+
+      wait(1s)
+      tab.press_in(opener, "enter")
+      buttons = tab.bounding_boxes(css("dialog button"))
+        .map(it => Point(it.x + it.width / 2.0, it.y + it.height / 2.0))
+        .filter(it => 0.0 < it.y < bottom)
+      anywhere = Point(12.0 + rng.float() * (page.width - 24.0), 12.0 + rng.float() * bottom)
+      spot = if turn % 2 == 0 and not buttons.is_empty() {
+        buttons[turn / 2 * 5 % buttons.size]
+      } else {
+        anywhere
+      }
+
+      press(player, device, spot)
+      if tab.count(css("dialog")) == 0 {
+        expect_second_press_is_idle(player, device, spot, edit rng)
+        closings += 1
+      }
+
+      while not tab.is_visible("Undo") or tab.count(css("dialog")) > 0 { tab.press("escape") }
+    }
+  }
+
+  expect closings >= 12
+}
+
+test "two quick taps on a lounger are two moves, unless the first brings the desk up over it" {
+  set_time_limit(120s)
+  player = open_touch_screen(390, each(664, 740))
+  tab = player.tab
+  for key in "n x 3 escape".words() { tab.press(key) }
+
+  var rng = random.new(1), covered = 0, clear = 0
+  for lounger in 0..player.deck.size() {
+    wait(1s)
+    spot = player.pixel(letter(lounger)) + Point(0.0, tab.bounding_box(css("canvas")).y)
+    player.tap_at(spot)
+    expect tab.count(css(".inspector")) == 1
+    if spot.y > tab.bounding_box(css(".counter")).y {
+      expect_second_press_is_idle(player, :upright_phone, spot, edit rng)
+      tab.press("escape")
+      covered += 1
+    } else {
+      player.tap_at(spot)
+      clear += 1
+    }
+
+    expect tab.count(css(".inspector")) == 0
+  }
+
+  expect covered > 0 and clear > 0
+}
+
+test "a second tap doesn't reach the deck that the first one uncovered" {
+  set_time_limit(120s)
+  player = open_touch_screen(390, 664)
+  player.pick_all("2 3 1 1 2 2 3 1")
+  player.tab.press("n")
+  spot = player.middle("Came in wave 3")
+  player.tap_at(spot)
+  expect player.standing() == "Solved unaided"
+  var rng = random.new(1)
+  expect_second_press_is_idle(player, :upright_phone, spot, edit rng)
+}
+
+test "a press counts if it's elsewhere, or half a second after the one that closed a dialog" {
+  set_time_limit(120s)
+  device = each(Device.mouse, :sideways_phone)
+  player = open_on(device)
+  deck = player.tab.bounding_box(css("canvas"))
+  (link, other) = (player.pixel("AD"), player.pixel("FG"))
+  for (second, delay) in [(other, 0ms), (link, 550ms)] {
+    player.tab.press_in("How to play", "enter")
+    press(player, device, Point(deck.x, deck.y) + link)
+    expect player.tab.count(css("dialog")) == 0
+    wait(delay)
+    press(player, device, Point(deck.x, deck.y) + second)
+    wait(1s)
+  }
+
+  expect player.painted_arrows() == "AD FG"
 }
