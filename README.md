@@ -25,6 +25,10 @@ Should a result name checks apart from hints? Check uses the answer, so rule 7 d
 
 Four hotels have from 3 to 6 waves, and a puzzle for each numbered morning. Answers may repeat from one morning to another.
 
+### Double clicks and taps
+
+Two quick clicks or taps on the deck are two moves. But if one closes a dialog, then **a press in the next half second, within 40 pixels of it, is ignored.** The same goes for a tap that brings the desk up over the deck at that spot, or takes it away. With a mouse, a slower second click is ignored too, if the browser calls it a double click.
+
 ### Check
 
 **Check**, or C, compares your notes with the answer. The desk says "Nothing wrong so far.", "1 of your notes is wrong.", "2 of your notes are wrong." and so on, and a screen reader hears it too. Any warning stays up beside it.
@@ -163,10 +167,11 @@ Only the order is proved. It's tested that these steps do their jobs, for the pr
 - On every deck, a clue's warning is compared with a plain model, for its count and for the arrows that it lights.
 - The words of hints and warnings, and the guests' routes.
 - The controls: dragging, touch, keys and holding them, X's wait, the replay's slider, Undo, saving, two tabs at once, a tab that slept through another's save, and a phone's layout.
+- That the second half of a double click or tap does nothing to what the first half put in its place, all over each dialog and on each lounger of a phone. A mouse's slower double click has only been tried by hand.
 - What the page shows, including the highlight of rule 3, the badge on a hint's arrow and the replay's guests. Tests read arrows, outlines and waves back from the canvas's pixels, along with the loungers' letters and the numbers on clues, chips, towels and a chain's labels. They know the shapes of Arial or Liberation Sans, so they need the page's font to be one of those. The word "wave" itself has only been checked by eye.
 
 ## The code
 
-The files in the tables above have no vars or views. game.stet has the state, pointer.stet and keys.stet have the input, board.stet and paint/ draw the canvas, desk.stet has the panel beside it, and reader.stet shows the casebook. Saved notes name their puzzle by hotel and morning, so a change to how puzzles are made would leave old notes on new puzzles. That includes a change to the hints' reasons, which decide what clues can be hidden. morning.tests is there to catch it.
+The files in the tables above have no vars or views. game.stet has the state, pointer.stet, presses.stet and keys.stet have the input, board.stet and paint/ draw the canvas, desk.stet has the panel beside it, and reader.stet shows the casebook. Saved notes name their puzzle by hotel and morning, so a change to how puzzles are made would leave old notes on new puzzles. That includes a change to the hints' reasons, which decide what clues can be hidden. morning.tests is there to catch it.
 
 It uses Stet's look, icons, dialog, tabs, shortcuts, list_keys and extra/undo. It leaves out toasts, since a warning or Check's message has to stay for as long as it's true, and tooltips and menus, since there's room to show the few buttons. It leaves out extra/zoomable and extra/gestures too, since a drag here draws arrows and doesn't pan. The casebook leaves out extra/data_table, since it's a grid of buttons with no columns to sort, and that package's pagination, since the mornings have no last page and page numbers would be taken for mornings.

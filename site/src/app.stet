@@ -6,6 +6,7 @@ import ./game
 import ./help { Help }
 import ./hotels { Hotel }
 import ./keys
+import ./presses
 import ./reader { Reader }
 import ./replay
 

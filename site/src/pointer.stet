@@ -47,7 +47,10 @@ pub fn lift(event: PointerEvent) {
 }
 
 pub fn cancel(event: PointerEvent) {
-  if is_second_finger(event) { return }
+  if not is_second_finger(event) { drop_press() }
+}
+
+pub fn drop_press() {
   @held = none
   game.drop_trail()
 }

@@ -72,18 +72,17 @@ test "double-tapping a lounger doesn't press the controls that come up over it" 
   expect player.tab.texts(css(".inspector p")) == ["Lounger G · found 2 towels · wave 1, 2 or 3"]
 }
 
-type Device = mouse | upright_phone | sideways_phone
+table Device     | width: Int | height: Int {
+  mouse          | 1280       | 800
+  upright_phone  | 390        | 664
+  sideways_phone | 844        | 390
+}
 
 fn open_on(device: Device) -> Player {
-  match device {
-    :mouse => {
-      player = open_motel()
-      player.tab.set_reduced_motion(true)
-      player
-    }
-    :upright_phone => open_touch_screen(390, 664)
-    :sideways_phone => open_touch_screen(844, 390)
-  }
+  if device != :mouse { return open_touch_screen(device.width, device.height) }
+  player = open_motel()
+  player.tab.set_reduced_motion(true)
+  player
 }
 
 fn press(player: Player, device: Device, spot: Point) {
@@ -114,8 +113,6 @@ test "wherever a press closes a dialog, a second one does nothing" {
   device = each(Device.mouse, :upright_phone, :sideways_phone)
   player = open_on(device)
   tab = player.tab
-  page = tab.bounding_box(css(".masthead"))
-  bottom = player.middle("Undo").y
   var rng = random.new(Int(device)), closings = 0
   for opener in ["Casebook", "How to play", "Show the answer"] {
     for turn in 0..12 {
@@ -128,8 +125,9 @@ test "wherever a press closes a dialog, a second one does nothing" {
       tab.press_in(opener, "enter")
       buttons = tab.bounding_boxes(css("dialog button"))
         .map(it => Point(it.x + it.width / 2.0, it.y + it.height / 2.0))
-        .filter(it => 0.0 < it.y < bottom)
-      anywhere = Point(12.0 + rng.float() * (page.width - 24.0), 12.0 + rng.float() * bottom)
+        .filter(it => 12.0 < it.y < F64(device.height - 12))
+      anywhere =
+        Point(F64(12 + rng.below(device.width - 24)), F64(12 + rng.below(device.height - 24)))
       spot = if turn % 2 == 0 and not buttons.is_empty() {
         buttons[turn / 2 * 5 % buttons.size]
       } else {
