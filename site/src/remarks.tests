@@ -88,3 +88,56 @@ test "neighbors in one wave are pointed out, and so are loungers with none" {
   player.draw("AB")
   expect player.hears() == "Your arrows and crosses leave no wave for A and B."
 }
+
+const none_before_a = "A found 1 towel, but now none of its neighbors can have come before it."
+const two_before_a = "A found 1 towel, but you have 2 of its neighbors there before it."
+
+fn pick(player: Player, lounger: Str, wave: Int) {
+  player.tab.press("escape")
+  player.click(lounger)
+  player.tab.click("Came in wave {wave}")
+}
+
+test "nobody comes before a lounger in wave 1" {
+  set_time_limit(120s)
+  player = open_motel()
+  player.draw("ABC")
+  expect player.hears() == none_before_a and player.highlight() == "A /  / AB AD"
+  player.tab.click("Clear")
+  pick(player, "A", 1)
+  expect player.hears() == none_before_a
+  player.tab.click("Clear")
+  player.draw("GFD")
+  expect player.hears()
+    == "G found 2 towels, but now none of its neighbors can have come before it."
+  player.tab.click("Clear")
+  pick(player, "H", 1)
+  expect player.tab.is_visible("Who came first?")
+}
+
+test "a neighbor is earlier if its latest wave is the lounger's earliest" {
+  set_time_limit(120s)
+  player = open_motel()
+  pick(player, "A", 3)
+  expect player.hears() == two_before_a and player.highlight() == "A /  / BA DA"
+  player.tab.click("Came in wave 2")
+  for lounger in ["B", "D"] {
+    expect player.tab.is_visible("Who came first?")
+    player.click(lounger)
+    player.tab.click("Cross out wave 3")
+  }
+
+  expect player.hears() == two_before_a
+}
+
+test "two neighbors in one wave are a dead heat, whatever that does to a clue beside them" {
+  set_time_limit(120s)
+  player = open_motel()
+  for (a, b, wave) in [("A", "B", 2), ("H", "I", 3)] {
+    for lounger in [a, b] { pick(player, lounger, wave) }
+
+    expect player.hears()
+      == "{a} and {b} are both in wave {wave}, but neighbors never share a wave."
+    player.tab.click("Clear")
+  }
+}
