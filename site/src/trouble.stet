@@ -149,6 +149,33 @@ pub proof fn broken_clues_are_noticed(puzzle: Puzzle, notes: Notes, lounger: Int
   claim neighbors.count(it => not chains.leads_to(notes.arrows, lounger, it)) >= clue
 }
 
+// Whether there's a way to give out the waves that fits the notes, and has `a` before `b`. This
+// doesn't go by how the warnings work it out.
+spec fn can_be_earlier(puzzle: Puzzle, notes: Notes, a: Int, b: Int) -> Bool {
+  any waves: List<Int> {
+    is_candidate(waves, notes, puzzle.size(), puzzle.wave_count)
+      and Arrow { earlier: a, later: b }.fits(waves)
+  }
+}
+
+// Nor from any notes that leave a clue too few neighbors, or too many. Neighbors never share a
+// wave, so one that can't be later has to be earlier.
+pub proof fn clues_are_counted_right(puzzle: Puzzle, notes: Notes, lounger: Int, clue: Int) {
+  require find_trouble(puzzle, notes) returns _, Outlook.on(puzzle, notes) returns _
+  require every cross in notes.crosses { 0 <= cross.lounger < puzzle.size() }
+  require 0 <= lounger < puzzle.size(), puzzle.clues[lounger] == clue
+
+  spec neighbors = puzzle.deck.neighbors[lounger]
+  spec fewest = neighbors.count(it => not can_be_earlier(puzzle, notes, lounger, it))
+  spec most = neighbors.count(it => can_be_earlier(puzzle, notes, it, lounger))
+  claim match find_trouble(puzzle, notes) {
+    none => fewest <= clue <= most
+    some(:too_many_earlier(named, _, found)) => named != lounger or found == fewest
+    some(:too_few_earlier(named, _, possible)) => named != lounger or possible == most
+    else => true
+  }
+}
+
 spec fn is_hopeless(puzzle: Puzzle, outlook: Outlook) -> Bool {
   every waves: List<Int> { not (is_answer(puzzle, waves) and outlook.allows(waves)) }
 }
