@@ -87,7 +87,7 @@ For this limit, a puzzle is solved while its notes leave every lounger with just
 2. Each clue counts exactly the neighbors with smaller wave numbers.
 3. When arrows demand more waves than exist, the page highlights the chain that's too long. It shows one chain at a time, up to the first lounger that would need a missing wave. A loop is a chain that never ends. The same chain stays highlighted while a hint is shown. The one time that it isn't shown is the replay, which has the answer without your notes.
 4. A note that a hint calls wrong is wrong.
-5. With no hint up, there's a warning when your notes put too many neighbors before a clue, or leave too few that could be. A neighbor is earlier or later whenever a chain of your arrows says so, or their waves do. For each neighbor that's counted, the warning lights your arrows on one shortest chain between it and the clue's lounger, or marks the link between them if there's no chain. A chain that's too long comes ahead of every other warning.
+5. With no hint up, there's a warning with the right number when your notes put too many neighbors before a clue, or leave too few that could be. One neighbor is earlier than another whenever a chain of your arrows says so, or the latest wave that it has left is no later than the other's earliest, since they can't share one. For each neighbor that's counted, the warning lights your arrows on one shortest chain between it and the clue's lounger, or marks the link between them if there's no chain. One warning shows at a time. A chain that's too long comes first, then a lounger with no wave left, then two neighbors in one wave, and then a clue.
 6. Notes that agree with the answer never get a warning.
 7. A result never flatters you: it owns up to all the help that the page gave you on that morning before your first win.
 8. Once a morning has a result, it's never changed or lost, however much more you play.
@@ -121,8 +121,8 @@ The files named here are in site/src.
 | A chain is called too long exactly when your arrows demand more waves than exist. That comes ahead of any other warning. | | chains.stet, trouble.stet |
 | The chain that's chosen for the highlight is made of your own arrows, with no lounger on it twice. It's a loop, or it has one more lounger than there are waves. A hint doesn't change it. | | advice.stet |
 | Notes that agree with the answer never get a warning. | | trouble.stet |
-| With no hint up, you get a warning whenever your notes contradict each other, put two neighbors in one wave, or put too many or too few before a clue. So a full deck that's wrong always gets one. | | trouble.stet, advice.stet |
-| A warning names the right loungers and numbers. A clue's warning counts a neighbor as earlier or later exactly when a chain of your arrows says so, or their waves do. | | trouble.stet, remarks.stet |
+| With no hint up, you get a warning whenever your notes contradict each other, put two neighbors in one wave, or put too many or too few before a clue. So a full deck that's wrong always gets one. | Too many and too few are counted as in the next row. | trouble.stet, advice.stet |
+| A warning names the right loungers and numbers. A clue's warning counts a neighbor as earlier or later just as rule 5 says, and that's exactly when no way of giving out the waves fits your notes and has the two the other way round. Two neighbors in one wave come ahead of any clue. | Each neighbor is judged by itself, without the other clues, and without rule 1 for any other pair. | trouble.stet, remarks.stet |
 | To show why a neighbor counts, a clue's warning picks a shortest chain of your arrows, or the link between the two if only their waves say so. | That it does this for every neighbor that counts is tested. | chains.stet, remarks.stet |
 
 ### Hints and Check

@@ -82,6 +82,23 @@ proof fn chain_climbs(chain: [Int], arrows: [Arrow], waves: [Int], wave_count: I
   if at > 1 { chain_climbs(chain, arrows, waves, wave_count, at - 1) }
 }
 
+// An arrow from a lounger that can be reached leads to another that can. The schedule shows that a
+// list has room for the longer chain.
+pub proof fn leads_on(arrows: [Arrow], waves: [Int], wave_count: Int, first: Int, arrow: Arrow) {
+  require is_schedule(waves, arrows, wave_count), wave_count < Size.max_items(), arrows.has(arrow)
+  claim if leads_to(arrows, first, arrow.earlier) { leads_to(arrows, first, arrow.later) }
+
+  prove every chain: List<Int> {
+    if joins(chain, arrows, first, arrow.earlier) {
+      chain.size <= wave_count and joins(chain + [arrow.later], arrows, first, arrow.later)
+    }
+  } by {
+    if chain.size > 1 {
+      chain_climbs(chain, arrows, waves, wave_count, chain.size - 1)
+    }
+  }
+}
+
 pub spec fn is_shortest(chain: [Int], arrows: [Arrow], first: Int, last: Int) -> Bool {
   joins(chain, arrows, first, last) and every other: List<Int> {
     if joins(other, arrows, first, last) { chain.size <= other.size }

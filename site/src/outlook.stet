@@ -301,3 +301,25 @@ pub fn Outlook.is_before(self, a: Int, b: Int) -> Bool {
 pub fn Outlook.is_undecided(self, a: Int, b: Int) -> Bool {
   not @is_before(a, b) and not @is_before(b, a)
 }
+
+// Whether the latest wave that `a` has left is no later than the earliest that `b` has.
+pub spec fn Outlook.shows_no_later(self, a: Int, b: Int) -> Bool {
+  @possible.get(a) is some(early)
+    and @possible.get(b) is some(late)
+    and early.size > 0
+    and late.size > 0
+    and every x in early {
+      every y in late { x <= y }
+    }
+}
+
+pub fn Outlook.is_no_later(self, a: Int, b: Int) -> Bool {
+  claim result == @shows_no_later(a, b)
+  claim every waves: List<Int> {
+    if result and @allows(waves) { waves[a] <= waves[b] }
+  }
+
+  latest = @possible[a].max() else return false
+  earliest = @possible[b].min() else return false
+  latest <= earliest
+}

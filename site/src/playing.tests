@@ -4,6 +4,8 @@ import test_tabs { BrowserTab, TestColor, css, open_blank_tab, open_tab, wait }
 import ./deck { Deck, letter }
 import ./hotels { Hotel }
 import ./layout { Layout }
+import ./logbook { Logbook }
+import ./notes { Notes }
 import ./paint/arrows { badge_color }
 import ./paint/day { tone_color }
 import ./paint/loungers { chip_center, wave_color }
@@ -204,6 +206,13 @@ pub fn Player.standing(self) -> Text { @tab.texts(css(".standing")).join("") }
 
 // Check's message, from where a screen reader hears it. It's empty if there's none.
 pub fn Player.checked(self) -> Text { @tab.texts(css(`.checked[role="status"]`)).join("") }
+
+// The notes on the puzzle that was opened last.
+pub fn Player.saved_notes(self) -> Notes {
+  text = @tab.stored(:local, "logbook") else panic("nothing was saved")
+  entries = (json.try_decode<Logbook>(text) else panic("can't read the logbook")).entries
+  entries[entries.size - 1].notes
+}
 
 pub fn Player.check(self) -> Text {
   @tab.click("Check")

@@ -1,5 +1,7 @@
 import test_tabs { css }
+import ./notes { Notes }
 import ./playing { open_motel }
+import ./samples { arrows }
 
 with test_tabs
 
@@ -29,7 +31,7 @@ test "clicking a link draws an arrow, turns it round and removes it" {
 test "a quick drag takes in the loungers that it passes over, but doesn't jump the pool" {
   player = open_motel()
   player.draw("AC BG")
-  expect player.painted_arrows() == "AB BC"
+  expect player.saved_notes() == Notes { arrows: arrows("ABC") }
 }
 
 test "backing up takes an arrow away, and drawing one twice is one step" {

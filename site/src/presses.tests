@@ -191,7 +191,7 @@ test "a press counts if it's elsewhere, or half a second after the one that clos
   device = each(Device.mouse, :sideways_phone)
   player = open_on(device)
   deck = player.tab.bounding_box(css("canvas"))
-  (link, other) = (player.pixel("AD"), player.pixel("FG"))
+  (link, other) = (player.pixel("AD"), player.pixel("BC"))
   for (second, delay) in [(other, 0ms), (link, 550ms)] {
     player.tab.press_in("How to play", "enter")
     press(player, device, Point(deck.x, deck.y) + link)
@@ -201,5 +201,5 @@ test "a press counts if it's elsewhere, or half a second after the one that clos
     wait(1s)
   }
 
-  expect player.painted_arrows() == "AD FG"
+  expect player.painted_arrows() == "AD BC"
 }

@@ -91,7 +91,7 @@ fn grounds(outlook: Outlook, earlier: Int, later: Int) -> List<Arrow> {
     any chain: List<Int> {
       chains.is_shortest(chain, outlook.arrows, earlier, later) and are_links(result, chain)
     }
-  } else if outlook.shows_order(earlier, later) {
+  } else if outlook.shows_no_later(earlier, later) {
     result == [Arrow { earlier, later }]
   } else {
     result.is_empty()
@@ -101,7 +101,7 @@ fn grounds(outlook: Outlook, earlier: Int, later: Int) -> List<Arrow> {
     return arrows_along(chain)
   }
 
-  if outlook.is_before(earlier, later) { [Arrow { earlier, later }] } else { [] }
+  if outlook.is_no_later(earlier, later) { [Arrow { earlier, later }] } else { [] }
 }
 
 pub fn explain_chain(chain: [Int], wave_count: Size) -> Remark {

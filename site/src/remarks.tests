@@ -10,7 +10,9 @@ const red = tone_color(:alarm)
 test "a chain that's too long is highlighted, apart from the other arrows, until it's mended" {
   player = open_motel()
   player.draw("HG ABC")
-  expect player.outlined(red) == ""
+
+  // So far, this only breaks A's clue.
+  expect player.highlight() == "A /  / AB AD"
   player.draw("DA")
   expect player.hears() == "D → A → B → C needs 4 waves, and there were only 3."
   expect player.outlined(red) == "ABCD"

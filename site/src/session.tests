@@ -1,9 +1,7 @@
 // Plays a long session on the real page, and compares it with a plain model after every move.
-import json
 import random { Rng }
 import test_tabs { css, open_tab }
 import ./deck { letter }
-import ./logbook { Logbook }
 import ./morning { Morning }
 import ./notes { Arrow, Cross, Notes }
 import ./paint/day { tone_color }
@@ -51,12 +49,6 @@ fn demands_too_many(arrows: [Arrow], wave_count: Int) -> Bool {
   }
 
   not ends.is_empty()
-}
-
-fn saved_notes(player: Player) -> Notes {
-  text = player.tab.stored(:local, "logbook") else panic("nothing was saved")
-  entries = (json.try_decode<Logbook>(text) else panic("can't read the logbook")).entries
-  entries[entries.size - 1].notes
 }
 
 fn any_of(choices: [Int], edit rng: Rng) -> Int { choices[rng.below(choices.size)] }
@@ -130,7 +122,7 @@ fn check_after(move: Move, before: Notes, notes: Notes, player: Player, answer: 
 fn follow_hint(player: Player, notes: Notes, answer: [Int]) -> Notes {
   for key in ["escape", "h", "h"] { player.tab.press(key) }
 
-  changed = saved_notes(player)
+  changed = player.saved_notes()
   added = changed.arrows.size + changed.crosses.size - notes.arrows.size - notes.crosses.size
   expect mistakes(changed, answer) == max(mistakes(notes, answer) - 1, 0)
   expect if mistakes(notes, answer) > 0 { added == -1 } else { added > 0 }
@@ -185,7 +177,7 @@ test "through a long session, the notes, Check, the help and the highlight follo
     before = copy model.notes
     make(move, player, morning.answer, edit model, edit rng)
     if check_after(move, before, model.notes, player, morning.answer) { hints += 1 }
-    expect saved_notes(player) == model.notes
+    expect player.saved_notes() == model.notes
     expect tab.is_disabled("Undo") == model.past.is_empty()
     expect tab.is_disabled("Redo") == model.future.is_empty()
     if move == :hint { hints += 1 }

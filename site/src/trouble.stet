@@ -11,9 +11,10 @@ pub type Trouble =
   | too_many_earlier(lounger: Int, clue: Int, found: Int)
   | too_few_earlier(lounger: Int, clue: Int, possible: Int)
 
-// For a clue's warning, `a` came before `b` if a chain of arrows says so, or if their waves do.
+// For a clue's warning, `a` came before its neighbor `b` if a chain of arrows says so, or if their
+// waves do. They can't share a wave, so it's enough that `a` is no later.
 pub spec fn counts_as_earlier(outlook: Outlook, a: Int, b: Int) -> Bool {
-  chains.leads_to(outlook.arrows, a, b) or outlook.shows_order(a, b)
+  chains.leads_to(outlook.arrows, a, b) or outlook.shows_no_later(a, b)
 }
 
 // Whether the deck shows this trouble, with just these loungers and numbers.
@@ -85,6 +86,13 @@ pub fn find_trouble(puzzle: Puzzle, notes: Notes) -> Trouble? {
     result == :too_long(chain)
   }
 
+  // A clue is only counted once every lounger has a wave left, and no two neighbors share one.
+  claim if result is some(:too_many_earlier(_, _, _) | :too_few_earlier(_, _, _)) {
+    every lounger, waves in Outlook.on(puzzle, notes).possible {
+      waves.size > 0 and shares_no_wave(puzzle, Outlook.on(puzzle, notes), lounger)
+    }
+  }
+
   // What's reported is there to be seen, and no lounger's trouble goes unreported.
   claim match result {
     some(:too_long(_)) => true
@@ -99,13 +107,17 @@ pub fn find_trouble(puzzle: Puzzle, notes: Notes) -> Trouble? {
   outlook = Outlook.on(puzzle, notes)
   stranded = outlook.stranded()
   if not stranded.is_empty() { return :no_wave_left(stranded) }
+
+  // Two neighbors in one wave would each count as the earlier, so that comes ahead of any clue.
   for lounger in 0..puzzle.size() {
-    // Spelling this out makes the proof much quicker.
-    invariant every it in 0..lounger {
-      shares_no_wave(puzzle, outlook, it) and can_meet_clue(puzzle, outlook, it)
-    }
+    invariant every it in 0..lounger { shares_no_wave(puzzle, outlook, it) }
 
     if shared_wave(puzzle, outlook, lounger) is some(trouble) { return trouble }
+  }
+
+  for lounger in 0..puzzle.size() {
+    invariant every it in 0..lounger { can_meet_clue(puzzle, outlook, it) }
+
     if broken_clue(puzzle, outlook, lounger) is some(trouble) { return trouble }
   }
 
@@ -122,7 +134,7 @@ pub proof fn wrong_answers_are_noticed(puzzle: Puzzle, notes: Notes) {
   spec outlook = Outlook.on(puzzle, notes)
   prove if outlook.waves() is some(waves) {
     every a in 0..waves.size {
-      every b in 0..waves.size { outlook.shows_order(a, b) == (waves[a] < waves[b]) }
+      every b in 0..waves.size { outlook.shows_no_later(a, b) == (waves[a] <= waves[b]) }
     }
   }
 }
@@ -164,6 +176,7 @@ pub proof fn clues_are_counted_right(puzzle: Puzzle, notes: Notes, lounger: Int,
   require find_trouble(puzzle, notes) returns _, Outlook.on(puzzle, notes) returns _
   require every cross in notes.crosses { 0 <= cross.lounger < puzzle.size() }
   require 0 <= lounger < puzzle.size(), puzzle.clues[lounger] == clue
+  require puzzle.wave_count < Size.max_items()
 
   spec neighbors = puzzle.deck.neighbors[lounger]
   spec fewest = neighbors.count(it => not can_be_earlier(puzzle, notes, lounger, it))
@@ -174,6 +187,46 @@ pub proof fn clues_are_counted_right(puzzle: Puzzle, notes: Notes, lounger: Int,
     some(:too_few_earlier(named, _, possible)) => named != lounger or possible == most
     else => true
   }
+
+  spec outlook = Outlook.on(puzzle, notes)
+  if every waves in outlook.possible { waves.size > 0 } {
+    prove every other in neighbors {
+      counts_as_earlier(outlook, other, lounger) != can_be_earlier(puzzle, notes, lounger, other)
+        and counts_as_earlier(outlook, lounger, other)
+          != can_be_earlier(puzzle, notes, other, lounger)
+    } by {
+      no_order_is_missed(puzzle, notes, other, lounger)
+      no_order_is_missed(puzzle, notes, lounger, other)
+    }
+  }
+}
+
+proof fn no_order_is_missed(puzzle: Puzzle, notes: Notes, a: Int, b: Int) {
+  require every cross in notes.crosses { 0 <= cross.lounger < puzzle.size() }
+
+  spec outlook = Outlook.on(puzzle, notes)
+
+  require 0 <= a < puzzle.size(),
+    0 <= b < puzzle.size(),
+    a != b,
+    puzzle.wave_count < Size.max_items()
+  require every waves in outlook.possible { waves.size > 0 }
+
+  claim counts_as_earlier(outlook, a, b) != can_be_earlier(puzzle, notes, b, a)
+
+  // Those that `a` leads to take their last wave, and the rest their first.
+  spec choice = range_list(0, puzzle.size()).map(it => {
+    waves = outlook.possible[it]
+    if chains.leads_to(notes.arrows, a, it) { waves[waves.size - 1] } else { waves[0] }
+  })
+
+  prove chains.joins([a], notes.arrows, a, a)
+  prove every arrow in notes.arrows { arrow.fits(choice) } by {
+    chains.leads_on(notes.arrows, outlook.possible.map(it => it[0]), puzzle.wave_count, a, arrow)
+  }
+
+  prove is_candidate(choice, notes, puzzle.size(), puzzle.wave_count)
+  prove counts_as_earlier(outlook, a, b) or Arrow { earlier: b, later: a }.fits(choice)
 }
 
 spec fn is_hopeless(puzzle: Puzzle, outlook: Outlook) -> Bool {
@@ -213,13 +266,15 @@ fn broken_clue(puzzle: Puzzle, outlook: Outlook, lounger: Int) -> Trouble? {
   none
 }
 
-// Hints go by Outlook.is_before alone. They decide which clues are hidden, so following chains
+// Hints go by Outlook.is_before alone. They decide which clues are hidden, so counting more
 // there would change the puzzles.
 fn is_earlier(outlook: Outlook, a: Int, b: Int) -> Bool {
   claim result == counts_as_earlier(outlook, a, b)
   claim every waves: List<Int> {
-    if result and a != b and outlook.allows(waves) { Arrow { earlier: a, later: b }.fits(waves) }
+    if result and a != b and outlook.allows(waves) {
+      0 <= a < waves.size and 0 <= b < waves.size and waves[a] <= waves[b]
+    }
   }
 
-  outlook.is_before(a, b) or chains.shortest_chain(outlook.arrows, a, b) is not none
+  outlook.is_no_later(a, b) or chains.shortest_chain(outlook.arrows, a, b) is not none
 }

@@ -67,7 +67,7 @@ fn distance(drawn: [Arrow], from: Int, to: Int) -> Int? {
 fn insisted_on(orders: [Arrow], outlook: Outlook) -> List<Arrow> {
   orders.filter(
     it => distance(outlook.arrows, it.earlier, it.later) is not none
-      or outlook.possible[it.earlier].all(a => outlook.possible[it.later].all(b => a < b))
+      or outlook.possible[it.earlier].all(a => outlook.possible[it.later].all(b => a <= b))
   )
 }
 
