@@ -1,5 +1,5 @@
 import random
-import test_tabs
+import test_tabs { wait }
 import ./hints { choose_hint }
 import ./hotels { Hotel }
 import ./morning { Morning }
@@ -188,10 +188,29 @@ test "a step's hint goes away once a mistake has been made" with test_tabs {
 test "a hint stays up until all of its arrows have been drawn by hand" with test_tabs {
   player = open_motel()
   player.tab.click("Hint")
+  player.click("E")
+  expect player.painted_arrows(color: amber) == "FG HG"
   player.draw("FG")
   expect player.painted_arrows(color: amber) == "HG"
   player.draw("HG")
+
+  // The deck takes this long to brighten again.
+  wait(300ms)
   expect player.tab.is_visible("Hint") and player.painted_arrows() == "FG HG"
+  expect player.standing() == "Help so far: 1 hint"
+}
+
+test "a move that a hint didn't suggest puts it away, whether it's right or wrong" with test_tabs {
+  set_time_limit(120s)
+  player = open_motel()
+  for chain in ["DA", "BC", "DFG"] {
+    player.tab.click("Hint")
+    player.draw(chain)
+    expect player.tab.is_visible("Hint") and player.outlined(amber) == ""
+    player.tab.click("Clear")
+  }
+
+  expect player.standing() == "Help so far: 3 hints"
 }
 
 test "a chain that's too long stays highlighted while a hint names its arrow" with test_tabs {
