@@ -1,9 +1,11 @@
 // Plays a long session on the real page, and compares it with a plain model after every move.
 import random { Rng }
-import test_tabs { css, open_tab }
+import test_tabs { css, open_tab, role }
 import ./deck { letter }
+import ./hints { choose_hint }
 import ./morning { Morning }
 import ./notes { Arrow, Cross, Notes }
+import ./outlook { Outlook }
 import ./paint/day { tone_color }
 import ./playing { Player }
 
@@ -192,4 +194,74 @@ test "through a long session, the notes, Check, the help and the highlight follo
   }
 
   expect 5 <= highlights <= 55
+}
+
+// Draws the arrow or toggles the cross with no Escape, which would hide the hint.
+fn write_by_hand(player: Player, note: Notes) {
+  for arrow in note.arrows { player.draw(letter(arrow.earlier) + letter(arrow.later)) }
+  for crossed in note.crosses {
+    if not player.tab.is_visible(role(:region, "Lounger {letter(crossed.lounger)}")) {
+      player.click(letter(crossed.lounger))
+    }
+
+    player.tab.click("Cross out wave {crossed.wave}")
+  }
+}
+
+fn one_by_one(notes: Notes) -> List<Notes> {
+  notes.arrows.map(it => Notes { arrows: [it] }) + notes.crosses.map(it => Notes { crosses: [it] })
+}
+
+// Any arrow or cross, right or wrong, or else one that's there already.
+fn any_note(player: Player, notes: Notes, edit rng: Rng) -> Notes {
+  lounger = rng.below(player.deck.size())
+  written = one_by_one(notes)
+  match rng.below(if written.is_empty() { 2 } else { 3 }) {
+    0 => Notes {
+      arrows: [Arrow { earlier: lounger, later: any_of(player.deck.neighbors[lounger], edit rng) }],
+    }
+    1 => Notes { crosses: [Cross { lounger, wave: 1 + rng.below(player.wave_count) }] }
+    else => written[rng.below(written.size)]
+  }
+}
+
+test "through a whole game, a hint stays up just while the notes that it suggests are added" {
+  set_time_limit(300s)
+  morning = Morning(:villa, 1)
+  tab = open_tab("/")
+  tab.set_frame_rate(2)
+  tab.click("Villa 4 waves")
+  player = Player(tab, morning.puzzle.deck, 4)
+  var rng = random.new(1), hints = 0, stays = 0, right_strays = 0, wrong_strays = 0
+  while choose_hint(morning, player.saved_notes()) is some(:step(step)) {
+    tab.click("Hint")
+    hints += 1
+    var suggested = one_by_one(step.conclusion)
+    while not suggested.is_empty() {
+      before = player.saved_notes()
+      is_following = rng.chance(0.6)
+      note = if is_following {
+        suggested[rng.below(suggested.size)]
+      } else {
+        any_note(player, before, edit rng)
+      }
+
+      write_by_hand(player, note)
+      after = player.saved_notes()
+      if after == before or suggested.has(note) {
+        suggested =
+          one_by_one(step.reason.conclusion(morning.puzzle, Outlook.on(morning.puzzle, after)))
+      } else {
+        suggested.clear()
+        if mistakes(after, morning.answer) == 0 { right_strays += 1 } else { wrong_strays += 1 }
+      }
+
+      expect tab.is_visible("Do it for me") == not suggested.is_empty()
+      if not suggested.is_empty() { stays += 1 }
+      if mistakes(after, morning.answer) > 0 { tab.click("Undo") }
+    }
+  }
+
+  expect player.standing() == "Solved with {hints} hints"
+  expect stays >= 5 and right_strays >= 5 and wrong_strays >= 3
 }
