@@ -17,7 +17,7 @@ Should a result name checks apart from hints? Check uses the answer, so rule 7 d
 
 - **Drag** from an earlier lounger to a later one, and on through others, to draw arrows. Or click between two loungers to draw an arrow, turn it round or remove it. Arrows narrow the waves along their chains.
 - **Select** a lounger to cross out waves or to pick one.
-- **Hint** points out a mistake if there is one. While a chain is too long, that's a backward arrow on the highlighted chain or loop, and the one drawn last if there are several. It gets a yellow badge, and a phone scrolls to show it, with the rest of the chain if there's room. Dragging over an arrow that's already there doesn't make it newer. With no mistake, it explains one step. If that step moves a lounger's earliest or latest wave along a chain of arrivals, it follows the chain.
+- **Hint** points out a mistake if there is one. While a chain is too long, that's a backward arrow on the highlighted chain or loop, and the one drawn last if there are several. It gets a yellow badge, and a phone scrolls to show it, with the rest of the chain if there's room. Dragging over an arrow that's already there doesn't make it newer. With no mistake, it explains one step. If that step moves a lounger's earliest or latest wave along a chain of arrivals, it follows the chain. It stays up while you add notes that it suggests and nothing else, and then shows what's left. Any other change to your notes puts it away, right or wrong.
 - **Check** says how many of your notes are wrong, but not which. It counts as a hint.
 - **Clear** doesn't ask first, since Undo brings the notes back, until you reload or visit another puzzle.
 - The replay starts when you win, or from **Show the answer**.
@@ -94,6 +94,7 @@ For this limit, a puzzle is solved while its notes leave every lounger with just
 9. The number that Check has on show is exactly right for the notes that you have now.
 10. Check never shows which notes are wrong.
 11. Check never changes your notes, or what Undo and Redo would do.
+12. Whether a hint stays up never tells you if a move that it didn't suggest is right.
 
 ## What's proved
 
@@ -130,6 +131,7 @@ The files named here are in site/src.
 | Proved | Where it stops | Files |
 |-|-|-|
 | If a note is wrong, the hint is about a wrong note, and it never calls a right one wrong. Whatever it suggests, or lights as evidence, is true. | That there's always a hint when your notes are right is tested. | reasons.stet, hints.stet, advice.stet |
+| A hint only outlasts a change that adds notes that it suggests and nothing else, and what's left of it is true. The code that decides this isn't given the answer. | That it does stay while you follow it, and that the page asks this code at each move, are tested. | hints.stet |
 | While a chain is too long, the hint picks the backward arrow on it that was drawn last. | | hints.stet, notes.stet |
 | A hint marks the notes that it's about, or a wrong cross's lounger. Following it changes no other note. | This needs two loungers to have at most one arrow between them, which is tested. | hints.stet, advice.stet |
 | The loungers, waves and counts in a hint's explanation are true, and it concludes just what the hint would write. | That the hint shows its own explanation is tested. | arguments.stet, hints.stet |
@@ -142,7 +144,7 @@ The files named here are in site/src.
 |-|-|-|
 | Your notes come back whole and in order from an undamaged save. A damaged one never gives a note that you couldn't have made. | | logbook.stet |
 | Saving one puzzle's notes alters no other's. Only notes on a 101st puzzle push any out, and then just one puzzle's. Unfinished notes never go while solved ones could, and making room never takes your place at a hotel. | That the right puzzles are marked as solved, that the oldest goes, and that your place is kept at other times, are tested. | logbook.stet |
-| A result tells of exactly the help that was recorded before the first win: the answer if it was seen, and otherwise the number of hints. A win from before the casebook is never unaided. | That the page records each hint, check, answer and win is tested, so rule 7 is only proved in part. A hint that stays up also shows that your later moves are right, and that help isn't recorded (see REVIEWS.md). | casebook.stet |
+| A result tells of exactly the help that was recorded before the first win: the answer if it was seen, and otherwise the number of hints. A win from before the casebook is never unaided. | That the page records each hint, check, answer and win is tested, so rule 7 is only proved in part. | casebook.stet |
 | Recording help or a win never changes or removes a result, and touches no other morning. | That results last in the browser's storage is tested, so rule 8 is only proved in part. | casebook.stet |
 | A morning is begun exactly when it has notes or help and no result. Only begun lists just those, once each and lowest first. Next morning finds the nearest later one at the hotel with no result. | The totals are tested. | casebook.stet |
 | The casebook's pages are mornings 1–30, 31–60 and so on, or thirty begun ones at a time, and the right page is found for a morning. Go to morning gives no number outside 1 to 1,000,000. | Which text it accepts, and that it gives the number that you typed, are tested. | pages.stet |
@@ -162,6 +164,7 @@ Only the order is proved. It's tested that these steps do their jobs, for the pr
 - Each deck yields puzzles, and hints lead to the answer from any notes.
 - After every event in a page test, the hint on show was made for the present notes, and those notes are saved, along with whether they solve the puzzle. Check's message is about the notes on show, and is only up while Check can be used. Every saved win has a result, and until there's a result, a hint, a check or an answer is only on show if the casebook has help of that kind. These are the eight `tested claim`s in game.stet.
 - Two long sessions of drags, picks, hints and Undo are compared with a plain model after every move, and so is what Check then says.
+- Through a whole game of random moves, a hint stays up just while it's being followed.
 - Check adds nothing to the page but its message and the count of help, and leaves the notes, Undo and Redo alone. Page tests also cover when its message goes, its key, two tabs and a screen 320 wide. The message is in a status region, but no real screen reader has been tried.
 - Help, results and totals are compared with a plain model. Page tests cover old saves, dropped notes, two tabs, the casebook's controls and keys, and 10,000 results.
 - On every deck, a clue's warning is compared with a plain model, for its count and for the arrows that it lights.

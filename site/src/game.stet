@@ -82,8 +82,12 @@ tested claim @verdict is not none or @checked is none or @help.hints > 0
 tested claim @verdict is not none or replay.time is none or @help.has_seen_answer
 
 fn fresh_hint() -> Hint? {
-  if @hint is some(:step(step)) { return rest_of(step, @morning, @written) }
-  choose_hint(@morning, @written)
+  chosen = choose_hint(@morning, @written)
+  if chosen is some(:step(_)) and @hint is some(:step(step)) {
+    return rest_of(step, @puzzle, @written, @written)
+  }
+
+  chosen
 }
 
 // A hint gives way as soon as a drag has drawn something, since that may be trouble of its own.
@@ -274,14 +278,14 @@ pub fn redo() {
 fn write(make_change: fn(edit Notes)) {
   read_saved()
   was_solved = @is_solved
-  var changed = copy @written
-  make_change(edit changed)
-  if changed != @written { @history.record(replace(edit @written, changed)) }
+  before = copy @written
+  make_change(edit @written)
+  if @written != before { @history.record(before) }
   is_win = @is_solved and not was_solved
   if is_win { enter([@case], :win) }
   shown = @hint.take()
   after_change()
-  if shown is some(:step(step)) { @hint = rest_of(step, @morning, @written) }
+  if shown is some(:step(step)) { @hint = rest_of(step, @puzzle, before, @written) }
   if is_win { celebrate() }
 }
 

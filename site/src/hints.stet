@@ -4,7 +4,7 @@ import ./chains { arrows_to_blame, is_schedule, too_long_chain }
 import ./morning { Morning }
 import ./notes { Arrow, Cross, Notes }
 import ./outlook { Outlook }
-import ./puzzle { Puzzle }
+import ./puzzle { Puzzle, is_answer }
 import ./solver { Step, next_step }
 
 pub type Hint = wrong_arrow(Arrow) | wrong_cross(Cross) | step(Step)
@@ -64,17 +64,36 @@ fn suspect_arrows(puzzle: Puzzle, notes: Notes) -> List<Arrow> {
   arrows_to_blame(chain)
 }
 
-// What's left of a step that the player has begun to follow by hand, unless they've gone wrong.
-pub fn rest_of(step: Step, morning: Morning, notes: Notes) -> Hint? {
-  claim result is none or (result is some(:step(rest)) and rest.conclusion.fit(morning.answer))
-  claim if result is some(:step(rest)) {
-    notes.fit(morning.answer)
-      and rest.reason == step.reason
-      and rest.is_drawn_from(morning.puzzle, Outlook.on(morning.puzzle, notes))
+// What's left of a step once the notes have changed, if the player has only followed it by hand.
+// This isn't given the answer, so a hint that stays or goes can't tell whether a move was right.
+pub fn rest_of(step: Step, puzzle: Puzzle, before: Notes, after: Notes) -> Hint? {
+  // If the hint stays, each note that differs is one that it suggested, and has been added.
+  claim result is none or every arrow: Arrow {
+    after.arrows.has(arrow) == before.arrows.has(arrow)
+      or (after.arrows.has(arrow) and step.conclusion.arrows.has(arrow))
   }
 
-  if choose_hint(morning, notes) is not some(:step(_)) { return none }
-  conclusion = step.reason.conclusion(morning.puzzle, Outlook.on(morning.puzzle, notes))
+  claim result is none or every cross: Cross {
+    after.crosses.has(cross) == before.crosses.has(cross)
+      or (after.crosses.has(cross) and step.conclusion.crosses.has(cross))
+  }
+
+  // What's left of a true step is true, and so are the notes.
+  claim result is none
+    or (result is some(:step(rest)) and every waves: List<Int> {
+      if is_answer(puzzle, waves) and before.fit(waves) and step.conclusion.fit(waves) {
+        after.fit(waves) and rest.conclusion.fit(waves)
+      }
+    })
+
+  claim if result is some(:step(rest)) {
+    rest.reason == step.reason and rest.is_drawn_from(puzzle, Outlook.on(puzzle, after))
+  }
+
+  var followed = copy before
+  followed.add(step.conclusion)
+  if not after.includes(before) or not followed.includes(after) { return none }
+  conclusion = step.reason.conclusion(puzzle, Outlook.on(puzzle, after))
   if conclusion.is_empty() { none } else { :step(Step { reason: step.reason, conclusion }) }
 }
 

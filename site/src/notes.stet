@@ -32,6 +32,10 @@ pub fn Notes.has_cross(self, lounger: Int, wave: Int) -> Bool {
   @crosses.has(Cross { lounger, wave })
 }
 
+pub fn Notes.includes(self, other: Notes) -> Bool {
+  other.arrows.all(it => @arrows.has(it)) and other.crosses.all(it => @crosses.has(it))
+}
+
 pub fn Notes.add(edit self, more: Notes) {
   @arrows.extend(more.arrows)
   @crosses.extend(more.crosses)
