@@ -1,0 +1,55 @@
+// Where the desk's buttons are, on screens of many sizes.
+import test_tabs { css }
+import ./playing { Player, open_touch_screen }
+
+with test_tabs
+
+fn is_on_screen(player: Player, target: Str, width: Int, height: Int) -> Bool {
+  box = player.tab.bounding_box(target)
+  0.0 <= box.x <= F64(width) - box.width and 0.0 <= box.y <= F64(height) + 0.5 - box.height
+}
+
+// On a narrow screen, this scrolls the page to bring the lounger out from behind the desk.
+fn bring_out(player: Player, lounger: Str) {
+  y = player.tab.bounding_box(css("canvas")).y + player.pixel(lounger).y
+  player.tab.point_at(css(".page"), 4.0, 4.0 - player.tab.bounding_box(css(".page")).y)
+  player.tab.scroll_by(css(".page"), 0.0, y - 70.0)
+}
+
+// Scrolls the desk a little at a time, until the control is wholly above Hint and Check.
+fn scroll_to(player: Player, control: Str) {
+  for _ in 0..20 {
+    box = player.tab.bounding_box(control)
+    if box.y + box.height <= player.tab.bounding_box(css(".pinned")).y { return }
+    player.tab.scroll_by("Hint", 0.0, 20.0)
+  }
+
+  panic("scrolling doesn't reach {control}")
+}
+
+test "on a phone held sideways, Hint, Check and its message are in view, and the rest scrolls" {
+  set_time_limit(120s)
+  (width, height) = each((844, 390), (932, 430), (740, 360), (667, 375))
+  player = open_touch_screen(width, height)
+  bring_out(player, "A")
+  player.draw("AB")
+  for control in ["Hint", "Check"] { expect is_on_screen(player, control, width, height) }
+
+  player.tap_at(player.middle("Check"))
+  expect player.checked() == "Nothing wrong so far."
+  expect is_on_screen(player, css(".checked"), width, height)
+  for key in ["n", "n"] { player.tab.press(key) }
+
+  for control in ["Came in wave 3", "Cross out wave 3", "B ? C"] {
+    scroll_to(player, control)
+    player.tap_at(player.middle(control))
+  }
+
+  expect player.saved_notes().arrows.size == 2 and player.saved_notes().crosses.size == 3
+  for control in ["Undo", "Clear"] {
+    player.tab.scroll_by("Hint", 0.0, 1000.0)
+    player.tap_at(player.middle(control))
+  }
+
+  expect player.saved_notes().is_empty()
+}
