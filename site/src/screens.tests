@@ -53,3 +53,40 @@ test "on a phone held sideways, Hint, Check and its message are in view, and the
 
   expect player.saved_notes().is_empty()
 }
+
+// Phones both ways up, with and without the browser's bars, either side of the width at which the
+// layout changes, and larger screens.
+const sizes: List<(Int, Int)> = [
+  (320, 480), (320, 568), (360, 560), (375, 553), (390, 844), (480, 320), (568, 320), (667, 375),
+  (760, 300), (761, 300), (800, 280), (844, 390), (932, 430), (768, 1024), (1024, 600), (1280, 800),
+]
+
+// Each of these goes on from the last. Between them, they leave the desk with a hint, a warning,
+// Check's message or none, both with and without a lounger's controls.
+const keystrokes: List<Text> = [
+  "escape", "h", "n", "escape n x 3", "c", "1", "c", "h", "escape", "c", "ctrl+z", "c", "ctrl+z",
+]
+
+// Looks at the desk in each of those states, scrolled to each end.
+fn in_every_state(player: Player, look: fn()) {
+  for keys in keystrokes {
+    for key in keys.words() { player.tab.press(key) }
+
+    look()
+    for distance in [2000.0, -2000.0] {
+      player.tab.scroll_by(css(".helping"), 0.0, distance)
+      look()
+    }
+  }
+}
+
+test "on any screen, Hint, Check and its message are in view, whatever else is on the desk" {
+  set_time_limit(120s)
+  (width, height) = sizes[each(0..sizes.size)]
+  player = open_touch_screen(width, height)
+  in_every_state(player, () => {
+    for part in [".helping", ".checked p"].filter(it => player.tab.count(css(it)) > 0) {
+      expect is_on_screen(player, css(part), width, height)
+    }
+  })
+}
