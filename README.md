@@ -37,7 +37,7 @@ Two quick clicks or taps on the deck are two moves. But if one closes a dialog, 
 - The message goes as soon as your notes change, in this tab or another. The arrows of a drag count from when they show, before you let go. It also goes on Escape, a hint, the replay, another puzzle or a reload.
 - It stays when you select a lounger, make a move that changes nothing, or close a dialog, even by Escape.
 - Check can't be used with no notes, while a hint is up, while the deck is solved, or in the replay.
-- When the desk is too full for the screen, Hint, Check and the message stay in view as the rest scrolls.
+- When the desk is too full for the screen, however a phone is held, Hint, Check and the message stay in view as the rest scrolls.
 
 ### Help and results
 

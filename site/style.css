@@ -69,10 +69,11 @@
 .board canvas.pointing { cursor: pointer }
 
 .desk {
+  --desk-gap: 1rem;
   display: flex;
   flex-direction: column;
-  gap: 1rem;
-  padding: 1rem 1.25rem;
+  gap: var(--desk-gap);
+  padding: var(--desk-gap) 1.25rem;
   overflow-y: auto;
   border-left: 1px solid #ead6bd;
 }
@@ -102,20 +103,24 @@
   align-items: center;
   gap: 0.35rem;
   height: 1.25rem;
-  margin-top: -1rem;
+  margin-top: calc(-1 * var(--desk-gap));
   font-size: 0.88rem;
   color: #7a4b00;
 }
 
 .desk .standing.solved { font-weight: 700; color: #0a6673 }
-.tally { margin-top: -0.75rem }
+.tally { margin-top: calc(0.25rem - var(--desk-gap)) }
 .buttons { display: flex; gap: 0.4rem }
 .buttons > * { flex: 1; white-space: nowrap }
-.counter { display: flex; flex: 1; flex-direction: column; gap: 1rem }
 .tools { display: grid; gap: 0.4rem; margin-top: auto }
 
+/* A sticky element can't leave its parent's box, and on a short screen this one's would be too low. */
+.counter { display: contents }
+.attendant { margin-bottom: auto }
+.counter > :not(.attendant, :last-child) { margin-bottom: calc(0.4rem - var(--desk-gap)) }
+
 /* When the desk is too full for the screen, Check and its message stay in view as the rest scrolls. */
-.pinned { position: sticky; bottom: -0.5rem; background: var(--paper) }
+.pinned { position: sticky; bottom: calc(-1 * var(--desk-gap)); background: var(--paper) }
 .inspector button { scroll-margin-bottom: 6rem }
 
 /* The columns stay put as the words change, so Check never moves under a finger that's on Hint. */
@@ -317,6 +322,15 @@
   border-radius: 1rem;
 }
 
+/* A phone has little room, whichever way it's held. */
+@media (max-width: 760px), (max-height: 500px) {
+  .desk { --desk-gap: 0.4rem }
+  .desk h2 { font-size: 1.1rem }
+  .attendant { padding: 0.5rem 0.7rem; font-size: 0.85rem; line-height: 1.3 }
+  .attendant p { margin-top: 0.2rem }
+  .inspector { gap: 0.25rem; padding: 0.4rem 0.5rem }
+}
+
 @media (max-width: 760px) {
   .page { height: auto; min-height: 100dvh }
   .masthead { flex-wrap: wrap; padding: 0.4rem 0.75rem; gap: 0.2rem }
@@ -331,7 +345,6 @@
 
   .desk { display: contents }
   .desk > * { margin: 0.4rem 0.75rem }
-  .desk h2 { font-size: 1.1rem }
   .desk > .calendar { order: -1; margin-block: 0 }
 
   /* This keeps its room while it's empty, so a hint or a win doesn't shift the deck. */
@@ -343,10 +356,12 @@
   .desk > .counter {
     position: fixed;
     inset: auto 0 0;
-    gap: 0.4rem;
+    display: flex;
+    flex-direction: column;
+    gap: var(--desk-gap);
     max-height: 60dvh;
     margin: 0;
-    padding: 0.5rem;
+    padding: var(--desk-gap) 0.5rem;
     overflow-y: auto;
     background: var(--paper);
     box-shadow: 0 -4px 14px rgb(60 30 20 / 0.18);
@@ -373,10 +388,7 @@
   .morning strong.long { font: 700 0.72rem/1.65 Arial, sans-serif }
   .morning svg { width: 0.95rem; height: 0.95rem }
 
-  .attendant { padding: 0.5rem 0.7rem; font-size: 0.85rem; line-height: 1.3 }
-  .attendant p { margin-top: 0.2rem }
   .attendant.idle { display: none }
-  .inspector { gap: 0.25rem; padding: 0.4rem 0.5rem }
   .links { display: flex }
   .links button { flex: 1; padding-inline: 0 }
   .report { padding: 0.6rem 0.8rem; font-size: 0.85rem }

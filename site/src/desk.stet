@@ -105,24 +105,22 @@ view Briefing() {
 }
 
 view Tools() {
-  <div class="tools">
-    if game.selected is some(lounger) { <Inspector lounger={lounger}/> }
-    if game.is_solved {
-      <SolvedButtons/>
-    } else {
-      <div class="pinned"><CheckMessage/><HelpButtons/></div>
-    }
-    <div class="buttons">
-      <button disabled={not game.can_undo} on.click={game.undo()}>
-        <Icon name={icons.undo_2}/>"Undo"
-      </button>
-      <button disabled={not game.can_redo} on.click={game.redo()}>
-        <Icon name={icons.redo_2}/>"Redo"
-      </button>
-      <button disabled={game.notes.is_empty()} on.click={game.clear()}>
-        <Icon name={icons.eraser}/>"Clear"
-      </button>
-    </div>
+  if game.selected is some(lounger) { <Inspector lounger={lounger}/> }
+  if game.is_solved {
+    <SolvedButtons/>
+  } else {
+    <div class="pinned"><CheckMessage/><HelpButtons/></div>
+  }
+  <div class="buttons">
+    <button disabled={not game.can_undo} on.click={game.undo()}>
+      <Icon name={icons.undo_2}/>"Undo"
+    </button>
+    <button disabled={not game.can_redo} on.click={game.redo()}>
+      <Icon name={icons.redo_2}/>"Redo"
+    </button>
+    <button disabled={game.notes.is_empty()} on.click={game.clear()}>
+      <Icon name={icons.eraser}/>"Clear"
+    </button>
   </div>
 }
 
