@@ -1,5 +1,5 @@
 // Where the desk's buttons are, on screens of many sizes.
-import test_tabs { css }
+import test_tabs { css, wait }
 import ./playing { Player, open_touch_screen }
 
 with test_tabs
@@ -89,4 +89,29 @@ test "on any screen, Hint, Check and its message are in view, whatever else is o
       expect is_on_screen(player, css(part), width, height)
     }
   })
+}
+
+test "on a short phone, two taps on Undo's spot undo twice, and two on Redo's redo twice" {
+  set_time_limit(120s)
+  (width, height) = each((375, 553), (360, 560), (320, 568))
+  player = open_touch_screen(width, height)
+  bring_out(player, "A")
+  for (lounger, waves) in [("A", "2"), ("B", "2 3")] {
+    player.click(lounger)
+    for wave in waves.words() {
+      wait(1s)
+      player.tab.tap("Came in wave {wave}")
+    }
+  }
+
+  for (control, waves) in [("Undo", "2 123"), ("Redo", "2 3")] {
+    spot = player.middle(control)
+    for _ in 0..2 {
+      player.tap_at(spot)
+      wait(1s)
+    }
+
+    expect player.standing() == ""
+    expect player.painted_waves() == "{waves} 123 123 123 123 123 123 123"
+  }
 }
