@@ -1,5 +1,5 @@
 // Where the desk's buttons are, on screens of many sizes.
-import test_tabs { css, wait }
+import test_tabs { BoundingBox, css, wait }
 import ./playing { Player, open_touch_screen }
 
 with test_tabs
@@ -113,5 +113,43 @@ test "on a short phone, two taps on Undo's spot undo twice, and two on Redo's re
 
     expect player.standing() == ""
     expect player.painted_waves() == "{waves} 123 123 123 123 123 123 123"
+  }
+}
+
+fn are_level(boxes: [BoundingBox], others: [BoundingBox]) -> Bool {
+  boxes.size == others.size
+    and boxes.all(
+      box => others.any(
+        it => it.x == box.x and it.width == box.width and (it.y - box.y).abs() < 1.0
+      )
+    )
+}
+
+test "on any screen, no button from Hint to Clear moves, whatever comes or goes on the desk" {
+  set_time_limit(120s)
+  (width, height) = sizes[each(0..sizes.size)]
+  player = open_touch_screen(width, height)
+  buttons = css(".counter .buttons button")
+  first = player.tab.bounding_boxes(buttons)
+  in_every_state(player, () => expect are_level(player.tab.bounding_boxes(buttons), first))
+  for control in ["Undo", "Redo", "Clear"] { expect is_on_screen(player, control, width, height) }
+
+  player.pick_all("2 3 1 1 2 2 3 1 3")
+  expect player.tab.is_visible("Case closed!")
+  expect are_level(player.tab.bounding_boxes(buttons)[2..], first[3..])
+}
+
+test "where there's room, a lounger's controls stay put as they bring a warning or end a check" {
+  set_time_limit(120s)
+  (width, height) = each((360, 740), (390, 844), (1280, 800))
+  player = open_touch_screen(width, height)
+  for key in "n x 3 c".words() { player.tab.press(key) }
+
+  expect player.checked() == "Nothing wrong so far."
+  first = player.tab.bounding_boxes(css(".inspector button"))
+  for (control, warnings) in [("Cross out wave 2", 1), ("Cross out wave 2", 0)] {
+    player.tab.tap(control)
+    expect player.checked() == "" and player.tab.count(css(".attendant.alarm")) == warnings
+    expect are_level(player.tab.bounding_boxes(css(".inspector button")), first)
   }
 }
