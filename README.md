@@ -25,6 +25,10 @@ Should a result name checks apart from hints? Check uses the answer, so rule 7 d
 
 Four hotels have from 3 to 6 waves, and a puzzle for each numbered morning. Answers may repeat from one morning to another.
 
+### The desk's buttons
+
+When the desk is too full for the screen, however a phone is held, Hint, Check and its message stay in view as the rest scrolls, and so do Undo, Redo and Clear. None of those buttons moves when a warning, a hint or the message comes or goes. If the message goes while a lounger is selected, its room is kept until the selection changes, so that the lounger's controls don't drop. A screen up to 500 pixels high has no room for that.
+
 ### Double clicks and taps
 
 Two quick clicks or taps on the deck are two moves. But if one closes a dialog, then **a press in the next half second, within 40 pixels of it, is ignored.** The same goes for a tap that brings the desk up over the deck at that spot, or takes it away. With a mouse, a slower second click is ignored too, if the browser calls it a double click.
@@ -37,7 +41,6 @@ Two quick clicks or taps on the deck are two moves. But if one closes a dialog, 
 - The message goes as soon as your notes change, in this tab or another. The arrows of a drag count from when they show, before you let go. It also goes on Escape, a hint, the replay, another puzzle or a reload.
 - It stays when you select a lounger, make a move that changes nothing, or close a dialog, even by Escape.
 - Check can't be used with no notes, while a hint is up, while the deck is solved, or in the replay.
-- When the desk is too full for the screen, however a phone is held, Hint, Check and the message stay in view as the rest scrolls.
 
 ### Help and results
 
@@ -171,6 +174,7 @@ Only the order is proved. It's tested that these steps do their jobs, for the pr
 - The words of hints and warnings, and the guests' routes.
 - The controls: dragging, touch, keys and holding them, X's wait, the replay's slider, Undo, saving, two tabs at once, a tab that slept through another's save, and a phone's layout.
 - That the second half of a double click or tap does nothing to what the first half put in its place, all over each dialog and on each lounger of a phone. A mouse's slower double click has only been tried by hand.
+- On 16 sizes of screen, Hint, Check and its message are in view, and the buttons from Hint to Clear keep their places. No real phone has been tried.
 - What the page shows, including the highlight of rule 3, the badge on a hint's arrow and the replay's guests. Tests read arrows, outlines and waves back from the canvas's pixels, along with the loungers' letters and the numbers on clues, chips, towels and a chain's labels. They know the shapes of Arial or Liberation Sans, so they need the page's font to be one of those. The word "wave" itself has only been checked by eye.
 
 ## The code

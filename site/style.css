@@ -117,11 +117,18 @@
 /* A sticky element can't leave its parent's box, and on a short screen this one's would be too low. */
 .counter { display: contents }
 .attendant { margin-bottom: auto }
-.counter > :not(.attendant, :last-child) { margin-bottom: calc(0.4rem - var(--desk-gap)) }
 
-/* When the desk is too full for the screen, Check and its message stay in view as the rest scrolls. */
-.pinned { position: sticky; bottom: calc(-1 * var(--desk-gap)); background: var(--paper) }
-.inspector button { scroll-margin-bottom: 6rem }
+/* These buttons are at the foot of the screen however full the desk is, and the rest scrolls. */
+.pinned {
+  position: sticky;
+  bottom: calc(-1 * var(--desk-gap));
+  margin-block: calc(-1 * var(--desk-gap));
+  padding-bottom: var(--desk-gap);
+  background: var(--paper);
+}
+
+.pinned .buttons { margin-top: 0.4rem }
+.inspector button { scroll-margin-bottom: 10rem }
 
 /* The columns stay put as the words change, so Check never moves under a finger that's on Hint. */
 .helping { display: grid; grid-template-columns: 8fr 5fr 10fr }
@@ -132,10 +139,17 @@
   .helping svg { display: none }
 }
 
+.checked { display: flow-root }
+
+@media (min-height: 501px) {
+  .checked.kept { min-height: 2.6rem }
+}
+
 .desk .checked p {
-  margin-bottom: 0.4rem;
+  margin-top: 0.4rem;
   padding: 0.35rem 0.7rem;
   font-weight: 700;
+  line-height: 1.5rem;
   text-align: center;
   background: #d5ecf0;
   border-radius: 10px;
@@ -395,4 +409,19 @@
   .report h2 { float: left }
   .report .clock { font-size: 1.1rem; text-align: right }
   .report ol { grid-template-columns: 1fr 1fr; gap: 0.3rem }
+}
+
+/* Here the desk is too low for two rows of buttons, and wide enough for one. */
+@media (min-width: 560px) and (max-width: 760px) and (max-height: 500px) {
+  .pinned { display: grid; grid-template-columns: repeat(2, minmax(0, 1fr)); column-gap: 0.4rem }
+  .checked { grid-column: 1 / -1 }
+  .pinned button { padding-inline: 0.2rem; font-size: 0.9rem }
+  .pinned svg { display: none }
+  .inspector button { scroll-margin-bottom: 6rem }
+}
+
+/* Here the buttons leave little room above them, and the attendant's words have it first. */
+@media (min-width: 761px) and (max-height: 500px) {
+  .tally, .inspector, .pinned { order: 1 }
+  .tally { margin-top: 0 }
 }

@@ -106,26 +106,36 @@ view Briefing() {
 
 view Tools() {
   if game.selected is some(lounger) { <Inspector lounger={lounger}/> }
-  if game.is_solved {
-    <SolvedButtons/>
-  } else {
-    <div class="pinned"><CheckMessage/><HelpButtons/></div>
-  }
-  <div class="buttons">
-    <button disabled={not game.can_undo} on.click={game.undo()}>
-      <Icon name={icons.undo_2}/>"Undo"
-    </button>
-    <button disabled={not game.can_redo} on.click={game.redo()}>
-      <Icon name={icons.redo_2}/>"Redo"
-    </button>
-    <button disabled={game.notes.is_empty()} on.click={game.clear()}>
-      <Icon name={icons.eraser}/>"Clear"
-    </button>
+  <div class="pinned">
+    <CheckMessage/>
+    if game.is_solved { <SolvedButtons/> } else { <HelpButtons/> }
+    <div class="buttons">
+      <button disabled={not game.can_undo} on.click={game.undo()}>
+        <Icon name={icons.undo_2}/>"Undo"
+      </button>
+      <button disabled={not game.can_redo} on.click={game.redo()}>
+        <Icon name={icons.redo_2}/>"Redo"
+      </button>
+      <button disabled={game.notes.is_empty()} on.click={game.clear()}>
+        <Icon name={icons.eraser}/>"Clear"
+      </button>
+    </div>
   </div>
 }
 
 view CheckMessage() {
-  <div class="checked" role="status">
+  var keeps_room = false
+
+  // A lounger's controls stand on the message, and would drop from under the finger that ends it.
+  task keep_room_for_selection {
+    restart on game.selected
+
+    @keeps_room = false
+    await until game.selected is not none and game.wrong_count is not none
+    @keeps_room = true
+  }
+
+  <div class="checked" class.kept={@keeps_room} role="status">
     if game.wrong_count is some(count) {
       // A new key has a screen reader say it again.
       <p key={game.check_repeats}>{words.wrong_notes(count)}</p>

@@ -1,5 +1,6 @@
 // Where the desk's buttons are, on screens of many sizes.
 import test_tabs { BoundingBox, css, wait }
+import ./deck { letter }
 import ./playing { Player, open_touch_screen }
 
 with test_tabs
@@ -104,7 +105,7 @@ test "on a short phone, two taps on Undo's spot undo twice, and two on Redo's re
     }
   }
 
-  for (control, waves) in [("Undo", "2 123"), ("Redo", "2 3")] {
+  for (control, crossed, left) in [("Undo", "A1 A3", "1, 2 or 3"), ("Redo", "A1 A3 B1 B2", "3")] {
     spot = player.middle(control)
     for _ in 0..2 {
       player.tap_at(spot)
@@ -112,7 +113,9 @@ test "on a short phone, two taps on Undo's spot undo twice, and two on Redo's re
     }
 
     expect player.standing() == ""
-    expect player.painted_waves() == "{waves} 123 123 123 123 123 123 123"
+    expect player.saved_notes().crosses.map(it => "{letter(it.lounger)}{it.wave}").join(" ")
+      == crossed
+    expect player.tab.texts(css(".inspector p")) == ["Lounger B · wave {left}"]
   }
 }
 
