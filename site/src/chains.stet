@@ -92,10 +92,6 @@ pub proof fn leads_on(arrows: [Arrow], waves: [Int], wave_count: Int, first: Int
     if joins(chain, arrows, first, arrow.earlier) {
       chain.size <= wave_count and joins(chain + [arrow.later], arrows, first, arrow.later)
     }
-  } by {
-    if chain.size > 1 {
-      chain_climbs(chain, arrows, waves, wave_count, chain.size - 1)
-    }
   }
 }
 

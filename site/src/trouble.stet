@@ -196,11 +196,14 @@ pub proof fn clues_are_counted_right(puzzle: Puzzle, notes: Notes, lounger: Int,
           != can_be_earlier(puzzle, notes, other, lounger)
     } by {
       no_order_is_missed(puzzle, notes, other, lounger)
+
+      // The same holds the other way round.
       no_order_is_missed(puzzle, notes, lounger, other)
     }
   }
 }
 
+// The warnings have `a` before `b` exactly when the notes leave no way for `b` to be first.
 proof fn no_order_is_missed(puzzle: Puzzle, notes: Notes, a: Int, b: Int) {
   require every cross in notes.crosses { 0 <= cross.lounger < puzzle.size() }
 
