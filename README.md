@@ -9,10 +9,6 @@ It's written in Stet, whose pages are experimental. It has only been tried in Ch
     stet test           # runs the tests, some of them in Chromium
     stet release        # writes the site to site/dist
 
-## An open question
-
-Should a result name checks apart from hints? Check uses the answer, so rule 7 doesn't let it be free, and for now each check counts as a hint. A result such as "Solved with 2 checks" would have to be saved apart from the casebook. Otherwise a tab that's still on the version before Check couldn't read the casebook, and would save over it, against rule 8. Checks that have already been counted as hints would stay so.
-
 ## Playing
 
 - **Drag** from an earlier lounger to a later one, and on through others, to draw arrows. Or click between two loungers to draw an arrow, turn it round or remove it. Arrows narrow the waves along their chains.
@@ -84,6 +80,14 @@ For this limit, a puzzle is solved while its notes leave every lounger with just
 - X waits for your next key, however long that takes, and says so by the Cross out buttons. A wave's digit crosses that wave out, or restores it. Any other key ends the wait and does its usual job, even in a dialog or the replay, except that a second X keeps waiting, and so does a modifier by itself, such as Shift. Changing the selection or the puzzle ends the wait too. With no lounger selected, X does nothing.
 - On the replay's slider, each arrow key moves the replay by half a second, stops at either end, and pauses it. Home and End reach the two ends.
 
+### Other limits
+
+- If the saved casebook is damaged, the page starts a new one without saying so. Its help and results are lost, though a win that's still in your notes becomes plain "Solved". The old text is put aside as `casebook.unread`, which nothing reads.
+- H in the middle of a drag counts a hint, even if letting go puts it away before it's been shown.
+- The desk doesn't scroll to a hint's words. On a phone held sideways, they're out of sight if you've scrolled past them, or if the screen is very low.
+- H, X and the other letters don't work on a keyboard with another alphabet, such as Russian, so X and then a digit is a pick there. Ctrl+Z does work.
+- When the desk is too full for the screen, a warning or a hint that comes or goes can shift a lounger's controls, since its words have the room first. The second half of a double tap is then ignored, but a later tap goes to the control that's there by then. Rule 13 doesn't cover that.
+
 ## The rules
 
 1. Adjacent loungers never share a wave. Rows are staggered, so a lounger has up to six neighbors.
@@ -98,6 +102,7 @@ For this limit, a puzzle is solved while its notes leave every lounger with just
 10. Check never shows which notes are wrong.
 11. Check never changes your notes, or what Undo and Redo would do.
 12. Whether a hint stays up never tells you if a move that it didn't suggest is right.
+13. Your notes change, and help is counted, only by a control that you aimed at.
 
 ## What's proved
 
