@@ -5,7 +5,7 @@ import ./hotels { Hotel }
 import ./morning { Morning }
 import ./notes { Cross }
 import ./paint/day { tone_color }
-import ./playing { open_motel }
+import ./playing { open_game }
 import ./samples { arrows, diamond }
 
 const amber = tone_color(:hint)
@@ -134,7 +134,7 @@ test "in any tangle, a hint keeps the highlight and removes its latest backward 
 }
 
 test "a hint is shown on the deck, and changes nothing until it's followed" with test_tabs {
-  player = open_motel()
+  player = open_game()
   player.tab.click("Hint")
   expect player.hears()
     .starts_with("G found 2 towels, which can only have been on F and H. So it came after F and H.")
@@ -147,7 +147,7 @@ test "a hint is shown on the deck, and changes nothing until it's followed" with
 }
 
 test "the chain that a hint follows is lit, while the other arrows are dimmed" with test_tabs {
-  player = open_motel()
+  player = open_game()
   player.draw("DF HE")
   player.tab.click("Hint")
   expect player.hears()
@@ -157,7 +157,7 @@ test "the chain that a hint follows is lit, while the other arrows are dimmed" w
 }
 
 test "a hint points out a mistake, and is dropped when the notes change" with test_tabs {
-  player = open_motel()
+  player = open_game()
   player.draw("BC")
   player.tab.click("Hint")
   expect player.hears() == "B didn't come before C."
@@ -167,7 +167,7 @@ test "a hint points out a mistake, and is dropped when the notes change" with te
 
 test "a hint points out a wrong cross, and following it brings back that wave alone"
     with test_tabs {
-  player = open_motel()
+  player = open_game()
   player.click("B")
   player.tab.click("Cross out wave 3")
   player.tab.click("Cross out wave 1")
@@ -179,14 +179,14 @@ test "a hint points out a wrong cross, and following it brings back that wave al
 }
 
 test "a step's hint goes away once a mistake has been made" with test_tabs {
-  player = open_motel()
+  player = open_game()
   player.tab.click("Hint")
   player.draw("BC")
   expect player.tab.is_visible("Hint") and player.outlined(amber) == ""
 }
 
 test "a hint stays up until all of its arrows have been drawn by hand" with test_tabs {
-  player = open_motel()
+  player = open_game()
   player.tab.click("Hint")
   player.click("E")
   expect player.painted_arrows(color: amber) == "FG HG"
@@ -202,7 +202,7 @@ test "a hint stays up until all of its arrows have been drawn by hand" with test
 
 test "a move that a hint didn't suggest puts it away, whether it's right or wrong" with test_tabs {
   set_time_limit(120s)
-  player = open_motel()
+  player = open_game()
   for chain in ["DA", "BC", "DFG"] {
     player.tab.click("Hint")
     player.draw(chain)
@@ -215,7 +215,7 @@ test "a move that a hint didn't suggest puts it away, whether it's right or wron
 
 test "a chain that's too long stays highlighted while a hint names its arrow" with test_tabs {
   set_time_limit(120s)
-  player = open_motel()
+  player = open_game()
   player.draw("DABC EH")
   before = player.tab.screen()
   player.tab.click("Hint")
@@ -230,7 +230,7 @@ test "a chain that's too long stays highlighted while a hint names its arrow" wi
 
 test "following a hint on a chain removes that arrow alone" with test_tabs {
   set_time_limit(120s)
-  player = open_motel()
+  player = open_game()
   player.draw("DABC EH")
   player.tab.click("Hint")
   player.tab.click("Do it for me")
@@ -247,7 +247,7 @@ test "following a hint on a chain removes that arrow alone" with test_tabs {
 
 test "a loop stays highlighted while a hint names its arrow" with test_tabs {
   set_time_limit(120s)
-  player = open_motel()
+  player = open_game()
   player.draw("EIHE BA")
   player.tab.press("h")
   expect player.highlight() == "EHI /  / EI HE IH"
@@ -256,7 +256,7 @@ test "a loop stays highlighted while a hint names its arrow" with test_tabs {
 
 test "of a chain's backward arrows, a hint names the one that was drawn last" with test_tabs {
   set_time_limit(120s)
-  player = open_motel()
+  player = open_game()
   for (chains, hint) in [
     ("BADF", "A didn't come before D."),
     ("ADF BA", "B didn't come before A."),
@@ -271,7 +271,7 @@ test "of a chain's backward arrows, a hint names the one that was drawn last" wi
 
 test "the chain stays highlighted through whatever is done while a hint is up" with test_tabs {
   set_time_limit(120s)
-  player = open_motel()
+  player = open_game()
   chain = "ABCD / ABC?D / AB BC DA"
   player.draw("DABC")
   player.tab.press("h")
@@ -293,7 +293,7 @@ test "the chain stays highlighted through whatever is done while a hint is up" w
 }
 
 test "with no chain that's too long, a hint marks just the latest mistake" with test_tabs {
-  player = open_motel()
+  player = open_game()
   player.draw("BC EH")
   player.tab.click("Hint")
   expect player.highlight() == " /  / EH" and player.badged() == ""

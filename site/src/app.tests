@@ -1,11 +1,11 @@
 import test_tabs { css, wait }
-import ./playing { open_motel }
+import ./playing { open_game }
 import ./point { Point }
 
 with test_tabs
 
 test "the pool is blue, and the terrace isn't" {
-  player = open_motel()
+  player = open_game()
   wait(100ms)
   pool = player.color_at(player.layout.center(player.deck.water[1]))
   terrace = player.color_at(Point {})
@@ -13,12 +13,12 @@ test "the pool is blue, and the terrace isn't" {
 }
 
 test "at first, every towel shows every wave" {
-  player = open_motel()
+  player = open_game()
   expect player.painted_waves() == "123 123 123 123 123 123 123 123 123"
 }
 
 test "solving the puzzle starts the replay" {
-  player = open_motel()
+  player = open_game()
   player.draw("DAB DFG HEI")
   expect player.tab.is_visible("8 of 9 loungers settled")
     and not player.tab.is_visible("Case closed!")
@@ -30,14 +30,14 @@ test "solving the puzzle starts the replay" {
 }
 
 test "settling every lounger wrongly isn't a win" {
-  player = open_motel()
+  player = open_game()
   player.draw("DAB DFG IEH CE")
   expect player.tab.is_visible("9 of 9 loungers settled")
   expect player.tab.texts(css(".attendant h2")) == ["A dead heat"]
 }
 
 test "a win that's undone at once has no replay" {
-  player = open_motel()
+  player = open_game()
   player.draw("DAB DFG HEI CE")
   expect player.tab.is_visible("Case closed!")
   player.tab.click("Undo")
@@ -47,7 +47,7 @@ test "a win that's undone at once has no replay" {
 
 test "the page survives being used at random" {
   set_time_limit(120s)
-  player = open_motel()
+  player = open_game()
   player.draw("DABC")
   player.click("E")
   player.tab.run_random_steps(60)

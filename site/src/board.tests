@@ -1,20 +1,10 @@
-import test_tabs { css, open_blank_tab, wait }
-import ./hotels { Hotel }
+import test_tabs { css, wait }
 import ./layout { lounger_height }
-import ./playing { Player }
+import ./playing { Player, open_game, touch_screen }
 
 with test_tabs
 
-fn open_palace_on_phone() -> Player {
-  tab = open_blank_tab()
-  tab.add_touch_screen()
-  tab.set_reduced_motion(true)
-  tab.resize(360, 740)
-  tab.visit("/")
-  tab.set_frame_rate(10)
-  tab.click("Palace 6 waves")
-  Player(tab, Hotel.palace.deck(1), 6)
-}
+const phone = touch_screen(360, 740, frame_rate: 10)
 
 // Gives how far the page scrolled.
 fn swipe(player: Player, from: Point, to: Point) -> F64 {
@@ -26,7 +16,7 @@ fn swipe(player: Player, from: Point, to: Point) -> F64 {
 }
 
 test "on a phone, a finger draws from a lounger and scrolls from the pool" {
-  player = open_palace_on_phone()
+  player = open_game(hotel: :palace, screen: phone)
   expect not player.tab.overflows_horizontally(css("html"))
   expect swipe(player, player.pixel("B"), player.pixel("A")) == 0.0
   pool = player.layout.to_pixels(player.layout.center(player.deck.water[0])) - Point(0.0, 20.0)
@@ -37,7 +27,7 @@ test "on a phone, a finger draws from a lounger and scrolls from the pool" {
 
 test "on a phone, each hint's lounger is brought out from behind the buttons" {
   set_time_limit(120s)
-  player = open_palace_on_phone()
+  player = open_game(hotel: :palace, screen: phone)
   for _ in 0..8 {
     player.tab.click("Hint")
     wait(200ms)
@@ -48,7 +38,7 @@ test "on a phone, each hint's lounger is brought out from behind the buttons" {
 }
 
 test "with reduced motion, the replay waits at its end" {
-  player = open_palace_on_phone()
+  player = open_game(hotel: :palace, screen: phone)
   player.tab.click("Show the answer")
   player.tab.click("Watch")
   expect player.tab.is_visible("6:30 am") and player.tab.is_visible("Play")
@@ -64,7 +54,7 @@ fn are_in_view(player: Player, letters: Str) -> Bool {
 
 test "on a phone, a hint shows its arrow, and the whole chain if there's room" {
   set_time_limit(120s)
-  player = open_palace_on_phone()
+  player = open_game(hotel: :palace, screen: phone)
   for (chain, named) in [("TUVWXYS", "Y S"), ("SYXWVUT", "W V"), ("VWXYS TUV", "U V")] {
     // A taller window keeps the buttons out of the drag's way.
     player.tab.resize(360, 1200)

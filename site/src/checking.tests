@@ -1,12 +1,12 @@
 // Check, on the real page.
 import json
-import test_tabs { BrowserTab, css, open_blank_tab, wait }
+import test_tabs { BrowserTab, css, wait }
 import ./casebook { Casebook }
-import ./hotels { Hotel }
+import ./hotels
 import ./logbook { Case, Logbook }
 import ./morning { Morning }
 import ./notes { Arrow, Cross, Notes }
-import ./playing { Player, old_logbook, open_motel, open_saved }
+import ./playing { Player, Screen, old_logbook, open_game }
 
 with test_tabs
 
@@ -15,7 +15,7 @@ const one_wrong = "1 of your notes is wrong."
 const two_wrong = "2 of your notes are wrong."
 
 test "Check needs notes, and its message outlasts a selection but not Escape" {
-  player = open_motel()
+  player = open_game()
   player.tab.press("c")
   expect player.tab.is_disabled("Check") and player.checked() == "" and player.standing() == ""
   player.draw("DAB")
@@ -27,7 +27,7 @@ test "Check needs notes, and its message outlasts a selection but not Escape" {
 }
 
 test "Check leaves the arrows, Undo and Redo as they were" {
-  player = open_motel()
+  player = open_game()
   player.draw("BC HG")
   player.tab.press("c")
   expect player.checked() == one_wrong and player.painted_arrows() == "BC HG"
@@ -41,7 +41,7 @@ test "Check leaves the arrows, Undo and Redo as they were" {
 }
 
 test "the message doesn't outlast another puzzle or a reload" {
-  player = open_motel()
+  player = open_game()
   player.draw("BAD")
   expect player.check() == two_wrong
   player.click_all(["The morning after", "The morning before"])
@@ -52,14 +52,14 @@ test "the message doesn't outlast another puzzle or a reload" {
 }
 
 test "the message doesn't follow you to a puzzle that has the very same notes" {
-  player = open_saved(old_logbook([(2, "AB"), (1, "AB")]), 1)
+  player = open_game(logbook: old_logbook([(2, "AB"), (1, "AB")]))
   expect player.check() == nothing_wrong
   player.tab.click("The morning after")
   expect player.checked() == "" and player.check() == one_wrong
 }
 
 test "a wrong pick is one wrong note, and crosses and arrows add up" {
-  player = open_motel()
+  player = open_game()
   player.click("B")
   player.tab.click("Came in wave 1")
   expect player.check() == one_wrong
@@ -72,7 +72,7 @@ test "a wrong pick is one wrong note, and crosses and arrows add up" {
 }
 
 test "a hint takes the message away, and Check waits until it's hidden" {
-  player = open_motel()
+  player = open_game()
   player.draw("BC")
   player.click_all(["Check", "Hint"])
   player.tab.press("c")
@@ -84,7 +84,7 @@ test "a hint takes the message away, and Check waits until it's hidden" {
 
 test "another tab's notes take the message away, and its notes on another puzzle don't" {
   set_time_limit(120s)
-  (first, second) = (open_motel(), open_motel())
+  (first, second) = (open_game(), open_game())
   first.draw("BC")
   expect first.check() == one_wrong and second.checked() == ""
   second.tab.click("The morning after")
@@ -97,7 +97,7 @@ test "another tab's notes take the message away, and its notes on another puzzle
 }
 
 test "a tab that slept through another's notes checks those, and drops its message on waking" {
-  player = open_motel()
+  player = open_game()
   player.draw("AB")
   expect player.check() == nothing_wrong
   player.tab.store(:local, "logbook", old_logbook([(1, "BAD")]), is_heard: false)
@@ -109,7 +109,7 @@ test "a tab that slept through another's notes checks those, and drops its messa
 }
 
 test "there's no Check while the deck is solved, or in the replay" {
-  player = open_motel()
+  player = open_game()
   player.win_first()
   player.tab.press("c")
   expect not player.tab.is_visible("Check")
@@ -127,7 +127,7 @@ test "there's no Check while the deck is solved, or in the replay" {
 
 test "the message outlasts whatever changes no note, but not the replay" {
   set_time_limit(120s)
-  player = open_motel()
+  player = open_game()
   player.draw("BC")
   expect player.check() == one_wrong
   player.draw("BC")
@@ -144,7 +144,7 @@ test "the message outlasts whatever changes no note, but not the replay" {
 }
 
 test "the message goes as soon as a drag shows a new arrow" {
-  player = open_motel()
+  player = open_game()
   player.draw("BC")
   expect player.check() == one_wrong
   player.start_drag("B")
@@ -157,7 +157,7 @@ test "the message goes as soon as a drag shows a new arrow" {
 }
 
 test "C in the middle of a drag checks the arrows on show, for as long as they last" {
-  player = open_motel()
+  player = open_game()
   player.draw("BC")
   player.start_drag("BA")
   player.tab.press("c")
@@ -172,7 +172,7 @@ test "C in the middle of a drag checks the arrows on show, for as long as they l
 }
 
 test "a held C checks once, and neither Ctrl+C nor a C in a dialog checks at all" {
-  player = open_motel()
+  player = open_game()
   player.draw("BC")
   player.tab.press("ctrl+c")
   for opener in ["How to play", "Casebook", "Show the answer"] {
@@ -189,7 +189,7 @@ test "a held C checks once, and neither Ctrl+C nor a C in a dialog checks at all
 }
 
 test "the keys go on working when Check is disabled with the focus on it" {
-  player = open_motel()
+  player = open_game()
   player.draw("BC")
   player.tab.click("Check")
   for key in ["h", "escape", "c"] { player.tab.press(key) }
@@ -211,7 +211,7 @@ fn deck_colors(player: Player) -> List<Text> {
 
 test "Check adds its message and its cost to the page, and nothing else, even beside a warning" {
   set_time_limit(120s)
-  player = open_motel()
+  player = open_game()
   player.draw(each("BC HG", "DABC"))
   (colors, screen) = (deck_colors(player), player.tab.screen())
   expect player.check() == one_wrong and deck_colors(player) == colors
@@ -220,7 +220,7 @@ test "Check adds its message and its cost to the page, and nothing else, even be
 }
 
 test "a win after a check isn't unaided, even if nothing was wrong" {
-  player = open_motel()
+  player = open_game()
   player.draw("DAB")
   expect player.check() == nothing_wrong and player.standing() == "Help so far: 1 hint"
   player.tab.click("Clear")
@@ -232,7 +232,7 @@ test "a win after a check isn't unaided, even if nothing was wrong" {
 
 test "each check that puts the message up counts, in any tab, and asking again doesn't" {
   set_time_limit(120s)
-  (first, second) = (open_motel(), open_motel())
+  (first, second) = (open_game(), open_game())
   first.draw("DAB")
   first.click_all(["Check", "Check"])
   expect first.checked() == nothing_wrong and first.standing() == "Help so far: 1 hint"
@@ -253,13 +253,9 @@ fn is_on_screen(tab: BrowserTab, target: Str, height: Int) -> Bool {
 test "on a small phone, Check and its message can both be seen, however full the desk is" {
   set_time_limit(120s)
   height = each(480, 568, 740)
-  tab = open_blank_tab()
-  tab.add_touch_screen()
-  tab.resize(320, height)
-  tab.visit("/")
-  tab.set_frame_rate(5)
-  tab.click("Villa 4 waves")
-  player = Player(tab, Hotel.villa.deck(1), 4)
+  screen = Screen { width: 320, height, frame_rate: 5, has_touch: true }
+  player = open_game(hotel: :villa, screen: screen)
+  tab = player.tab
   for key in "n x 3 n x 2 n x 1 n x 1".words() { tab.press(key) }
 
   tab.tap("Check")
@@ -282,7 +278,7 @@ test "on a small phone, Check and its message can both be seen, however full the
 }
 
 test "How to play explains Check, what it costs and its key" {
-  player = open_motel()
+  player = open_game()
   player.tab.click("How to play")
   for words in [
     "how many of your notes are wrong",
@@ -307,7 +303,7 @@ test "at the Palace, with 10,000 results, Check counts every note that can be wr
   logbook.record(Case { hotel: :palace, number: 1 }, notes)
   for number in 2..=10_001 { casebook.enter(Case { hotel: :palace, number }, :win) }
 
-  player = open_saved(json.encode(logbook), 1)
+  player = open_game(logbook: json.encode(logbook))
   player.tab.store(:unsent, "casebook", json.encode(casebook))
   expect player.check() == "{notes.arrows.size + 25} of your notes are wrong."
   expect player.glance() == "10,000 solved, 10,000 unaided / Begun"

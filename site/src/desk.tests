@@ -1,11 +1,11 @@
 import test_tabs { css, wait }
-import ./playing { first_win, old_logbook, open_motel, open_saved, second_answer }
+import ./playing { first_win, old_logbook, open_game, second_answer }
 
 with test_tabs
 
 test "warnings and a declined answer are free, and a later win changes nothing" {
   set_time_limit(120s)
-  player = open_motel()
+  player = open_game()
   player.draw("DABC")
   expect player.tab.count(css(".attendant.alarm")) == 1
   player.click_all(["Undo", "Show the answer"])
@@ -28,7 +28,7 @@ test "warnings and a declined answer are free, and a later win changes nothing" 
 }
 
 test "a hint counts when it's put up, and Undo and a reload don't wipe it" {
-  player = open_motel()
+  player = open_game()
   player.tab.click("Hint")
   expect player.standing() == "Help so far: 1 hint"
   player.click_all(["Hide the hint", "Hint", "Do it for me", "Undo"])
@@ -40,7 +40,7 @@ test "a hint counts when it's put up, and Undo and a reload don't wipe it" {
 }
 
 test "H counts too, following a hint by hand adds nothing, and Clear wipes nothing" {
-  player = open_motel()
+  player = open_game()
   player.tab.press("h")
   player.draw("HG")
   expect player.tab.is_visible("Do it for me")
@@ -53,7 +53,7 @@ test "H counts too, following a hint by hand adds nothing, and Clear wipes nothi
 }
 
 test "seeing the answer outweighs any hints" {
-  player = open_motel()
+  player = open_game()
   player.click_all(["Hint", "Hide the hint", "Show the answer", "Watch"])
   expect player.standing() == "Help so far: 1 hint and the answer"
   player.tab.click("Back to the puzzle")
@@ -65,8 +65,8 @@ test "seeing the answer outweighs any hints" {
 
 test "help in one tab counts in the other" {
   set_time_limit(120s)
-  first = open_motel()
-  second = open_motel()
+  first = open_game()
+  second = open_game()
   for player in [first, second] { player.tab.click("Hint") }
 
   second.win_first()
@@ -81,7 +81,7 @@ test "a tab that slept through another's help or result keeps to it" {
   solved = `{"verdicts":[["motel",[[1,"after_answer"]]]]}`
   (theirs, expected) =
     each((hinted, "Solved with 3 hints"), (solved, "Solved after seeing the answer"))
-  player = open_motel()
+  player = open_game()
   player.tab.store(:unsent, "casebook", theirs, is_heard: false)
   player.tab.click("Hint")
   player.win_first()
@@ -90,7 +90,7 @@ test "a tab that slept through another's help or result keeps to it" {
 }
 
 test "help that full storage refused is saved with the next move" {
-  player = open_motel()
+  player = open_game()
   player.tab.set_storage_full(true)
   player.click_all(["Show the answer", "Watch", "Back to the puzzle"])
   player.tab.set_storage_full(false)
@@ -100,7 +100,7 @@ test "help that full storage refused is saved with the next move" {
 }
 
 test "on a phone, the deck stays put as help and a result come" {
-  player = open_motel()
+  player = open_game()
   player.tab.resize(360, 1200)
   before = player.tab.bounding_box(css("canvas"))
   player.tab.click("Hint")
@@ -117,7 +117,7 @@ test "an old win is plain Solved, with or without its mark, and stays so when it
     if is_open { [(2, "AB"), (1, first_win)] } else { [(1, first_win), (2, "AB")] },
     marked: if is_marked { [1] } else { [] },
   )
-  player = open_saved(logbook, 1)
+  player = open_game(logbook: logbook)
   if not is_open { player.tab.click("The morning before") }
   expect player.standing() == "Solved"
   player.click_all(["Clear", "Undo", "Clear"])
@@ -128,7 +128,7 @@ test "an old win is plain Solved, with or without its mark, and stays so when it
 
 test "an old win outlasts its notes, even if the first move drops them" {
   others = List.filled_by(99, it => (Int(it) + 3, "AB"))
-  player = open_saved(old_logbook([(1, first_win)] + others + [(2, "")], marked: [1]), 2)
+  player = open_game(logbook: old_logbook([(1, first_win)] + others + [(2, "")], marked: [1]))
   player.draw("AB")
   player.tab.reload()
   player.tab.click("The morning before")
@@ -138,7 +138,7 @@ test "an old win outlasts its notes, even if the first move drops them" {
 test "a win in a tab that has no casebook isn't unaided, and owns up to the help that's known" {
   set_time_limit(120s)
   (has_hint, is_heard) = (each(true, false), each(true, false))
-  player = open_motel()
+  player = open_game()
   player.draw("AB")
   if has_hint { player.tab.click("Hint") }
   player.tab.store(
@@ -153,7 +153,7 @@ test "a win in a tab that has no casebook isn't unaided, and owns up to the help
 
 test "Next morning passes over the mornings that have a result, and the arrows don't" {
   set_time_limit(120s)
-  player = open_motel()
+  player = open_game()
   player.tab.click("The morning after")
   player.pick_all(second_answer)
   player.tab.click("The morning after")

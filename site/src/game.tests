@@ -1,13 +1,13 @@
 import json
-import test_tabs { BrowserTab, css, open_blank_tab, open_tab, wait }
+import test_tabs { BrowserTab, css, wait }
 import ./logbook { Entry }
-import ./playing { Player, open_motel }
+import ./playing { Player, Screen, open_game }
 import ./samples { arrows }
 
 with test_tabs
 
 test "each puzzle keeps its own notes, and the page reopens where it was" {
-  player = open_motel()
+  player = open_game()
   player.draw("HG")
   player.click("I")
   player.tab.click("Villa 4 waves")
@@ -23,14 +23,12 @@ test "each puzzle keeps its own notes, and the page reopens where it was" {
 // This is the text that the first version saved. The puzzle is made afresh by the page's
 // JavaScript.
 test "notes that were saved on an earlier visit open on the puzzle that they were written for" {
-  tab = open_blank_tab()
   text = `{"entries":[{"case":{"hotel":"palace","number":2},"notes":`
     + `{"arrows":[{"earlier":0,"later":1}],"crosses":[{"lounger":1,"wave":3}]}}]}`
-  tab.store(:local, "logbook", text)
-  tab.visit("/")
-  tab.set_frame_rate(4)
+  player = open_game(logbook: text)
+  tab = player.tab
   expect tab.is_visible("Palace, morning 2")
-  Player(tab, Hotel.palace.deck(2), 6).click("B")
+  player.click("B")
   expect tab.texts(css(".inspector p")) == ["Lounger B · found 1 towel · wave 2, 4, 5 or 6"]
 
   // Both notes are true of this puzzle, so the hint finds no mistake.
@@ -44,10 +42,8 @@ test "with notes on 100 puzzles, looking at others loses none of them" {
     notes: Notes { arrows: arrows("AB") },
   })
 
-  tab = open_blank_tab()
-  tab.store(:local, "logbook", json.encode(Logbook { entries }))
-  tab.visit("/")
-  tab.set_frame_rate(4)
+  player = open_game(logbook: json.encode(Logbook { entries }))
+  tab = player.tab
   for control in ["The morning after", "Villa 4 waves", "The morning after", "Motel 3 waves"] {
     tab.click(control)
   }
@@ -72,8 +68,7 @@ fn blank_mornings(tab: BrowserTab, last: Int) -> List<Int> {
 // Goes on to this morning of the Motel's from the one before, and draws an arrow.
 fn draw_on_next(tab: BrowserTab, number: Int) {
   tab.click("The morning after")
-  expect tab.is_visible("Motel, morning {number}")
-  Player(tab, Hotel.motel.deck(number), 3).draw("AB")
+  Player(tab).at(number).draw("AB")
 }
 
 // It's much quicker to have another tab draw on these mornings of the Motel's. This one ends up on
@@ -90,7 +85,7 @@ fn draw_elsewhere(tab: BrowserTab, first: Int, last: Int) {
 
 test "a 101st puzzle pushes out the solved ones, oldest first, before one that's unfinished" {
   set_time_limit(180s)
-  player = open_motel()
+  player = open_game()
   tab = player.tab
   player.draw("AB")
   for _ in 2..=3 {
@@ -116,7 +111,7 @@ fn solved_mornings(tab: BrowserTab) -> List<Int> {
 }
 
 test "a puzzle that's solved and then cleared in part is unfinished" {
-  player = open_motel()
+  player = open_game()
   player.draw("DAB DFG HEI CE")
   player.tab.click("Undo")
   expect solved_mornings(player.tab) == []
@@ -133,14 +128,9 @@ test "a win that was saved without its mark counts once it's opened, even by loa
   won = `{"case":{"hotel":"motel","number":1},"notes":` + json.encode(winning) + "}"
   later = `{"case":{"hotel":"motel","number":2},"notes":{"arrows":[],"crosses":[]}}`
   is_latest = each(true, false)
-  tab = open_blank_tab()
-  tab.store(
-    :local,
-    "logbook",
-    `{"entries":[` + won + (if is_latest { "" } else { ",{later}" }) + "]}",
-  )
-  tab.visit("/")
-  tab.set_frame_rate(4)
+  text = `{"entries":[` + won + (if is_latest { "" } else { ",{later}" }) + "]}"
+  player = open_game(logbook: text)
+  tab = player.tab
   if not is_latest { tab.click("The morning before") }
   expect tab.is_visible("Case closed!")
   tab.click("The morning after")
@@ -150,8 +140,8 @@ test "a win that was saved without its mark counts once it's opened, even by loa
 
 test "two tabs on one puzzle build on each other's notes" {
   set_time_limit(120s)
-  first = open_motel()
-  second = open_motel()
+  first = open_game()
+  second = open_game()
   first.draw("HG")
   first.tab.click("Hint")
   second.draw("AB")
@@ -174,7 +164,7 @@ fn motel_logbook(mornings: [Str]) -> Text {
 
 // A tab that's frozen, or is in the back/forward cache, doesn't hear of another tab's saves.
 test "a tab that slept through another's notes adds to them" {
-  player = open_motel()
+  player = open_game()
   player.tab.store(:local, "logbook", motel_logbook(["AB"]), is_heard: false)
   player.draw("HG")
   expect player.painted_arrows() == "AB HG"
@@ -183,11 +173,11 @@ test "a tab that slept through another's notes adds to them" {
 }
 
 test "a tab that slept through another's notes doesn't erase them by opening their puzzle" {
-  player = open_motel()
+  player = open_game()
   player.tab.store(:local, "logbook", motel_logbook(["", "BA"]), is_heard: false)
   player.tab.click("The morning after")
   player.tab.reload()
-  expect Player(player.tab, Hotel.motel.deck(2), 3).painted_arrows() == "BA"
+  expect player.at(2).painted_arrows() == "BA"
 }
 
 type Move =
@@ -227,8 +217,8 @@ fn make(move: Move, player: Player) {
 
 // What the page shows and has saved after a move that follows another tab's save.
 fn outcome(move: Move, is_heard: Bool) -> (Text, Text?) {
-  tab = open_tab("/", browser: "{is_heard}")
-  tab.set_frame_rate(2)
+  player = open_game(screen: Screen { frame_rate: 2 }, browser: "{is_heard}")
+  tab = player.tab
 
   // This leaves a lounger selected, a hint up, and something both to undo and to redo.
   for key in "n x 3 x 1 ctrl+z h".words() { tab.press(key) }
@@ -239,7 +229,7 @@ fn outcome(move: Move, is_heard: Bool) -> (Text, Text?) {
   }
 
   tab.store(:local, "logbook", json.encode(theirs), is_heard: is_heard)
-  make(move, Player(tab, Hotel.motel.deck(1), 3))
+  make(move, player)
   (tab.screen(), tab.stored(:local, "logbook"))
 }
 
@@ -250,15 +240,9 @@ test "every kind of move does the same in a tab that missed another's save as in
 }
 
 test "saved text that's damaged, or storage that's full, doesn't stop the game" {
-  tab = open_blank_tab()
-  tab.store(
-    :local,
-    "logbook",
-    each("[", `{"entries":[{"case":{"hotel":"motel","number":0},"notes":{}}]}`),
-  )
-  tab.visit("/")
-  tab.set_frame_rate(10)
-  player = Player(tab, Hotel.motel.deck(1), 3)
+  damaged = each("[", `{"entries":[{"case":{"hotel":"motel","number":0},"notes":{}}]}`)
+  player = open_game(logbook: damaged)
+  tab = player.tab
   player.draw("HG")
   tab.set_storage_full(true)
   player.draw("AB")
@@ -269,7 +253,7 @@ test "saved text that's damaged, or storage that's full, doesn't stop the game" 
 }
 
 test "while storage is full, reading it again doesn't undo the notes that couldn't be saved" {
-  player = open_motel()
+  player = open_game()
   player.draw("HG")
   player.tab.set_storage_full(true)
   player.draw("AB")
@@ -279,7 +263,7 @@ test "while storage is full, reading it again doesn't undo the notes that couldn
 }
 
 test "moving on straight after a win doesn't give away the next answer" {
-  player = open_motel()
+  player = open_game()
   player.draw("DAB DFG HEI CE")
   player.tab.click("Next morning")
   wait(2s)
@@ -288,9 +272,8 @@ test "moving on straight after a win doesn't give away the next answer" {
 
 test "hints alone solve the largest hotel, and leaving it ends its replay" {
   set_time_limit(120s)
-  tab = open_tab("/")
-  tab.set_frame_rate(4)
-  tab.click("Palace 6 waves")
+  player = open_game(hotel: :palace, screen: Screen { frame_rate: 4 })
+  tab = player.tab
   while tab.is_visible("Hint") {
     tab.click("Hint")
     tab.click("Do it for me")
@@ -299,8 +282,7 @@ test "hints alone solve the largest hotel, and leaving it ends its replay" {
   wait(2s)
   tab.click("Back to the puzzle")
   palace = Morning(:palace, 1)
-  expect Player(tab, palace.puzzle.deck, 6).painted_waves()
-    == palace.answer.map(wave => "{wave}").join(" ")
+  expect player.painted_waves() == palace.answer.map(wave => "{wave}").join(" ")
   tab.click("Watch the replay")
   expect tab.count(css(".report")) == 1
   tab.click("Motel 3 waves")

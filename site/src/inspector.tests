@@ -1,10 +1,10 @@
 import test_tabs { css }
-import ./playing { open_motel }
+import ./playing { open_game }
 
 with test_tabs
 
 test "waves are crossed out and picked on the selected lounger, and felt along its arrows" {
-  player = open_motel()
+  player = open_game()
   player.draw("AB")
   player.click("A")
   expect player.tab.texts(css(".inspector p")) == ["Lounger A · found 1 towel · wave 1 or 2"]
@@ -21,7 +21,7 @@ test "waves are crossed out and picked on the selected lounger, and felt along i
 }
 
 test "a button draws the arrow to each neighbor" {
-  player = open_motel()
+  player = open_game()
   player.click("E")
   player.tab.click("E ? I")
   player.tab.click("E ? C")

@@ -1,5 +1,5 @@
 import test_tabs { BrowserTab, css, wait }
-import ./playing { Player, open_motel }
+import ./playing { Player, open_game }
 
 with test_tabs
 
@@ -15,7 +15,7 @@ fn hold(player: Player, name: Str, repeats: Int) {
 }
 
 test "keys select loungers, pick and cross out waves, undo and redo" {
-  player = open_motel()
+  player = open_game()
   press_all(player, "1 n 2 4 n x 1 p p 3 ctrl+z")
   expect player.painted_waves() == "2 23 123 123 123 123 123 123 123"
   press_all(player, "ctrl+shift+z")
@@ -23,7 +23,7 @@ test "keys select loungers, pick and cross out waves, undo and redo" {
 }
 
 test "Escape abandons a drag" {
-  player = open_motel()
+  player = open_game()
   player.start_drag("ABC")
   press_all(player, "escape")
   player.tab.pointer_up()
@@ -31,7 +31,7 @@ test "Escape abandons a drag" {
 }
 
 test "keys leave the notes alone behind the help, and during the replay" {
-  player = open_motel()
+  player = open_game()
   player.tab.click("How to play")
   press_all(player, "h h")
   player.tab.click("To the pool")
@@ -45,7 +45,7 @@ test "keys leave the notes alone behind the help, and during the replay" {
 
 test "a held H shows one hint, and only the next press follows it" {
   set_time_limit(120s)
-  player = open_motel()
+  player = open_game()
   hold(player, "h", 60)
   expect player.tab.count(css(".attendant.hint")) == 1 and player.tab.is_disabled("Clear")
   player.tab.press("h")
@@ -53,7 +53,7 @@ test "a held H shows one hint, and only the next press follows it" {
 }
 
 test "a held digit picks its wave once, or after X crosses it out once" {
-  player = open_motel()
+  player = open_game()
   player.click("A")
   hold(player, "2", 1)
   player.click("B")
@@ -78,7 +78,7 @@ fn acts_again(tab: BrowserTab, chord: Str) -> Bool {
 
 test "of all the shortcuts, just N, P, Undo and Redo act again while they're held" {
   set_time_limit(120s)
-  player = open_motel()
+  player = open_game()
   player.tab.resize(800, 400)
   press_all(player, "n 2 n 3")
   var repeating = List<Text>()
@@ -94,7 +94,7 @@ test "of all the shortcuts, just N, P, Undo and Redo act again while they're hel
 
 test "X waits a minute for its digit, but not past another key" {
   set_time_limit(120s)
-  player = open_motel()
+  player = open_game()
   player.click("A")
   player.tab.press("x")
   player.tab.set_frame_rate(1)
@@ -176,7 +176,7 @@ fn waits_through(interlude: Interlude, player: Player) -> Bool {
 
 test "X's wait outlasts time, modifiers, another X, and whatever takes no key" {
   set_time_limit(300s)
-  player = open_motel()
+  player = open_game()
   interludes: List<Interlude> = [
     :think,
     :keys("x"),
@@ -194,7 +194,7 @@ test "X's wait outlasts time, modifiers, another X, and whatever takes no key" {
 
 test "X's wait ends at any other key, and with the selection or the puzzle" {
   set_time_limit(300s)
-  player = open_motel()
+  player = open_game()
   interludes: List<Interlude> = [
     :keys("q"),
     :keys("4"),
@@ -220,7 +220,7 @@ test "X's wait ends at any other key, and with the selection or the puzzle" {
 }
 
 test "X does nothing with no lounger selected, and doesn't wait again for being held" {
-  player = open_motel()
+  player = open_game()
   player.tab.press("x")
   player.click("A")
   expect not is_waiting(player)
@@ -232,7 +232,7 @@ test "X does nothing with no lounger selected, and doesn't wait again for being 
 }
 
 test "the key that ends X's wait does its usual job, and a digit can restore its wave" {
-  player = open_motel()
+  player = open_game()
   press_all(player, "n x 3 x 2 x 3 x 1 x ctrl+z x h")
   expect player.tab.texts(css(".inspector p")) == ["Lounger A · found 1 towel · wave 1 or 3"]
   expect player.tab.is_visible("Do it for me")

@@ -1,6 +1,6 @@
 // Helpers for the page tests, to point at the canvas and to read it back.
 import json
-import test_tabs { BrowserTab, TestColor, css, open_blank_tab, open_tab, wait }
+import test_tabs { BrowserTab, TestColor, css, open_blank_tab, wait }
 import ./deck { Deck, letter }
 import ./hotels { Hotel }
 import ./layout { Layout }
@@ -15,10 +15,56 @@ import ./samples
 
 pub data Player { tab: BrowserTab, deck: Deck, wave_count: Size, layout: Layout }
 
-// Looks at the deck that the tab is showing.
-pub fn Player.new(tab: BrowserTab, deck: Deck, wave_count: Size) -> Player {
+// Every frame has to be painted, so a long test is quicker with a low `frame_rate`.
+pub data Screen {
+  width: Int = 1280,
+  height: Int = 800,
+  pixel_ratio: F64 = 1.0,
+  frame_rate: Int = 10,
+  has_touch: Bool = false,
+  has_reduced_motion: Bool = false,
+}
+
+// With reduced motion, the page scrolls without gliding.
+pub fn touch_screen(width: Int, height: Int, frame_rate: Int = 2) -> Screen {
+  Screen { width, height, frame_rate, has_touch: true, has_reduced_motion: true }
+}
+
+// Loads the page in a new tab, with `logbook` as what's been saved, and then goes to `hotel`. By
+// default that gives the first puzzle, whose loungers, clues and answer are these.
+//
+//      A B C         1 - -         2 3 1
+//     D     E       -     2       1     2
+//      F G H I       1 2 0 2       2 3 1 3
+pub fn open_game(
+  hotel: Hotel? = none,
+  screen: Screen = Screen {},
+  logbook: Str? = none,
+  browser: Str = "tab",
+) -> Player {
+  tab = open_blank_tab(browser: browser)
+  if screen.has_touch { tab.add_touch_screen() }
+  tab.set_reduced_motion(screen.has_reduced_motion)
+  tab.resize(screen.width, screen.height)
+  if logbook is some(text) { tab.store(:local, "logbook", text) }
+  tab.visit("/")
+  tab.set_frame_rate(screen.frame_rate)
+
+  // Chromium shapes its lettering by the ratio that a page loads with, and reading.tests knows the
+  // shapes for a ratio of 1.
+  tab.resize(screen.width, screen.height, pixel_ratio: screen.pixel_ratio)
+  if hotel is some(chosen) { tab.click("{chosen.title} {chosen.wave_count} waves") }
+  Player(tab)
+}
+
+// Looks at the deck of the morning that the desk names, as in "Villa, morning 2".
+pub fn Player.new(tab: BrowserTab) -> Player {
+  (title, rest) = tab.texts(css(".calendar h2"))[0].cut_text(", morning ")
+  hotel = Hotel.all.first_where(it => it.title == title) else panic("no such hotel")
+  deck = hotel.deck(rest?.to_int() else panic("no such morning"))
   box = tab.bounding_box(css("canvas"))
-  Player { tab, deck, wave_count, layout: Layout(deck, Point(box.width, box.height)) }
+  layout = Layout(deck, Point(box.width, box.height))
+  Player { tab, deck, wave_count: hotel.wave_count, layout }
 }
 
 pub fn Player.center(self, lounger: Int) -> Point { @layout.center(@deck.loungers[lounger]) }
@@ -152,28 +198,6 @@ pub fn Player.badged(self) -> Text {
 
 pub fn Player.hears(self) -> Text { @tab.texts(css(".attendant p")).join(" ") }
 
-// Opens the first puzzle, whose loungers, clues and answer are these.
-//
-//      A B C         1 - -         2 3 1
-//     D     E       -     2       1     2
-//      F G H I       1 2 0 2       2 3 1 3
-pub fn open_motel() -> Player {
-  tab = open_tab("/")
-  tab.set_frame_rate(10)
-  Player(tab, Hotel.motel.deck(1), 3)
-}
-
-// Opens the first puzzle on a phone, where the page scrolls without gliding.
-pub fn open_touch_screen(width: Int, height: Int) -> Player {
-  tab = open_blank_tab()
-  tab.add_touch_screen()
-  tab.set_reduced_motion(true)
-  tab.resize(width, height)
-  tab.visit("/")
-  tab.set_frame_rate(2)
-  Player(tab, Hotel.motel.deck(1), 3)
-}
-
 // Where a target's middle is in the window.
 pub fn Player.middle(self, target: Str) -> Point {
   box = @tab.bounding_box(target)
@@ -251,19 +275,10 @@ pub fn old_logbook(mornings: [(Int, Str)], marked: [Int] = []) -> Text {
   `{"entries":[` + entries.join(",") + "]}"
 }
 
-// Loads the page on what's been saved, and looks at this morning of the Motel's.
-pub fn open_saved(logbook: Str, number: Int) -> Player {
-  tab = open_blank_tab()
-  tab.store(:local, "logbook", logbook)
-  tab.visit("/")
-  tab.set_frame_rate(10)
-  Player(tab, Hotel.motel.deck(number), 3)
-}
-
 // Looks at another of the Motel's mornings, once the tab has gone to it.
 pub fn Player.at(self, number: Int) -> Player {
   expect @tab.is_visible("Motel, morning {number}")
-  Player(@tab, Hotel.motel.deck(number), 3)
+  Player(@tab)
 }
 
 // What a screen reader says of these mornings in the casebook, as in "Begun / New".

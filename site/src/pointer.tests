@@ -1,12 +1,12 @@
 import test_tabs { css }
 import ./notes { Notes }
-import ./playing { open_motel }
+import ./playing { open_game }
 import ./samples { arrows }
 
 with test_tabs
 
 test "one drag draws a chain, which narrows its waves and is undone as one step" {
-  player = open_motel()
+  player = open_game()
   player.draw("CB HEI")
   expect player.painted_arrows() == "CB EI HE"
   expect player.painted_waves() == "123 23 12 123 2 123 123 1 3"
@@ -21,7 +21,7 @@ test "one drag draws a chain, which narrows its waves and is undone as one step"
 }
 
 test "clicking a link draws an arrow, turns it round and removes it" {
-  player = open_motel()
+  player = open_game()
   for expected in ["AD", "DA", ""] {
     player.click("AD")
     expect player.painted_arrows() == expected
@@ -29,13 +29,13 @@ test "clicking a link draws an arrow, turns it round and removes it" {
 }
 
 test "a quick drag takes in the loungers that it passes over, but doesn't jump the pool" {
-  player = open_motel()
+  player = open_game()
   player.draw("AC BG")
   expect player.saved_notes() == Notes { arrows: arrows("ABC") }
 }
 
 test "backing up takes an arrow away, and drawing one twice is one step" {
-  player = open_motel()
+  player = open_game()
   player.draw("ABCB AB")
   expect player.painted_arrows() == "AB"
   player.tab.click("Undo")
@@ -43,7 +43,7 @@ test "backing up takes an arrow away, and drawing one twice is one step" {
 }
 
 test "a finger draws, and a second finger is ignored" {
-  player = open_motel()
+  player = open_game()
   (a, d, h) = (player.pixel("A"), player.pixel("D"), player.pixel("H"))
   player.tab.finger_down(css("canvas"), a.x, a.y)
   player.tab.finger_down(css("canvas"), h.x, h.y, finger: 2)
@@ -54,7 +54,7 @@ test "a finger draws, and a second finger is ignored" {
 }
 
 test "a drag that's interrupted leaves nothing behind" {
-  player = open_motel()
+  player = open_game()
   (a, b) = (player.pixel("A"), player.pixel("B"))
   player.tab.finger_down(css("canvas"), a.x, a.y)
   player.tab.finger_move(css("canvas"), b.x, b.y)

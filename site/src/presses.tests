@@ -1,16 +1,15 @@
 // Double clicks and double taps, on the real page.
 import random { Rng }
 import test_tabs { css, wait }
-import ./hotels { Hotel }
 import ./deck { letter }
-import ./playing { Player, morning_tile, open_motel, open_touch_screen }
+import ./playing { Player, Screen, morning_tile, open_game, touch_screen }
 import ./point { Point }
 
 with test_tabs
 
 test "double-clicking a morning in the casebook opens it with its notes as they were" {
   set_time_limit(120s)
-  player = open_motel()
+  player = open_game()
   tab = player.tab
   player.click_all(["The morning after", "The morning after"])
   player.at(3).draw("CD")
@@ -25,7 +24,7 @@ test "double-clicking a morning in the casebook opens it with its notes as they 
 
 test "double-tapping a morning in the casebook opens it, and does no more" {
   set_time_limit(300s)
-  player = open_touch_screen(390, 844)
+  player = open_game(screen: touch_screen(390, 844))
   tab = player.tab
   for number in 2..=30 {
     tab.tap("Casebook")
@@ -44,9 +43,8 @@ test "double-tapping a morning in the casebook opens it, and does no more" {
 
 test "double-clicking Keep trying draws nothing, but a double click on a link is two moves" {
   set_time_limit(120s)
-  tab = open_motel().tab
-  tab.click("Villa 4 waves")
-  player = Player(tab, Hotel.villa.deck(1), 4)
+  player = open_game(hotel: :villa)
+  tab = player.tab
   tab.click("Show the answer")
   tab.double_click("Keep trying")
   expect tab.count(css("dialog")) == 0 and player.standing() == ""
@@ -61,7 +59,7 @@ test "double-clicking Keep trying draws nothing, but a double click on a link is
 
 test "double-tapping a lounger doesn't press the controls that come up over it" {
   set_time_limit(120s)
-  player = open_touch_screen(390, 664)
+  player = open_game(screen: touch_screen(390, 664))
   player.draw("AB")
   deck = player.tab.bounding_box(css("canvas"))
   for _ in 0..2 {
@@ -79,10 +77,11 @@ table Device     | width: Int | height: Int {
 }
 
 fn open_on(device: Device) -> Player {
-  if device != :mouse { return open_touch_screen(device.width, device.height) }
-  player = open_motel()
-  player.tab.set_reduced_motion(true)
-  player
+  if device == :mouse {
+    return open_game(screen: Screen { has_reduced_motion: true })
+  }
+
+  open_game(screen: touch_screen(device.width, device.height))
 }
 
 fn press(player: Player, device: Device, spot: Point) {
@@ -149,7 +148,7 @@ test "wherever a press closes a dialog, a second one does nothing" {
 
 test "two quick taps on a lounger are two moves, unless the first brings the desk up over it" {
   set_time_limit(120s)
-  player = open_touch_screen(390, each(664, 740))
+  player = open_game(screen: touch_screen(390, each(664, 740)))
   tab = player.tab
   for key in "n x 3 escape".words() { tab.press(key) }
 
@@ -176,7 +175,7 @@ test "two quick taps on a lounger are two moves, unless the first brings the des
 
 test "a second tap doesn't reach the deck that the first one uncovered" {
   set_time_limit(120s)
-  player = open_touch_screen(390, 664)
+  player = open_game(screen: touch_screen(390, 664))
   player.pick_all("2 3 1 1 2 2 3 1")
   player.tab.press("n")
   spot = player.middle("Came in wave 3")

@@ -3,9 +3,7 @@ import test_tabs { css }
 import ./casebook { Casebook }
 import ./logbook { Case, Logbook }
 import ./notes { Notes }
-import ./playing {
-  Player, first_win, morning_tile, old_logbook, open_motel, open_saved, second_answer,
-}
+import ./playing { Player, first_win, morning_tile, old_logbook, open_game, second_answer }
 import ./samples { arrows }
 
 with test_tabs
@@ -23,7 +21,7 @@ fn counting(first: Int, last: Int) -> Text {
 }
 
 test "it opens on the present morning's page, and leafing through it saves nothing" {
-  player = open_saved(old_logbook([(1, "AB"), (60, "AB")]), 60)
+  player = open_game(logbook: old_logbook([(1, "AB"), (60, "AB")]))
   tab = player.tab
   before = (tab.stored(:local, "logbook"), tab.stored(:unsent, "casebook"))
   tab.click("Casebook")
@@ -42,7 +40,7 @@ test "it opens on the present morning's page, and leafing through it saves nothi
 }
 
 test "choosing a morning opens it with its notes, and choosing the present one keeps Undo" {
-  player = open_motel()
+  player = open_game()
   player.draw("HG")
   player.click_all(["Casebook", "Morning 1, Begun"])
   expect player.tab.count(css("dialog")) == 0 and player.tab.is_enabled("Undo")
@@ -54,7 +52,7 @@ test "choosing a morning opens it with its notes, and choosing the present one k
 
 test "results and help outlast their notes" {
   set_time_limit(120s)
-  player = open_motel()
+  player = open_game()
   tab = player.tab
   player.win_first()
   player.click_all(["The morning after", "Hint", "Hide the hint"])
@@ -89,7 +87,7 @@ test "results and help outlast their notes" {
 
 test "an older save's win is plain Solved, and its unfinished notes can still be won unaided" {
   set_time_limit(120s)
-  player = open_saved(old_logbook([(1, first_win), (2, "AB")], marked: [1]), 2)
+  player = open_game(logbook: old_logbook([(1, first_win), (2, "AB")], marked: [1]))
   player.tab.click("Casebook")
   expect player.states([1, 2, 3]) == "Solved / Begun / New"
   expect player.tab.is_visible("1 solved, 0 unaided")
@@ -103,7 +101,7 @@ test "an older save's win is plain Solved, and its unfinished notes can still be
 }
 
 test "it has what another tab saved while this one slept, and keeps up while it's open" {
-  player = open_motel()
+  player = open_game()
   player.tab.store(:local, "logbook", old_logbook([(2, "AB")]), is_heard: false)
   player.tab.click("Casebook")
   expect player.states([2, 3]) == "Begun / New"
@@ -120,7 +118,7 @@ fn go_to(player: Player, typed: Str) {
 
 test "Go to morning takes a whole number up to a million, and Only begun finds the way back" {
   set_time_limit(120s)
-  player = open_motel()
+  player = open_game()
   tab = player.tab
   player.draw("HG")
   player.click("A")
@@ -154,7 +152,7 @@ test "Go to morning takes a whole number up to a million, and Only begun finds t
 test "Only begun has thirty to a page, lowest first, or says that there are none" {
   set_time_limit(120s)
   noted = List.filled_by(30, it => (100 - Int(it), "AB"))
-  player = open_saved(old_logbook([(1, first_win)] + noted + [(9, "")], marked: [1]), 9)
+  player = open_game(logbook: old_logbook([(1, first_win)] + noted + [(9, "")], marked: [1]))
   tab = player.tab
   player.click_all(["Hint", "Casebook", "Only begun"])
   expect page_label(player) == "Page 1 of 2" and listed(player) == "9 " + counting(71, 99)
@@ -174,7 +172,7 @@ test "Only begun has thirty to a page, lowest first, or says that there are none
 
 test "keys move among the mornings, turn the pages and choose" {
   set_time_limit(120s)
-  player = open_saved(old_logbook([(8, "")]), 8)
+  player = open_game(logbook: old_logbook([(8, "")]))
   tab = player.tab
   tab.press_in("Casebook", "enter")
   for (key, number) in [
@@ -195,7 +193,7 @@ test "keys move among the mornings, turn the pages and choose" {
 
 test "keys that are pressed in the casebook never reach the deck, wherever the focus is" {
   set_time_limit(120s)
-  player = open_motel()
+  player = open_game()
   tab = player.tab
   player.draw("HG")
   player.click("A")
@@ -219,7 +217,7 @@ test "keys that are pressed in the casebook never reach the deck, wherever the f
 }
 
 test "nor do they when another tab takes away the morning that had the focus" {
-  player = open_saved(old_logbook([(2, "AB"), (1, "")]), 1)
+  player = open_game(logbook: old_logbook([(2, "AB"), (1, "")]))
   player.click_all(["Casebook", "Only begun"])
   player.tab.focus(morning_tile(2))
   player.tab.store(:local, "logbook", old_logbook([(1, "")]))
@@ -229,13 +227,13 @@ test "nor do they when another tab takes away the morning that had the focus" {
 }
 
 test "How to play explains it" {
-  player = open_motel()
+  player = open_game()
   player.tab.click("How to play")
   expect player.tab.texts(css(".guide h3")) == ["Your notes", "The casebook", "Keys"]
 }
 
 test "on a small phone, even the longest numbers fit, and every morning is big enough to tap" {
-  player = open_saved(old_logbook([(1_000_000, "")]), 1_000_000)
+  player = open_game(logbook: old_logbook([(1_000_000, "")]))
   tab = player.tab
   tab.resize(320, 640)
   player.click_all(["Show the answer", "Watch", "Casebook"])
@@ -258,7 +256,7 @@ test "10,000 results are all kept, and a move that's no help and no win doesn't 
 
   // A save would take the space off the end.
   text = json.encode(casebook) + " "
-  player = open_motel()
+  player = open_game()
   player.tab.store(:unsent, "casebook", text)
   player.draw("DAB DFG HEI")
   player.click_all(["Undo", "Redo", "The morning after", "Hint", "The morning before"])

@@ -1,9 +1,8 @@
 // Helpers for the page tests, to read the canvas's lettering back from its pixels. A glyph is
 // sampled on a coarse grid, and taken for the one below that it's most like.
-import test_tabs { TestColor, open_tab, wait }
-import ./hotels { Hotel }
+import test_tabs { TestColor, wait }
 import ./paint/loungers { clue_center }
-import ./playing { Player }
+import ./playing { Player, Screen }
 import ./point { Point }
 import ./samples
 
@@ -67,16 +66,8 @@ const widest_margin = 12
 // Whether each row has ink, from the top down.
 type Column = List<Bool>
 
-// Opens a morning on a sharp screen, where small lettering is clear enough to read.
-pub fn open_to_read(hotel: Hotel, number: Int) -> Player {
-  tab = open_tab("/")
-  tab.set_frame_rate(4)
-  tab.resize(1280, 800, pixel_ratio: 2.0)
-  tab.click("{hotel.title} {hotel.wave_count} waves")
-  for _ in 1..number { tab.click("The morning after") }
-
-  Player(tab, hotel.deck(number), hotel.wave_count)
-}
+// Small lettering is only clear enough to read on this.
+pub const sharp_screen = Screen { pixel_ratio: 2.0, frame_rate: 4 }
 
 // The letters on the pillows of the loungers that should have these names.
 pub fn letters_on(player: Player, names: Str) -> Text {

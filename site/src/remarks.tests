@@ -1,14 +1,13 @@
 import test_tabs
-import ./hotels { Hotel }
 import ./paint/day { tone_color }
-import ./playing { Player, open_motel }
+import ./playing { Player, open_game }
 
 with test_tabs
 
 const red = tone_color(:alarm)
 
 test "a chain that's too long is highlighted, apart from the other arrows, until it's mended" {
-  player = open_motel()
+  player = open_game()
   player.draw("HG ABC")
 
   // So far, this only breaks A's clue.
@@ -23,13 +22,13 @@ test "a chain that's too long is highlighted, apart from the other arrows, until
 }
 
 test "the chain is highlighted while it's still being dragged" {
-  player = open_motel()
+  player = open_game()
   player.start_drag("FGHI")
   expect player.outlined(red) == "FGHI"
 }
 
 test "a loop is highlighted" {
-  player = open_motel()
+  player = open_game()
   player.draw("EHIE")
   expect player.hears()
     == "E → H → I → E has E arriving before itself. No number of waves is enough."
@@ -37,7 +36,7 @@ test "a loop is highlighted" {
 }
 
 test "a broken clue is pointed out, with the arrows that break it" {
-  player = open_motel()
+  player = open_game()
   player.draw("BA DA")
   expect player.hears() == "A found 1 towel, but you have 2 of its neighbors there before it."
   expect player.outlined(red) == "A" and player.painted_arrows(color: red) == "BA DA"
@@ -46,14 +45,8 @@ test "a broken clue is pointed out, with the arrows that break it" {
   expect player.painted_arrows(color: red) == "AB AD"
 }
 
-fn open_first_morning(hotel: Hotel) -> Player {
-  tab = open_motel().tab
-  tab.click("{hotel.title} {hotel.wave_count} waves")
-  Player(tab, hotel.deck(1), hotel.wave_count)
-}
-
 test "a clue's warning counts a neighbor that a chain puts before it" {
-  player = open_first_morning(:resort)
+  player = open_game(hotel: :resort)
   player.draw("ABG")
   expect player.hears() == "G found 1 towel, but you have 2 of its neighbors there before it."
   expect player.outlined(red) == "G" and player.painted_arrows(color: red) == "AB BG"
@@ -64,7 +57,7 @@ test "a clue's warning counts a neighbor that a chain puts before it" {
 }
 
 test "a clue's warning counts a neighbor that a chain puts after it" {
-  player = open_first_morning(:resort)
+  player = open_game(hotel: :resort)
   player.draw("QLM")
   expect player.hears()
     == "Q found 3 towels, but now only 2 of its neighbors can have come before it."
@@ -72,14 +65,14 @@ test "a clue's warning counts a neighbor that a chain puts after it" {
 }
 
 test "a clue's warning follows a chain of three arrows" {
-  player = open_first_morning(:palace)
+  player = open_game(hotel: :palace)
   player.draw("DHIE")
   expect player.hears() == "E found 2 towels, but you have 3 of its neighbors there before it."
   expect player.outlined(red) == "E" and player.painted_arrows(color: red) == "DH HI IE"
 }
 
 test "neighbors in one wave are pointed out, and so are loungers with none" {
-  player = open_motel()
+  player = open_game()
   for lounger in ["B", "C"] {
     player.click(lounger)
     player.tab.click("Came in wave 1")
@@ -102,7 +95,7 @@ fn pick(player: Player, lounger: Str, wave: Int) {
 
 test "nobody comes before a lounger in wave 1" {
   set_time_limit(120s)
-  player = open_motel()
+  player = open_game()
   player.draw("ABC")
   expect player.hears() == none_before_a and player.highlight() == "A /  / AB AD"
   player.tab.click("Clear")
@@ -119,7 +112,7 @@ test "nobody comes before a lounger in wave 1" {
 
 test "a neighbor is earlier if its latest wave is the lounger's earliest" {
   set_time_limit(120s)
-  player = open_motel()
+  player = open_game()
   pick(player, "A", 3)
   expect player.hears() == two_before_a and player.highlight() == "A /  / BA DA"
   player.tab.click("Came in wave 2")
@@ -134,7 +127,7 @@ test "a neighbor is earlier if its latest wave is the lounger's earliest" {
 
 test "two neighbors in one wave are a dead heat, whatever that does to a clue beside them" {
   set_time_limit(120s)
-  player = open_motel()
+  player = open_game()
   for (a, b, wave) in [("A", "B", 2), ("H", "I", 3)] {
     for lounger in [a, b] { pick(player, lounger, wave) }
 

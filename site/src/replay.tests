@@ -1,9 +1,9 @@
 import test_tabs { css, wait }
 import ./deck { letter }
-import ./playing { Player, open_motel }
+import ./playing { Player, open_game }
 import ./paint/loungers { wave_color }
 import ./point { Point }
-import ./reading { clues_on, labels_on, letters_on, open_to_read }
+import ./reading { clues_on, labels_on, letters_on, sharp_screen }
 
 with test_tabs
 
@@ -13,7 +13,7 @@ fn watch(player: Player) {
 }
 
 test "the replay is dark, lists the waves as they come, and ends on the answer in daylight" {
-  player = open_motel()
+  player = open_game()
   watch(player)
   wait(1s)
   expect player.color_at(Point {}).r < 60
@@ -30,7 +30,7 @@ test "the replay is dark, lists the waves as they come, and ends on the answer i
 }
 
 test "partway through the night, only the earlier waves' towels are down" {
-  player = open_motel()
+  player = open_game()
   watch(player)
   player.tab.type("Time of night", "4400")
   wait(2s)
@@ -44,7 +44,7 @@ test "partway through the night, only the earlier waves' towels are down" {
 }
 
 test "at the end of each wave's turn, just its towels and the earlier ones are down" {
-  player = open_motel()
+  player = open_game()
   watch(player)
   for (time, expected) in [(799, ""), (4499, "CDH"), (8199, "ACDEFH"), (11_899, "ABCDEFGHI")] {
     player.tab.type("Time of night", "{time}")
@@ -62,7 +62,7 @@ test "at the end of each wave's turn, just its towels and the earlier ones are d
 
 test "the replay ends with each lounger's own letter, clue and wave written on it" {
   set_time_limit(120s)
-  player = open_to_read(:motel, 1)
+  player = open_game(screen: sharp_screen)
   watch(player)
   player.tab.type(
     "Time of night",
@@ -73,7 +73,7 @@ test "the replay ends with each lounger's own letter, clue and wave written on i
 }
 
 test "Pause holds the night still, and Play goes on from there or starts again from the end" {
-  player = open_motel()
+  player = open_game()
   player.tab.set_frame_rate(4)
   watch(player)
   wait(2s)
@@ -90,7 +90,7 @@ test "Pause holds the night still, and Play goes on from there or starts again f
 }
 
 test "the answer is only shown if it's wanted, and the notes can't be changed meanwhile" {
-  player = open_motel()
+  player = open_game()
   player.draw("HG")
   player.tab.click("Show the answer")
   player.tab.click("Keep trying")
@@ -103,7 +103,7 @@ test "the answer is only shown if it's wanted, and the notes can't be changed me
 }
 
 test "a chain that's too long is left out of the replay, and is back after it" {
-  player = open_motel()
+  player = open_game()
   player.draw("DABC")
   watch(player)
 
@@ -126,7 +126,7 @@ fn moment(player: Player) -> Text {
 }
 
 test "the slider's arrow keys move the replay by half a second, and Home and End reach its ends" {
-  player = open_motel()
+  player = open_game()
   watch(player)
   wait(1s)
   player.tab.press_in(slider, "home")
@@ -144,7 +144,7 @@ test "the slider's arrow keys move the replay by half a second, and Home and End
 
 test "from anywhere, each arrow key moves half a second, stops at the ends and pauses" {
   set_time_limit(120s)
-  player = open_motel()
+  player = open_game()
   watch(player)
   player.tab.click("Pause")
   (key, step) = each(("left", -500), ("down", -500), ("right", 500), ("up", 500))
@@ -162,7 +162,7 @@ test "from anywhere, each arrow key moves half a second, stops at the ends and p
 }
 
 test "an arrow key goes on from where the replay has played to, while the slider has the focus" {
-  player = open_motel()
+  player = open_game()
   watch(player)
   player.tab.press_in(slider, "home")
   expect player.tab.is_visible("Play")

@@ -1,7 +1,7 @@
 // Where the desk's buttons are, on screens of many sizes.
 import test_tabs { BoundingBox, css, wait }
 import ./deck { letter }
-import ./playing { Player, open_touch_screen }
+import ./playing { Player, open_game, touch_screen }
 
 with test_tabs
 
@@ -31,7 +31,7 @@ fn scroll_to(player: Player, control: Str) {
 test "on a phone held sideways, Hint, Check and its message are in view, and the rest scrolls" {
   set_time_limit(120s)
   (width, height) = each((844, 390), (932, 430), (740, 360), (667, 375))
-  player = open_touch_screen(width, height)
+  player = open_game(screen: touch_screen(width, height))
   bring_out(player, "A")
   player.draw("AB")
   for control in ["Hint", "Check"] { expect is_on_screen(player, control, width, height) }
@@ -84,7 +84,7 @@ fn in_every_state(player: Player, look: fn()) {
 test "on any screen, Hint, Check and its message are in view, whatever else is on the desk" {
   set_time_limit(120s)
   (width, height) = sizes[each(0..sizes.size)]
-  player = open_touch_screen(width, height)
+  player = open_game(screen: touch_screen(width, height))
   in_every_state(player, () => {
     for part in [".helping", ".checked p"].filter(it => player.tab.count(css(it)) > 0) {
       expect is_on_screen(player, css(part), width, height)
@@ -95,7 +95,7 @@ test "on any screen, Hint, Check and its message are in view, whatever else is o
 test "on a short phone, two taps on Undo's spot undo twice, and two on Redo's redo twice" {
   set_time_limit(120s)
   (width, height) = each((375, 553), (360, 560), (320, 568))
-  player = open_touch_screen(width, height)
+  player = open_game(screen: touch_screen(width, height))
   bring_out(player, "A")
   for (lounger, waves) in [("A", "2"), ("B", "2 3")] {
     player.click(lounger)
@@ -131,7 +131,7 @@ fn are_level(boxes: [BoundingBox], others: [BoundingBox]) -> Bool {
 test "on any screen, no button from Hint to Clear moves, whatever comes or goes on the desk" {
   set_time_limit(120s)
   (width, height) = sizes[each(0..sizes.size)]
-  player = open_touch_screen(width, height)
+  player = open_game(screen: touch_screen(width, height))
   buttons = css(".counter .buttons button")
   first = player.tab.bounding_boxes(buttons)
   in_every_state(player, () => expect are_level(player.tab.bounding_boxes(buttons), first))
@@ -145,7 +145,7 @@ test "on any screen, no button from Hint to Clear moves, whatever comes or goes 
 test "where there's room, a lounger's controls stay put as they bring a warning or end a check" {
   set_time_limit(120s)
   (width, height) = each((360, 740), (390, 844), (1280, 800))
-  player = open_touch_screen(width, height)
+  player = open_game(screen: touch_screen(width, height))
   for key in "n x 3 c".words() { player.tab.press(key) }
 
   expect player.checked() == "Nothing wrong so far."

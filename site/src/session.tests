@@ -1,13 +1,13 @@
 // Plays a long session on the real page, and compares it with a plain model after every move.
 import random { Rng }
-import test_tabs { css, open_tab, role }
+import test_tabs { css, role }
 import ./deck { letter }
 import ./hints { choose_hint }
 import ./morning { Morning }
 import ./notes { Arrow, Cross, Notes }
 import ./outlook { Outlook }
 import ./paint/day { tone_color }
-import ./playing { Player }
+import ./playing { Player, Screen, open_game }
 
 with test_tabs
 
@@ -164,10 +164,8 @@ fn make(move: Move, player: Player, answer: [Int], edit model: Model, edit rng: 
 test "through a long session, the notes, Check, the help and the highlight follow a plain model" {
   set_time_limit(300s)
   morning = Morning(:villa, 1)
-  tab = open_tab("/")
-  tab.set_frame_rate(5)
-  tab.click("Villa 4 waves")
-  player = Player(tab, morning.puzzle.deck, 4)
+  player = open_game(hotel: :villa, screen: Screen { frame_rate: 5 })
+  tab = player.tab
   var model = Model {}, rng = random.new(each(1, 2)), highlights = 0, hints = 0
   for turn in 1..=60 {
     move = match turn {
@@ -228,10 +226,8 @@ fn any_note(player: Player, notes: Notes, edit rng: Rng) -> Notes {
 test "through a whole game, a hint stays up just while the notes that it suggests are added" {
   set_time_limit(300s)
   morning = Morning(:villa, 1)
-  tab = open_tab("/")
-  tab.set_frame_rate(2)
-  tab.click("Villa 4 waves")
-  player = Player(tab, morning.puzzle.deck, 4)
+  player = open_game(hotel: :villa, screen: Screen { frame_rate: 2 })
+  tab = player.tab
   var rng = random.new(1), hints = 0, stays = 0, right_strays = 0, wrong_strays = 0
   while choose_hint(morning, player.saved_notes()) is some(:step(step)) {
     tab.click("Hint")

@@ -1,7 +1,6 @@
-import test_tabs { open_tab, wait }
+import test_tabs { wait }
 import ../deck { letter }
-import ../hotels { Hotel }
-import ../playing { Player, open_motel }
+import ../playing { Player, open_game }
 
 with test_tabs
 
@@ -20,7 +19,7 @@ fn read_clues(player: Player) -> Text {
 }
 
 test "each clue is painted on its towel, and turns pale once all its neighbors are decided" {
-  player = open_motel()
+  player = open_game()
   expect read_clues(player) == "1---21202"
   player.draw("DA")
   expect read_clues(player) == "1---21202"
@@ -29,7 +28,7 @@ test "each clue is painted on its towel, and turns pale once all its neighbors a
 }
 
 test "a link is painted between each two neighbors, and no others" {
-  player = open_motel()
+  player = open_game()
   wait(200ms)
   var linked = List<Text>()
   for a in 0..player.deck.size() {
@@ -46,7 +45,7 @@ test "a link is painted between each two neighbors, and no others" {
 }
 
 test "when waves decide a link, its faint mark points at the later lounger" {
-  player = open_motel()
+  player = open_game()
   player.click("A")
   player.tab.click("Cross out wave 3")
   player.click("B")
@@ -58,7 +57,7 @@ test "when waves decide a link, its faint mark points at the later lounger" {
 }
 
 test "on a chain that's too long, only the last lounger is marked as needing a missing wave" {
-  player = open_motel()
+  player = open_game()
   player.draw("CBAD")
   wait(200ms)
   marked = [0, 1, 2, 3].filter(
@@ -69,13 +68,10 @@ test "on a chain that's too long, only the last lounger is marked as needing a m
 
 test "a hint strikes through just the waves that it rules out" {
   set_time_limit(120s)
-  tab = open_tab("/")
-  tab.set_frame_rate(10)
-  tab.click("Resort 5 waves")
-  while not tab.is_visible("Not that early") { tab.press("h") }
+  player = open_game(hotel: :resort)
+  while not player.tab.is_visible("Not that early") { player.tab.press("h") }
 
   wait(200ms)
-  player = Player(tab, Hotel.resort.deck(1), 5)
   expect player.hears() == "Q found 3 towels, but in wave 1, 2 or 3 it would have found at most 2."
   q = player.center(16)
   struck = [1, 2, 3, 4, 5].filter(

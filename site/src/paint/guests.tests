@@ -1,6 +1,6 @@
 import test_tabs { wait }
 import ../deck { letter }
-import ../playing { Player, open_motel }
+import ../playing { Player, open_game }
 import ../routes { find_routes }
 
 with test_tabs
@@ -19,7 +19,7 @@ fn attended(player: Player) -> Text {
 }
 
 test "each wave's guests stand by their loungers while their towels unroll, and then go" {
-  player = open_motel()
+  player = open_game()
   player.tab.click("Show the answer")
   player.tab.click("Watch")
   for (time, expected) in [(3100, "CDH"), (4499, ""), (6800, "AEF"), (10_500, "BGI")] {

@@ -1,28 +1,33 @@
 import test_tabs { wait }
-import ../reading { clues_on, labels_on, letters_on, open_to_read, read_before }
+import ../playing { Player, open_game }
+import ../reading { clues_on, labels_on, letters_on, sharp_screen, read_before }
 
 with test_tabs
 
 test "the largest deck's loungers are lettered in reading order, from A to M" {
   set_time_limit(120s)
-  expect letters_on(open_to_read(:palace, 3), "ABCDEFGHIJKLM") == "ABCDEFGHIJKLM"
+  player = open_game(hotel: :palace, screen: sharp_screen)
+  player.click_all(["The morning after", "The morning after"])
+  expect letters_on(Player(player.tab), "ABCDEFGHIJKLM") == "ABCDEFGHIJKLM"
 }
 
 test "the largest deck's loungers are lettered in reading order, from N to Z" {
   set_time_limit(120s)
-  expect letters_on(open_to_read(:palace, 3), "NOPQRSTUVWXYZ") == "NOPQRSTUVWXYZ"
+  player = open_game(hotel: :palace, screen: sharp_screen)
+  player.click_all(["The morning after", "The morning after"])
+  expect letters_on(Player(player.tab), "NOPQRSTUVWXYZ") == "NOPQRSTUVWXYZ"
 }
 
 test "a chain that's too long is labeled in its own order, up to the wave that doesn't exist" {
   set_time_limit(120s)
-  player = open_to_read(:palace, 1)
+  player = open_game(hotel: :palace, screen: sharp_screen)
   player.draw("IHDCBAF")
   expect labels_on(player, "IHDCBAF", 13.5) == "1 2 3 4 5 6 7?"
 }
 
 test "the labels are the same under a hint, and the chain's letters still show" {
   set_time_limit(120s)
-  player = open_to_read(:motel, 1)
+  player = open_game(screen: sharp_screen)
   player.draw("DABC")
   player.tab.click("Hint")
   expect labels_on(player, "DABC", 13.5) == "1 2 3 4?" and letters_on(player, "DABC") == "DABC"
@@ -30,7 +35,7 @@ test "the labels are the same under a hint, and the chain's letters still show" 
 
 test "each chip has its wave's number" {
   set_time_limit(120s)
-  player = open_to_read(:palace, 1)
+  player = open_game(hotel: :palace, screen: sharp_screen)
   wait(500ms)
   chips = [1, 2, 3, 4, 5, 6].map(
     wave => read_before(
@@ -45,7 +50,7 @@ test "each chip has its wave's number" {
 
 test "a settled towel says which wave it came in" {
   set_time_limit(120s)
-  player = open_to_read(:palace, 1)
+  player = open_game(hotel: :palace, screen: sharp_screen)
   player.draw("FABCDE")
   expect labels_on(player, "FABCDE", 15.0) == "1 2 3 4 5 6"
 }
@@ -53,5 +58,5 @@ test "a settled towel says which wave it came in" {
 // Morning 1's clues are pinned in morning.tests.
 test "larger clues are painted as they are" {
   set_time_limit(120s)
-  expect clues_on(open_to_read(:palace, 1), "BDEMHG") == "012345"
+  expect clues_on(open_game(hotel: :palace, screen: sharp_screen), "BDEMHG") == "012345"
 }
