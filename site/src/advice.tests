@@ -286,8 +286,7 @@ test "the chain stays highlighted through whatever is done while a hint is up" w
   player.tab.pointer_up()
 
   for keys in ["1", "h ctrl+z", "h escape", "h h ctrl+z"] {
-    for key in keys.words() { player.tab.press(key) }
-
+    player.press_all(keys)
     expect player.highlight() == chain and player.badged() == ""
   }
 }

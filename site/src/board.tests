@@ -39,8 +39,7 @@ test "on a phone, each hint's lounger is brought out from behind the buttons" {
 
 test "with reduced motion, the replay waits at its end" {
   player = open_game(hotel: :palace, screen: phone)
-  player.tab.click("Show the answer")
-  player.tab.click("Watch")
+  player.watch_answer()
   expect player.tab.is_visible("6:30 am") and player.tab.is_visible("Play")
 }
 

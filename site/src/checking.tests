@@ -1,12 +1,11 @@
 // Check, on the real page.
 import json
-import test_tabs { BrowserTab, css, wait }
+import test_tabs { css, wait }
 import ./casebook { Casebook }
-import ./hotels
 import ./logbook { Case, Logbook }
 import ./morning { Morning }
 import ./notes { Arrow, Cross, Notes }
-import ./playing { Player, Screen, old_logbook, open_game }
+import ./playing { Player, Screen, motel_logbook, open_game }
 
 with test_tabs
 
@@ -52,7 +51,7 @@ test "the message doesn't outlast another puzzle or a reload" {
 }
 
 test "the message doesn't follow you to a puzzle that has the very same notes" {
-  player = open_game(logbook: old_logbook([(2, "AB"), (1, "AB")]))
+  player = open_game(logbook: motel_logbook([(2, "AB"), (1, "AB")]))
   expect player.check() == nothing_wrong
   player.tab.click("The morning after")
   expect player.checked() == "" and player.check() == one_wrong
@@ -100,10 +99,10 @@ test "a tab that slept through another's notes checks those, and drops its messa
   player = open_game()
   player.draw("AB")
   expect player.check() == nothing_wrong
-  player.tab.store(:local, "logbook", old_logbook([(1, "BAD")]), is_heard: false)
+  player.tab.store(:local, "logbook", motel_logbook([(1, "BAD")]), is_heard: false)
   expect player.check() == two_wrong and player.standing() == "Help so far: 2 hints"
   player.tab.hide()
-  player.tab.store(:local, "logbook", old_logbook([(1, "BC")]), is_heard: false)
+  player.tab.store(:local, "logbook", motel_logbook([(1, "BC")]), is_heard: false)
   player.tab.show()
   expect player.checked() == ""
 }
@@ -137,7 +136,7 @@ test "the message outlasts whatever changes no note, but not the replay" {
   ])
   player.tab.press("escape")
   expect player.checked() == one_wrong
-  player.click_all(["Show the answer", "Watch"])
+  player.watch_answer()
   player.tab.press("c")
   player.tab.click("Back to the puzzle")
   expect player.checked() == "" and player.standing() == "Help so far: 1 hint and the answer"
@@ -177,7 +176,7 @@ test "a held C checks once, and neither Ctrl+C nor a C in a dialog checks at all
   player.tab.press("ctrl+c")
   for opener in ["How to play", "Casebook", "Show the answer"] {
     player.tab.click(opener)
-    for key in ["c", "escape"] { player.tab.press(key) }
+    player.press_all("c escape")
   }
 
   expect player.standing() == ""
@@ -192,8 +191,7 @@ test "the keys go on working when Check is disabled with the focus on it" {
   player = open_game()
   player.draw("BC")
   player.tab.click("Check")
-  for key in ["h", "escape", "c"] { player.tab.press(key) }
-
+  player.press_all("h escape c")
   expect player.checked() == one_wrong and player.standing() == "Help so far: 3 hints"
 
   // Reading the canvas moves this test to Chromium, whose focus is real.
@@ -244,31 +242,23 @@ test "each check that puts the message up counts, in any tab, and asking again d
   expect first.standing() == "Solved with 4 hints" and first.checked() == ""
 }
 
-// Whether all of it is within the phone's screen.
-fn is_on_screen(tab: BrowserTab, target: Str, height: Int) -> Bool {
-  box = tab.bounding_box(target)
-  0.0 <= box.x <= 320.0 - box.width and 0.0 <= box.y <= F64(height) + 0.5 - box.height
-}
-
 test "on a small phone, Check and its message can both be seen, however full the desk is" {
   set_time_limit(120s)
   height = each(480, 568, 740)
   screen = Screen { width: 320, height, frame_rate: 5, has_touch: true }
   player = open_game(hotel: :villa, screen: screen)
   tab = player.tab
-  for key in "n x 3 n x 2 n x 1 n x 1".words() { tab.press(key) }
-
+  player.press_all("n x 3 n x 2 n x 1 n x 1")
   tab.tap("Check")
   expect player.checked() == "3 of your notes are wrong."
-  expect is_on_screen(tab, "Check", height) and is_on_screen(tab, css(".checked"), height)
+  expect player.is_on_screen("Check") and player.is_on_screen(css(".checked"))
   expect tab.bounding_box("Check").width >= 44.0 and tab.bounding_box("Check").height >= 44.0
 
   // A warning and a lounger's controls fill the room above the buttons.
-  for key in "1 p 1 c".words() { tab.press(key) }
-
+  player.press_all("1 p 1 c")
   expect tab.count(css(".attendant.alarm")) == 1
     and player.checked() == "3 of your notes are wrong."
-  expect is_on_screen(tab, "Check", height) and is_on_screen(tab, css(".checked"), height)
+  expect player.is_on_screen("Check") and player.is_on_screen(css(".checked"))
   for key in ["c", "h"] {
     tab.press(key)
     for part in ["html", ".counter", ".helping button"] {

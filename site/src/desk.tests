@@ -1,5 +1,5 @@
 import test_tabs { css, wait }
-import ./playing { first_win, old_logbook, open_game, second_answer }
+import ./playing { first_win, motel_logbook, open_game, second_answer }
 
 with test_tabs
 
@@ -113,7 +113,7 @@ test "on a phone, the deck stays put as help and a result come" {
 test "an old win is plain Solved, with or without its mark, and stays so when it's won again" {
   set_time_limit(120s)
   (is_marked, is_open) = (each(true, false), each(true, false))
-  logbook = old_logbook(
+  logbook = motel_logbook(
     if is_open { [(2, "AB"), (1, first_win)] } else { [(1, first_win), (2, "AB")] },
     marked: if is_marked { [1] } else { [] },
   )
@@ -128,7 +128,7 @@ test "an old win is plain Solved, with or without its mark, and stays so when it
 
 test "an old win outlasts its notes, even if the first move drops them" {
   others = List.filled_by(99, it => (Int(it) + 3, "AB"))
-  player = open_game(logbook: old_logbook([(1, first_win)] + others + [(2, "")], marked: [1]))
+  player = open_game(logbook: motel_logbook([(1, first_win)] + others + [(2, "")], marked: [1]))
   player.draw("AB")
   player.tab.reload()
   player.tab.click("The morning before")
@@ -144,7 +144,7 @@ test "a win in a tab that has no casebook isn't unaided, and owns up to the help
   player.tab.store(
     :local,
     "logbook",
-    old_logbook([(1, first_win)], marked: [1]),
+    motel_logbook([(1, first_win)], marked: [1]),
     is_heard: is_heard,
   )
   player.tab.click("Clear")

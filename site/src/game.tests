@@ -1,7 +1,7 @@
 import json
-import test_tabs { BrowserTab, css, wait }
+import test_tabs { css, wait }
 import ./logbook { Entry }
-import ./playing { Player, Screen, open_game }
+import ./playing { Player, Screen, motel_logbook, open_game }
 import ./samples { arrows }
 
 with test_tabs
@@ -44,43 +44,17 @@ test "with notes on 100 puzzles, looking at others loses none of them" {
 
   player = open_game(logbook: json.encode(Logbook { entries }))
   tab = player.tab
-  for control in ["The morning after", "Villa 4 waves", "The morning after", "Motel 3 waves"] {
-    tab.click(control)
-  }
-
+  player.click_all(["The morning after", "Villa 4 waves", "The morning after", "Motel 3 waves"])
   expect tab.is_visible("Motel, morning 101")
-  text = tab.stored(:local, "logbook") else panic("nothing was saved")
-  expect json.decode<Logbook>(text).entries.filter(it => not it.notes.is_empty()) == entries
-}
-
-fn stored_logbook(tab: BrowserTab) -> Logbook {
-  json.decode<Logbook>(tab.stored(:local, "logbook") else panic("nothing was saved"))
+  expect player.saved_logbook().entries.filter(it => not it.notes.is_empty()) == entries
 }
 
 // The Motel's mornings, up to this one, that have no saved notes.
-fn blank_mornings(tab: BrowserTab, last: Int) -> List<Int> {
-  noted = stored_logbook(tab).entries.filter(it => not it.notes.is_empty())
+fn blank_mornings(player: Player, last: Int) -> List<Int> {
+  noted = player.saved_logbook().entries.filter(it => not it.notes.is_empty())
   List
     .filled_by(last, it => Int(it) + 1)
     .filter(number => not noted.any(it => it.case.number == number))
-}
-
-// Goes on to this morning of the Motel's from the one before, and draws an arrow.
-fn draw_on_next(tab: BrowserTab, number: Int) {
-  tab.click("The morning after")
-  Player(tab).at(number).draw("AB")
-}
-
-// It's much quicker to have another tab draw on these mornings of the Motel's. This one ends up on
-// the last of them.
-fn draw_elsewhere(tab: BrowserTab, first: Int, last: Int) {
-  var logbook = stored_logbook(tab)
-  for number in first..=last {
-    logbook.record(Case { hotel: :motel, number }, Notes { arrows: arrows("AB") })
-  }
-
-  tab.store(:local, "logbook", json.encode(logbook))
-  tab.reload()
 }
 
 test "a 101st puzzle pushes out the solved ones, oldest first, before one that's unfinished" {
@@ -93,34 +67,34 @@ test "a 101st puzzle pushes out the solved ones, oldest first, before one that's
     while not tab.is_visible("Case closed!") { tab.press("h") }
   }
 
-  draw_on_next(tab, 4)
-  draw_elsewhere(tab, 5, 99)
-  draw_on_next(tab, 100)
-  expect blank_mornings(tab, 100) == []
-  draw_on_next(tab, 101)
-  expect blank_mornings(tab, 101) == [2]
+  player.draw_on_next(4)
+  player.draw_elsewhere(5, 99)
+  player.draw_on_next(100)
+  expect blank_mornings(player, 100) == []
+  player.draw_on_next(101)
+  expect blank_mornings(player, 101) == [2]
   tab.reload()
-  draw_on_next(tab, 102)
-  expect blank_mornings(tab, 102) == [2, 3]
-  draw_on_next(tab, 103)
-  expect blank_mornings(tab, 103) == [1, 2, 3]
+  player.draw_on_next(102)
+  expect blank_mornings(player, 102) == [2, 3]
+  player.draw_on_next(103)
+  expect blank_mornings(player, 103) == [1, 2, 3]
 }
 
-fn solved_mornings(tab: BrowserTab) -> List<Int> {
-  stored_logbook(tab).entries.filter(it => it.is_solved).map(it => Int(it.case.number))
+fn solved_mornings(player: Player) -> List<Int> {
+  player.saved_logbook().entries.filter(it => it.is_solved).map(it => Int(it.case.number))
 }
 
 test "a puzzle that's solved and then cleared in part is unfinished" {
   player = open_game()
   player.draw("DAB DFG HEI CE")
   player.tab.click("Undo")
-  expect solved_mornings(player.tab) == []
+  expect solved_mornings(player) == []
   player.tab.click("Redo")
-  expect solved_mornings(player.tab) == [1]
+  expect solved_mornings(player) == [1]
   player.click("CE")
   player.click("CE")
   player.tab.click("The morning after")
-  expect solved_mornings(player.tab) == [] and blank_mornings(player.tab, 1) == []
+  expect solved_mornings(player) == [] and blank_mornings(player, 1) == []
 }
 
 test "a win that was saved without its mark counts once it's opened, even by loading the page" {
@@ -134,7 +108,7 @@ test "a win that was saved without its mark counts once it's opened, even by loa
   if not is_latest { tab.click("The morning before") }
   expect tab.is_visible("Case closed!")
   tab.click("The morning after")
-  expect stored_logbook(tab).entries[0]
+  expect player.saved_logbook().entries[0]
     == Entry { case: Case { hotel: :motel, number: 1 }, notes: winning, is_solved: true }
 }
 
@@ -152,20 +126,10 @@ test "two tabs on one puzzle build on each other's notes" {
   expect second.tab.is_visible("Motel, morning 1")
 }
 
-// The logbook of a player who has drawn these arrows on the Motel's first mornings.
-fn motel_logbook(mornings: [Str]) -> Text {
-  var logbook = Logbook {}
-  for place, chains in reverse mornings {
-    logbook.record(Case { hotel: :motel, number: place + 1 }, Notes { arrows: arrows(chains) })
-  }
-
-  json.encode(logbook)
-}
-
 // A tab that's frozen, or is in the back/forward cache, doesn't hear of another tab's saves.
 test "a tab that slept through another's notes adds to them" {
   player = open_game()
-  player.tab.store(:local, "logbook", motel_logbook(["AB"]), is_heard: false)
+  player.tab.store(:local, "logbook", motel_logbook([(1, "AB")]), is_heard: false)
   player.draw("HG")
   expect player.painted_arrows() == "AB HG"
   player.tab.reload()
@@ -174,7 +138,7 @@ test "a tab that slept through another's notes adds to them" {
 
 test "a tab that slept through another's notes doesn't erase them by opening their puzzle" {
   player = open_game()
-  player.tab.store(:local, "logbook", motel_logbook(["", "BA"]), is_heard: false)
+  player.tab.store(:local, "logbook", motel_logbook([(2, "BA"), (1, "")]), is_heard: false)
   player.tab.click("The morning after")
   player.tab.reload()
   expect player.at(2).painted_arrows() == "BA"
@@ -207,7 +171,7 @@ fn make(move: Move, player: Player) {
     :redo => tab.press("ctrl+shift+z")
     :clear => tab.click("Clear")
     :next_morning => tab.click("The morning after")
-    :leave_and_return => for hotel in ["Villa 4 waves", "Motel 3 waves"] { tab.click(hotel) }
+    :leave_and_return => player.click_all(["Villa 4 waves", "Motel 3 waves"])
     :wake => {
       tab.hide()
       tab.show()
@@ -221,8 +185,7 @@ fn outcome(move: Move, is_heard: Bool) -> (Text, Text?) {
   tab = player.tab
 
   // This leaves a lounger selected, a hint up, and something both to undo and to redo.
-  for key in "n x 3 x 1 ctrl+z h".words() { tab.press(key) }
-
+  player.press_all("n x 3 x 1 ctrl+z h")
   var theirs = Logbook {}
   for (hotel, number) in [(Hotel.villa, 2), (:motel, 2), (:motel, 1)] {
     theirs.record(Case { hotel, number }, Notes { arrows: arrows("AB") })

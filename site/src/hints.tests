@@ -1,5 +1,5 @@
 import ./hotels { Hotel }
-import ./samples { arrows }
+import ./samples { arrows, scribbled }
 
 test "a wrong note is pointed out, even if it breaks no rule yet" {
   morning = Morning(:motel, 1)
@@ -15,17 +15,7 @@ test "hints lead to the answer from any notes" (
 ) {
   set_time_limit(300s)
   morning = Morning(hotel, Int(number) + 1)
-  var notes = Notes {}
-  for (place, choice, is_arrow) in scribbles {
-    lounger = Int(place) % morning.puzzle.size()
-    neighbors = morning.puzzle.deck.neighbors[lounger]
-    if is_arrow {
-      notes.draw(Arrow { earlier: lounger, later: neighbors[Int(choice) % neighbors.size] })
-    } else {
-      notes.toggle(Cross { lounger, wave: Int(choice) % hotel.wave_count + 1 })
-    }
-  }
-
+  var notes = scribbled(morning.puzzle, scribbles)
   while choose_hint(morning, notes) is some(hint) { hint.apply(edit notes) }
 
   expect Outlook.on(morning.puzzle, notes).waves() == morning.answer

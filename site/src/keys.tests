@@ -3,10 +3,6 @@ import ./playing { Player, open_game }
 
 with test_tabs
 
-fn press_all(player: Player, names: Str) {
-  for name in names.words() { player.tab.press(name) }
-}
-
 fn hold(player: Player, name: Str, repeats: Int) {
   player.tab.key_down(name)
   for _ in 0..repeats { player.tab.key_repeat(name) }
@@ -16,16 +12,16 @@ fn hold(player: Player, name: Str, repeats: Int) {
 
 test "keys select loungers, pick and cross out waves, undo and redo" {
   player = open_game()
-  press_all(player, "1 n 2 4 n x 1 p p 3 ctrl+z")
+  player.press_all("1 n 2 4 n x 1 p p 3 ctrl+z")
   expect player.painted_waves() == "2 23 123 123 123 123 123 123 123"
-  press_all(player, "ctrl+shift+z")
+  player.press_all("ctrl+shift+z")
   expect player.painted_waves() == "2 23 123 123 123 123 123 123 3"
 }
 
 test "Escape abandons a drag" {
   player = open_game()
   player.start_drag("ABC")
-  press_all(player, "escape")
+  player.press_all("escape")
   player.tab.pointer_up()
   expect player.painted_arrows() == ""
 }
@@ -33,13 +29,12 @@ test "Escape abandons a drag" {
 test "keys leave the notes alone behind the help, and during the replay" {
   player = open_game()
   player.tab.click("How to play")
-  press_all(player, "h h")
+  player.press_all("h h")
   player.tab.click("To the pool")
-  player.tab.click("Show the answer")
-  player.tab.click("Watch")
-  press_all(player, "h h escape")
+  player.watch_answer()
+  player.press_all("h h escape")
   expect player.painted_arrows() == ""
-  press_all(player, "h h")
+  player.press_all("h h")
   expect player.painted_arrows() == "FG HG"
 }
 
@@ -80,7 +75,7 @@ test "of all the shortcuts, just N, P, Undo and Redo act again while they're hel
   set_time_limit(120s)
   player = open_game()
   player.tab.resize(800, 400)
-  press_all(player, "n 2 n 3")
+  player.press_all("n 2 n 3")
   var repeating = List<Text>()
   for shortcut in commands(3) {
     player.tab.press("n")
@@ -103,7 +98,7 @@ test "X waits a minute for its digit, but not past another key" {
   player.tab.press("3")
   wait(1s)
   expect player.painted_waves() == "12 123 123 123 123 123 123 123 123"
-  press_all(player, "x n 1")
+  player.press_all("x n 1")
   expect player.tab.texts(css(".inspector p")) == ["Lounger B · wave 1"]
   expect player.painted_waves() == "12 1 123 123 123 123 123 123 123"
 }
@@ -123,7 +118,7 @@ type Interlude =
 fn play(interlude: Interlude, player: Player) {
   tab = player.tab
   match interlude {
-    :keys(names) => press_all(player, names)
+    :keys(names) => player.press_all(names)
     :clicks(names) => for name in names.words() { player.click(name) }
     :think => {
       tab.hide()
@@ -132,24 +127,21 @@ fn play(interlude: Interlude, player: Player) {
     }
     :draw => player.draw("HG")
     :other_morning => {
-      for control in ["The morning after", "The morning before"] { tab.click(control) }
-
+      player.click_all(["The morning after", "The morning before"])
       player.click("A")
     }
     :other_hotel => {
-      for control in ["Villa 4 waves", "Motel 3 waves"] { tab.click(control) }
-
+      player.click_all(["Villa 4 waves", "Motel 3 waves"])
       player.click("A")
     }
-    :dialog(opener, closer) => for control in [opener, closer] { tab.click(control) }
+    :dialog(opener, closer) => player.click_all([opener, closer])
     :keys_in_dialog(opener, names) => {
       tab.click(opener)
-      press_all(player, names)
+      player.press_all(names)
     }
     :keys_in_replay(names) => {
-      for control in ["Show the answer", "Watch"] { tab.click(control) }
-
-      press_all(player, names)
+      player.watch_answer()
+      player.press_all(names)
       tab.click("Back to the puzzle")
     }
   }
@@ -169,7 +161,7 @@ fn is_waiting(player: Player) -> Bool {
 }
 
 fn waits_through(interlude: Interlude, player: Player) -> Bool {
-  press_all(player, "escape n x")
+  player.press_all("escape n x")
   play(interlude, player)
   is_waiting(player)
 }
@@ -233,7 +225,7 @@ test "X does nothing with no lounger selected, and doesn't wait again for being 
 
 test "the key that ends X's wait does its usual job, and a digit can restore its wave" {
   player = open_game()
-  press_all(player, "n x 3 x 2 x 3 x 1 x ctrl+z x h")
+  player.press_all("n x 3 x 2 x 3 x 1 x ctrl+z x h")
   expect player.tab.texts(css(".inspector p")) == ["Lounger A · found 1 towel · wave 1 or 3"]
   expect player.tab.is_visible("Do it for me")
 }

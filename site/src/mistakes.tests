@@ -1,7 +1,6 @@
 import ./hints { choose_hint }
 import ./hotels { Hotel }
-import ./notes { Arrow }
-import ./samples { arrows }
+import ./samples { arrows, scribbled }
 
 // The answer is 2 3 1 1 2 2 3 1 3.
 fn at_motel(notes: Notes) -> Int { count_mistakes(Morning(:motel, 1), notes) }
@@ -35,17 +34,7 @@ test "the count is how many notes the hints would take back" (
 ) {
   set_time_limit(300s)
   morning = Morning(hotel, Int(number) + 1)
-  var notes = Notes {}
-  for (place, choice, is_arrow) in scribbles {
-    lounger = Int(place) % morning.puzzle.size()
-    neighbors = morning.puzzle.deck.neighbors[lounger]
-    if is_arrow {
-      notes.draw(Arrow { earlier: lounger, later: neighbors[Int(choice) % neighbors.size] })
-    } else {
-      notes.toggle(Cross { lounger, wave: Int(choice) % hotel.wave_count + 1 })
-    }
-  }
-
+  var notes = scribbled(morning.puzzle, scribbles)
   counted = count_mistakes(morning, notes)
   var taken_back = 0
   while choose_hint(morning, notes) is some(hint) and hint is not :step(_) {

@@ -4,7 +4,7 @@ import test_tabs { BrowserTab, TestColor, css, open_blank_tab, wait }
 import ./deck { Deck, letter }
 import ./hotels { Hotel }
 import ./layout { Layout }
-import ./logbook { Logbook }
+import ./logbook { Case, Logbook }
 import ./notes { Notes }
 import ./paint/arrows { badge_color }
 import ./paint/day { tone_color }
@@ -13,7 +13,7 @@ import ./paint/shapes { ink }
 import ./point { Point }
 import ./samples
 
-pub data Player { tab: BrowserTab, deck: Deck, wave_count: Size, layout: Layout }
+pub data Player { tab: BrowserTab, screen: Screen, hotel: Hotel, deck: Deck, layout: Layout }
 
 // Every frame has to be painted, so a long test is quicker with a low `frame_rate`.
 pub data Screen {
@@ -54,17 +54,22 @@ pub fn open_game(
   // shapes for a ratio of 1.
   tab.resize(screen.width, screen.height, pixel_ratio: screen.pixel_ratio)
   if hotel is some(chosen) { tab.click("{chosen.title} {chosen.wave_count} waves") }
-  Player(tab)
+  Player(tab, screen)
 }
 
 // Looks at the deck of the morning that the desk names, as in "Villa, morning 2".
-pub fn Player.new(tab: BrowserTab) -> Player {
+fn Player.new(tab: BrowserTab, screen: Screen) -> Player {
   (title, rest) = tab.texts(css(".calendar h2"))[0].cut_text(", morning ")
   hotel = Hotel.all.first_where(it => it.title == title) else panic("no such hotel")
   deck = hotel.deck(rest?.to_int() else panic("no such morning"))
   box = tab.bounding_box(css("canvas"))
-  layout = Layout(deck, Point(box.width, box.height))
-  Player { tab, deck, wave_count: hotel.wave_count, layout }
+  Player { tab, screen, hotel, deck, layout: Layout(deck, Point(box.width, box.height)) }
+}
+
+// Looks at another of the hotel's mornings, once the tab has gone to it.
+pub fn Player.at(self, number: Int) -> Player {
+  expect @tab.is_visible("{@hotel.title}, morning {number}")
+  Player(@tab, @screen)
 }
 
 pub fn Player.center(self, lounger: Int) -> Point { @layout.center(@deck.loungers[lounger]) }
@@ -117,9 +122,9 @@ pub fn Player.painted_waves(self) -> Text {
   var towels = List<Text>()
   for lounger in 0..@deck.size() {
     var waves = ""
-    for wave in 1..=@wave_count {
+    for wave in 1..=@hotel.wave_count {
       // This reads a corner of the chip that's clear of the words on a settled towel.
-      chip = chip_center(wave, @wave_count)
+      chip = chip_center(wave, @hotel.wave_count)
       corner = @center(lounger) + chip + Point(-5.5, if chip.y > 30.0 { 6.0 } else { -6.0 })
       if @hex_at(corner) == wave_color(wave) { waves.add("{wave}") }
     }
@@ -204,6 +209,13 @@ pub fn Player.middle(self, target: Str) -> Point {
   Point(box.x + box.width / 2.0, box.y + box.height / 2.0)
 }
 
+// Whether all of a target is within the window.
+pub fn Player.is_on_screen(self, target: Str) -> Bool {
+  box = @tab.bounding_box(target)
+  0.0 <= box.x <= F64(@screen.width) - box.width
+    and 0.0 <= box.y <= F64(@screen.height) + 0.5 - box.height
+}
+
 // The open dialog or else the page, and where this point of the window is in it.
 fn Player.locate(self, spot: Point) -> (Text, Point) {
   front = css(if @tab.count(css("dialog")) > 0 { "dialog" } else { ".page" })
@@ -231,20 +243,20 @@ pub fn Player.standing(self) -> Text { @tab.texts(css(".standing")).join("") }
 // Check's message, from where a screen reader hears it. It's empty if there's none.
 pub fn Player.checked(self) -> Text { @tab.texts(css(`.checked[role="status"]`)).join("") }
 
-// The notes on the puzzle that was opened last.
-pub fn Player.saved_notes(self) -> Notes {
-  text = @tab.stored(:local, "logbook") else panic("nothing was saved")
-  entries = (json.try_decode<Logbook>(text) else panic("can't read the logbook")).entries
-  entries[entries.size - 1].notes
-}
-
 pub fn Player.check(self) -> Text {
   @tab.click("Check")
   @checked()
 }
 
+pub fn Player.watch_answer(self) { @click_all(["Show the answer", "Watch"]) }
+
 pub fn Player.click_all(self, controls: [Str]) {
   for control in controls { @tab.click(control) }
+}
+
+// Presses some keys in turn, such as "n x 3 ctrl+z".
+pub fn Player.press_all(self, keys: Str) {
+  for key in keys.words() { @tab.press(key) }
 }
 
 pub const first_win = "DAB DFG HEI CE"
@@ -255,30 +267,7 @@ pub fn Player.win_first(self) { @draw(first_win) }
 
 // Picks a wave for each lounger in turn, by its digit, starting with nothing selected.
 pub fn Player.pick_all(self, waves: Str) {
-  for wave in waves.words() {
-    @tab.press("n")
-    @tab.press(wave)
-  }
-}
-
-// The logbook that a version with no casebook saved, with these arrows on the Motel's mornings. The
-// last of them is the one that's open.
-pub fn old_logbook(mornings: [(Int, Str)], marked: [Int] = []) -> Text {
-  entries = mornings.map(
-    ((number, chains)) => json.fill(
-      `{"case":{"hotel":"motel","number":?},"notes":{"arrows":?,"crosses":[]},"is_solved":?}`,
-      number,
-      samples.arrows(chains),
-      marked.has(number),
-    )
-  )
-  `{"entries":[` + entries.join(",") + "]}"
-}
-
-// Looks at another of the Motel's mornings, once the tab has gone to it.
-pub fn Player.at(self, number: Int) -> Player {
-  expect @tab.is_visible("Motel, morning {number}")
-  Player(@tab)
+  for wave in waves.words() { @press_all("n {wave}") }
 }
 
 // What a screen reader says of these mornings in the casebook, as in "Begun / New".
@@ -299,4 +288,48 @@ pub fn Player.glance(self) -> Text {
   seen = "{@tab.texts(css(".totals"))[0]} / {@states([1])}"
   @tab.click("Close the casebook")
   seen
+}
+
+pub fn Player.saved_logbook(self) -> Logbook {
+  text = @tab.stored(:local, "logbook") else panic("nothing was saved")
+  json.try_decode<Logbook>(text) else panic("can't read the logbook")
+}
+
+// The notes on the puzzle that was opened last.
+pub fn Player.saved_notes(self) -> Notes {
+  entries = @saved_logbook().entries
+  entries[entries.size - 1].notes
+}
+
+// The text of a logbook that another tab or an older version saved, with these arrows on the
+// Motel's mornings. The last of them is the one that's open, and those that are `marked` say
+// they're solved.
+pub fn motel_logbook(mornings: [(Int, Str)], marked: [Int] = []) -> Text {
+  entries = mornings.map(
+    ((number, chains)) => json.fill(
+      `{"case":{"hotel":"motel","number":?},"notes":{"arrows":?,"crosses":[]},"is_solved":?}`,
+      number,
+      samples.arrows(chains),
+      marked.has(number),
+    )
+  )
+  `{"entries":[` + entries.join(",") + "]}"
+}
+
+// Goes on to this morning from the one before, and draws an arrow.
+pub fn Player.draw_on_next(self, number: Int) {
+  @tab.click("The morning after")
+  @at(number).draw("AB")
+}
+
+// It's much quicker to have another tab draw on these mornings. This one ends up on the last of
+// them.
+pub fn Player.draw_elsewhere(self, first: Int, last: Int) {
+  var logbook = @saved_logbook()
+  for number in first..=last {
+    logbook.record(Case { hotel: @hotel, number }, Notes { arrows: samples.arrows("AB") })
+  }
+
+  @tab.store(:local, "logbook", json.encode(logbook))
+  @tab.reload()
 }

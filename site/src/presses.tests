@@ -116,9 +116,7 @@ test "wherever a press closes a dialog, a second one does nothing" {
   for opener in ["Casebook", "How to play", "Show the answer"] {
     for turn in 0..12 {
       // A note and a selection put every control to work behind the dialog.
-      if tab.is_disabled("Clear") {
-        for key in "n x 3".words() { tab.press(key) }
-      }
+      if tab.is_disabled("Clear") { player.press_all("n x 3") }
 
       wait(1s)
       tab.press_in(opener, "enter")
@@ -150,8 +148,7 @@ test "two quick taps on a lounger are two moves, unless the first brings the des
   set_time_limit(120s)
   player = open_game(screen: touch_screen(390, each(664, 740)))
   tab = player.tab
-  for key in "n x 3 escape".words() { tab.press(key) }
-
+  player.press_all("n x 3 escape")
   var rng = random.new(1), covered = 0, clear = 0
   for lounger in 0..player.deck.size() {
     wait(1s)

@@ -1,10 +1,8 @@
 import json
 import test_tabs { css }
 import ./casebook { Casebook }
-import ./logbook { Case, Logbook }
-import ./notes { Notes }
-import ./playing { Player, first_win, morning_tile, old_logbook, open_game, second_answer }
-import ./samples { arrows }
+import ./logbook { Case }
+import ./playing { Player, first_win, morning_tile, motel_logbook, open_game, second_answer }
 
 with test_tabs
 
@@ -21,7 +19,7 @@ fn counting(first: Int, last: Int) -> Text {
 }
 
 test "it opens on the present morning's page, and leafing through it saves nothing" {
-  player = open_game(logbook: old_logbook([(1, "AB"), (60, "AB")]))
+  player = open_game(logbook: motel_logbook([(1, "AB"), (60, "AB")]))
   tab = player.tab
   before = (tab.stored(:local, "logbook"), tab.stored(:unsent, "casebook"))
   tab.click("Casebook")
@@ -57,19 +55,8 @@ test "results and help outlast their notes" {
   player.win_first()
   player.click_all(["The morning after", "Hint", "Hide the hint"])
   player.at(2).draw("AB")
-
-  // It's much quicker to have another tab draw on most of the mornings.
-  var logbook = json.decode<Logbook>(tab.stored(:local, "logbook") else panic("nothing was saved"))
-  for number in 3..=100 {
-    logbook.record(Case { hotel: :motel, number }, Notes { arrows: arrows("AB") })
-  }
-
-  tab.store(:local, "logbook", json.encode(logbook))
-  tab.reload()
-  for number in 101..=102 {
-    tab.click("The morning after")
-    player.at(number).draw("AB")
-  }
+  player.draw_elsewhere(3, 100)
+  for number in 101..=102 { player.draw_on_next(number) }
 
   tab.reload()
   tab.click("Casebook")
@@ -87,7 +74,7 @@ test "results and help outlast their notes" {
 
 test "an older save's win is plain Solved, and its unfinished notes can still be won unaided" {
   set_time_limit(120s)
-  player = open_game(logbook: old_logbook([(1, first_win), (2, "AB")], marked: [1]))
+  player = open_game(logbook: motel_logbook([(1, first_win), (2, "AB")], marked: [1]))
   player.tab.click("Casebook")
   expect player.states([1, 2, 3]) == "Solved / Begun / New"
   expect player.tab.is_visible("1 solved, 0 unaided")
@@ -102,7 +89,7 @@ test "an older save's win is plain Solved, and its unfinished notes can still be
 
 test "it has what another tab saved while this one slept, and keeps up while it's open" {
   player = open_game()
-  player.tab.store(:local, "logbook", old_logbook([(2, "AB")]), is_heard: false)
+  player.tab.store(:local, "logbook", motel_logbook([(2, "AB")]), is_heard: false)
   player.tab.click("Casebook")
   expect player.states([2, 3]) == "Begun / New"
   player.tab.store(:unsent, "casebook", `{"verdicts":[["motel",[[3,{"hinted":4}]]]]}`)
@@ -152,7 +139,7 @@ test "Go to morning takes a whole number up to a million, and Only begun finds t
 test "Only begun has thirty to a page, lowest first, or says that there are none" {
   set_time_limit(120s)
   noted = List.filled_by(30, it => (100 - Int(it), "AB"))
-  player = open_game(logbook: old_logbook([(1, first_win)] + noted + [(9, "")], marked: [1]))
+  player = open_game(logbook: motel_logbook([(1, first_win)] + noted + [(9, "")], marked: [1]))
   tab = player.tab
   player.click_all(["Hint", "Casebook", "Only begun"])
   expect page_label(player) == "Page 1 of 2" and listed(player) == "9 " + counting(71, 99)
@@ -162,7 +149,7 @@ test "Only begun has thirty to a page, lowest first, or says that there are none
   expect page_label(player) == "Page 2 of 2" and listed(player) == "100"
 
   // Another tab clears all the notes.
-  tab.store(:local, "logbook", old_logbook([(9, "")]))
+  tab.store(:local, "logbook", motel_logbook([(9, "")]))
   expect page_label(player) == "Page 1 of 1" and listed(player) == "9"
   tab.click("Only begun")
   expect listed(player) == counting(1, 30)
@@ -172,7 +159,7 @@ test "Only begun has thirty to a page, lowest first, or says that there are none
 
 test "keys move among the mornings, turn the pages and choose" {
   set_time_limit(120s)
-  player = open_game(logbook: old_logbook([(8, "")]))
+  player = open_game(logbook: motel_logbook([(8, "")]))
   tab = player.tab
   tab.press_in("Casebook", "enter")
   for (key, number) in [
@@ -186,8 +173,7 @@ test "keys move among the mornings, turn the pages and choose" {
 
   tab.press("tab")
   expect tab.is_focused("Go to morning")
-  for key in ["shift+tab", "enter"] { tab.press(key) }
-
+  player.press_all("shift+tab enter")
   expect player.at(6).tab.is_focused("Casebook")
 }
 
@@ -202,12 +188,11 @@ test "keys that are pressed in the casebook never reach the deck, wherever the f
   tab.click("Casebook")
   for target in [morning_tile(1), "Previous page", "Only begun", "Go to morning"] {
     tab.focus(target)
-    for key in "h 2 x 1 n ctrl+z".words() { tab.press(key) }
+    player.press_all("h 2 x 1 n ctrl+z")
   }
 
   tab.click(css(".totals"))
-  for key in "h 2 ctrl+z".words() { tab.press(key) }
-
+  player.press_all("h 2 ctrl+z")
   tab.key_down("escape")
   tab.key_repeat("escape")
   tab.key_up("escape")
@@ -217,12 +202,11 @@ test "keys that are pressed in the casebook never reach the deck, wherever the f
 }
 
 test "nor do they when another tab takes away the morning that had the focus" {
-  player = open_game(logbook: old_logbook([(2, "AB"), (1, "")]))
+  player = open_game(logbook: motel_logbook([(2, "AB"), (1, "")]))
   player.click_all(["Casebook", "Only begun"])
   player.tab.focus(morning_tile(2))
-  player.tab.store(:local, "logbook", old_logbook([(1, "")]))
-  for key in "h down PageDown End escape".words() { player.tab.press(key) }
-
+  player.tab.store(:local, "logbook", motel_logbook([(1, "")]))
+  player.press_all("h down PageDown End escape")
   expect player.tab.is_visible("Hint") and player.standing() == ""
 }
 
@@ -233,7 +217,7 @@ test "How to play explains it" {
 }
 
 test "on a small phone, even the longest numbers fit, and every morning is big enough to tap" {
-  player = open_game(logbook: old_logbook([(1_000_000, "")]))
+  player = open_game(logbook: motel_logbook([(1_000_000, "")]))
   tab = player.tab
   tab.resize(320, 640)
   player.click_all(["Show the answer", "Watch", "Casebook"])

@@ -7,14 +7,9 @@ import ./reading { clues_on, labels_on, letters_on, sharp_screen }
 
 with test_tabs
 
-fn watch(player: Player) {
-  player.tab.click("Show the answer")
-  player.tab.click("Watch")
-}
-
 test "the replay is dark, lists the waves as they come, and ends on the answer in daylight" {
   player = open_game()
-  watch(player)
+  player.watch_answer()
   wait(1s)
   expect player.color_at(Point {}).r < 60
   expect player.tab.texts(css(".report li"))
@@ -31,7 +26,7 @@ test "the replay is dark, lists the waves as they come, and ends on the answer i
 
 test "partway through the night, only the earlier waves' towels are down" {
   player = open_game()
-  watch(player)
+  player.watch_answer()
   player.tab.type("Time of night", "4400")
   wait(2s)
 
@@ -45,7 +40,7 @@ test "partway through the night, only the earlier waves' towels are down" {
 
 test "at the end of each wave's turn, just its towels and the earlier ones are down" {
   player = open_game()
-  watch(player)
+  player.watch_answer()
   for (time, expected) in [(799, ""), (4499, "CDH"), (8199, "ACDEFH"), (11_899, "ABCDEFGHI")] {
     player.tab.type("Time of night", "{time}")
     wait(200ms)
@@ -63,7 +58,7 @@ test "at the end of each wave's turn, just its towels and the earlier ones are d
 test "the replay ends with each lounger's own letter, clue and wave written on it" {
   set_time_limit(120s)
   player = open_game(screen: sharp_screen)
-  watch(player)
+  player.watch_answer()
   player.tab.type(
     "Time of night",
     player.tab.attribute("Time of night", "max") else panic("no max"),
@@ -75,7 +70,7 @@ test "the replay ends with each lounger's own letter, clue and wave written on i
 test "Pause holds the night still, and Play goes on from there or starts again from the end" {
   player = open_game()
   player.tab.set_frame_rate(4)
-  watch(player)
+  player.watch_answer()
   wait(2s)
   player.tab.click("Pause")
   paused = player.tab.texts(css(".clock"))
@@ -95,7 +90,7 @@ test "the answer is only shown if it's wanted, and the notes can't be changed me
   player.tab.click("Show the answer")
   player.tab.click("Keep trying")
   expect player.tab.count(css(".report")) == 0
-  watch(player)
+  player.watch_answer()
   player.draw("AB")
   player.click("CE")
   player.tab.click("Back to the puzzle")
@@ -105,7 +100,7 @@ test "the answer is only shown if it's wanted, and the notes can't be changed me
 test "a chain that's too long is left out of the replay, and is back after it" {
   player = open_game()
   player.draw("DABC")
-  watch(player)
+  player.watch_answer()
 
   // The replay ends in daylight, where a highlight would have its true color.
   player.tab.type(
@@ -127,7 +122,7 @@ fn moment(player: Player) -> Text {
 
 test "the slider's arrow keys move the replay by half a second, and Home and End reach its ends" {
   player = open_game()
-  watch(player)
+  player.watch_answer()
   wait(1s)
   player.tab.press_in(slider, "home")
   expect moment(player) == "0 4:00 am"
@@ -145,7 +140,7 @@ test "the slider's arrow keys move the replay by half a second, and Home and End
 test "from anywhere, each arrow key moves half a second, stops at the ends and pauses" {
   set_time_limit(120s)
   player = open_game()
-  watch(player)
+  player.watch_answer()
   player.tab.click("Pause")
   (key, step) = each(("left", -500), ("down", -500), ("right", 500), ("up", 500))
 
@@ -163,7 +158,7 @@ test "from anywhere, each arrow key moves half a second, stops at the ends and p
 
 test "an arrow key goes on from where the replay has played to, while the slider has the focus" {
   player = open_game()
-  watch(player)
+  player.watch_answer()
   player.tab.press_in(slider, "home")
   expect player.tab.is_visible("Play")
   player.tab.click("Play")

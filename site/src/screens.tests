@@ -5,11 +5,6 @@ import ./playing { Player, open_game, touch_screen }
 
 with test_tabs
 
-fn is_on_screen(player: Player, target: Str, width: Int, height: Int) -> Bool {
-  box = player.tab.bounding_box(target)
-  0.0 <= box.x <= F64(width) - box.width and 0.0 <= box.y <= F64(height) + 0.5 - box.height
-}
-
 // On a narrow screen, this scrolls the page to bring the lounger out from behind the desk.
 fn bring_out(player: Player, lounger: Str) {
   y = player.tab.bounding_box(css("canvas")).y + player.pixel(lounger).y
@@ -34,13 +29,12 @@ test "on a phone held sideways, Hint, Check and its message are in view, and the
   player = open_game(screen: touch_screen(width, height))
   bring_out(player, "A")
   player.draw("AB")
-  for control in ["Hint", "Check"] { expect is_on_screen(player, control, width, height) }
+  for control in ["Hint", "Check"] { expect player.is_on_screen(control) }
 
   player.tap_at(player.middle("Check"))
   expect player.checked() == "Nothing wrong so far."
-  expect is_on_screen(player, css(".checked"), width, height)
-  for key in ["n", "n"] { player.tab.press(key) }
-
+  expect player.is_on_screen(css(".checked"))
+  player.press_all("n n")
   for control in ["Came in wave 3", "Cross out wave 3", "B ? C"] {
     scroll_to(player, control)
     player.tap_at(player.middle(control))
@@ -71,8 +65,7 @@ const keystrokes: List<Text> = [
 // Looks at the desk in each of those states, scrolled to each end.
 fn in_every_state(player: Player, look: fn()) {
   for keys in keystrokes {
-    for key in keys.words() { player.tab.press(key) }
-
+    player.press_all(keys)
     look()
     for distance in [2000.0, -2000.0] {
       player.tab.scroll_by(css(".helping"), 0.0, distance)
@@ -87,7 +80,7 @@ test "on any screen, Hint, Check and its message are in view, whatever else is o
   player = open_game(screen: touch_screen(width, height))
   in_every_state(player, () => {
     for part in [".helping", ".checked p"].filter(it => player.tab.count(css(it)) > 0) {
-      expect is_on_screen(player, css(part), width, height)
+      expect player.is_on_screen(css(part))
     }
   })
 }
@@ -135,7 +128,7 @@ test "on any screen, no button from Hint to Clear moves, whatever comes or goes 
   buttons = css(".counter .buttons button")
   first = player.tab.bounding_boxes(buttons)
   in_every_state(player, () => expect are_level(player.tab.bounding_boxes(buttons), first))
-  for control in ["Undo", "Redo", "Clear"] { expect is_on_screen(player, control, width, height) }
+  for control in ["Undo", "Redo", "Clear"] { expect player.is_on_screen(control) }
 
   player.pick_all("2 3 1 1 2 2 3 1 3")
   expect player.tab.is_visible("Case closed!")
@@ -146,8 +139,7 @@ test "where there's room, a lounger's controls stay put as they bring a warning 
   set_time_limit(120s)
   (width, height) = each((360, 740), (390, 844), (1280, 800))
   player = open_game(screen: touch_screen(width, height))
-  for key in "n x 3 c".words() { player.tab.press(key) }
-
+  player.press_all("n x 3 c")
   expect player.checked() == "Nothing wrong so far."
   first = player.tab.bounding_boxes(css(".inspector button"))
   for (control, warnings) in [("Cross out wave 2", 1), ("Cross out wave 2", 0)] {

@@ -79,7 +79,7 @@ fn click_link(player: Player, notes: Notes, a: Int, b: Int) -> Notes {
 fn press_on(player: Player, lounger: Int, keys: Str) {
   player.tab.press("escape")
   player.click(letter(lounger))
-  for key in keys.words() { player.tab.press(key) }
+  player.press_all(keys)
 }
 
 fn cross(player: Player, take notes: Notes, lounger: Int, wave: Int) -> Notes {
@@ -94,7 +94,7 @@ fn cross(player: Player, take notes: Notes, lounger: Int, wave: Int) -> Notes {
 
 fn pick(player: Player, notes: Notes, lounger: Int, wave: Int) -> Notes {
   press_on(player, lounger, "{wave}")
-  rest = List.filled_by(player.wave_count, it => Int(it) + 1).filter(it => it != wave)
+  rest = List.filled_by(player.hotel.wave_count, it => Int(it) + 1).filter(it => it != wave)
   was_picked = notes.crosses.filter(it => it.lounger == lounger).map(it => it.wave).sorted() == rest
   elsewhere = notes.crosses.filter(it => it.lounger != lounger)
   added = rest.filter(_ => not was_picked).map(it => Cross { lounger, wave: it })
@@ -122,8 +122,7 @@ fn check_after(move: Move, before: Notes, notes: Notes, player: Player, answer: 
 
 // The model doesn't choose hints, but one has to remove a single mistake or else add only truths.
 fn follow_hint(player: Player, notes: Notes, answer: [Int]) -> Notes {
-  for key in ["escape", "h", "h"] { player.tab.press(key) }
-
+  player.press_all("escape h h")
   changed = player.saved_notes()
   added = changed.arrows.size + changed.crosses.size - notes.arrows.size - notes.crosses.size
   expect mistakes(changed, answer) == max(mistakes(notes, answer) - 1, 0)
@@ -135,7 +134,7 @@ fn make(move: Move, player: Player, answer: [Int], edit model: Model, edit rng: 
   notes = copy model.notes
   lounger = rng.below(player.deck.size())
   other = any_of(player.deck.neighbors[lounger], edit rng)
-  wave = 1 + rng.below(player.wave_count)
+  wave = 1 + rng.below(player.hotel.wave_count)
   match move {
     :drag => model.write(drag(player, notes, lounger, edit rng))
     :click_link => model.write(click_link(player, notes, min(lounger, other), max(lounger, other)))
@@ -218,7 +217,7 @@ fn any_note(player: Player, notes: Notes, edit rng: Rng) -> Notes {
     0 => Notes {
       arrows: [Arrow { earlier: lounger, later: any_of(player.deck.neighbors[lounger], edit rng) }],
     }
-    1 => Notes { crosses: [Cross { lounger, wave: 1 + rng.below(player.wave_count) }] }
+    1 => Notes { crosses: [Cross { lounger, wave: 1 + rng.below(player.hotel.wave_count) }] }
     else => written[rng.below(written.size)]
   }
 }

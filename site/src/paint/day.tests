@@ -1,30 +1,29 @@
 import test_tabs { wait }
 import ../deck { letter }
 import ../playing { Player, open_game }
+import ../reading { clues_on, sharp_screen }
 
 with test_tabs
 
-// Reads a white digit from a dark clue. Only a 0 has a hole in the middle, and a 2's top is wider
-// than a 1's.
-fn read_clue(player: Player, lounger: Int) -> Text {
-  center = player.center(lounger) + loungers.clue_center
-  if player.hex_at(center + Point(-10.0, 0.0)) != ink { return "-" }
-  if player.color_at(center + Point(3.7, -3.0)).r < 150 { return "1" }
-  if player.color_at(center + Point(0.0, 1.5)).r < 150 { "0" } else { "2" }
-}
+// Each lounger's clue, or "-" if it has none or that has turned pale.
+fn dark_clues(player: Player) -> Text {
+  wait(500ms)
+  clues = List.filled_by(player.deck.size(), lounger => {
+    rim = player.center(lounger) + loungers.clue_center + Point(-10.0, 0.0)
+    if player.hex_at(rim) == ink { clues_on(player, letter(lounger)) } else { "-" }
+  })
 
-fn read_clues(player: Player) -> Text {
-  wait(200ms)
-  List.filled_by(player.deck.size(), lounger => read_clue(player, lounger)).join("")
+  clues.join("")
 }
 
 test "each clue is painted on its towel, and turns pale once all its neighbors are decided" {
-  player = open_game()
-  expect read_clues(player) == "1---21202"
+  set_time_limit(120s)
+  player = open_game(screen: sharp_screen)
+  expect dark_clues(player) == "1---21202"
   player.draw("DA")
-  expect read_clues(player) == "1---21202"
+  expect dark_clues(player) == "1---21202"
   player.draw("AB")
-  expect read_clues(player) == "----21202"
+  expect dark_clues(player) == "----21202"
 }
 
 test "a link is painted between each two neighbors, and no others" {

@@ -20,8 +20,7 @@ fn attended(player: Player) -> Text {
 
 test "each wave's guests stand by their loungers while their towels unroll, and then go" {
   player = open_game()
-  player.tab.click("Show the answer")
-  player.tab.click("Watch")
+  player.watch_answer()
   for (time, expected) in [(3100, "CDH"), (4499, ""), (6800, "AEF"), (10_500, "BGI")] {
     player.tab.type("Time of night", "{time}")
     expect attended(player) == expected

@@ -1,5 +1,5 @@
 import test_tabs { wait }
-import ../playing { Player, open_game }
+import ../playing { open_game }
 import ../reading { clues_on, labels_on, letters_on, sharp_screen, read_before }
 
 with test_tabs
@@ -8,14 +8,14 @@ test "the largest deck's loungers are lettered in reading order, from A to M" {
   set_time_limit(120s)
   player = open_game(hotel: :palace, screen: sharp_screen)
   player.click_all(["The morning after", "The morning after"])
-  expect letters_on(Player(player.tab), "ABCDEFGHIJKLM") == "ABCDEFGHIJKLM"
+  expect letters_on(player.at(3), "ABCDEFGHIJKLM") == "ABCDEFGHIJKLM"
 }
 
 test "the largest deck's loungers are lettered in reading order, from N to Z" {
   set_time_limit(120s)
   player = open_game(hotel: :palace, screen: sharp_screen)
   player.click_all(["The morning after", "The morning after"])
-  expect letters_on(Player(player.tab), "NOPQRSTUVWXYZ") == "NOPQRSTUVWXYZ"
+  expect letters_on(player.at(3), "NOPQRSTUVWXYZ") == "NOPQRSTUVWXYZ"
 }
 
 test "a chain that's too long is labeled in its own order, up to the wave that doesn't exist" {
