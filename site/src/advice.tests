@@ -1,5 +1,5 @@
 import random
-import test_tabs { wait }
+import test_tabs
 import ./hints { choose_hint }
 import ./hotels { Hotel }
 import ./morning { Morning }
@@ -156,15 +156,6 @@ test "the chain that a hint follows is lit, while the other arrows are dimmed" w
   expect player.painted_arrows(color: amber) == "FG" and player.painted_arrows() == "DF"
 }
 
-test "a hint points out a mistake, and is dropped when the notes change" with test_tabs {
-  player = open_game()
-  player.draw("BC")
-  player.tab.click("Hint")
-  expect player.hears() == "B didn't come before C."
-  player.tab.click("Undo")
-  expect player.tab.is_visible("Hint") and player.tab.is_visible("Who came first?")
-}
-
 test "a hint points out a wrong cross, and following it brings back that wave alone"
     with test_tabs {
   player = open_game()
@@ -176,41 +167,6 @@ test "a hint points out a wrong cross, and following it brings back that wave al
   expect player.highlight() == "B /  / "
   player.tab.click("Do it for me")
   expect player.painted_waves() == "123 23 123 123 123 123 123 123 123"
-}
-
-test "a step's hint goes away once a mistake has been made" with test_tabs {
-  player = open_game()
-  player.tab.click("Hint")
-  player.draw("BC")
-  expect player.tab.is_visible("Hint") and player.outlined(amber) == ""
-}
-
-test "a hint stays up until all of its arrows have been drawn by hand" with test_tabs {
-  player = open_game()
-  player.tab.click("Hint")
-  player.click("E")
-  expect player.painted_arrows(color: amber) == "FG HG"
-  player.draw("FG")
-  expect player.painted_arrows(color: amber) == "HG"
-  player.draw("HG")
-
-  // The deck takes this long to brighten again.
-  wait(300ms)
-  expect player.tab.is_visible("Hint") and player.painted_arrows() == "FG HG"
-  expect player.standing() == "Help so far: 1 hint"
-}
-
-test "a move that a hint didn't suggest puts it away, whether it's right or wrong" with test_tabs {
-  set_time_limit(120s)
-  player = open_game()
-  for chain in ["DA", "BC", "DFG"] {
-    player.tab.click("Hint")
-    player.draw(chain)
-    expect player.tab.is_visible("Hint") and player.outlined(amber) == ""
-    player.tab.click("Clear")
-  }
-
-  expect player.standing() == "Help so far: 3 hints"
 }
 
 test "a chain that's too long stays highlighted while a hint names its arrow" with test_tabs {

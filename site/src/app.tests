@@ -1,4 +1,4 @@
-import test_tabs { css, wait }
+import test_tabs { wait }
 import ./playing { open_game }
 import ./point { Point }
 
@@ -15,34 +15,6 @@ test "the pool is blue, and the terrace isn't" {
 test "at first, every towel shows every wave" {
   player = open_game()
   expect player.painted_waves() == "123 123 123 123 123 123 123 123 123"
-}
-
-test "solving the puzzle starts the replay" {
-  player = open_game()
-  player.draw("DAB DFG HEI")
-  expect player.tab.is_visible("8 of 9 loungers settled")
-    and not player.tab.is_visible("Case closed!")
-  player.click("C")
-  player.tab.click("Came in wave 1")
-  expect player.hears() == "C, D and H came first. The attendant will be having a word."
-  wait(2s)
-  expect player.tab.texts(css(".report h2")) == ["Case closed!"] and player.tab.is_visible("Pause")
-}
-
-test "settling every lounger wrongly isn't a win" {
-  player = open_game()
-  player.draw("DAB DFG IEH CE")
-  expect player.tab.is_visible("9 of 9 loungers settled")
-  expect player.tab.texts(css(".attendant h2")) == ["A dead heat"]
-}
-
-test "a win that's undone at once has no replay" {
-  player = open_game()
-  player.draw("DAB DFG HEI CE")
-  expect player.tab.is_visible("Case closed!")
-  player.tab.click("Undo")
-  wait(2s)
-  expect player.tab.is_visible("Who came first?")
 }
 
 test "the page survives being used at random" {

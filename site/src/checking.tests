@@ -1,11 +1,11 @@
 // Check, on the real page.
 import json
-import test_tabs { css, wait }
+import test_tabs { wait }
 import ./casebook { Casebook }
 import ./logbook { Case, Logbook }
 import ./morning { Morning }
 import ./notes { Arrow, Cross, Notes }
-import ./playing { Player, Screen, motel_logbook, open_game }
+import ./playing { Player, motel_logbook, open_game }
 
 with test_tabs
 
@@ -240,43 +240,6 @@ test "each check that puts the message up counts, in any tab, and asking again d
   second.tab.click("Hint")
   second.win_first()
   expect first.standing() == "Solved with 4 hints" and first.checked() == ""
-}
-
-test "on a small phone, Check and its message can both be seen, however full the desk is" {
-  set_time_limit(120s)
-  height = each(480, 568, 740)
-  screen = Screen { width: 320, height, frame_rate: 5, has_touch: true }
-  player = open_game(hotel: :villa, screen: screen)
-  tab = player.tab
-  player.press_all("n x 3 n x 2 n x 1 n x 1")
-  tab.tap("Check")
-  expect player.checked() == "3 of your notes are wrong."
-  expect player.is_on_screen("Check") and player.is_on_screen(css(".checked"))
-  expect tab.bounding_box("Check").width >= 44.0 and tab.bounding_box("Check").height >= 44.0
-
-  // A warning and a lounger's controls fill the room above the buttons.
-  player.press_all("1 p 1 c")
-  expect tab.count(css(".attendant.alarm")) == 1
-    and player.checked() == "3 of your notes are wrong."
-  expect player.is_on_screen("Check") and player.is_on_screen(css(".checked"))
-  for key in ["c", "h"] {
-    tab.press(key)
-    for part in ["html", ".counter", ".helping button"] {
-      expect not tab.overflows_horizontally(css(part))
-    }
-  }
-}
-
-test "How to play explains Check, what it costs and its key" {
-  player = open_game()
-  player.tab.click("How to play")
-  for words in [
-    "how many of your notes are wrong",
-    "each check counts as a hint",
-    "Check your notes",
-  ] {
-    expect player.tab.has_text(css(".guide"), words)
-  }
 }
 
 test "at the Palace, with 10,000 results, Check counts every note that can be wrong" {

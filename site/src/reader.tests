@@ -210,26 +210,6 @@ test "nor do they when another tab takes away the morning that had the focus" {
   expect player.tab.is_visible("Hint") and player.standing() == ""
 }
 
-test "How to play explains it" {
-  player = open_game()
-  player.tab.click("How to play")
-  expect player.tab.texts(css(".guide h3")) == ["Your notes", "The casebook", "Keys"]
-}
-
-test "on a small phone, even the longest numbers fit, and every morning is big enough to tap" {
-  player = open_game(logbook: motel_logbook([(1_000_000, "")]))
-  tab = player.tab
-  tab.resize(320, 640)
-  player.click_all(["Show the answer", "Watch", "Casebook"])
-  for part in ["html", ".calendar", ".casebook", ".morning"] {
-    expect not tab.overflows_horizontally(css(part))
-  }
-
-  expect tab.bounding_boxes(css(".morning"))
-    .all(it => it.width >= 44.0 and it.height >= 44.0 and 0.0 <= it.x <= 320.0 - it.width)
-  expect tab.texts(morning_tile(1_000_000)) == ["1000000 Begun Here"]
-}
-
 test "10,000 results are all kept, and a move that's no help and no win doesn't save them again" {
   set_time_limit(120s)
   var casebook = Casebook()

@@ -1,6 +1,6 @@
 import test_tabs { css, wait }
 import ./deck { letter }
-import ./playing { Player, open_game }
+import ./playing { Player, open_game, touch_screen }
 import ./paint/loungers { wave_color }
 import ./point { Point }
 import ./reading { clues_on, labels_on, letters_on, sharp_screen }
@@ -167,4 +167,10 @@ test "an arrow key goes on from where the replay has played to, while the slider
   played = player.tab.value(slider).to_int() else panic("no value")
   player.tab.press("right")
   expect played > 2500 and player.tab.value(slider) == "{played + 500}"
+}
+
+test "with reduced motion, the replay waits at its end" {
+  player = open_game(hotel: :palace, screen: touch_screen(360, 740))
+  player.watch_answer()
+  expect player.tab.is_visible("6:30 am") and player.tab.is_visible("Play")
 }

@@ -1,7 +1,9 @@
-// Where the desk's buttons are, on screens of many sizes.
+// The page's layout on phones and other screens: first the desk, then the deck and the casebook.
 import test_tabs { BoundingBox, css, wait }
 import ./deck { letter }
-import ./playing { Player, open_game, touch_screen }
+import ./layout { lounger_height }
+import ./playing { Player, Screen, morning_tile, motel_logbook, open_game, touch_screen }
+import ./point { Point }
 
 with test_tabs
 
@@ -147,4 +149,118 @@ test "where there's room, a lounger's controls stay put as they bring a warning 
     expect player.checked() == "" and player.tab.count(css(".attendant.alarm")) == warnings
     expect are_level(player.tab.bounding_boxes(css(".inspector button")), first)
   }
+}
+
+test "on a small phone, Check and its message can both be seen, however full the desk is" {
+  set_time_limit(120s)
+  height = each(480, 568, 740)
+  screen = Screen { width: 320, height, frame_rate: 5, has_touch: true }
+  player = open_game(hotel: :villa, screen: screen)
+  tab = player.tab
+  player.press_all("n x 3 n x 2 n x 1 n x 1")
+  tab.tap("Check")
+  expect player.checked() == "3 of your notes are wrong."
+  expect player.is_on_screen("Check") and player.is_on_screen(css(".checked"))
+  expect tab.bounding_box("Check").width >= 44.0 and tab.bounding_box("Check").height >= 44.0
+
+  // A warning and a lounger's controls fill the room above the buttons.
+  player.press_all("1 p 1 c")
+  expect tab.count(css(".attendant.alarm")) == 1
+    and player.checked() == "3 of your notes are wrong."
+  expect player.is_on_screen("Check") and player.is_on_screen(css(".checked"))
+  for key in ["c", "h"] {
+    tab.press(key)
+    for part in ["html", ".counter", ".helping button"] {
+      expect not tab.overflows_horizontally(css(part))
+    }
+  }
+}
+
+test "on a phone, the deck stays put as help and a result come" {
+  player = open_game()
+  player.tab.resize(360, 1200)
+  before = player.tab.bounding_box(css("canvas"))
+  player.tab.click("Hint")
+  expect player.tab.bounding_box(css("canvas")) == before
+  player.pick_all("2 3 1 1 2 2 3 1 3")
+  expect player.standing() == "Solved with 1 hint"
+  expect player.tab.bounding_box(css("canvas")) == before
+}
+
+const phone = touch_screen(360, 740, frame_rate: 10)
+
+// Gives how far the page scrolled.
+fn swipe(player: Player, from: Point, to: Point) -> F64 {
+  player.tab.finger_down(css("canvas"), from.x, from.y)
+  start = player.tab.bounding_box(css("canvas")).y
+  player.tab.finger_move(css("canvas"), to.x, to.y)
+  player.tab.finger_up()
+  start - player.tab.bounding_box(css("canvas")).y
+}
+
+test "on a phone, a finger draws from a lounger and scrolls from the pool" {
+  player = open_game(hotel: :palace, screen: phone)
+  expect not player.tab.overflows_horizontally(css("html"))
+  expect swipe(player, player.pixel("B"), player.pixel("A")) == 0.0
+  pool = player.layout.to_pixels(player.layout.center(player.deck.water[0])) - Point(0.0, 20.0)
+  expect swipe(player, pool, pool - Point(0.0, 60.0)) > 0.0
+  player.click("A")
+  expect player.tab.texts(css(".links button")) == ["B → A", "A ? F", "A ? G"]
+}
+
+test "on a phone, each hint's lounger is brought out from behind the buttons" {
+  set_time_limit(120s)
+  player = open_game(hotel: :palace, screen: phone)
+  for _ in 0..8 {
+    player.tab.click("Hint")
+    wait(200ms)
+    y = player.tab.bounding_box(css("canvas")).y + player.pixel(player.hears()[..1]).y
+    expect 0.0 < y < player.tab.bounding_box(css(".counter")).y
+    player.tab.click("Do it for me")
+  }
+}
+
+// Whether these loungers are all in the room above the buttons, from top to bottom.
+fn are_in_view(player: Player, letters: Str) -> Bool {
+  top = player.tab.bounding_box(css("canvas")).y
+  room = player.tab.bounding_box(css(".counter")).y
+  reach = lounger_height / 2.0 * player.layout.scale
+  letters.words().list().all(name => reach < top + player.pixel(name).y < room - reach)
+}
+
+test "on a phone, a hint shows its arrow, and the whole chain if there's room" {
+  set_time_limit(120s)
+  player = open_game(hotel: :palace, screen: phone)
+  for (chain, named) in [("TUVWXYS", "Y S"), ("SYXWVUT", "W V"), ("VWXYS TUV", "U V")] {
+    // A taller window keeps the buttons out of the drag's way.
+    player.tab.resize(360, 1200)
+    player.draw(chain)
+    player.tab.resize(360, 740)
+    player.tab.click("Hint")
+    expect player.badged() == named.words().list().sorted().join("")
+    expect are_in_view(player, "T U V W X Y S")
+    player.tab.click("Hide the hint")
+
+    // The controls for a selected lounger leave too little room for it all.
+    player.tab.press("n")
+    player.tab.click("Hint")
+    wait(200ms)
+    expect are_in_view(player, named) and not are_in_view(player, "T S")
+    player.tab.press("escape")
+    player.tab.click("Clear")
+  }
+}
+
+test "on a small phone, even the longest numbers fit, and every morning is big enough to tap" {
+  player = open_game(logbook: motel_logbook([(1_000_000, "")]))
+  tab = player.tab
+  tab.resize(320, 640)
+  player.click_all(["Show the answer", "Watch", "Casebook"])
+  for part in ["html", ".calendar", ".casebook", ".morning"] {
+    expect not tab.overflows_horizontally(css(part))
+  }
+
+  expect tab.bounding_boxes(css(".morning"))
+    .all(it => it.width >= 44.0 and it.height >= 44.0 and 0.0 <= it.x <= 320.0 - it.width)
+  expect tab.texts(morning_tile(1_000_000)) == ["1000000 Begun Here"]
 }

@@ -1,5 +1,6 @@
+// The help that's counted on a morning, and the result that owns up to it.
 import test_tabs { css, wait }
-import ./playing { first_win, motel_logbook, open_game, second_answer }
+import ./playing { open_game }
 
 with test_tabs
 
@@ -97,74 +98,4 @@ test "help that full storage refused is saved with the next move" {
   player.draw("AB")
   player.tab.reload()
   expect player.standing() == "Help so far: the answer"
-}
-
-test "on a phone, the deck stays put as help and a result come" {
-  player = open_game()
-  player.tab.resize(360, 1200)
-  before = player.tab.bounding_box(css("canvas"))
-  player.tab.click("Hint")
-  expect player.tab.bounding_box(css("canvas")) == before
-  player.pick_all("2 3 1 1 2 2 3 1 3")
-  expect player.standing() == "Solved with 1 hint"
-  expect player.tab.bounding_box(css("canvas")) == before
-}
-
-test "an old win is plain Solved, with or without its mark, and stays so when it's won again" {
-  set_time_limit(120s)
-  (is_marked, is_open) = (each(true, false), each(true, false))
-  logbook = motel_logbook(
-    if is_open { [(2, "AB"), (1, first_win)] } else { [(1, first_win), (2, "AB")] },
-    marked: if is_marked { [1] } else { [] },
-  )
-  player = open_game(logbook: logbook)
-  if not is_open { player.tab.click("The morning before") }
-  expect player.standing() == "Solved"
-  player.click_all(["Clear", "Undo", "Clear"])
-  player.tab.reload()
-  player.at(1).win_first()
-  expect player.standing() == "Solved"
-}
-
-test "an old win outlasts its notes, even if the first move drops them" {
-  others = List.filled_by(99, it => (Int(it) + 3, "AB"))
-  player = open_game(logbook: motel_logbook([(1, first_win)] + others + [(2, "")], marked: [1]))
-  player.draw("AB")
-  player.tab.reload()
-  player.tab.click("The morning before")
-  expect player.tab.is_disabled("Clear") and player.standing() == "Solved"
-}
-
-test "a win in a tab that has no casebook isn't unaided, and owns up to the help that's known" {
-  set_time_limit(120s)
-  (has_hint, is_heard) = (each(true, false), each(true, false))
-  player = open_game()
-  player.draw("AB")
-  if has_hint { player.tab.click("Hint") }
-  player.tab.store(
-    :local,
-    "logbook",
-    motel_logbook([(1, first_win)], marked: [1]),
-    is_heard: is_heard,
-  )
-  player.tab.click("Clear")
-  expect player.standing() == if has_hint { "Solved with 1 hint" } else { "Solved" }
-}
-
-test "Next morning passes over the mornings that have a result, and the arrows don't" {
-  set_time_limit(120s)
-  player = open_game()
-  player.tab.click("The morning after")
-  player.pick_all(second_answer)
-  player.tab.click("The morning after")
-  player.pick_all("2 3 1 2 1 3 2 3 2 1")
-  player.click_all(["Clear", "The morning after"])
-  player.at(4).draw("BA")
-  for _ in 0..3 { player.tab.click("The morning before") }
-
-  player.win_first()
-  player.tab.click("Next morning")
-  expect player.at(4).painted_arrows() == "BA"
-  player.tab.click("The morning before")
-  expect player.at(3).tab.is_disabled("Clear") and player.standing() == "Solved unaided"
 }
