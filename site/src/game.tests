@@ -32,6 +32,26 @@ test "a win that's undone at once has no replay" {
   expect player.tab.is_visible("Who came first?")
 }
 
+test "a win by Redo has no replay, and one by a move has it again" {
+  set_time_limit(120s)
+  player = open_game()
+  tab = player.tab
+  player.win_first()
+  wait(2s)
+  for control in ["Back to the puzzle", "Undo", "Redo"] {
+    expect player.standing() == "Solved unaided"
+    tab.click(control)
+  }
+
+  wait(3s)
+  expect tab.is_visible("Watch the replay") and tab.count(css(".report")) == 0
+  expect player.standing() == "Solved unaided"
+  tab.click("Undo")
+  player.draw("CE")
+  wait(2s)
+  expect tab.is_visible("Pause") and player.standing() == "Solved unaided"
+}
+
 test "moving on straight after a win doesn't give away the next answer" {
   player = open_game()
   player.draw("DAB DFG HEI CE")

@@ -2,6 +2,7 @@
 import test_tabs { wait }
 import ./paint/day { tone_color }
 import ./playing { open_game }
+import ./samples { arrows }
 
 with test_tabs
 
@@ -49,4 +50,35 @@ test "a move that a hint didn't suggest puts it away, whether it's right or wron
   }
 
   expect player.standing() == "Help so far: 3 hints"
+}
+
+test "a hint that a backward arrow put away doesn't come back when the arrow is turned round" {
+  set_time_limit(120s)
+  player = open_game()
+  player.tab.click("Hint")
+  player.click("FG")
+  expect player.tab.is_visible("Do it for me") and player.painted_arrows(color: amber) == "HG"
+  player.click("GH")
+  expect player.tab.is_visible("Hint") and player.saved_notes().arrows == arrows("FGH")
+  player.click("GH")
+  expect player.tab.is_visible("Hint") and player.saved_notes().arrows == arrows("FG HG")
+  expect player.standing() == "Help so far: 1 hint"
+}
+
+test "a hint's words keep up with a cross that it suggested, and Undo puts it away for good" {
+  set_time_limit(120s)
+  player = open_game(hotel: :resort)
+  help = "Help so far: 16 hints"
+  for _ in 0..31 { player.tab.press("h") }
+
+  expect player.hears() == "Q found 3 towels, but in wave 1, 2 or 3 it would have found at most 2."
+  expect player.standing() == help
+  player.click("Q")
+  player.tab.click("Cross out wave 3")
+  expect player.hears() == "Q found 3 towels, but in wave 1 or 2 it would have found at most 2."
+  expect player.standing() == help
+  for control in ["Undo", "Redo"] {
+    player.tab.click(control)
+    expect player.tab.is_visible("Hint") and player.standing() == help
+  }
 }

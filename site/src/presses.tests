@@ -199,3 +199,19 @@ test "a press counts if it's elsewhere, or half a second after the one that clos
 
   expect player.painted_arrows() == "AD BC"
 }
+
+test "keys work straight after a double click that closed a dialog" {
+  player = open_game()
+  tab = player.tab
+  tab.click("How to play")
+  tab.double_click("To the pool")
+  expect tab.count(css("dialog")) == 0
+  tab.press("enter")
+  expect tab.is_visible("To the pool")
+  tab.press("escape")
+  expect tab.count(css("dialog")) == 0 and tab.count(css(".inspector")) == 0
+  for (key, lounger) in [("p", "A"), ("p", "I"), ("n", "A")] {
+    tab.press(key)
+    expect tab.texts(css(".inspector strong")) == ["Lounger {lounger}"]
+  }
+}

@@ -136,6 +136,19 @@ test "Go to morning takes a whole number up to a million, and Only begun finds t
   expect player.at(1_000_000).tab.count(css("dialog")) == 0
 }
 
+test "the arrows and the pages go on past a million" {
+  player = open_game()
+  player.tab.click("Casebook")
+  go_to(player, "1,000,000")
+  player.tab.click("The morning after")
+  player.tab.reload()
+  expect player.tab.is_visible("Motel, morning 1000001")
+  player.tab.click("Casebook")
+  expect page_label(player) == "999991–1000020" and marked(player) == ["1000001"]
+  player.tab.click("Next page")
+  expect page_label(player) == "1000021–1000050"
+}
+
 test "Only begun has thirty to a page, lowest first, or says that there are none" {
   set_time_limit(120s)
   noted = List.filled_by(30, it => (100 - Int(it), "AB"))

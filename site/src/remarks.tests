@@ -136,3 +136,27 @@ test "two neighbors in one wave are a dead heat, whatever that does to a clue be
     player.tab.click("Clear")
   }
 }
+
+test "a warning gives way to one that comes ahead of it, and Undo brings it back" {
+  set_time_limit(120s)
+  player = open_game()
+  warnings: List<Text> = [
+    "G found 2 towels, but now only 1 of its neighbors can have come before it.",
+    none_before_a,
+    "H and I are both in wave 3, but neighbors never share a wave.",
+    "Your arrows and crosses leave no wave for A and B.",
+  ]
+  for turn, (lounger, wave) in [("H", 3), ("A", 1), ("I", 3)] {
+    pick(player, lounger, wave)
+    expect player.hears() == warnings[turn]
+  }
+
+  player.draw("BA")
+  expect player.hears() == warnings[3]
+  player.draw("CBAD")
+  expect player.hears() == "C → B → A → D needs 4 waves, and there were only 3."
+  for warning in warnings.reversed() {
+    player.tab.click("Undo")
+    expect player.hears() == warning
+  }
+}

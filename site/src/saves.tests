@@ -268,3 +268,18 @@ test "a win in a tab that has no casebook isn't unaided, and owns up to the help
   player.tab.click("Clear")
   expect player.standing() == if has_hint { "Solved with 1 hint" } else { "Solved" }
 }
+
+test "a damaged casebook loses its help and results, and a win in the notes is plain Solved" {
+  set_time_limit(120s)
+  player = open_game()
+  tab = player.tab
+  tab.click("Hint")
+  player.win_first()
+  player.click_all(["The morning after", "Hint", "The morning before"])
+  expect player.standing() == "Solved with 1 hint"
+  text = tab.stored(:unsent, "casebook") else panic("nothing was saved")
+  tab.store(:unsent, "casebook", text[..text.size - 5], is_heard: false)
+  tab.reload()
+  tab.click("Casebook")
+  expect player.states([1, 2]) == "Solved / New" and tab.is_visible("1 solved, 0 unaided")
+}

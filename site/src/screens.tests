@@ -151,6 +151,23 @@ test "where there's room, a lounger's controls stay put as they bring a warning 
   }
 }
 
+test "Check's message lifts a lounger's controls, which only drop when the selection changes" {
+  set_time_limit(120s)
+  player = open_game(screen: touch_screen(390, 844))
+  tab = player.tab
+  player.click("A")
+  tab.tap("Cross out wave 3")
+  before = tab.bounding_boxes(css(".cross"))
+  tab.press("c")
+  lifted = tab.bounding_boxes(css(".cross"))
+  expect player.checked() == "Nothing wrong so far." and lifted[0].y < before[0].y - 20.0
+  tab.tap("Cross out wave 3")
+  expect player.checked() == "" and are_level(tab.bounding_boxes(css(".cross")), lifted)
+  tab.press("n")
+  expect tab.texts(css(".inspector strong")) == ["Lounger B"]
+  expect are_level(tab.bounding_boxes(css(".cross")), before)
+}
+
 test "on a small phone, Check and its message can both be seen, however full the desk is" {
   set_time_limit(120s)
   height = each(480, 568, 740)
