@@ -214,8 +214,8 @@
 .report li.waiting { opacity: 0.55 }
 .report strong { display: inline-block; margin-right: 0.3rem; padding: 0.1rem 0.5rem; border-radius: 6px }
 
-.masthead .help { color: #fff; white-space: nowrap }
-.masthead .help:hover { background: rgb(255 255 255 / 0.16) }
+.masthead .how-to-play { color: #fff; white-space: nowrap }
+.masthead .how-to-play:hover { background: rgb(255 255 255 / 0.16) }
 
 .guide { width: 38rem; color: var(--ink) }
 .guide header { display: flex; align-items: center; justify-content: space-between }

@@ -1,13 +1,13 @@
 import widgets/dialog
 import widgets/tabs
 import ./board { Board }
+import ./casebook_dialog { CasebookDialog }
 import ./desk { Desk }
+import ./double_presses
 import ./game
-import ./help { Help }
 import ./hotels { Hotel }
+import ./how_to_play { HowToPlay }
 import ./keys
-import ./presses
-import ./reader { Reader }
 import ./replay
 
 // A save replaces a puzzle's notes, so no move makes one without first reading what's there.
@@ -33,7 +33,7 @@ view Page() {
       >
         view label(hotel) { "{hotel.title} "<small>"{hotel.wave_count} waves"</small> }
       </tabs.Tabs>
-      <Help/>
+      <HowToPlay/>
     </header>
     <main>
       <tabs.Panel id="hotels" class="poolside">
@@ -41,7 +41,7 @@ view Page() {
         <Desk/>
       </tabs.Panel>
     </main>
-    if reader.is_open { <Reader/> }
+    if casebook_dialog.is_open { <CasebookDialog/> }
     <dialog.ConfirmDialog/>
   </div>
 }

@@ -1,12 +1,12 @@
 // The attendant's desk, beside the pool, which has all of the words and buttons.
 import icons { Icon }
 import widgets/dialog
+import ./calendar { Calendar, NextMorningButton }
 import ./casebook { Help }
 import ./game
 import ./inspector { Inspector }
-import ./reader { CasebookButton }
 import ./replay
-import ./report { NextMorningButton, Report }
+import ./report { Report }
 import ./words
 
 pub view Desk() {
@@ -23,24 +23,6 @@ pub view Desk() {
       </div>
     }
   </aside>
-}
-
-view Calendar() {
-  <nav class="calendar" aria-label="Mornings">
-    <h2>"{game.case.hotel.title}, morning {game.case.number}"</h2>
-    <CasebookButton/>
-    <button
-      class="icon ghost"
-      aria-label="The morning before"
-      disabled={game.case.number == 1}
-      on.click={game.skip_mornings(-1)}
-    >
-      <Icon name={icons.chevron_left}/>
-    </button>
-    <button class="icon ghost" aria-label="The morning after" on.click={game.skip_mornings(1)}>
-      <Icon name={icons.chevron_right}/>
-    </button>
-  </nav>
 }
 
 view Standing() {

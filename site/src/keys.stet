@@ -1,8 +1,8 @@
 // The keyboard's shortcuts.
 import browser
 import widgets/shortcuts { Command, Keys, Listener, keys_of }
+import ./casebook_dialog
 import ./game
-import ./reader
 import ./replay
 
 pub type Shortcut =
@@ -46,7 +46,7 @@ fn end_wait(event: KeyEvent) {
 // The page hears keys from a dialog if the focus has been lost, so the casebook's are picked out.
 task spot_casebook_keys {
   window.on_keydown(
-    event => if not event.repeat { @is_for_casebook = reader.is_open },
+    event => if not event.repeat { @is_for_casebook = casebook_dialog.is_open },
     capture: true,
   )
 }

@@ -93,26 +93,13 @@ pub fn Logbook.latest_at(self, hotel: Hotel) -> Case {
   @entries.last_where(entry => entry.case.hotel == hotel)?.case else Case { hotel, number: 1 }
 }
 
-// Whether a player could have made these notes: each arrow joins two neighbors, no two join the
-// same pair, and each cross is on a wave that exists.
-pub spec fn belong_on(notes: Notes, puzzle: Puzzle) -> Bool {
-  (every i, arrow in notes.arrows {
-    0 <= arrow.earlier < puzzle.size()
-      and puzzle.deck.neighbors[arrow.earlier].has(arrow.later)
-      and every it in notes.arrows[..i] { it != arrow and it != arrow.reversed() }
-  })
-    and every cross in notes.crosses {
-      0 <= cross.lounger < puzzle.size() and 1 <= cross.wave <= puzzle.wave_count
-    }
-}
-
 // Saved text can say anything, so this leaves out any note that couldn't be made on the puzzle.
 pub fn Logbook.notes_on(self, case: Case, puzzle: Puzzle) -> Notes {
-  claim belong_on(result, puzzle)
+  claim result.belong_on(puzzle)
 
   // Notes that could be made come back whole, in their order.
   claim match @entries.last_where(it => it.case == case) {
-    some(saved) => if belong_on(saved.notes, puzzle) { result == saved.notes }
+    some(saved) => if saved.notes.belong_on(puzzle) { result == saved.notes }
     none => result.is_empty()
   }
 

@@ -1,12 +1,11 @@
 // Counts the wrong notes, for Check. The number is all that leaves here.
 import ./morning { Morning }
 import ./notes { Cross, Notes }
-import ./logbook { belong_on }
 
 pub fn count_mistakes(morning: Morning, notes: Notes) -> Int {
   // One for each backward arrow, and one for each lounger whose true wave is crossed out.
   spec waves = morning.answer
-  claim if belong_on(notes, morning.puzzle) {
+  claim if notes.belong_on(morning.puzzle) {
     result
       == notes.arrows.count(it => waves[it.earlier] > waves[it.later])
         + range_list(0, waves.size)
@@ -14,7 +13,7 @@ pub fn count_mistakes(morning: Morning, notes: Notes) -> Int {
   }
 
   // It never passes notes that have a slip, and never sends you looking for one that isn't there.
-  claim if belong_on(notes, morning.puzzle) { (result == 0) == notes.fit(waves) }
+  claim if notes.belong_on(morning.puzzle) { (result == 0) == notes.fit(waves) }
 
   var count = notes.arrows.count(it => not it.fits(morning.answer))
   for lounger, wave in morning.answer {

@@ -1,5 +1,6 @@
 // What the player has written down: arrows between neighbors, and waves that are crossed out.
 import json { Json }
+import ./puzzle { Puzzle }
 
 pub data Arrow { earlier: Int, later: Int }
 pub data Cross { lounger: Int, wave: Int }
@@ -24,6 +25,19 @@ pub fn Cross.fits(self, waves: [Int]) -> Bool {
 // Whether everything that's written down is true of these waves.
 pub spec fn Notes.fit(self, waves: [Int]) -> Bool {
   (every arrow in @arrows { arrow.fits(waves) }) and (every cross in @crosses { cross.fits(waves) })
+}
+
+// Whether a player could have made these notes: each arrow joins two neighbors, no two join the
+// same pair, and each cross is on a wave that exists.
+pub spec fn Notes.belong_on(self, puzzle: Puzzle) -> Bool {
+  (every i, arrow in @arrows {
+    0 <= arrow.earlier < puzzle.size()
+      and puzzle.deck.neighbors[arrow.earlier].has(arrow.later)
+      and every it in @arrows[..i] { it != arrow and it != arrow.reversed() }
+  })
+    and every cross in @crosses {
+      0 <= cross.lounger < puzzle.size() and 1 <= cross.wave <= puzzle.wave_count
+    }
 }
 
 pub fn Notes.is_empty(self) -> Bool { @arrows.is_empty() and @crosses.is_empty() }

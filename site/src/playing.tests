@@ -50,8 +50,8 @@ pub fn open_game(
   tab.visit("/")
   tab.set_frame_rate(screen.frame_rate)
 
-  // Chromium shapes its lettering by the ratio that a page loads with, and reading.tests knows the
-  // shapes for a ratio of 1.
+  // Chromium shapes its lettering by the ratio that a page loads with, and lettering.tests knows
+  // the shapes for a ratio of 1.
   tab.resize(screen.width, screen.height, pixel_ratio: screen.pixel_ratio)
   if hotel is some(chosen) { tab.click("{chosen.title} {chosen.wave_count} waves") }
   Player(tab, screen)

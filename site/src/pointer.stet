@@ -7,16 +7,17 @@ import ./replay
 // A quick drag reports few positions, so this many are tried between each and the next.
 const steps_per_move = 12
 
-data Press { id: Int, target: Target? }
+// The mouse or finger that's down on the canvas, and what it came down on.
+data Grip { id: Int, target: Target? }
 
-var held: Press? = none
+var held: Grip? = none
 pub var position = Point {}
 pub var hovered: Target? = none
 
 pub fn press(event: PointerEvent) {
   if event.button != 0 or is_second_finger(event) or replay.time is not none { return }
   follow(event)
-  @held = Press { id: event.id, target: @hovered }
+  @held = Grip { id: event.id, target: @hovered }
   game.drop_trail()
   if @hovered is some(:lounger(lounger)) { game.extend_trail(lounger) }
 }

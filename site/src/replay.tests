@@ -1,9 +1,9 @@
 import test_tabs { css, wait }
 import ./deck { letter }
-import ./playing { Player, open_game, touch_screen }
+import ./lettering { clues_on, labels_on, letters_on, sharp_screen }
 import ./paint/loungers { wave_color }
+import ./playing { Player, open_game, touch_screen }
 import ./point { Point }
-import ./reading { clues_on, labels_on, letters_on, sharp_screen }
 
 with test_tabs
 

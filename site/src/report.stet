@@ -1,5 +1,6 @@
 // The desk during the replay: who has come so far, and the replay's controls.
 import icons { Icon }
+import ./calendar { NextMorningButton }
 import ./game
 import ./night
 import ./paint/loungers { wave_color }
@@ -47,10 +48,4 @@ pub view Report(time: Int) {
     </div>
     <NextMorningButton/>
   </div>
-}
-
-pub view NextMorningButton() {
-  <button class="primary" on.click={game.next_morning()}>
-    <Icon name={icons.sunrise}/>"Next morning"
-  </button>
 }

@@ -1,7 +1,7 @@
 import test_tabs { wait }
 import ../deck { letter }
+import ../lettering { clues_on, sharp_screen }
 import ../playing { Player, open_game }
-import ../reading { clues_on, sharp_screen }
 
 with test_tabs
 

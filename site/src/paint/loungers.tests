@@ -1,6 +1,6 @@
 import test_tabs { wait }
+import ../lettering { clues_on, labels_on, letters_on, sharp_screen, read_before }
 import ../playing { open_game }
-import ../reading { clues_on, labels_on, letters_on, sharp_screen, read_before }
 
 with test_tabs
 

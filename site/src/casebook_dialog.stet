@@ -29,7 +29,7 @@ pub view CasebookButton() {
   </button>
 }
 
-pub view Reader() {
+pub view CasebookDialog() {
   var is_only_begun = false
   var wanted_page = page_with(game.case.number)
   var has_leafed = false

@@ -3,10 +3,10 @@ import widgets/dialog
 import widgets/shortcuts
 import ./keys
 
-pub view Help() {
+pub view HowToPlay() {
   var is_open = false
 
-  <button class="ghost help" on.click={@is_open = true}>
+  <button class="ghost how-to-play" on.click={@is_open = true}>
     <Icon name={icons.life_buoy}/>"How to play"
   </button>
   if @is_open {
