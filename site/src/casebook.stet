@@ -5,35 +5,37 @@ import ./logbook { Case, Logbook, MorningNumber }
 
 pub data Help { hints: Size = 0, has_seen_answer: Bool = false }
 
-// A morning's result. A `plain` one is from before help was counted.
-pub type Verdict = unaided | hinted(Size) | after_answer | plain
+// A `plain` result is from before help was counted.
+pub type Result = unaided | hinted(Size) | after_answer | plain
 
 // An `old_win` is one that was found in the saved notes, so nobody saw how it came about.
 pub type Event = hint | answer | win | old_win
 
-pub type State = new | begun | solved(Verdict)
+pub type State = new | begun | solved(Result)
 pub data Totals { solved: Int, unaided: Int }
 
 // The results pile up, so they're saved by hotel, which takes less than half the room.
 pub type Casebook {
   help: Map<Case, Help> = Map(),
-  verdicts: Map<Hotel, Map<MorningNumber, Verdict>> = Map(),
+  results: Map<Hotel, Map<MorningNumber, Result>> = Map(),
 }
   // A result is never changed or lost.
   claim every method {
     every case: Case {
-      if (old self).verdict_on(case) is some(verdict) { @verdict_on(case) == verdict }
+      if (old self).result_on(case) is some(given) { @result_on(case) == given }
     }
   }
 
 pub Help is Json
-pub Verdict is Json
-pub Casebook is Json
+pub Result is Json
+
+// Saves know the results by their old name.
+pub Casebook is Json { results as "verdicts" }
 
 pub fn Casebook.new() -> Casebook { Casebook {} }
 
-pub fn Casebook.verdict_on(self, case: Case) -> Verdict? {
-  (try @verdicts.get(case.hotel)).get(case.number)
+pub fn Casebook.result_on(self, case: Case) -> Result? {
+  (try @results.get(case.hotel)).get(case.number)
 }
 
 // The help so far. Once there's a result, that tells of it instead.
@@ -45,12 +47,12 @@ pub fn Casebook.state_of(self, case: Case, logbook: Logbook) -> State {
   }
 
   claim match result {
-    :solved(verdict) => @verdict_on(case) == verdict
-    :begun => @verdict_on(case) is none and (has_notes or @help_on(case) != Help {})
-    :new => @verdict_on(case) is none and not has_notes and @help_on(case) == Help {}
+    :solved(given) => @result_on(case) == given
+    :begun => @result_on(case) is none and (has_notes or @help_on(case) != Help {})
+    :new => @result_on(case) is none and not has_notes and @help_on(case) == Help {}
   }
 
-  if @verdict_on(case) is some(verdict) { return :solved(verdict) }
+  if @result_on(case) is some(given) { return :solved(given) }
   is_begun = @help_on(case) != Help {}
     or logbook.entries.any(it => it.case == case and not it.notes.is_empty())
   if is_begun { :begun } else { :new }
@@ -70,21 +72,21 @@ pub fn Casebook.begun_at(self, hotel: Hotel, logbook: Logbook) -> List<MorningNu
 }
 
 pub fn Casebook.totals_at(self, hotel: Hotel) -> Totals {
-  verdicts = @verdicts.get(hotel) else return Totals { solved: 0, unaided: 0 }
-  Totals { solved: verdicts.size, unaided: verdicts.count((_, it) => it == :unaided) }
+  results = @results.get(hotel) else return Totals { solved: 0, unaided: 0 }
+  Totals { solved: results.size, unaided: results.count((_, it) => it == :unaided) }
 }
 
 // The nearest later morning at the same hotel that has no result.
 pub fn Casebook.next_unsolved(self, case: Case) -> Case {
-  claim result.hotel == case.hotel and result.number > case.number and @verdict_on(result) is none
+  claim result.hotel == case.hotel and result.number > case.number and @result_on(result) is none
   claim every skipped: Case {
     if skipped.hotel == case.hotel and case.number < skipped.number < result.number {
-      @verdict_on(skipped) is not none
+      @result_on(skipped) is not none
     }
   }
 
   var next = Case { ..case, number: case.number + 1 }
-  while @verdict_on(next) is not none { next.number += 1 }
+  while @result_on(next) is not none { next.number += 1 }
 
   next
 }
@@ -94,17 +96,17 @@ pub fn Casebook.enter(edit self, case: Case, event: Event) {
   spec help = was.help_on(case)
   claim every other: Case {
     other == case
-      or (@verdict_on(other) == was.verdict_on(other) and @help_on(other) == was.help_on(other))
+      or (@result_on(other) == was.result_on(other) and @help_on(other) == was.help_on(other))
   }
 
-  claim if was.verdict_on(case) is none {
+  claim if was.result_on(case) is none {
     match event {
-      :hint => @verdict_on(case) is none
+      :hint => @result_on(case) is none
         and @help_on(case).hints == help.hints + 1
         and @help_on(case).has_seen_answer == help.has_seen_answer
-      :answer => @verdict_on(case) is none
+      :answer => @result_on(case) is none
         and @help_on(case) == Help { ..help, has_seen_answer: true }
-      :win | :old_win => match @verdict_on(case) {
+      :win | :old_win => match @result_on(case) {
         some(:after_answer) => help.has_seen_answer
         some(:hinted(count)) => count > 0 and help == Help { hints: count }
         some(:unaided) => help == Help {} and event == :win
@@ -114,20 +116,20 @@ pub fn Casebook.enter(edit self, case: Case, event: Event) {
     }
   }
 
-  if @verdict_on(case) is not none { return }
+  if @result_on(case) is not none { return }
   taken = @help_on(case)
   match event {
     :hint => @help[case] = Help { ..taken, hints: taken.hints + 1 }
     :answer => @help[case] = Help { ..taken, has_seen_answer: true }
     :win | :old_win => {
-      verdict = judge(taken, is_old: event == :old_win)
-      @verdicts.get_or_insert(case.hotel, Map())[case.number] = verdict
+      given = judge(taken, is_old: event == :old_win)
+      @results.get_or_insert(case.hotel, Map())[case.number] = given
       _ = @help.swap_remove(case)
     }
   }
 }
 
-fn judge(help: Help, is_old: Bool) -> Verdict {
+fn judge(help: Help, is_old: Bool) -> Result {
   if help.has_seen_answer { return :after_answer }
   if help.hints > 0 { return :hinted(help.hints) }
   if is_old { :plain } else { :unaided }
@@ -140,7 +142,7 @@ pub fn never_flatters(before: [(Case, Event)], since: [(Case, Event)], case: Cas
 
   spec hints = before.count(it => it == (case, :hint))
   spec has_seen_answer = before.has((case, :answer))
-  claim match result.verdict_on(case) {
+  claim match result.result_on(case) {
     some(:after_answer) => has_seen_answer
     some(:hinted(count)) => count == hints and hints > 0 and not has_seen_answer
     some(:unaided) => hints == 0 and not has_seen_answer
@@ -149,7 +151,7 @@ pub fn never_flatters(before: [(Case, Event)], since: [(Case, Event)], case: Cas
 
   var casebook = Casebook()
   for at, step in before {
-    invariant casebook.verdict_on(case) is none
+    invariant casebook.result_on(case) is none
     invariant casebook.help_on(case).hints == before[..at].count(it => it == (case, :hint))
     invariant casebook.help_on(case).has_seen_answer == before[..at].has((case, :answer))
 
@@ -157,9 +159,9 @@ pub fn never_flatters(before: [(Case, Event)], since: [(Case, Event)], case: Cas
   }
 
   casebook.enter(case, :win)
-  verdict = casebook.verdict_on(case)
+  first = casebook.result_on(case)
   for step in since {
-    invariant casebook.verdict_on(case) == verdict
+    invariant casebook.result_on(case) == first
 
     casebook.enter(step.0, step.1)
   }

@@ -6,19 +6,19 @@ type Few = Int where 1 <= it <= 3
 
 fn motel(number: MorningNumber) -> Case { Case { hotel: :motel, number } }
 
-fn verdict_after(events: [Event]) -> Verdict? {
+fn result_after(events: [Event]) -> Result? {
   var casebook = Casebook()
   for event in events { casebook.enter(motel(1), event) }
 
-  casebook.verdict_on(motel(1))
+  casebook.result_on(motel(1))
 }
 
-expect verdict_after([:hint, :answer]) is none
-expect verdict_after([:win, :hint, :answer, :win]) == Verdict.unaided
-expect verdict_after([:hint, :hint, :win, :hint]) == Verdict.hinted(2)
-expect verdict_after([:hint, :answer, :hint, :win]) == Verdict.after_answer
-expect verdict_after([:old_win, :win]) == Verdict.plain
-expect verdict_after([:hint, :old_win]) == Verdict.hinted(1)
+expect result_after([:hint, :answer]) is none
+expect result_after([:win, :hint, :answer, :win]) == Result.unaided
+expect result_after([:hint, :hint, :win, :hint]) == Result.hinted(2)
+expect result_after([:hint, :answer, :hint, :win]) == Result.after_answer
+expect result_after([:old_win, :win]) == Result.plain
+expect result_after([:hint, :old_win]) == Result.hinted(1)
 
 test "the next morning passes over results at its own hotel, and not over help" {
   var casebook = Casebook()
@@ -50,7 +50,7 @@ test "notes or help make a morning begun, and marking the player's place doesn't
 }
 
 // This is written from README.md, and goes by all that has happened on one morning.
-fn model_verdict(events: [Event]) -> Verdict? {
+fn model_result(events: [Event]) -> Result? {
   first_win = try events.find_where(it => it is :win | :old_win)
   before = events[..first_win]
   if before.has(:answer) { return :after_answer }
@@ -68,12 +68,12 @@ test "saved and read back after every event, the casebook agrees with a plain mo
   }
 
   for hotel in Hotel.all {
-    var verdicts = List<Verdict>()
+    var results = List<Result>()
     for number in 1..=3 {
       events = history.filter(it => it.0 == hotel and it.1 == number).map(it => it.2)
-      expect casebook.verdict_on(Case { hotel, number }) == model_verdict(events)
-      if model_verdict(events) is some(verdict) {
-        verdicts.push(verdict)
+      expect casebook.result_on(Case { hotel, number }) == model_result(events)
+      if model_result(events) is some(given) {
+        results.push(given)
       } else {
         expect casebook.help_on(Case { hotel, number })
           == Help { hints: events.count(it => it == :hint), has_seen_answer: events.has(:answer) }
@@ -81,6 +81,6 @@ test "saved and read back after every event, the casebook agrees with a plain mo
     }
 
     expect casebook.totals_at(hotel)
-      == Totals { solved: verdicts.size, unaided: verdicts.count(it => it == :unaided) }
+      == Totals { solved: results.size, unaided: results.count(it => it == :unaided) }
   }
 }

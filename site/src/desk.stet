@@ -26,9 +26,9 @@ pub view Desk() {
 }
 
 view Standing() {
-  <p class="standing" class.solved={game.verdict is not none} role="status">
-    if game.verdict is some(verdict) {
-      <Icon name={icons.stamp}/>{words.verdict(verdict)}
+  <p class="standing" class.solved={game.result is not none} role="status">
+    if game.result is some(result) {
+      <Icon name={icons.stamp}/>{words.result(result)}
     } else if game.help != (Help {}) {
       <Icon name={icons.life_buoy}/>"Help so far: {words.help(game.help)}"
     }
@@ -154,7 +154,7 @@ view SolvedButtons() {
 action give_up() {
   skip if running
 
-  cost = if game.verdict is none { ", and that will go in the casebook" } else { "" }
+  cost = if game.result is none { ", and that will go in the casebook" } else { "" }
   is_sure = await dialog.confirm(
     "Watch what happened?",
     detail: "The replay gives away every wave{cost}. Your notes will stay as they are.",

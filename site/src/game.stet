@@ -48,7 +48,7 @@ pub live outlook = Outlook.on(@puzzle, @notes)
 pub live remark = current_remark()
 pub live guest_routes = find_routes(@deck)
 pub live is_solved = @morning.is_solved(Outlook.on(@puzzle, @written))
-pub live verdict = @filed.value.verdict_on(@case)
+pub live result = @filed.value.result_on(@case)
 pub live help = @filed.value.help_on(@case)
 pub live totals = @filed.value.totals_at(@case.hotel)
 pub live begun = @filed.value.begun_at(@case.hotel, @saved.value)
@@ -73,13 +73,13 @@ tested claim @checked is none or (@checked?.notes == @notes and @can_check)
 
 // Every win has a result.
 tested claim @saved.value.entries.all(
-  it => not it.is_solved or @filed.value.verdict_on(it.case) is not none
+  it => not it.is_solved or @filed.value.result_on(it.case) is not none
 )
 
 // Until there's a result, no help is on show that the casebook doesn't have.
-tested claim @verdict is not none or @hint is none or @help.hints > 0
-tested claim @verdict is not none or @checked is none or @help.hints > 0
-tested claim @verdict is not none or replay.time is none or @help.has_seen_answer
+tested claim @result is not none or @hint is none or @help.hints > 0
+tested claim @result is not none or @checked is none or @help.hints > 0
+tested claim @result is not none or replay.time is none or @help.has_seen_answer
 
 fn fresh_hint() -> Hint? {
   chosen = choose_hint(@morning, @written)
@@ -314,7 +314,7 @@ fn after_change() {
 
 // A large casebook is slow to save, so that's only done for a morning that has no result.
 fn enter(cases: [Case], event: Event) {
-  unsolved = cases.filter(it => @filed.value.verdict_on(it) is none)
+  unsolved = cases.filter(it => @filed.value.result_on(it) is none)
   if unsolved.is_empty() { return }
   @filed.change(it => for played in unsolved { it.enter(played, event) })
 }

@@ -1,5 +1,5 @@
 // Small pieces of English.
-import ./casebook { Help, State, Verdict }
+import ./casebook { Help, Result, State }
 import ./deck { letter }
 
 // "A", "A and B" or "A, B and C".
@@ -33,7 +33,7 @@ pub fn help(taken: Help) -> Text {
   if taken.hints == 0 { "the answer" } else { "{hints(taken.hints)} and the answer" }
 }
 
-pub fn verdict(given: Verdict) -> Text {
+pub fn result(given: Result) -> Text {
   match given {
     :unaided => "Solved unaided"
     :hinted(count) => "Solved with {hints(count)}"
@@ -46,7 +46,7 @@ pub fn state(given: State) -> Text {
   match given {
     :new => "New"
     :begun => "Begun"
-    :solved(how) => verdict(how)
+    :solved(how) => result(how)
   }
 }
 
