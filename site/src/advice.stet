@@ -162,13 +162,13 @@ fn evidence(puzzle: Puzzle, outlook: Outlook, reason: Reason) -> List<Arrow> {
 // An arrow from each neighbor that's known to have come before this lounger.
 fn known_earlier(puzzle: Puzzle, outlook: Outlook, lounger: Int) -> List<Arrow> {
   puzzle.deck.neighbors[lounger]
-    .filter(other => outlook.is_before(other, lounger))
+    .filter(other => outlook.is_earlier_for_hints(other, lounger))
     .map(other => Arrow { earlier: other, later: lounger })
 }
 
 fn known_later(puzzle: Puzzle, outlook: Outlook, lounger: Int) -> List<Arrow> {
   puzzle.deck.neighbors[lounger]
-    .filter(other => outlook.is_before(lounger, other))
+    .filter(other => outlook.is_earlier_for_hints(lounger, other))
     .map(other => Arrow { earlier: lounger, later: other })
 }
 

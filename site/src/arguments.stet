@@ -113,12 +113,14 @@ pub fn argue(puzzle: Puzzle, outlook: Outlook, step: Step) -> Argument {
   (arrows, crosses) = (step.conclusion.arrows, step.conclusion.crosses)
   match step.reason {
     :clue_is_met(lounger) => {
-      earlier = puzzle.deck.neighbors[lounger].filter(other => outlook.is_before(other, lounger))
+      earlier =
+        puzzle.deck.neighbors[lounger].filter(other => outlook.is_earlier_for_hints(other, lounger))
       :clue_is_met(lounger, clue_on(puzzle, lounger), earlier, arrows.map(it => it.later))
     }
     :clue_needs_all(lounger) => {
-      possible =
-        puzzle.deck.neighbors[lounger].filter(other => not outlook.is_before(lounger, other))
+      possible = puzzle.deck.neighbors[lounger].filter(
+        other => not outlook.is_earlier_for_hints(lounger, other)
+      )
       :clue_needs_all(lounger, clue_on(puzzle, lounger), possible, arrows.map(it => it.earlier))
     }
     :no_room(earlier, later) => {

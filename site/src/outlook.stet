@@ -1,4 +1,5 @@
 // What follows from the notes alone, without looking at any clue.
+import ./chains
 import ./notes { Arrow, Notes }
 import ./puzzle { Puzzle, is_answer }
 
@@ -275,8 +276,15 @@ pub fn Outlook.waves(self) -> List<Int>? {
   @possible.map(waves => waves[0])
 }
 
-// Whether an arrow says that `a` came before `b`, or else their waves leave no doubt of it.
-pub spec fn Outlook.shows_order(self, a: Int, b: Int) -> Bool {
+// The notes can show that one lounger is earlier than another in two senses.
+//
+// Hints use the narrow one, and so do the deck's faint marks and pale clues. Hints decide which
+// clues can be hidden, so any change to it would change the puzzles, under players' saved notes.
+//
+// Warnings use the wide one, which has no bearing on the puzzles.
+
+// The narrow sense: one arrow says that `a` came before `b`, or all of its waves are before `b`'s.
+pub spec fn Outlook.shows_earlier_for_hints(self, a: Int, b: Int) -> Bool {
   @arrows.has(Arrow { earlier: a, later: b })
     or (@possible.get(a) is some(early)
       and @possible.get(b) is some(late)
@@ -287,8 +295,8 @@ pub spec fn Outlook.shows_order(self, a: Int, b: Int) -> Bool {
       })
 }
 
-pub fn Outlook.is_before(self, a: Int, b: Int) -> Bool {
-  claim result == @shows_order(a, b)
+pub fn Outlook.is_earlier_for_hints(self, a: Int, b: Int) -> Bool {
+  claim result == @shows_earlier_for_hints(a, b)
   claim every waves: List<Int> {
     if result and @allows(waves) { Arrow { earlier: a, later: b }.fits(waves) }
   }
@@ -298,12 +306,30 @@ pub fn Outlook.is_before(self, a: Int, b: Int) -> Bool {
   @possible[a].all(early => @possible[b].all(late => early < late))
 }
 
+// Whether neither is earlier in the narrow sense.
 pub fn Outlook.is_undecided(self, a: Int, b: Int) -> Bool {
-  not @is_before(a, b) and not @is_before(b, a)
+  not @is_earlier_for_hints(a, b) and not @is_earlier_for_hints(b, a)
 }
 
-// Whether the latest wave that `a` has left is no later than the earliest that `b` has.
-pub spec fn Outlook.shows_no_later(self, a: Int, b: Int) -> Bool {
+// The wide sense: a chain of arrows says that `a` came before its neighbor `b`, or their waves do.
+// Neighbors can't share a wave, so it's enough that `a`'s end by the time that `b`'s start.
+pub spec fn Outlook.shows_earlier_for_warnings(self, a: Int, b: Int) -> Bool {
+  chains.leads_to(@arrows, a, b) or @shows_waves_end_by(a, b)
+}
+
+pub fn Outlook.is_earlier_for_warnings(self, a: Int, b: Int) -> Bool {
+  claim result == @shows_earlier_for_warnings(a, b)
+  claim every waves: List<Int> {
+    if result and a != b and @allows(waves) {
+      0 <= a < waves.size and 0 <= b < waves.size and waves[a] <= waves[b]
+    }
+  }
+
+  @waves_end_by(a, b) or chains.shortest_chain(@arrows, a, b) is not none
+}
+
+// Whether the last wave that `a` has left is `b`'s first, or comes before that.
+pub spec fn Outlook.shows_waves_end_by(self, a: Int, b: Int) -> Bool {
   @possible.get(a) is some(early)
     and @possible.get(b) is some(late)
     and early.size > 0
@@ -313,8 +339,8 @@ pub spec fn Outlook.shows_no_later(self, a: Int, b: Int) -> Bool {
     }
 }
 
-pub fn Outlook.is_no_later(self, a: Int, b: Int) -> Bool {
-  claim result == @shows_no_later(a, b)
+fn Outlook.waves_end_by(self, a: Int, b: Int) -> Bool {
+  claim result == @shows_waves_end_by(a, b)
   claim every waves: List<Int> {
     if result and @allows(waves) { waves[a] <= waves[b] }
   }

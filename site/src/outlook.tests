@@ -14,7 +14,7 @@ test "a cross is felt along the chain" {
 
 test "waves alone can show who came first" {
   outlook = Outlook { arrows: [], possible: [[1, 2], [3], [2, 3], []] }
-  expect outlook.is_before(0, 1) and not outlook.is_before(1, 0)
+  expect outlook.is_earlier_for_hints(0, 1) and not outlook.is_earlier_for_hints(1, 0)
   expect outlook.is_undecided(0, 2) and outlook.is_undecided(0, 3)
 }
 

@@ -54,7 +54,10 @@ fn clue_is_met(puzzle: Puzzle, outlook: Outlook, lounger: Int) -> Notes {
 
   clue = puzzle.clues[lounger] else return Notes {}
   neighbors = puzzle.deck.neighbors[lounger]
-  if neighbors.count(other => outlook.is_before(other, lounger)) != clue { return Notes {} }
+  if neighbors.count(other => outlook.is_earlier_for_hints(other, lounger)) != clue {
+    return Notes {}
+  }
+
   rest = neighbors.filter(other => outlook.is_undecided(lounger, other))
   Notes { arrows: rest.map(other => Arrow { earlier: lounger, later: other }) }
 }
@@ -64,7 +67,10 @@ fn clue_needs_all(puzzle: Puzzle, outlook: Outlook, lounger: Int) -> Notes {
 
   clue = puzzle.clues[lounger] else return Notes {}
   neighbors = puzzle.deck.neighbors[lounger]
-  if neighbors.count(other => not outlook.is_before(lounger, other)) != clue { return Notes {} }
+  if neighbors.count(other => not outlook.is_earlier_for_hints(lounger, other)) != clue {
+    return Notes {}
+  }
+
   rest = neighbors.filter(other => outlook.is_undecided(lounger, other))
   Notes { arrows: rest.map(other => Arrow { earlier: other, later: lounger }) }
 }
@@ -125,7 +131,8 @@ pub fn most_found(puzzle: Puzzle, outlook: Outlook, lounger: Int, wave: Int) -> 
   }
 
   puzzle.deck.neighbors[lounger].count(
-    other => outlook.possible[other].any(it => it < wave) and not outlook.is_before(lounger, other)
+    other => outlook.possible[other].any(it => it < wave)
+      and not outlook.is_earlier_for_hints(lounger, other)
   )
 }
 
@@ -138,7 +145,8 @@ pub fn fewest_found(puzzle: Puzzle, outlook: Outlook, lounger: Int, wave: Int) -
   }
 
   puzzle.deck.neighbors[lounger].count(
-    other => outlook.possible[other].all(it => it <= wave) or outlook.is_before(other, lounger)
+    other => outlook.possible[other].all(it => it <= wave)
+      or outlook.is_earlier_for_hints(other, lounger)
   )
 }
 

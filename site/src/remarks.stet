@@ -91,17 +91,17 @@ fn grounds(outlook: Outlook, earlier: Int, later: Int) -> List<Arrow> {
     any chain: List<Int> {
       chains.is_shortest(chain, outlook.arrows, earlier, later) and are_links(result, chain)
     }
-  } else if outlook.shows_no_later(earlier, later) {
+  } else if outlook.shows_waves_end_by(earlier, later) {
     result == [Arrow { earlier, later }]
   } else {
     result.is_empty()
   }
 
-  if chains.shortest_chain(outlook.arrows, earlier, later) is some(chain) {
-    return arrows_along(chain)
+  if not outlook.is_earlier_for_warnings(earlier, later) { return [] }
+  match chains.shortest_chain(outlook.arrows, earlier, later) {
+    some(chain) => arrows_along(chain)
+    none => [Arrow { earlier, later }]
   }
-
-  if outlook.is_no_later(earlier, later) { [Arrow { earlier, later }] } else { [] }
 }
 
 pub fn explain_chain(chain: [Int], wave_count: Size) -> Remark {

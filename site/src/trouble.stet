@@ -11,12 +11,6 @@ pub type Trouble =
   | too_many_earlier(lounger: Int, clue: Int, found: Int)
   | too_few_earlier(lounger: Int, clue: Int, possible: Int)
 
-// For a clue's warning, `a` came before its neighbor `b` if a chain of arrows says so, or if their
-// waves do. They can't share a wave, so it's enough that `a` is no later.
-pub spec fn counts_as_earlier(outlook: Outlook, a: Int, b: Int) -> Bool {
-  chains.leads_to(outlook.arrows, a, b) or outlook.shows_no_later(a, b)
-}
-
 // Whether the deck shows this trouble, with just these loungers and numbers.
 pub spec fn Trouble.is_shown(self, puzzle: Puzzle, outlook: Outlook) -> Bool {
   require outlook.possible.size == puzzle.size()
@@ -31,13 +25,15 @@ pub spec fn Trouble.is_shown(self, puzzle: Puzzle, outlook: Outlook) -> Bool {
       and outlook.possible[b] == [wave]
     :too_many_earlier(lounger, clue, found) => 0 <= lounger < puzzle.size()
       and puzzle.clues[lounger] == clue
-      and found
-        == puzzle.deck.neighbors[lounger].count(it => counts_as_earlier(outlook, it, lounger))
+      and found == puzzle.deck.neighbors[lounger].count(
+        it => outlook.shows_earlier_for_warnings(it, lounger)
+      )
       and found > clue
     :too_few_earlier(lounger, clue, possible) => 0 <= lounger < puzzle.size()
       and puzzle.clues[lounger] == clue
-      and possible
-        == puzzle.deck.neighbors[lounger].count(it => not counts_as_earlier(outlook, lounger, it))
+      and possible == puzzle.deck.neighbors[lounger].count(
+        it => not outlook.shows_earlier_for_warnings(lounger, it)
+      )
       and possible < clue
   }
 }
@@ -56,8 +52,8 @@ spec fn can_meet_clue(puzzle: Puzzle, outlook: Outlook, lounger: Int) -> Bool {
 
   clue = puzzle.clues[lounger] else return true
   neighbors = puzzle.deck.neighbors[lounger]
-  neighbors.count(it => counts_as_earlier(outlook, it, lounger)) <= clue
-    and clue <= neighbors.count(it => not counts_as_earlier(outlook, lounger, it))
+  neighbors.count(it => outlook.shows_earlier_for_warnings(it, lounger)) <= clue
+    and clue <= neighbors.count(it => not outlook.shows_earlier_for_warnings(lounger, it))
 }
 
 spec fn is_untroubled(puzzle: Puzzle, outlook: Outlook) -> Bool {
@@ -134,12 +130,12 @@ pub proof fn wrong_answers_are_noticed(puzzle: Puzzle, notes: Notes) {
   spec outlook = Outlook.on(puzzle, notes)
   prove if outlook.waves() is some(waves) {
     every a in 0..waves.size {
-      every b in 0..waves.size { outlook.shows_no_later(a, b) == (waves[a] <= waves[b]) }
+      every b in 0..waves.size { outlook.shows_waves_end_by(a, b) == (waves[a] <= waves[b]) }
     }
   }
 }
 
-// Nor are they left to go on from arrows and crosses that contradict each other.
+// Arrows and crosses that contradict each other always get a warning.
 pub proof fn contradictions_are_noticed(puzzle: Puzzle, notes: Notes) {
   require find_trouble(puzzle, notes) is none,
     Outlook.on(puzzle, notes) returns _,
@@ -151,16 +147,6 @@ pub proof fn contradictions_are_noticed(puzzle: Puzzle, notes: Notes) {
   shown_waves_are_possible(puzzle, notes, 0, Outlook.on(puzzle, notes).possible[0][0])
 }
 
-// Nor from arrows that break a clue, however long their chains are.
-pub proof fn broken_clues_are_noticed(puzzle: Puzzle, notes: Notes, lounger: Int, clue: Int) {
-  require find_trouble(puzzle, notes) is none, Outlook.on(puzzle, notes) returns _
-  require 0 <= lounger < puzzle.size(), puzzle.clues[lounger] == clue
-
-  spec neighbors = puzzle.deck.neighbors[lounger]
-  claim neighbors.count(it => chains.leads_to(notes.arrows, it, lounger)) <= clue
-  claim neighbors.count(it => not chains.leads_to(notes.arrows, lounger, it)) >= clue
-}
-
 // Whether there's a way to give out the waves that fits the notes, and has `a` before `b`. This
 // doesn't go by how the warnings work it out.
 spec fn can_be_earlier(puzzle: Puzzle, notes: Notes, a: Int, b: Int) -> Bool {
@@ -170,8 +156,9 @@ spec fn can_be_earlier(puzzle: Puzzle, notes: Notes, a: Int, b: Int) -> Bool {
   }
 }
 
-// Nor from any notes that leave a clue too few neighbors, or too many. Neighbors never share a
-// wave, so one that can't be later has to be earlier.
+// Notes that leave a clue too few earlier neighbors, or too many, always get a warning, however
+// long their chains are. A clue's warning has the right number. Neighbors never share a wave, so
+// one that can't be later has to be earlier.
 pub proof fn clues_are_counted_right(puzzle: Puzzle, notes: Notes, lounger: Int, clue: Int) {
   require find_trouble(puzzle, notes) returns _, Outlook.on(puzzle, notes) returns _
   require every cross in notes.crosses { 0 <= cross.lounger < puzzle.size() }
@@ -191,8 +178,9 @@ pub proof fn clues_are_counted_right(puzzle: Puzzle, notes: Notes, lounger: Int,
   spec outlook = Outlook.on(puzzle, notes)
   if every waves in outlook.possible { waves.size > 0 } {
     prove every other in neighbors {
-      counts_as_earlier(outlook, other, lounger) != can_be_earlier(puzzle, notes, lounger, other)
-        and counts_as_earlier(outlook, lounger, other)
+      outlook.shows_earlier_for_warnings(other, lounger)
+          != can_be_earlier(puzzle, notes, lounger, other)
+        and outlook.shows_earlier_for_warnings(lounger, other)
           != can_be_earlier(puzzle, notes, other, lounger)
     } by {
       no_order_is_missed(puzzle, notes, other, lounger)
@@ -215,7 +203,7 @@ proof fn no_order_is_missed(puzzle: Puzzle, notes: Notes, a: Int, b: Int) {
     puzzle.wave_count < Size.max_items()
   require every waves in outlook.possible { waves.size > 0 }
 
-  claim counts_as_earlier(outlook, a, b) != can_be_earlier(puzzle, notes, b, a)
+  claim outlook.shows_earlier_for_warnings(a, b) != can_be_earlier(puzzle, notes, b, a)
 
   // Those that `a` leads to take their last wave, and the rest their first.
   spec choice = range_list(0, puzzle.size()).map(it => {
@@ -229,7 +217,7 @@ proof fn no_order_is_missed(puzzle: Puzzle, notes: Notes, a: Int, b: Int) {
   }
 
   prove is_candidate(choice, notes, puzzle.size(), puzzle.wave_count)
-  prove counts_as_earlier(outlook, a, b) or Arrow { earlier: b, later: a }.fits(choice)
+  prove outlook.shows_earlier_for_warnings(a, b) or Arrow { earlier: b, later: a }.fits(choice)
 }
 
 spec fn is_hopeless(puzzle: Puzzle, outlook: Outlook) -> Bool {
@@ -261,23 +249,10 @@ fn broken_clue(puzzle: Puzzle, outlook: Outlook, lounger: Int) -> Trouble? {
 
   clue = try puzzle.clues[lounger]
   neighbors = puzzle.deck.neighbors[lounger]
-  found = neighbors.count(other => is_earlier(outlook, other, lounger))
-  possible = neighbors.count(other => not is_earlier(outlook, lounger, other))
+  found = neighbors.count(other => outlook.is_earlier_for_warnings(other, lounger))
+  possible = neighbors.count(other => not outlook.is_earlier_for_warnings(lounger, other))
 
   if found > clue { return :too_many_earlier(lounger, clue, found) }
   if possible < clue { return :too_few_earlier(lounger, clue, possible) }
   none
-}
-
-// Hints go by Outlook.is_before alone. They decide which clues are hidden, so counting more
-// there would change the puzzles.
-fn is_earlier(outlook: Outlook, a: Int, b: Int) -> Bool {
-  claim result == counts_as_earlier(outlook, a, b)
-  claim every waves: List<Int> {
-    if result and a != b and outlook.allows(waves) {
-      0 <= a < waves.size and 0 <= b < waves.size and waves[a] <= waves[b]
-    }
-  }
-
-  outlook.is_no_later(a, b) or chains.shortest_chain(outlook.arrows, a, b) is not none
 }

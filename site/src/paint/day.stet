@@ -77,9 +77,9 @@ fn paint_link(pen: Pen, layout: Layout, a: Int, b: Int) {
   (from, to) = (center_of(layout, a), center_of(layout, b))
   if pointer.hovered == :link(a, b) { disc(pen, from.toward(to, 0.5), 20.0, hover_color) }
   if game.notes.arrows.any(arrow => arrow.touches(a) and arrow.touches(b)) { return }
-  if game.outlook.is_before(a, b) {
+  if game.outlook.is_earlier_for_hints(a, b) {
     arrows.paint_implied_arrow(pen, from, to)
-  } else if game.outlook.is_before(b, a) {
+  } else if game.outlook.is_earlier_for_hints(b, a) {
     arrows.paint_implied_arrow(pen, to, from)
   } else {
     arrows.paint_open_link(pen, from, to)
@@ -102,7 +102,7 @@ fn paint_lounger(pen: Pen, lounger: Int, unrolled: F64) {
   if game.outlook.settled(lounger) is some(wave) { loungers.paint_wave_towel(pen, wave, unrolled) }
   if game.puzzle.clues[lounger] is some(clue) {
     neighbors = game.deck.neighbors[lounger]
-    is_done = neighbors.count(other => game.outlook.is_before(other, lounger)) == clue
+    is_done = neighbors.count(other => game.outlook.is_earlier_for_hints(other, lounger)) == clue
       and not neighbors.any(other => game.outlook.is_undecided(lounger, other))
     loungers.paint_clue(pen, clue, is_done)
   }
