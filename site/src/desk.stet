@@ -7,6 +7,7 @@ import ./game
 import ./inspector { Inspector }
 import ./replay
 import ./report { Report }
+import ./selection
 import ./words
 
 pub view Desk() {
@@ -47,7 +48,7 @@ view Progress() {
 }
 
 view Attendant() {
-  live has_begun = game.selected is not none or not game.notes.is_empty()
+  live has_begun = selection.lounger is not none or not game.notes.is_empty()
 
   <div
     class="attendant"
@@ -78,7 +79,7 @@ view Briefing() {
     ", and neighbors never came in the same one. A clue of " <span class="clue">"2"</span>
     " means that exactly two neighbors' towels were there already."
   </p>
-  if game.selected is none {
+  if selection.lounger is none {
     <p>
       <strong>"Drag"</strong> " from an earlier lounger to a later one to draw an arrow. "
       <strong>"Select"</strong> " a lounger to narrow its waves."
@@ -87,7 +88,7 @@ view Briefing() {
 }
 
 view Tools() {
-  if game.selected is some(lounger) { <Inspector lounger={lounger}/> }
+  if selection.lounger is some(lounger) { <Inspector lounger={lounger}/> }
   <div class="pinned">
     <CheckMessage/>
     if game.is_solved { <SolvedButtons/> } else { <HelpButtons/> }
@@ -110,10 +111,10 @@ view CheckMessage() {
 
   // A lounger's controls stand on the message, and would drop from under the finger that ends it.
   task keep_room_for_selection {
-    restart on game.selected
+    restart on selection.lounger
 
     @keeps_room = false
-    await until game.selected is not none and game.wrong_count is not none
+    await until selection.lounger is not none and game.wrong_count is not none
     @keeps_room = true
   }
 

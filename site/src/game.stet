@@ -14,9 +14,7 @@ import ./outlook { Outlook }
 import ./remarks { Remark }
 import ./replay
 import ./routes { find_routes }
-
-// X's wait for a digit belongs to the selection, so it can't outlast it.
-data Selection { lounger: Int, is_awaiting_cross: Bool = false }
+import ./selection
 
 // The notes that Check was asked about, and how often it's been asked again since it answered.
 data Check { notes: Notes, repeats: Int = 0 }
@@ -31,7 +29,6 @@ pub var case = @saved.value.latest()
 pub var morning = Morning(@case.hotel, @case.number)
 var written = @saved.value.notes_on(@case, @morning.puzzle)
 var history = History<Notes>.new()
-var selection: Selection? = none
 pub var hint: Hint? = none
 var checked: Check? = none
 
@@ -39,8 +36,6 @@ var checked: Check? = none
 // down when it ends.
 pub var trail: List<Int> = []
 
-pub live selected = @selection?.lounger
-pub live is_awaiting_cross = @selection?.is_awaiting_cross else false
 pub live puzzle = @morning.puzzle
 pub live deck = @puzzle.deck
 pub live notes = with_chain(@written, @trail)
@@ -131,7 +126,7 @@ fn open(chosen: Case) {
   @case = chosen
   @morning = Morning(chosen.hotel, chosen.number)
   @written = @saved.value.notes_on(chosen, @morning.puzzle)
-  select(none)
+  selection.select(none)
   dismiss_check()
   @history.clear()
   after_change()
@@ -204,12 +199,6 @@ pub fn drop_trail() {
 }
 
 pub fn cycle_arrow(earlier: Int, later: Int) { write(it => it.cycle(Arrow { earlier, later })) }
-
-pub fn select(lounger: Int?) { @selection = lounger.map(it => Selection { lounger: it }) }
-
-pub fn set_awaiting_cross(is_awaiting: Bool) {
-  if edit @selection is some(selection) { selection.is_awaiting_cross = is_awaiting }
-}
 
 pub fn pick_wave(lounger: Int, wave: Int) {
   write(it => it.pick(lounger, wave, @puzzle.wave_count))
@@ -293,7 +282,7 @@ fn write(make_change: fn(edit Notes)) {
 action celebrate() {
   restart if running
 
-  select(none)
+  selection.select(none)
   await sleep(1s)
   if @is_solved and replay.time is none { show_answer() }
 }

@@ -3,6 +3,7 @@ import ./deck { letter }
 import ./game
 import ./notes { Arrow }
 import ./paint/loungers { wave_color }
+import ./selection
 import ./words
 
 pub view Inspector(lounger: Int) {
@@ -12,13 +13,13 @@ pub view Inspector(lounger: Int) {
       <span>"Came in"</span>
       for wave in 1..=game.puzzle.wave_count { <PickButton lounger={lounger} wave={wave}/> }
     </div>
-    <div class="crossing" class.awaiting={game.is_awaiting_cross}>
+    <div class="crossing" class.awaiting={selection.is_awaiting_cross}>
       <div class="choices">
         <span>"Cross out"</span>
         for wave in 1..=game.puzzle.wave_count { <CrossButton lounger={lounger} wave={wave}/> }
       </div>
       <div role="status">
-        if game.is_awaiting_cross { "X is waiting for a wave's digit" }
+        if selection.is_awaiting_cross { "X is waiting for a wave's digit" }
       </div>
     </div>
     <div class="links">

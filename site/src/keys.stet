@@ -4,6 +4,7 @@ import widgets/shortcuts { Command, Keys, Listener, keys_of }
 import ./casebook_dialog
 import ./game
 import ./replay
+import ./selection
 
 pub type Shortcut =
   | move(Int)
@@ -30,7 +31,7 @@ var is_for_casebook = false
 
 pub fn press(event: KeyEvent) {
   if @is_for_casebook { return }
-  follows_x = game.is_awaiting_cross
+  follows_x = selection.is_awaiting_cross
   end_wait(event)
   shortcut = @listener.press(event, available()) else return
   if event.repeat and not repeats(shortcut) { return }
@@ -40,7 +41,7 @@ pub fn press(event: KeyEvent) {
 // X waits for the next key to go down, other than a modifier or a second X.
 fn end_wait(event: KeyEvent) {
   if event.repeat or modifiers.has(event.key) or keys_of(event) == "x" { return }
-  game.set_awaiting_cross(false)
+  selection.set_awaiting_cross(false)
 }
 
 // The page hears keys from a dialog if the focus has been lost, so the casebook's are picked out.
@@ -109,16 +110,16 @@ fn command(id: Shortcut, label: Str, keys: Keys) -> Command<Shortcut> {
 fn run(shortcut: Shortcut) {
   match shortcut {
     :move(step) =>
-      game.select(game.selected.map(it => (it + step).floor_mod(game.deck.size())) else 0)
+      selection.select(selection.lounger.map(it => (it + step).floor_mod(game.deck.size())) else 0)
     :deselect => {
-      game.select(none)
+      selection.select(none)
       game.dismiss_hint()
       game.dismiss_check()
       game.drop_trail()
     }
-    :pick(wave) => if game.selected is some(lounger) { game.pick_wave(lounger, wave) }
-    :await_cross => game.set_awaiting_cross(true)
-    :cross(wave) => if game.selected is some(lounger) { game.toggle_cross(lounger, wave) }
+    :pick(wave) => if selection.lounger is some(lounger) { game.pick_wave(lounger, wave) }
+    :await_cross => selection.set_awaiting_cross(true)
+    :cross(wave) => if selection.lounger is some(lounger) { game.toggle_cross(lounger, wave) }
     :hint => game.advance_hint()
     :check => game.check()
     :undo => game.undo()

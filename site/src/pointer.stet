@@ -3,6 +3,7 @@ import ./game
 import ./layout { Layout, Target }
 import ./point { Point }
 import ./replay
+import ./selection
 
 // A quick drag reports few positions, so this many are tried between each and the next.
 const steps_per_move = 12
@@ -61,8 +62,8 @@ pub fn leave() { @hovered = none }
 fn tap(target: Target?) {
   match target {
     some(:link(a, b)) => game.cycle_arrow(a, b)
-    some(:lounger(lounger)) if game.selected != lounger => game.select(lounger)
-    else => game.select(none)
+    some(:lounger(lounger)) if selection.lounger != lounger => selection.select(lounger)
+    else => selection.select(none)
   }
 }
 

@@ -6,6 +6,7 @@ import ../notes { Arrow }
 import ../point { Point }
 import ../pointer
 import ../remarks { Remark, Tone }
+import ../selection
 import ./arrows
 import ./loungers
 import ./shapes { Pen, disc, ink, placed, wash }
@@ -92,7 +93,7 @@ fn paint_arrow(pen: Pen, layout: Layout, arrow: Arrow, color: Str) {
 
 fn paint_lounger(pen: Pen, lounger: Int, unrolled: F64) {
   if pointer.hovered == :lounger(lounger) { loungers.paint_outline(pen, 4.0, hover_color) }
-  if game.selected == lounger { loungers.paint_outline(pen, 4.0, selection_color) }
+  if selection.lounger == lounger { loungers.paint_outline(pen, 4.0, selection_color) }
   loungers.paint_frame(pen, lounger)
   if unrolled < 1.0 {
     loungers.paint_plain_towel(pen)
