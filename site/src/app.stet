@@ -9,16 +9,17 @@ import ./hotels { Hotel }
 import ./how_to_play { HowToPlay }
 import ./keys
 import ./replay
+import ./saves
 
 // A save replaces a puzzle's notes, so no move makes one without first reading what's there.
-claim before game.after_change() { game.read_saved called }
-claim never uses Storage.set except [game.after_change, game.enter]
+claim before saves.save_notes() { saves.read_again called }
+claim never uses Storage.set except [saves.save_notes, saves.enter]
 
 // The answer never shows before the casebook has been told.
-claim before replay.start(_) { game.enter(_, :answer) called }
+claim before replay.start(_) { saves.enter(_, :answer) called }
 
 // Nor does Check's message.
-claim before game.show_check() { game.enter(_, :hint) called }
+claim before game.show_check() { saves.enter(_, :hint) called }
 
 view Page() {
   <div class="page light" on.keydown={keys.press(event)}>

@@ -4,8 +4,9 @@ import widgets/dialog
 import widgets/list_keys { item_after, move_for }
 import ./casebook { State }
 import ./game
-import ./logbook { MorningNumber }
+import ./logbook { Case, MorningNumber }
 import ./pages { furthest_jump, last_page, mornings_on, page_with, part_on, read_morning }
+import ./saves
 import ./words
 
 // style.css has this too.
@@ -14,7 +15,7 @@ const columns = 5
 pub var is_open = false
 
 fn open() {
-  game.read_saved()
+  saves.read_again()
   @is_open = true
 }
 
@@ -35,10 +36,13 @@ pub view CasebookDialog() {
   var has_leafed = false
   var last_focused = game.case.number
 
+  live totals = saves.casebook.totals_at(game.case.hotel)
+  live begun = saves.casebook.begun_at(game.case.hotel, saves.logbook)
+
   // The mornings never end, but another tab can make the begun ones fewer.
-  live last = if @is_only_begun { some(last_page(game.begun)) } else { none }
+  live last = if @is_only_begun { some(last_page(@begun)) } else { none }
   live page = min(@wanted_page, @last else @wanted_page)
-  live shown = if @is_only_begun { part_on(@page, game.begun) } else { mornings_on(@page) }
+  live shown = if @is_only_begun { part_on(@page, @begun) } else { mornings_on(@page) }
   live label = match @last {
     some(final) => "Page {@page + 1} of {final + 1}"
     none => "{@shown[0]}–{@shown[@shown.size - 1]}"
@@ -78,7 +82,7 @@ pub view CasebookDialog() {
       <div>
         <h2 id="casebook-title">"The {game.case.hotel.title}'s casebook"</h2>
         <p class="totals">
-          "{game.totals.solved.with_commas()} solved, {game.totals.unaided.with_commas()} unaided"
+          "{@totals.solved.with_commas()} solved, {@totals.unaided.with_commas()} unaided"
         </p>
       </div>
       <button class="icon ghost" aria-label="Close the casebook" on.click={@is_open = false}>
@@ -172,7 +176,7 @@ view GoTo() {
 }
 
 view Tile(number: MorningNumber, ...button) {
-  live state = game.state_of(number)
+  live state = saves.casebook.state_of(Case { ..game.case, number }, saves.logbook)
   live is_present = number == game.case.number
 
   <button

@@ -231,11 +231,11 @@ test "a win that was saved without its mark counts once it's opened, even by loa
 test "an old win is plain Solved, with or without its mark, and stays so when it's won again" {
   set_time_limit(120s)
   (is_marked, is_open) = (each(true, false), each(true, false))
-  logbook = motel_logbook(
+  text = motel_logbook(
     if is_open { [(2, "AB"), (1, first_win)] } else { [(1, first_win), (2, "AB")] },
     marked: if is_marked { [1] } else { [] },
   )
-  player = open_game(logbook: logbook)
+  player = open_game(logbook: text)
   if not is_open { player.tab.click("The morning before") }
   expect player.standing() == "Solved"
   player.click_all(["Clear", "Undo", "Clear"])
