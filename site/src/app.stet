@@ -5,6 +5,7 @@ import ./casebook_dialog { CasebookDialog }
 import ./desk { Desk }
 import ./double_presses
 import ./game
+import ./helping
 import ./hotels { Hotel }
 import ./how_to_play { HowToPlay }
 import ./keys
@@ -19,7 +20,7 @@ claim never uses Storage.set except [saves.save_notes, saves.enter]
 claim before replay.start(_) { saves.enter(_, :answer) called }
 
 // Nor does Check's message.
-claim before game.show_check() { saves.enter(_, :hint) called }
+claim before helping.show_check() { saves.enter(_, :hint) called }
 
 view Page() {
   <div class="page light" on.keydown={keys.press(event)}>

@@ -1,6 +1,7 @@
 // The canvas, and the loop that paints it.
 import browser
 import ./game
+import ./helping
 import ./layout { Layout, height_when_turned }
 import ./notes { Arrow }
 import ./paint/dark { paint_light, paint_scramble }
@@ -25,10 +26,10 @@ const light_density = 0.25
 
 pub view Board() {
   task follow_the_action {
-    restart on game.hint, replay.time is none
+    restart on helping.hint, replay.time is none
 
     if replay.time is not none { window.scroll_to(0, 0) }
-    if game.hint is not none and game.remark is some(remark) { await scroll_to(remark) }
+    if helping.hint is not none and helping.remark is some(remark) { await scroll_to(remark) }
   }
 
   <div class="board" style.aspect-ratio={widest_turned_deck / height_when_turned(game.deck)}>
@@ -89,7 +90,7 @@ fn animate(canvas: HTMLCanvasElement) {
     is_still = replay.wants_stillness()
     step = if is_still { 1.0 } else { (now - last_frame) / transition_ms }
     unroll_towels(edit unrolled, step)
-    dimmed = if game.remark is none { max(dimmed - step, 0.0) } else { min(dimmed + step, 1.0) }
+    dimmed = if helping.remark is none { max(dimmed - step, 0.0) } else { min(dimmed + step, 1.0) }
     last_frame = now
 
     size = Point(F64(canvas.client_width), F64(canvas.client_height))

@@ -4,6 +4,7 @@ import widgets/dialog
 import ./calendar { Calendar, NextMorningButton }
 import ./casebook { Help }
 import ./game
+import ./helping
 import ./inspector { Inspector }
 import ./replay
 import ./report { Report }
@@ -30,8 +31,8 @@ view Standing() {
   <p class="standing" class.solved={game.result is not none} role="status">
     if game.result is some(result) {
       <Icon name={icons.stamp}/>{words.result(result)}
-    } else if game.help != (Help {}) {
-      <Icon name={icons.life_buoy}/>"Help so far: {words.help(game.help)}"
+    } else if helping.so_far != (Help {}) {
+      <Icon name={icons.life_buoy}/>"Help so far: {words.help(helping.so_far)}"
     }
   </p>
 }
@@ -52,12 +53,12 @@ view Attendant() {
 
   <div
     class="attendant"
-    class.alarm={game.remark?.tone == :alarm}
-    class.idle={game.remark is none and not game.is_solved and @has_begun}
-    class.hint={game.remark?.tone == :hint}
+    class.alarm={helping.remark?.tone == :alarm}
+    class.idle={helping.remark is none and not game.is_solved and @has_begun}
+    class.hint={helping.remark?.tone == :hint}
   >
     <div role="status">
-      if game.remark is some(remark) {
+      if helping.remark is some(remark) {
         <h2>{remark.title}</h2>
         <p>{remark.text}</p>
       } else if game.is_solved {
@@ -114,14 +115,14 @@ view CheckMessage() {
     restart on selection.lounger
 
     @keeps_room = false
-    await until selection.lounger is not none and game.wrong_count is not none
+    await until selection.lounger is not none and helping.wrong_count is not none
     @keeps_room = true
   }
 
   <div class="checked" class.kept={@keeps_room} role="status">
-    if game.wrong_count is some(count) {
+    if helping.wrong_count is some(count) {
       // A new key has a screen reader say it again.
-      <p key={game.check_repeats}>{words.wrong_notes(count)}</p>
+      <p key={helping.check_repeats}>{words.wrong_notes(count)}</p>
     }
   </div>
 }
@@ -129,16 +130,16 @@ view CheckMessage() {
 view HelpButtons() {
   <div class="buttons helping">
     // One button does both jobs, so that it keeps the focus from one hint to the next.
-    <button class="primary" on.click={game.advance_hint()}>
-      if game.hint is none {
+    <button class="primary" on.click={helping.advance_hint()}>
+      if helping.hint is none {
         <Icon name={icons.lightbulb}/>"Hint"
       } else {
         <Icon name={icons.pencil}/>"Do it for me"
       }
     </button>
-    <button disabled={not game.can_check} on.click={game.check()}>"Check"</button>
-    if game.hint is not none {
-      <button on.click={game.dismiss_hint()}>"Hide the hint"</button>
+    <button disabled={not helping.can_check} on.click={helping.check()}>"Check"</button>
+    if helping.hint is not none {
+      <button on.click={helping.dismiss()}>"Hide the hint"</button>
     } else {
       <button on.click={give_up()}>"Show the answer"</button>
     }
@@ -147,7 +148,7 @@ view HelpButtons() {
 
 view SolvedButtons() {
   <div class="buttons">
-    <button on.click={game.show_answer()}><Icon name={icons.moon}/>"Watch the replay"</button>
+    <button on.click={helping.show_answer()}><Icon name={icons.moon}/>"Watch the replay"</button>
     <NextMorningButton/>
   </div>
 }
@@ -162,5 +163,5 @@ action give_up() {
     accept: "Watch",
     decline: "Keep trying",
   )
-  if is_sure { game.show_answer() }
+  if is_sure { helping.show_answer() }
 }

@@ -3,6 +3,7 @@ import browser
 import widgets/shortcuts { Command, Keys, Listener, keys_of }
 import ./casebook_dialog
 import ./game
+import ./helping
 import ./replay
 import ./selection
 
@@ -113,15 +114,14 @@ fn run(shortcut: Shortcut) {
       selection.select(selection.lounger.map(it => (it + step).floor_mod(game.deck.size())) else 0)
     :deselect => {
       selection.select(none)
-      game.dismiss_hint()
-      game.dismiss_check()
-      game.drop_trail()
+      helping.dismiss()
+      game.cancel_drag()
     }
     :pick(wave) => if selection.lounger is some(lounger) { game.pick_wave(lounger, wave) }
     :await_cross => selection.set_awaiting_cross(true)
     :cross(wave) => if selection.lounger is some(lounger) { game.toggle_cross(lounger, wave) }
-    :hint => game.advance_hint()
-    :check => game.check()
+    :hint => helping.advance_hint()
+    :check => helping.check()
     :undo => game.undo()
     :redo => game.redo()
     :leave_replay => replay.close()

@@ -19,8 +19,8 @@ pub fn press(event: PointerEvent) {
   if event.button != 0 or is_second_finger(event) or replay.time is not none { return }
   follow(event)
   @held = Grip { id: event.id, target: @hovered }
-  game.drop_trail()
-  if @hovered is some(:lounger(lounger)) { game.extend_trail(lounger) }
+  game.cancel_drag()
+  if @hovered is some(:lounger(lounger)) { game.drag_to(lounger) }
 }
 
 pub fn move(event: PointerEvent) {
@@ -31,7 +31,7 @@ pub fn move(event: PointerEvent) {
   layout = layout_for(event)
   for step in 1..=steps_per_move {
     passed = start.toward(@position, F64(step) / F64(steps_per_move))
-    if layout.target_at(game.deck, passed) is some(:lounger(lounger)) { game.extend_trail(lounger) }
+    if layout.target_at(game.deck, passed) is some(:lounger(lounger)) { game.drag_to(lounger) }
   }
 }
 
@@ -40,11 +40,11 @@ pub fn lift(event: PointerEvent) {
   released = @held.take() else return
   follow(event)
   if game.trail.size > 1 {
-    game.finish_trail()
+    game.finish_drag()
     return
   }
 
-  game.drop_trail()
+  game.cancel_drag()
   if released.target == @hovered { tap(released.target) }
 }
 
@@ -54,7 +54,7 @@ pub fn cancel(event: PointerEvent) {
 
 pub fn drop_press() {
   @held = none
-  game.drop_trail()
+  game.cancel_drag()
 }
 
 pub fn leave() { @hovered = none }

@@ -1,6 +1,7 @@
 // The puzzle as it stands, on the morning after.
 import browser
 import ../game
+import ../helping
 import ../layout { Layout }
 import ../notes { Arrow }
 import ../point { Point }
@@ -34,7 +35,7 @@ pub fn paint_day(pen: Pen, layout: Layout, unrolled: [F64], dimmed: F64) {
 
   for arrow in game.notes.arrows { paint_arrow(pen, layout, arrow, ink) }
   wash(pen, "rgb(52 44 140 / {0.33 * dimmed})")
-  if game.remark is some(remark) { paint_spotlight(pen, layout, remark, unrolled) }
+  if helping.remark is some(remark) { paint_spotlight(pen, layout, remark, unrolled) }
   if game.trail.last() is some(lounger) and pointer.hovered != :lounger(lounger) {
     arrows.paint_tether(pen, center_of(layout, lounger), pointer.position)
   }
