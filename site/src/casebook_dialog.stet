@@ -77,6 +77,7 @@ pub view CasebookDialog() {
     @has_leafed = true
   }
 
+  // dialogs.stet knows it by its class.
   <dialog.Dialog class="casebook" aria-labelledby="casebook-title" on.close={@is_open = false}>
     <header>
       <div>

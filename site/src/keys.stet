@@ -1,7 +1,7 @@
 // The keyboard's shortcuts.
 import browser
 import widgets/shortcuts { Command, Keys, Listener, keys_of }
-import ./casebook_dialog
+import ./dialogs { open_dialog }
 import ./game
 import ./helping
 import ./replay
@@ -27,8 +27,26 @@ const modifiers: List<Text> = [
 
 var listener = Listener()
 
-// Whether the latest key to go down did so in the casebook. It may still be held once that closes.
+// Whether the latest key to go down did so in the casebook. `press` would still hear it if the
+// focus had been lost there, or if it were held until the casebook had closed.
 var is_for_casebook = false
+
+// This hears every key first, even those that a dialog keeps from `press`.
+task overhear_keys { window.on_keydown(event => overhear(event), capture: true) }
+
+fn overhear(event: KeyboardEvent) {
+  if event.repeat { return }
+  dialog = open_dialog()
+  @is_for_casebook = dialog == :casebook
+  if dialog is none { return }
+  end_wait(KeyEvent {
+    key: event.key,
+    shift: event.shift_key,
+    ctrl: event.ctrl_key,
+    alt: event.alt_key,
+    meta: event.meta_key,
+  })
+}
 
 pub fn press(event: KeyEvent) {
   if @is_for_casebook { return }
@@ -43,31 +61,6 @@ pub fn press(event: KeyEvent) {
 fn end_wait(event: KeyEvent) {
   if event.repeat or modifiers.has(event.key) or keys_of(event) == "x" { return }
   selection.set_awaiting_cross(false)
-}
-
-// The page hears keys from a dialog if the focus has been lost, so the casebook's are picked out.
-task spot_casebook_keys {
-  window.on_keydown(
-    event => if not event.repeat { @is_for_casebook = casebook_dialog.is_open },
-    capture: true,
-  )
-}
-
-// A dialog keeps its keys from `press`, but they end the wait too.
-task overhear_dialogs {
-  window.on_keydown(
-    event => if document.query_selector("dialog[open]") is not none {
-      end_wait(KeyEvent {
-        key: event.key,
-        shift: event.shift_key,
-        ctrl: event.ctrl_key,
-        alt: event.alt_key,
-        meta: event.meta_key,
-        repeat: event.repeat,
-      })
-    },
-    capture: true,
-  )
 }
 
 // Whether it acts again and again while its key is held.
