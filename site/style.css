@@ -22,6 +22,8 @@
   background: var(--paper);
 }
 
+/* ---- The masthead ---- */
+
 .masthead {
   display: flex;
   align-items: center;
@@ -55,6 +57,32 @@
 .masthead [role="tab"] small { display: block; font-weight: 400; color: inherit }
 .masthead [role="tab"]:hover { background: rgb(255 255 255 / 0.16) }
 .masthead [role="tab"][aria-selected="true"] { color: var(--ink); background: var(--paper) }
+.masthead .how-to-play { color: #fff; white-space: nowrap }
+.masthead .how-to-play:hover { background: rgb(255 255 255 / 0.16) }
+
+@media (max-width: 760px) {
+  .masthead { flex-wrap: wrap; padding: 0.4rem 0.75rem; gap: 0.2rem }
+  .masthead h1 { font-size: 1.35rem }
+  .masthead [role="tablist"] { order: 1; width: 100% }
+  .masthead [role="tab"] { flex: 1; padding-inline: 0 }
+}
+
+/* ---- The deck and the desk ----
+
+   Every screen gets the first rules, and then the blocks that are named here, in this order.
+
+                          up to 760px wide      wider
+     over 500px high      tall, small, narrow   tall
+     up to 500px high     small, narrow         small, wide and low
+*/
+
+:root {
+  /* The height of Check's message, with its margin. */
+  --check-message-height: 2.6rem;
+
+  /* The most of the desk that the pinned buttons and the message can hide, with a little to spare. */
+  --pinned-room: 10rem;
+}
 
 .poolside {
   display: grid;
@@ -112,7 +140,6 @@
 .tally { margin-top: calc(0.25rem - var(--desk-gap)) }
 .buttons { display: flex; gap: 0.4rem }
 .buttons > * { flex: 1; white-space: nowrap }
-.tools { display: grid; gap: 0.4rem; margin-top: auto }
 
 /* A sticky element can't leave its parent's box, and on a short screen this one's would be too low. */
 .counter { display: contents }
@@ -128,22 +155,13 @@
 }
 
 .pinned .buttons { margin-top: 0.4rem }
-.inspector button { scroll-margin-bottom: 10rem }
+.inspector button { scroll-margin-bottom: var(--pinned-room) }
 
 /* The columns stay put as the words change, so Check never moves under a finger that's on Hint. */
 .helping { display: grid; grid-template-columns: 8fr 5fr 10fr }
 .helping > * { gap: 0.3rem; padding: 0 0.2rem; line-height: 1; white-space: normal }
 
-@media (max-width: 380px) {
-  .helping > * { font-size: 0.9rem }
-  .helping svg { display: none }
-}
-
 .checked { display: flow-root }
-
-@media (min-height: 501px) {
-  .checked.kept { min-height: 2.6rem }
-}
 
 .desk .checked p {
   margin-top: 0.4rem;
@@ -213,13 +231,103 @@
 .report li { margin: 0; transition: opacity 0.4s }
 .report li.waiting { opacity: 0.55 }
 .report strong { display: inline-block; margin-right: 0.3rem; padding: 0.1rem 0.5rem; border-radius: 6px }
+.replay-controls { display: grid; gap: 0.4rem; margin-top: auto }
 
-.masthead .how-to-play { color: #fff; white-space: nowrap }
-.masthead .how-to-play:hover { background: rgb(255 255 255 / 0.16) }
+/* Tall: there's height to spare, so the room for Check's message can outlast it. */
+@media (min-height: 501px) {
+  .checked.kept { min-height: var(--check-message-height) }
+}
+
+/* Small: a phone has little room, whichever way it's held. */
+@media (max-width: 760px), (max-height: 500px) {
+  .desk { --desk-gap: 0.4rem }
+  .desk h2 { font-size: 1.1rem }
+  .attendant { padding: 0.5rem 0.7rem; font-size: 0.85rem; line-height: 1.3 }
+  .attendant p { margin-top: 0.2rem }
+  .inspector { gap: 0.25rem; padding: 0.4rem 0.5rem }
+}
+
+/* Narrow: the page scrolls, with the deck between the calendar and the rest of the desk. The
+   counter, which holds the attendant and the tools, is fixed over the foot of the screen. */
+@media (max-width: 760px) {
+  :root {
+    /* The blank at the foot of the page, which lets the deck scroll clear of the counter. */
+    --counter-room: 21rem;
+
+    /* In the replay, the height of all but the deck, and the least that the deck is squeezed to. */
+    --replay-room: 28.5rem;
+    --least-replay-deck: 18.5rem;
+  }
+
+  .page { height: auto; min-height: 100dvh }
+  .poolside { display: flex; flex-direction: column }
+
+  /* With no height of its own, the board takes the shape of its deck. */
+  .board { height: auto; max-height: 92dvh }
+  .page:has(.report) .board { max-height: max(100dvh - var(--replay-room), var(--least-replay-deck)) }
+
+  .desk { display: contents }
+  .desk > * { margin: 0.4rem 0.75rem }
+  .desk > .calendar { order: -1; margin-block: 0 }
+
+  /* This keeps its room while it's empty, so a hint or a win doesn't shift the deck. */
+  .desk > .standing { order: -1; margin: -0.3rem 0.75rem 0.2rem; font-size: 0.8rem }
+
+  /* The room for the counter never changes, so the deck can't shift under a finger as it grows. */
+  .page:has(.counter) { padding-bottom: var(--counter-room) }
+
+  .desk > .counter {
+    position: fixed;
+    inset: auto 0 0;
+    display: flex;
+    flex-direction: column;
+    gap: var(--desk-gap);
+    max-height: 60dvh;
+    margin: 0;
+    padding: var(--desk-gap) 0.5rem;
+    overflow-y: auto;
+    background: var(--paper);
+    box-shadow: 0 -4px 14px rgb(60 30 20 / 0.18);
+  }
+
+  .attendant.idle { display: none }
+  .links { display: flex }
+  .links button { flex: 1; padding-inline: 0 }
+  .report { padding: 0.6rem 0.8rem; font-size: 0.85rem }
+  .report h2 { float: left }
+  .report .clock { font-size: 1.1rem; text-align: right }
+  .report ol { grid-template-columns: 1fr 1fr; gap: 0.3rem }
+
+  /* The narrowest screens have no room for Hint's icon. */
+  @media (max-width: 380px) {
+    .helping > * { font-size: 0.9rem }
+    .helping svg { display: none }
+  }
+
+  /* Here the desk is too low for two rows of buttons, and wide enough for one. */
+  @media (min-width: 560px) and (max-height: 500px) {
+    :root { --pinned-room: 6rem }
+    .pinned { display: grid; grid-template-columns: repeat(2, minmax(0, 1fr)); column-gap: 0.4rem }
+    .checked { grid-column: 1 / -1 }
+    .pinned button { padding-inline: 0.2rem; font-size: 0.9rem }
+    .pinned svg { display: none }
+  }
+}
+
+/* Wide and low: the desk is beside the deck, but the buttons leave little room above them, and the
+   attendant's words have it first. */
+@media (min-width: 761px) and (max-height: 500px) {
+  .tally, .inspector, .pinned { order: 1 }
+  .tally { margin-top: 0 }
+}
+
+/* ---- How to play ---- */
 
 .guide { width: 38rem; color: var(--ink) }
 .guide header { display: flex; align-items: center; justify-content: space-between }
 .guide h2 { margin: 0; font: 700 1.5rem var(--font-heading) }
+
+/* ---- The casebook ---- */
 
 /* It hangs from a fixed height, so its buttons stay put when a page is short. */
 .casebook {
@@ -336,51 +444,7 @@
   border-radius: 1rem;
 }
 
-/* A phone has little room, whichever way it's held. */
-@media (max-width: 760px), (max-height: 500px) {
-  .desk { --desk-gap: 0.4rem }
-  .desk h2 { font-size: 1.1rem }
-  .attendant { padding: 0.5rem 0.7rem; font-size: 0.85rem; line-height: 1.3 }
-  .attendant p { margin-top: 0.2rem }
-  .inspector { gap: 0.25rem; padding: 0.4rem 0.5rem }
-}
-
 @media (max-width: 760px) {
-  .page { height: auto; min-height: 100dvh }
-  .masthead { flex-wrap: wrap; padding: 0.4rem 0.75rem; gap: 0.2rem }
-  .masthead h1 { font-size: 1.35rem }
-  .masthead [role="tablist"] { order: 1; width: 100% }
-  .masthead [role="tab"] { flex: 1; padding-inline: 0 }
-  .poolside { display: flex; flex-direction: column }
-
-  /* With no height of its own, the board takes the shape of its deck. */
-  .board { height: auto; max-height: 92dvh }
-  .page:has(.report) .board { max-height: max(100dvh - 28.5rem, 18.5rem) }
-
-  .desk { display: contents }
-  .desk > * { margin: 0.4rem 0.75rem }
-  .desk > .calendar { order: -1; margin-block: 0 }
-
-  /* This keeps its room while it's empty, so a hint or a win doesn't shift the deck. */
-  .desk > .standing { order: -1; margin: -0.3rem 0.75rem 0.2rem; font-size: 0.8rem }
-
-  /* The room for the counter never changes, so the deck can't shift under a finger as it grows. */
-  .page:has(.counter) { padding-bottom: 21rem }
-
-  .desk > .counter {
-    position: fixed;
-    inset: auto 0 0;
-    display: flex;
-    flex-direction: column;
-    gap: var(--desk-gap);
-    max-height: 60dvh;
-    margin: 0;
-    padding: var(--desk-gap) 0.5rem;
-    overflow-y: auto;
-    background: var(--paper);
-    box-shadow: 0 -4px 14px rgb(60 30 20 / 0.18);
-  }
-
   .casebook { width: 100%; max-width: calc(100vw - 0.75rem); padding: 0 0.6rem 0.75rem }
   .casebook > header { margin-inline: -0.6rem; padding: 0.5rem 0.6rem }
   .casebook h2 { font-size: 1.2rem }
@@ -401,27 +465,4 @@
   .morning strong { font-size: 1rem }
   .morning strong.long { font: 700 0.72rem/1.65 Arial, sans-serif }
   .morning svg { width: 0.95rem; height: 0.95rem }
-
-  .attendant.idle { display: none }
-  .links { display: flex }
-  .links button { flex: 1; padding-inline: 0 }
-  .report { padding: 0.6rem 0.8rem; font-size: 0.85rem }
-  .report h2 { float: left }
-  .report .clock { font-size: 1.1rem; text-align: right }
-  .report ol { grid-template-columns: 1fr 1fr; gap: 0.3rem }
-}
-
-/* Here the desk is too low for two rows of buttons, and wide enough for one. */
-@media (min-width: 560px) and (max-width: 760px) and (max-height: 500px) {
-  .pinned { display: grid; grid-template-columns: repeat(2, minmax(0, 1fr)); column-gap: 0.4rem }
-  .checked { grid-column: 1 / -1 }
-  .pinned button { padding-inline: 0.2rem; font-size: 0.9rem }
-  .pinned svg { display: none }
-  .inspector button { scroll-margin-bottom: 6rem }
-}
-
-/* Here the buttons leave little room above them, and the attendant's words have it first. */
-@media (min-width: 761px) and (max-height: 500px) {
-  .tally, .inspector, .pinned { order: 1 }
-  .tally { margin-top: 0 }
 }

@@ -26,7 +26,7 @@ pub view Report(time: Int) {
       }
     </ol>
   </div>
-  <div class="tools">
+  <div class="replay-controls">
     <input
       type="range"
       aria-label="Time of night"
