@@ -16,6 +16,18 @@ test "solving the puzzle starts the replay" {
   expect player.tab.texts(css(".report h2")) == ["Case closed!"] and player.tab.is_visible("Pause")
 }
 
+test "README.md's example wins the first morning, with no warning on the way" {
+  player = open_game()
+  for chain in ["DFG", "DAB", "HEI", "CE"] {
+    expect player.tab.is_visible("Who came first?")
+    player.draw(chain)
+  }
+
+  expect player.standing() == "Solved unaided"
+  wait(2s)
+  expect player.tab.is_visible("Pause")
+}
+
 test "settling every lounger wrongly isn't a win" {
   player = open_game()
   player.draw("DAB DFG IEH CE")

@@ -1,4 +1,4 @@
-// Helpers for the page tests, to point at the canvas and to read it back.
+// Helpers for the page tests, to open the game, play it, and read back what it shows and saves.
 import json
 import test_tabs { BrowserTab, TestColor, css, open_blank_tab, wait }
 import ./deck { Deck, letter }
